@@ -1,0 +1,43 @@
+// The tables.
+import server/db
+import server/idempotency_sql
+
+pub type Migrations {}
+
+// At startup the server runs any of these that it hasn't run before. To change a table, add a step
+// at the end, and never edit one that has run.
+pub Migrations is db.Schema {
+  steps = [
+    db.app_id("4ca0c689ce4a5068"),
+    idempotency_sql.create_table,
+    db.step(
+      "create_account",
+      """
+        create table account (
+          id bigserial primary key,
+          name text not null,
+          role text not null,
+          token_hash bytea unique);
+        insert into account (name, role) values ('admin', 'maker')
+        """,
+    ),
+    db.step(
+      "create_piece",
+      """
+        create table piece (
+          id bigserial primary key,
+          shelf text not null,
+          species text not null,
+          tree text not null,
+          split text,
+          cut_on date not null,
+          length integer not null,
+          width integer not null,
+          thickness integer not null,
+          angle integer not null,
+          lines_per_cm integer not null,
+          flame integer not null)
+        """,
+    ),
+  ]
+}

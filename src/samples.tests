@@ -1,0 +1,19 @@
+// Wood for tests to start from.
+import time { Date }
+import ./wood { Grain, Wood }
+
+pub fn date(text: Str) -> Date { Date.parse(text) else panic("not a date") }
+
+// Enough for both halves of a violin's top, one above the other.
+pub fn spruce() -> Wood {
+  Wood {
+    shelf: "A1",
+    species: :spruce,
+    tree: "Paneveggio 7",
+    cut_on: date("2010-01-15"),
+    length: 420,
+    width: 125,
+    thickness: 40,
+    grain: Grain { angle: 0, lines_per_cm: 8, flame: 0 },
+  }
+}

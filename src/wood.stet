@@ -1,0 +1,38 @@
+// What's known of a piece of wood. Sizes are in millimetres.
+import json { Json }
+import sql { Row }
+import time { Date }
+import unicode
+
+pub type Species = spruce | maple
+pub Species is Json
+pub Species is Row
+
+pub type Label = Text
+  where it.char_count() <= 100 and not unicode.trim(it).is_empty(), "must have 1 to 100 characters"
+
+pub type Length = Int where 1 <= it <= 3000
+pub type Width = Int where 1 <= it <= 1000
+pub type Thickness = Int where 1 <= it <= 500
+
+// Degrees from the piece's length (x) toward its width (y).
+pub type Angle = Int where -90 <= it <= 90
+pub type LinesPerCm = Int where 1 <= it <= 40
+
+// How strong the figure is, from 0 for plain wood.
+pub type Flame = Int where 0 <= it <= 5
+
+pub data Grain is Json, Row { angle: Angle, lines_per_cm: LinesPerCm, flame: Flame }
+
+// What an apprentice measures and writes down.
+pub data Wood is Json, Row {
+  shelf: Label,
+  species: Species,
+  tree: Label,
+  split: Label? = none,  // Pieces that were split from one billet of the tree share this label.
+  cut_on: Date,
+  length: Length,
+  width: Width,
+  thickness: Thickness,
+  grain: Grain,
+}
