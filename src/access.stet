@@ -1,5 +1,6 @@
 // Who is calling, and which rows they may reach. A statement takes each table from one of these
-// functions. There's one workshop, so everyone in it sees all of its wood.
+// functions. There's one workshop, so everyone in it sees all of its wood, and a route's caller
+// says who may change it.
 
 import json { Json }
 import keys
@@ -52,4 +53,4 @@ pub fn accounts_for_maker(maker: Staff<Text>) -> sql.Writable<Accounts, sql.Ever
 pub type Pieces {}
 Pieces is tables.Shared { name = "piece" }
 
-pub fn pieces(_: SignedIn<Text>) -> sql.Writable<Pieces, sql.Everyone> { Pieces.rows() }
+pub fn pieces() -> sql.Writable<Pieces, sql.Everyone> { Pieces.rows() }

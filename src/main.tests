@@ -8,7 +8,7 @@ import server/scenarios {
   Reply, TestClient, anonymous, as_user, becomes_true, day, kill, start, wait,
 }
 import server/test_db
-import ./samples { spruce }
+import ./samples { date, spruce }
 import ./wood { Wood }
 
 with scenarios
@@ -75,5 +75,44 @@ test "a retry doesn't record a piece twice, even if a reply is lost" {
     _ = simulate(only: [:lost_reply], () => client.post("/pieces", body))
     expect client.post("/pieces", body).status() == 201
     expect test_db.rows("select id from piece").size == 1
+  })
+}
+
+test "a piece is shown as it was recorded, even after a restart, and can be corrected" {
+  with_server(() => {
+    (ann, id) = (add_apprentice("ann"), record(spruce()))
+    kill()
+    start([])
+    expect ann.get("/pieces/{id}").json_at("wood") == json.encode(spruce())
+    expect ann.get("/pieces/{id}").json_at("is_seasoned") == "true"
+
+    corrected = json.encode(Wood { ..spruce(), split: "7a", cut_on: date("2026-01-01") })
+    expect ann.put("/pieces/{id}", corrected).status() == 204
+    expect ann.get("/pieces/{id}").json_at("wood") == corrected
+    expect ann.get("/pieces/{id}").json_at("is_seasoned") == "false"
+    expect ann.put("/pieces/{id}", corrected.replace("2026", "2028")).status() == 400
+    expect ann.put("/pieces/99", corrected).status() == 404
+  })
+}
+
+test "pieces are listed in pages, by species or by tree" {
+  with_server(() => {
+    _ = record(spruce())
+    maple = record(Wood { ..spruce(), species: :maple, tree: "Bosnia" })
+    first = maker().get("/pieces?limit=1")
+    expect maker().get("/pieces?after={first.text_at("next")}").int_at("items.0.id") == maple
+    for query in ["species=maple", "tree=Bosnia"] {
+      found = maker().get("/pieces?{query}")
+      expect found.int_at("items.size") == 1 and found.int_at("items.0.id") == maple
+    }
+  })
+}
+
+test "only a maker removes a piece" {
+  with_server(() => {
+    id = record(spruce())
+    expect add_apprentice("ann").delete("/pieces/{id}").status() == 403
+    expect maker().delete("/pieces/{id}").status() == 204
+    expect maker().get("/pieces/{id}").status() == 404
   })
 }

@@ -36,3 +36,14 @@ pub data Wood is Json, Row {
   thickness: Thickness,
   grain: Grain,
 }
+
+pub const seasoning_years = 5
+
+// Wood that was cut on 29 February is ready on 1 March.
+pub fn Wood.is_seasoned(self, today: Date) -> Bool {
+  claim if result { time.days_between(@cut_on, today) >= 5 * 365 }
+  claim if time.days_between(@cut_on, today) > 5 * 366 { result }
+
+  (@cut_on.year + seasoning_years, @cut_on.month, @cut_on.day)
+    <= (today.year, today.month, today.day)
+}
