@@ -54,3 +54,8 @@ pub type Pieces {}
 Pieces is tables.Shared { name = "piece" }
 
 pub fn pieces() -> sql.Writable<Pieces, sql.Everyone> { Pieces.rows() }
+
+pub type Flaws {}
+Flaws is tables.Shared { name = "flaw" }
+
+pub fn flaws() -> sql.Writable<Flaws, sql.Everyone> { Flaws.rows() }

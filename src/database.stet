@@ -1,5 +1,6 @@
 // The tables.
 import server/db
+import server/db_rules
 import server/idempotency_sql
 
 pub type Migrations {}
@@ -38,6 +39,22 @@ pub Migrations is db.Schema {
           lines_per_cm integer not null,
           flame integer not null)
         """,
+    ),
+    db.step(
+      "create_flaw",
+      """
+        create table flaw (
+          id bigserial primary key,
+          piece_id bigint not null references piece on delete cascade,
+          shape jsonb not null);
+        create index flaw_by_piece on flaw (piece_id, id)
+        """,
+    ),
+    db_rules.always(
+      "flaws_per_piece",
+      "piece",
+      "(select count(*) from flaw where piece_id = piece.id) <= 100",
+      message: "A piece can have at most 100 flaws.",
     ),
   ]
 }

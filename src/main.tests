@@ -8,8 +8,8 @@ import server/scenarios {
   Reply, TestClient, anonymous, as_user, becomes_true, day, kill, start, wait,
 }
 import server/test_db
-import ./samples { date, spruce }
-import ./wood { Wood }
+import ./samples { at, crack, date, knot, spruce }
+import ./wood { Flaw, Wood }
 
 with scenarios
 
@@ -33,13 +33,19 @@ fn add_apprentice(name: Str) -> TestClient {
   with_token(name, maker().post("/accounts/{id}/token", "").text_at("token"))
 }
 
-fn record(wood: Wood) -> Int { maker().post("/pieces", json.encode(wood)).int_at("id") }
+fn new_piece(wood: Wood, flaws: [Flaw] = []) -> Text {
+  json.object().put("wood", wood).put("flaws", flaws).finish()
+}
+
+fn record(wood: Wood, flaws: [Flaw] = []) -> Int {
+  maker().post("/pieces", new_piece(wood, flaws)).int_at("id")
+}
 
 // ## Accounts
 
 test "only a maker hands out tokens, and a new token ends the last one" {
   with_server(() => {
-    (ann, body) = (add_apprentice("ann"), json.encode(spruce()))
+    (ann, body) = (add_apprentice("ann"), new_piece(spruce()))
     expect ann.post("/pieces", body).status() == 201
     expect anonymous().post("/pieces", body).status() == 401
     expect ann.post("/accounts/2/token", "").status() == 403
@@ -52,7 +58,7 @@ test "only a maker hands out tokens, and a new token ends the last one" {
 
 test "a piece that can't exist is refused" {
   with_server(() => {
-    good = json.encode(spruce())
+    good = new_piece(spruce())
     for (from, to) in [
       (`"length":420`, `"length":0`),
       (`"angle":0`, `"angle":91`),
@@ -71,7 +77,7 @@ test "a piece that can't exist is refused" {
 
 test "a retry doesn't record a piece twice, even if a reply is lost" {
   with_server(() => {
-    (client, body) = (maker().with_header("idempotency-key", "k"), json.encode(spruce()))
+    (client, body) = (maker().with_header("idempotency-key", "k"), new_piece(spruce()))
     _ = simulate(only: [:lost_reply], () => client.post("/pieces", body))
     expect client.post("/pieces", body).status() == 201
     expect test_db.rows("select id from piece").size == 1
@@ -114,5 +120,43 @@ test "only a maker removes a piece" {
     expect add_apprentice("ann").delete("/pieces/{id}").status() == 403
     expect maker().delete("/pieces/{id}").status() == 204
     expect maker().get("/pieces/{id}").status() == 404
+  })
+}
+
+// ## Flaws
+
+test "anyone records a flaw, and only a maker removes one" {
+  with_server(() => {
+    (ann, id) = (add_apprentice("ann"), record(spruce(), [knot(at(50, 60), 4)]))
+    found = `{"kind":"crack","from":{"x":0,"y":10},"to":{"x":30,"y":12}}`
+    flaw_id = ann.post("/pieces/{id}/flaws", found).int_at("id")
+    expect ann.get("/pieces/{id}").json_at("flaws.1.flaw") == found
+    expect ann.delete("/pieces/{id}/flaws/{flaw_id}").status() == 403
+    expect maker().delete("/pieces/{record(spruce())}/flaws/{flaw_id}").status() == 404
+    expect maker().delete("/pieces/{id}/flaws/{flaw_id}").status() == 204
+    expect ann.get("/pieces").int_at("items.0.flaws.size") == 1
+    expect maker().delete("/pieces/{id}").status() == 204
+  })
+}
+
+test "a flaw has to be on its piece" {
+  with_server(() => {
+    id = record(spruce(), [knot(at(420, 125), 4)])
+    for flaw in [knot(at(421, 0), 4), knot(at(0, -1), 4), crack(at(0, 0), at(10, 126))] {
+      expect maker().post("/pieces", new_piece(spruce(), [flaw])).status() == 400
+      expect maker().post("/pieces/{id}/flaws", json.encode(flaw)).status() == 400
+    }
+
+    expect maker().put("/pieces/{id}", json.encode(Wood { ..spruce(), width: 124 })).status() == 409
+  })
+}
+
+test "when two flaws race for a piece's last place, one is refused" {
+  with_server(() => {
+    flaw = knot(at(1, 1), 1)
+    id = record(spruce(), List.filled(99, flaw))
+    statuses =
+      tasks.map_index(2, _ => maker().post("/pieces/{id}/flaws", json.encode(flaw)).status())
+    expect statuses.sorted() == [201, 409]
   })
 }

@@ -10,7 +10,7 @@ import server/row
 import server/verbs { Verbs }
 import ./access
 import ./accounts { Added }
-import ./wood { Label, Species, Wood }
+import ./wood { Flaw, Label, Species, Wood }
 
 pub fn add_routes(edit router: http.Router<Text>) {
   router.query("GET /pieces", list_pieces)
@@ -18,15 +18,39 @@ pub fn add_routes(edit router: http.Router<Text>) {
   router.change("POST /pieces", add_piece)
   router.change("PUT /pieces/:id", correct_piece)
   router.change("DELETE /pieces/:id", remove_piece)
+  router.change("POST /pieces/:id/flaws", add_flaw)
+  router.change("DELETE /pieces/:id/flaws/:flaw_id", remove_flaw)
 }
 
 data PieceRow is Row { id: Int, wood: Wood }
-data PieceView is Json { id: Int, wood: Wood, is_seasoned: Bool }
+data FlawRow is Row { id: Int, piece_id: Int, shape: json.AsText<Flaw> }
+
+data FlawView is Json { id: Int, flaw: Flaw }
+data PieceView is Json { id: Int, wood: Wood, flaws: List<FlawView>, is_seasoned: Bool }
 
 pub fn today() -> Date { time.date(Clock.now()) }
 
-fn PieceRow.view(self) -> PieceView {
-  PieceView { id: @id, wood: @wood, is_seasoned: @wood.is_seasoned(today()) }
+fn find_row(edit tx: Tx, id: Int) -> PieceRow {
+  error.found(tx.find<PieceRow>(access.pieces(), id))
+}
+
+// Returns the flaws of these pieces, by the piece's id. A piece that has none is left out.
+fn flaws_of(edit tx: Tx, ids: [Int]) -> Map<Int, List<FlawRow>> {
+  tx.all<FlawRow>("select * from {access.flaws()} where piece_id = any({ids}) order by id")
+    .group_by(flaw => flaw.piece_id)
+}
+
+fn views(edit tx: Tx, rows: [PieceRow]) -> List<PieceView> {
+  flaws = flaws_of(edit tx, rows.map(piece => piece.id))
+  rows.map(piece => PieceView {
+    id: piece.id,
+    wood: piece.wood,
+    flaws: (flaws.get(piece.id) else []).map(flaw => FlawView {
+      id: flaw.id,
+      flaw: flaw.shape.value,
+    }),
+    is_seasoned: piece.wood.is_seasoned(today()),
+  })
 }
 
 data Filter is http.Query { species: Species? = none, tree: Label? = none }
@@ -42,20 +66,33 @@ fn list_pieces(
   if filter.species is some(species) { rows = rows.where("species = {species}") }
   if filter.tree is some(tree) { rows = rows.where("tree = {tree}") }
   page = tx.page<PieceRow>(rows, "id", paging.page())
-  Listing { items: page.items.map(piece => piece.view()), next: page.next }
+  Listing { items: views(edit tx, page.items), next: page.next }
 }
 
 fn show_piece(_: SignedIn<Text>, edit tx: Tx, id: Int) -> PieceView {
-  error.found(tx.find<PieceRow>(access.pieces(), id)).view()
+  views(edit tx, [find_row(edit tx, id)])[0]
 }
 
 fn check_cutting_date(wood: Wood) {
   error.check(wood.cut_on <= today(), "cut_on is in the future")
 }
 
-fn add_piece(_: SignedIn<Text>, edit tx: Tx, new: Wood) -> Created<Added> {
-  check_cutting_date(new)
-  Created(row.required(tx.execute_one<Added>("""
+fn check_flaw(flaw: Flaw, wood: Wood) { error.check(flaw.is_on(wood), "a flaw is off the piece") }
+
+// The flaws come with the piece, so that it's never on offer without them.
+data NewPiece is Json { wood: Wood, flaws: List<Flaw> = [] }
+
+fn add_piece(_: SignedIn<Text>, edit tx: Tx, piece: NewPiece) -> Created<Added> {
+  check_cutting_date(piece.wood)
+  for flaw in piece.flaws { check_flaw(flaw, piece.wood) }
+
+  added = insert_piece(edit tx, piece.wood)
+  for flaw in piece.flaws { _ = insert_flaw(edit tx, added.id, flaw) }
+  Created(added)
+}
+
+fn insert_piece(edit tx: Tx, new: Wood) -> Added {
+  row.required(tx.execute_one<Added>("""
     insert into {access.pieces()}
       (shelf, species, tree, split, cut_on, length, width, thickness, angle, lines_per_cm, flame)
     values (
@@ -63,15 +100,35 @@ fn add_piece(_: SignedIn<Text>, edit tx: Tx, new: Wood) -> Created<Added> {
       {new.length}, {new.width}, {new.thickness},
       {new.grain.angle}, {new.grain.lines_per_cm}, {new.grain.flame})
     returning id
-    """)))
+    """))
 }
 
 fn correct_piece(_: SignedIn<Text>, edit tx: Tx, id: Int, corrected: Wood) {
   check_cutting_date(corrected)
-  piece = error.found(tx.find<PieceRow>(access.pieces(), id))
+  piece = find_row(edit tx, id)
+  if not (flaws_of(edit tx, [id]).get(id) else []).all(flaw => flaw.shape.value.is_on(corrected)) {
+    fail error.conflict("a recorded flaw would be off the piece", code: "flaw_off_piece")
+  }
+
   tx.save(access.pieces(), piece, PieceRow { ..piece, wood: corrected })
 }
 
 fn remove_piece(_: Staff<Text>, edit tx: Tx, id: Int) {
   tx.must_change("delete from {access.pieces()} where id = {id}")
+}
+
+fn add_flaw(_: SignedIn<Text>, edit tx: Tx, id: Int, flaw: Flaw) -> Created<Added> {
+  check_flaw(flaw, find_row(edit tx, id).wood)
+  Created(insert_flaw(edit tx, id, flaw))
+}
+
+fn insert_flaw(edit tx: Tx, piece_id: Int, flaw: Flaw) -> Added {
+  row.required(tx.execute_one<Added>("""
+    insert into {access.flaws()} (piece_id, shape) values ({piece_id}, {json.AsText(flaw)})
+    returning id
+    """))
+}
+
+fn remove_flaw(_: Staff<Text>, edit tx: Tx, id: Int, flaw_id: Int) {
+  tx.must_change("delete from {access.flaws()} where piece_id = {id} and id = {flaw_id}")
 }

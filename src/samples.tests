@@ -1,6 +1,7 @@
 // Wood for tests to start from.
 import time { Date }
-import ./wood { Grain, Wood }
+import ./geometry { Coordinate, Point }
+import ./wood { Crack, Flaw, Grain, Knot, Radius, Wood }
 
 pub fn date(text: Str) -> Date { Date.parse(text) else panic("not a date") }
 
@@ -17,3 +18,7 @@ pub fn spruce() -> Wood {
     grain: Grain { angle: 0, lines_per_cm: 8, flame: 0 },
   }
 }
+
+pub fn at(x: Coordinate, y: Coordinate) -> Point { Point { x, y } }
+pub fn knot(center: Point, radius: Radius) -> Flaw { :knot(Knot { center, radius }) }
+pub fn crack(from: Point, to: Point) -> Flaw { :crack(Crack { from, to }) }

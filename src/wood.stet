@@ -3,6 +3,7 @@ import json { Json }
 import sql { Row }
 import time { Date }
 import unicode
+import ./geometry { Point }
 
 pub type Species = spruce | maple
 pub Species is Json
@@ -46,4 +47,24 @@ pub fn Wood.is_seasoned(self, today: Date) -> Bool {
 
   (@cut_on.year + seasoning_years, @cut_on.month, @cut_on.day)
     <= (today.year, today.month, today.day)
+}
+
+pub fn Wood.has(self, point: Point) -> Bool { 0 <= point.x <= @length and 0 <= point.y <= @width }
+
+// ## Flaws
+
+pub type Radius = Int where 1 <= it <= 500
+
+pub data Knot { center: Point, radius: Radius }
+pub data Crack { from: Point, to: Point }
+
+// A flaw is taken to go through the whole thickness.
+pub type Flaw = knot(Knot) | crack(Crack)
+pub Flaw is Json { tag = :member("kind") }
+
+pub fn Flaw.is_on(self, wood: Wood) -> Bool {
+  match self {
+    :knot(knot) => wood.has(knot.center)
+    :crack(crack) => wood.has(crack.from) and wood.has(crack.to)
+  }
 }
