@@ -59,3 +59,8 @@ pub type Flaws {}
 Flaws is tables.Shared { name = "flaw" }
 
 pub fn flaws() -> sql.Writable<Flaws, sql.Everyone> { Flaws.rows() }
+
+pub type Patterns {}
+Patterns is tables.Shared { name = "pattern" }
+
+pub fn patterns() -> sql.Writable<Patterns, sql.Everyone> { Patterns.rows() }

@@ -1,7 +1,10 @@
 // The tables.
+import sql
 import server/db
 import server/db_rules
 import server/idempotency_sql
+
+const stock_patterns: Sql = embed "stock_patterns.sql"
 
 pub type Migrations {}
 
@@ -56,5 +59,15 @@ pub Migrations is db.Schema {
       "(select count(*) from flaw where piece_id = piece.id) <= 100",
       message: "A piece can have at most 100 flaws.",
     ),
+    db.step(
+      "create_pattern",
+      """
+        create table pattern (
+          id bigserial primary key,
+          name text not null unique,
+          parts jsonb not null)
+        """,
+    ),
+    db.step("add_stock_patterns", stock_patterns),
   ]
 }

@@ -11,10 +11,12 @@ import server/http
 import ./access { Role }
 import ./accounts
 import ./database
+import ./patterns
 import ./pieces
 
 fn add_routes(edit router: http.Router<Text>) {
   accounts.add_routes(edit router)
+  patterns.add_routes(edit router)
   pieces.add_routes(edit router)
   router.health("/healthz", () => true)
 }

@@ -8,7 +8,7 @@ import server/scenarios {
   Reply, TestClient, anonymous, as_user, becomes_true, day, kill, start, wait,
 }
 import server/test_db
-import ./samples { at, crack, date, knot, spruce }
+import ./samples { at, box_fiddle, crack, date, knot, spruce }
 import ./wood { Flaw, Wood }
 
 with scenarios
@@ -158,5 +158,33 @@ test "when two flaws race for a piece's last place, one is refused" {
     statuses =
       tasks.map_index(2, _ => maker().post("/pieces/{id}/flaws", json.encode(flaw)).status())
     expect statuses.sorted() == [201, 409]
+  })
+}
+
+// ## Patterns
+
+test "a new workshop has a violin, a viola and a cello" {
+  with_server(() => {
+    for i, name in ["violin", "viola", "cello"] {
+      id = maker().get("/patterns").int_at("items.{i}.id")
+      expect maker().get("/patterns/{id}").text_at("name") == name
+    }
+  })
+}
+
+test "only a maker adds and removes patterns, and a top has two halves" {
+  with_server(() => {
+    (ann, parts) = (add_apprentice("ann"), json.encode(box_fiddle()))
+    body = json.object().put("name", "box").put("parts", box_fiddle()).finish()
+    expect ann.post("/patterns", body).status() == 403
+    expect maker().post("/patterns", body.replace(`"count":2`, `"count":1`)).status() == 400
+    expect maker().post("/patterns", body.replace(`"x":260`, `"x":-1`)).status() == 400
+
+    id = maker().post("/patterns", body).int_at("id")
+    expect maker().post("/patterns", body).status() == 409
+    expect ann.get("/patterns/{id}").json_at("parts") == parts
+    expect ann.delete("/patterns/{id}").status() == 403
+    expect maker().delete("/patterns/{id}").status() == 204
+    expect ann.get("/patterns/{id}").status() == 404
   })
 }

@@ -1,7 +1,8 @@
-// Wood for tests to start from.
+// Wood and patterns for tests to start from.
 import time { Date }
 import ./geometry { Coordinate, Point }
-import ./wood { Crack, Flaw, Grain, Knot, Radius, Wood }
+import ./pattern { Count, Part, Pattern }
+import ./wood { Crack, Flaw, Grain, Knot, Length, Radius, Thickness, Width, Wood }
 
 pub fn date(text: Str) -> Date { Date.parse(text) else panic("not a date") }
 
@@ -22,3 +23,16 @@ pub fn spruce() -> Wood {
 pub fn at(x: Coordinate, y: Coordinate) -> Point { Point { x, y } }
 pub fn knot(center: Point, radius: Radius) -> Flaw { :knot(Knot { center, radius }) }
 pub fn crack(from: Point, to: Point) -> Flaw { :crack(Crack { from, to }) }
+
+pub fn block(length: Length, width: Width, thickness: Thickness, count: Count = 1) -> Part {
+  Part { outline: [at(0, 0), at(length, 0), at(length, width), at(0, width)], thickness, count }
+}
+
+pub fn box_fiddle() -> Pattern {
+  Pattern {
+    top: block(360, 110, 17, 2),
+    back: block(380, 110, 17, 2),
+    sides: block(400, 36, 2, 3),
+    neck: block(260, 56, 44),
+  }
+}

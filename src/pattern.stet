@@ -1,0 +1,42 @@
+// An instrument's pattern, which says what has to be sawn for each of its parts.
+import json { Json }
+import ./geometry { Point, bounds_of }
+import ./wood { Species, Thickness }
+
+pub table PartName | species: Species {
+  top              | :spruce
+  back             | :maple
+  sides            | :maple
+  neck             | :maple
+}
+
+pub PartName is Json
+
+// A corner of a saw line. The grain has to run along x.
+pub type Corner = Point
+  where 0 <= it.x <= 3000 and 0 <= it.y <= 1000, "must have x from 0 to 3000, and y from 0 to 1000"
+
+pub type Outline = List<Corner> where 3 <= it.size <= 200, "must have 3 to 200 corners"
+pub type Count = Int where 1 <= it <= 12
+
+// `count` blanks of this shape are needed.
+pub data Part is Json { outline: Outline, thickness: Thickness, count: Count }
+
+pub type TopPart = Part where it.count == 2, "must have a count of 2, for its two halves"
+
+pub data Pattern is Json { top: TopPart, back: Part, sides: Part, neck: Part }
+
+pub fn Pattern.part(self, name: PartName) -> read Part {
+  match name {
+    :top => @top
+    :back => @back
+    :sides => @sides
+    :neck => @neck
+  }
+}
+
+// One instrument is bigger than another if this, the length of its top, is greater.
+pub fn Pattern.size(self) -> Int {
+  bounds = bounds_of(@top.outline)
+  bounds.right - bounds.left
+}
