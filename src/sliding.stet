@@ -1,0 +1,78 @@
+// Slides a shadow over the grid, until it's clear of some others.
+import ./grid { Shadow, Span, column_width, no_span }
+
+// How far a shadow has moved, in millimetres.
+pub data Shift { x: Int, y: Int }
+
+// Which clear place is taken: the one nearest the piece's end, or the one nearest its side.
+pub type Sweep = from_end | from_side
+
+pub spec fn misses(moving: Shadow, by_x: Int, by_y: Int, obstacle: Shadow) -> Bool {
+  every x: Int, y: Int {
+    not (obstacle.covers(x, y) and moving.covers(x - by_x, y - by_y))
+  }
+}
+
+// Returns the shifts across the piece at which `moving` meets the obstacle, once it has moved along
+// by `columns`. Neither shadow has gaps, so those shifts have none either.
+fn blocked_rows(moving: Shadow, columns: Int, obstacle: Shadow) -> Span {
+  claim every row: Int {
+    if not (result.low <= row <= result.high) {
+      misses(moving, columns * column_width, row, obstacle)
+    }
+  }
+
+  offset = obstacle.first_column - moving.first_column - columns
+  var blocked = no_span
+  for at in max(offset, 0)..min(offset + obstacle.spans.size, moving.spans.size) {
+    invariant every done in max(offset, 0)..at {
+      blocked.low <= obstacle.spans[done - offset].low - moving.spans[done].high
+        and obstacle.spans[done - offset].high - moving.spans[done].low <= blocked.high
+    }
+
+    (mine, theirs) = (moving.spans[at], obstacle.spans[at - offset])
+    blocked = blocked.hull(Span { low: theirs.low - mine.high, high: theirs.high - mine.low })
+  }
+
+  blocked
+}
+
+fn lowest_free_row(blocked: [Span], last_row: Int) -> Int? {
+  claim if result is some(row) {
+    0 <= row <= last_row and every span in blocked { not (span.low <= row <= span.high) }
+  }
+
+  var row = 0
+  while row <= last_row {
+    span = blocked.first_where(span => span.low <= row <= span.high) else return row
+    row = span.high + 1
+  }
+
+  none
+}
+
+// Returns a shift, of no more than `room`, after which `moving` is clear of every obstacle.
+pub fn slide(moving: Shadow, room: Shift, obstacles: [Shadow], sweep: Sweep) -> Shift? {
+  claim if result is some(shift) {
+    0 <= shift.x <= room.x
+      and 0 <= shift.y <= room.y
+      and every obstacle in obstacles { misses(moving, shift.x, shift.y, obstacle) }
+  }
+
+  var best: Shift? = none
+  for columns in 0..room.x.floor_div(column_width) + 1 {
+    invariant if best is some(shift) {
+      0 <= shift.x <= room.x
+        and 0 <= shift.y <= room.y
+        and every obstacle in obstacles { misses(moving, shift.x, shift.y, obstacle) }
+    }
+
+    blocked = obstacles.map(obstacle => blocked_rows(moving, columns, obstacle))
+    last_row = if best is some(shift) { shift.y - 1 } else { room.y }
+    row = lowest_free_row(blocked, last_row) else continue
+    best = Shift { x: columns * column_width, y: row }
+    if sweep == :from_end or row == 0 { break }
+  }
+
+  best
+}
