@@ -1,0 +1,252 @@
+// Lays a part's outline out on one piece, as many times as it takes to get the blanks.
+import json { Json }
+import ./geometry { Point, bounds_of, disc_reaches, edge_from, polygon_reaches }
+import ./grid { Shadow, disc_shadow, polygon_shadow }
+import ./pattern { Count, Part }
+import ./sliding { Shift, Sweep, misses, slide }
+import ./turning { Pose, is_turned, turn }
+import ./wood { Flaw, Wood }
+
+const clearance = 3  // between an outline and a flaw
+const kerf = 2       // what the saw takes, between two outlines or two layers
+
+// `outline` is the saw line on the piece, and `origin` is where the pattern's (0, 0) lands. What's
+// sawn out is then sliced through its thickness into `layers` blanks.
+pub data Placement is Json { pose: Pose, origin: Point, outline: List<Point>, layers: Int }
+
+// ## The rules
+
+// The piece is a rectangle, so an outline is on it if its corners are.
+spec fn is_on(outline: [Point], wood: Wood) -> Bool {
+  every corner in outline { 0 <= corner.x <= wood.length and 0 <= corner.y <= wood.width }
+}
+
+pub spec fn stays_within(placement: Placement, wood: Wood, part: Part) -> Bool {
+  is_on(placement.outline, wood)
+    and placement.layers >= 1
+    and placement.layers * part.thickness + (placement.layers - 1) * kerf <= wood.thickness
+}
+
+pub spec fn follows_grain(placement: Placement, wood: Wood, part: Part) -> Bool {
+  Placement { pose, origin, outline, .. } = placement
+  outline.size == part.outline.size and every i in 0..outline.size {
+    is_turned(
+      part.outline[i],
+      wood.grain.angle,
+      pose,
+      outline[i].x - origin.x,
+      outline[i].y - origin.y,
+    )
+  }
+}
+
+pub spec fn spoils(flaw: Flaw, point: Point) -> Bool {
+  match flaw {
+    :knot(knot) => disc_reaches(knot.center, knot.radius + clearance, point)
+    :crack(crack) => polygon_reaches([crack.from, crack.to], clearance, point)
+  }
+}
+
+pub spec fn avoids(placement: Placement, flaw: Flaw) -> Bool {
+  every point: Point {
+    not (polygon_reaches(placement.outline, 0, point) and spoils(flaw, point))
+  }
+}
+
+pub spec fn are_apart(earlier: Placement, later: Placement) -> Bool {
+  every point: Point {
+    not (polygon_reaches(later.outline, 0, point) and polygon_reaches(earlier.outline, kerf, point))
+  }
+}
+
+pub spec fn are_sound(placements: [Placement], wood: Wood, flaws: [Flaw], part: Part) -> Bool {
+  (every placement in placements {
+    stays_within(placement, wood, part)
+      and follows_grain(placement, wood, part)
+      and every flaw in flaws { avoids(placement, flaw) }
+  })
+    and every j in 0..placements.size {
+      every i in 0..j { are_apart(placements[i], placements[j]) }
+    }
+}
+
+// ## The search
+
+// An outline that's been turned to the grain, and lies in the piece's corner. It can move by
+// `room`.
+data Stencil { pose: Pose, origin: Point, outline: List<Point>, room: Shift }
+
+spec fn Stencil.is_for(self, wood: Wood, part: Part) -> Bool {
+  @outline.size == part.outline.size and every i in 0..@outline.size {
+    0 <= @outline[i].x <= wood.length - @room.x
+      and 0 <= @outline[i].y <= wood.width - @room.y
+      and is_turned(
+        part.outline[i],
+        wood.grain.angle,
+        @pose,
+        @outline[i].x - @origin.x,
+        @outline[i].y - @origin.y,
+      )
+  }
+}
+
+// Returns none if the piece is too short or too narrow.
+fn stencil_on(wood: Wood, part: Part, pose: Pose) -> Stencil? {
+  claim if result is some(stencil) { stencil.is_for(wood, part) }
+
+  turned = part.outline.map(corner => turn(corner, wood.grain.angle, pose))
+  bounds = bounds_of(turned)
+  room = Shift {
+    x: wood.length - (bounds.right - bounds.left),
+    y: wood.width - (bounds.top - bounds.bottom),
+  }
+
+  if room.x < 0 or room.y < 0 { return none }
+
+  origin = Point { x: -bounds.left, y: -bounds.bottom }
+  Stencil { pose, origin, outline: shifted(turned, Shift { x: origin.x, y: origin.y }), room }
+}
+
+fn moved(point: Point, shift: Shift) -> Point {
+  Point { x: point.x + shift.x, y: point.y + shift.y }
+}
+
+fn shifted(outline: [Point], shift: Shift) -> List<Point> {
+  outline.map(corner => moved(corner, shift))
+}
+
+fn flaw_shadow(flaw: Flaw) -> Shadow {
+  claim every point: Point {
+    if spoils(flaw, point) { result.covers(point.x, point.y) }
+  }
+
+  match flaw {
+    :knot(knot) => disc_shadow(knot.center, knot.radius + clearance)
+    :crack(crack) => polygon_shadow([crack.from, crack.to], clearance)
+  }
+}
+
+spec fn is_clear_of(outline: [Point], obstacle: Shadow) -> Bool {
+  every point: Point {
+    not (polygon_reaches(outline, 0, point) and obstacle.covers(point.x, point.y))
+  }
+}
+
+fn Stencil.place(self, obstacles: [Shadow], sweep: Sweep, layers: Int) -> Placement? {
+  claim if result is some(placement) {
+    placement.layers == layers
+      and every obstacle in obstacles { is_clear_of(placement.outline, obstacle) }
+  }
+
+  claim every wood: Wood, part: Part {
+    if @is_for(wood, part) and result is some(placement) {
+      is_on(placement.outline, wood) and follows_grain(placement, wood, part)
+    }
+  }
+
+  shadow = polygon_shadow(@outline, 0)
+  shift = try slide(shadow, @room, obstacles, sweep)
+  outline = shifted(@outline, shift)
+  prove every point: Point {
+    if polygon_reaches(outline, 0, point) { shadow.covers(point.x - shift.x, point.y - shift.y) }
+  } by {
+    shadow_moves_too(@outline, outline, shift, shadow, point)
+  }
+
+  Placement { pose: @pose, origin: moved(@origin, shift), outline, layers }
+}
+
+proof fn shadow_moves_too(
+  before: [Point],
+  after: [Point],
+  shift: Shift,
+  shadow: Shadow,
+  point: Point,
+) {
+  require before.size == after.size, before.size <= 1 << 48
+  require every i in 0..before.size {
+    after[i].x == before[i].x + shift.x and after[i].y == before[i].y + shift.y
+  }
+
+  require every inner: Point {
+    if polygon_reaches(before, 0, inner) { shadow.covers(inner.x, inner.y) }
+  }
+
+  require polygon_reaches(after, 0, point)
+  claim shadow.covers(point.x - shift.x, point.y - shift.y)
+
+  back = Point { x: point.x - shift.x, y: point.y - shift.y }
+  prove every i in 0..before.size {
+    edge_from(before, i).passes_under(back, 0) == edge_from(after, i).passes_under(point, 0)
+      and edge_from(before, i).passes_over(back, 0) == edge_from(after, i).passes_over(point, 0)
+  }
+
+  prove polygon_reaches(before, 0, back)
+}
+
+fn most_layers(wood: Wood, part: Part) -> Int { (wood.thickness + kerf) / (part.thickness + kerf) }
+
+// Each outline takes the first clear place, and gives as many layers as are still wanted.
+fn pack(
+  wood: Wood,
+  flaws: [Flaw],
+  part: Part,
+  count: Count,
+  stencil: Stencil,
+  sweep: Sweep,
+) -> List<Placement>? {
+  proved require stencil.is_for(wood, part), most_layers(wood, part) >= 1
+  claim if result is some(placements) { are_sound(placements, wood, flaws, part) }
+  claim if result is some(placements) { placements.sum(placement => placement.layers) == count }
+
+  var obstacles = flaws.map(flaw => flaw_shadow(flaw))
+  var placements = List<Placement>(), wanted: Int = count
+  while wanted > 0 {
+    invariant wanted >= 0 and placements.sum(placement => placement.layers) + wanted == count
+    invariant are_sound(placements, wood, flaws, part)
+    invariant obstacles.size == flaws.size + placements.size
+    invariant every i in 0..flaws.size {
+      every point: Point {
+        if spoils(flaws[i], point) { obstacles[i].covers(point.x, point.y) }
+      }
+    }
+
+    invariant every i in 0..placements.size {
+      every point: Point {
+        if polygon_reaches(placements[i].outline, kerf, point) {
+          obstacles[flaws.size + i].covers(point.x, point.y)
+        }
+      }
+    }
+
+    placement = try stencil.place(obstacles, sweep, min(wanted, most_layers(wood, part)))
+    prove stays_within(placement, wood, part)
+    prove every i in 0..flaws.size { avoids(placement, flaws[i]) }
+    prove every i in 0..placements.size { are_apart(placements[i], placement) }
+    wanted -= placement.layers
+    obstacles.push(polygon_shadow(placement.outline, kerf))
+    placements.push(placement)
+  }
+
+  placements
+}
+
+// Returns where to saw `count` blanks of the part, or none if no way was found.
+pub fn lay_out(wood: Wood, flaws: [Flaw], part: Part, count: Count) -> List<Placement>? {
+  claim if result is some(placements) { are_sound(placements, wood, flaws, part) }
+  claim if result is some(placements) { placements.sum(placement => placement.layers) == count }
+
+  if most_layers(wood, part) == 0 { return none }
+
+  for pose in Pose.all {
+    stencil = stencil_on(wood, part, pose) else continue
+    for sweep in Sweep.all {
+      if pack(wood, flaws, part, count, stencil, sweep) is some(placements) { return placements }
+
+      // Either sweep finds a single outline's place if it has one.
+      if count <= most_layers(wood, part) { break }
+    }
+  }
+
+  none
+}

@@ -1,0 +1,131 @@
+import random
+import ./pattern { Corner }
+import ./samples { at, block, crack, knot, spruce }
+import ./wood { Angle, Grain, Length, Thickness, Width }
+
+fn plank(length: Length, width: Width, thickness: Thickness = 10, angle: Angle = 0) -> Wood {
+  Wood { ..spruce(), length, width, thickness, grain: Grain { ..spruce().grain, angle } }
+}
+
+// Returns each placement's origin and layers.
+fn places(wood: Wood, flaws: [Flaw], part: Part) -> List<(Int, Int, Int)> {
+  (lay_out(wood, flaws, part, part.count) else []).map(
+    placement => (Int(placement.origin.x), Int(placement.origin.y), placement.layers)
+  )
+}
+
+test "an outline fits a piece of its own size, and none that's smaller" {
+  part = block(100, 40, 10)
+  expect places(plank(100, 40), [], part) == [(0, 0, 1)]
+  for wood in [plank(99, 40), plank(100, 39), plank(100, 40, 9)] {
+    expect places(wood, [], part) == []
+  }
+}
+
+test "an outline turns with the grain, even if it would fit unturned" {
+  part = block(100, 40, 10)
+  expect places(plank(100, 40, angle: 2), [], part) == []
+  expect places(plank(100, 40, angle: 90), [], part) == []
+  expect places(plank(40, 100, angle: 90), [], part) == [(40, 0, 1)]
+  expect lay_out(plank(110, 90, angle: 30), [], part, 1)?.first()?.outline
+    == [at(20, 0), at(107, 50), at(87, 85), at(0, 35)]
+}
+
+test "an outline keeps more than 3 mm from a flaw" {
+  part = block(100, 40, 10)
+  expect places(plank(100, 60), [knot(at(50, 10), 6)], part) == [(0, 20, 1)]
+  expect places(plank(100, 59), [knot(at(50, 10), 6)], part) == []
+  expect places(plank(135, 40), [crack(at(0, 20), at(30, 20))], part) == [(35, 0, 1)]
+  expect places(plank(134, 40), [crack(at(0, 20), at(30, 20))], part) == []
+}
+
+test "a knot can lie in the waste, whichever corner it's in" {
+  wedge = Part { outline: [at(0, 0), at(100, 0), at(0, 60)], thickness: 10, count: 1 }
+  for (center, pose) in [
+    (at(95, 55), Pose.as_drawn),
+    (at(95, 5), Pose.flipped),
+    (at(5, 55), Pose.end_for_end),
+    (at(5, 5), Pose.rotated),
+  ] {
+    expect lay_out(plank(100, 60), [knot(center, 4)], wedge, 1)?.first()?.pose == pose
+  }
+}
+
+test "blanks are sliced from one outline where the wood is thick enough, allowing for the saw" {
+  part = block(100, 40, 10, 3)
+  expect places(plank(100, 40, 34), [], part) == [(0, 0, 3)]
+  expect places(plank(100, 40, 33), [], part) == []
+  expect places(plank(100, 83, 33), [], part) == [(0, 0, 2), (0, 43, 1)]
+  expect places(plank(100, 82, 33), [], part) == []
+  expect places(plank(310, 40), [], part) == [(0, 0, 1), (105, 0, 1), (210, 0, 1)]
+}
+
+test "two outlines go side by side beyond a knot that would leave room for only one" {
+  expect places(plank(130, 83), [knot(at(5, 10), 5)], block(100, 40, 10, 2))
+    == [(15, 0, 1), (0, 43, 1)]
+}
+
+// ## Against plain geometry, in floats
+
+fn distance(point: Point, a: Point, b: Point) -> F64 {
+  (x, y, run, rise) = (F64(point.x - a.x), F64(point.y - a.y), F64(b.x - a.x), F64(b.y - a.y))
+  t = if a == b {
+    0.0
+  } else {
+    ((x * run + y * rise) / (run * run + rise * rise)).clamp(0.0, 1.0)
+  }
+
+  ((x - t * run).powi(2) + (y - t * rise).powi(2)).sqrt()
+}
+
+fn side(a: Point, b: Point, point: Point) -> Int {
+  ((b.x - a.x) * (point.y - a.y) - (b.y - a.y) * (point.x - a.x)).sign()
+}
+
+// Returns how far the line from `a` to `b` is from the polygon, which is 0 if it enters it.
+fn gap(outline: [Point], a: Point, b: Point) -> F64 {
+  var least = F64.infinity(), is_inside = false
+  for i, c in outline {
+    d = outline[(i + 1) % outline.size]
+    if side(a, b, c) * side(a, b, d) < 0 and side(c, d, a) * side(c, d, b) < 0 { return 0.0 }
+    if (c.y > a.y) != (d.y > a.y) and (side(c, d, a) > 0) == (d.y > c.y) {
+      is_inside = not is_inside
+    }
+
+    for each_gap in [distance(a, c, d), distance(b, c, d), distance(c, a, b), distance(d, a, b)] {
+      least = min(least, each_gap)
+    }
+  }
+
+  if is_inside { 0.0 } else { least }
+}
+
+// The claims speak of whole millimetres, and this measures between them too.
+test "outlines keep their distance from flaws and from each other" {
+  var rng = random.new(1715), placed = 0
+  for _ in 0..1500 {
+    wood = plank(150, 100, 10, rng.below(181) - 90)
+    spots = List.filled_by(8, _ => at(rng.below(151), rng.below(101)))
+    outline: List<Corner> = List.filled_by(3 + rng.below(4), _ => at(rng.below(70), rng.below(40)))
+    flaws = [
+      knot(spots[0], 1),
+      knot(spots[1], 9),
+      crack(spots[2], spots[3]),
+      crack(spots[4], spots[5]),
+    ]
+    [first, second] =
+      lay_out(wood, flaws, Part { outline, thickness: 10, count: 2 }, 2) else continue
+    placed += 1
+    for found in [first.outline, second.outline] {
+      expect gap(found, spots[0], spots[0]) >= 1.0 + 3.0
+        and gap(found, spots[1], spots[1]) >= 9.0 + 3.0
+      expect gap(found, spots[2], spots[3]) >= 3.0 and gap(found, spots[4], spots[5]) >= 3.0
+    }
+
+    for i, corner in second.outline {
+      expect gap(first.outline, corner, second.outline[(i + 1) % outline.size]) >= 2.0
+    }
+  }
+
+  expect placed > 500
+}
