@@ -51,6 +51,13 @@ pub fn Wood.is_seasoned(self, today: Date) -> Bool {
 
 pub fn Wood.has(self, point: Point) -> Bool { 0 <= point.x <= @length and 0 <= point.y <= @width }
 
+pub fn Wood.volume(self) -> Int { @length * @width * @thickness }
+
+// Two billets of different trees may have been given the same label.
+pub fn Wood.was_split_with(self, other: Wood) -> Bool {
+  @split is not none and @split == other.split and @tree == other.tree
+}
+
 // ## Flaws
 
 pub type Radius = Int where 1 <= it <= 500
@@ -68,3 +75,7 @@ pub fn Flaw.is_on(self, wood: Wood) -> Bool {
     :crack(crack) => wood.has(crack.from) and wood.has(crack.to)
   }
 }
+
+// ## Pieces
+
+pub data Piece { id: Int, wood: Wood, flaws: List<Flaw> = [], is_reserved: Bool = false }

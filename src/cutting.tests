@@ -1,0 +1,31 @@
+import ./samples { at, box_fiddle, knot, spruce }
+import ./wood { Label, Wood }
+
+// It's too thin to give both halves of a top.
+fn half(id: Int, split: Label?, tree: Label = "Paneveggio 7") -> Piece {
+  Piece { id, wood: Wood { ..spruce(), thickness: 20, split, tree } }
+}
+
+fn makes(name: PartName, pieces: [Piece]) -> Bool {
+  cut_part(pieces, box_fiddle(), name) is not none
+}
+
+test "a top comes from one piece, or from two that were split apart" {
+  expect makes(:top, [Piece { id: 1, wood: spruce() }])
+  expect makes(:top, [half(1, "a"), half(2, "a")])
+}
+
+test "a top doesn't come from any other pair" {
+  expect not makes(:top, [half(1, "a"), half(2, "b")])
+  expect not makes(:top, [half(1, none), half(2, none)])
+  expect not makes(:top, [half(1, "a"), half(2, "a", "Paneveggio 8")])
+  expect not makes(:top, [half(1, "a"), half(1, "a")])
+  expect not makes(:top, [half(1, "a"), Piece { ..half(2, "a"), flaws: [knot(at(200, 60), 2)] }])
+}
+
+test "a part needs enough wood, of its own species" {
+  expect not makes(:top, []) and not makes(:top, [half(1, "a")])
+  maple = Piece { id: 1, wood: Wood { ..spruce(), species: :maple } }
+  expect makes(:back, [maple]) and not makes(:top, [maple])
+  expect not makes(:back, [Piece { id: 1, wood: spruce() }])
+}
