@@ -18,10 +18,13 @@ pub type Thickness = Int where 1 <= it <= 500
 
 // Degrees from the piece's length (x) toward its width (y).
 pub type Angle = Int where -90 <= it <= 90
-pub type LinesPerCm = Int where 1 <= it <= 40
+
+pub const max_lines_per_cm = 40
+pub type LinesPerCm = Int where 1 <= it <= max_lines_per_cm
 
 // How strong the figure is, from 0 for plain wood.
-pub type Flame = Int where 0 <= it <= 5
+pub type Flame = Int where 0 <= it <= max_flame
+pub const max_flame = 5
 
 pub data Grain is Json, Row { angle: Angle, lines_per_cm: LinesPerCm, flame: Flame }
 
