@@ -36,3 +36,17 @@ pub fn box_fiddle() -> Pattern {
     neck: block(260, 56, 44),
   }
 }
+
+pub fn box_bass() -> Pattern {
+  Pattern {
+    top: block(770, 230, 30, 2),
+    back: block(800, 230, 30, 2),
+    sides: block(830, 130, 3, 3),
+    neck: block(490, 165, 70),
+  }
+}
+
+pub fn maple(length: Length, width: Width, thickness: Thickness) -> Wood {
+  grain = Grain { angle: 0, lines_per_cm: 5, flame: 3 }
+  Wood { ..spruce(), species: :maple, tree: "Bosnia 2", length, width, thickness, grain }
+}
