@@ -13,11 +13,13 @@ import ./accounts
 import ./database
 import ./patterns
 import ./pieces
+import ./proposals
 
 fn add_routes(edit router: http.Router<Text>) {
   accounts.add_routes(edit router)
   patterns.add_routes(edit router)
   pieces.add_routes(edit router)
+  proposals.add_routes(edit router)
   router.health("/healthz", () => true)
 }
 

@@ -8,7 +8,7 @@ import server/scenarios {
   Reply, TestClient, anonymous, as_user, becomes_true, day, kill, start, wait,
 }
 import server/test_db
-import ./samples { at, box_fiddle, crack, date, knot, spruce }
+import ./samples { at, box_fiddle, crack, date, knot, maple, spruce }
 import ./wood { Flaw, Wood }
 
 with scenarios
@@ -186,5 +186,70 @@ test "only a maker adds and removes patterns, and a top has two halves" {
     expect ann.delete("/patterns/{id}").status() == 403
     expect maker().delete("/patterns/{id}").status() == 204
     expect ann.get("/patterns/{id}").status() == 404
+  })
+}
+
+// ## Proposals
+
+const violin = 1
+const cello = 3
+
+// Records just enough for a violin, and returns the ids for its top, back, sides and neck.
+fn stock_up() -> List<Int> {
+  [spruce(), maple(390, 120, 40), maple(420, 40, 12), maple(270, 60, 50)].map(wood => record(wood))
+}
+
+fn proposals(pattern: Int = violin) -> Reply { maker().get("/patterns/{pattern}/proposals") }
+
+test "a violin is proposed from the wood that's recorded, and a cello isn't" {
+  with_server(() => {
+    ids = stock_up()
+    reply = add_apprentice("ann").get("/patterns/{violin}/proposals")
+    expect reply.int_at("sets.size") == 1 and reply.json_at("lacking") == "[]"
+    for i, part in ["top", "back", "sides", "neck"] {
+      expect reply.int_at("sets.0.{part}.0.piece_id") == ids[i]
+    }
+
+    expect reply.json_at("sets.0.sides.0.placements")
+      == `[{"pose":"as_drawn","origin":{"x":0,"y":0},"outline":`
+        + `[{"x":0,"y":0},{"x":0,"y":36},{"x":400,"y":36},{"x":400,"y":0}],"layers":3}]`
+    expect not reply.contains("could_serve")
+    expect proposals(cello).body == `{"sets":[],"lacking":["top","back","sides","neck"]}`
+    expect proposals(99).status() == 404
+    expect maker().get("/patterns/{violin}/proposals?limit=0").status() == 400
+  })
+}
+
+test "a new flaw moves a placement, or withdraws the piece" {
+  with_server(() => {
+    top = stock_up()[0]
+    _ = maker().post("/pieces/{top}/flaws", json.encode(crack(at(0, 30), at(30, 30))))
+    expect proposals().json_at("sets.0.top.0.placements.0.origin") == `{"x":35,"y":0}`
+    _ = maker().post("/pieces/{top}/flaws", json.encode(knot(at(200, 40), 2)))
+    expect proposals().text_at("sets.0.top.0.placements.0.pose") == "flipped"  // It's in the waist.
+    _ = maker().post("/pieces/{top}/flaws", json.encode(knot(at(200, 62), 2)))
+    expect proposals().body == `{"sets":[],"lacking":["top"]}`
+  })
+}
+
+test "wood is offered from the day that it's seasoned" {
+  with_server(() => {
+    top = stock_up()[0]
+    _ = maker().put("/pieces/{top}", json.encode(Wood { ..spruce(), cut_on: date("2022-03-02") }))
+    expect proposals().int_at("sets.size") == 0
+    wait(day)
+    expect proposals().int_at("sets.size") == 1
+  })
+}
+
+test "a cello's spruce is offered last, and says what it could serve" {
+  with_server(() => {
+    large = record(Wood { ..spruce(), length: 800, width: 240 })
+    for _ in 0..2 { _ = stock_up() }
+    _ = maker().delete("/pieces/{large + 1}")
+    reply = proposals()
+    expect reply.int_at("sets.0.top.0.piece_id") != large
+    expect reply.int_at("sets.1.top.0.piece_id") == large
+    expect reply.json_at("sets.1.top.0.could_serve") == `{"pattern":"cello","part":"top"}`
   })
 }

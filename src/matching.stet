@@ -34,7 +34,9 @@ pub fn Source.overlaps(self, other: Source) -> Bool {
 
 pub data Maple { back: Source, sides: Source, neck: Source }
 
-pub fn Maple.has(self, index: Size) -> Bool { @back.has(index) or @sides.has(index) or @neck.has(index) }
+pub fn Maple.has(self, index: Size) -> Bool {
+  @back.has(index) or @sides.has(index) or @neck.has(index)
+}
 
 fn Maple.cost(self) -> Cost { @back.cost.plus(@sides.cost).plus(@neck.cost) }
 

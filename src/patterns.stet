@@ -30,6 +30,10 @@ pub fn find(edit tx: Tx, id: Int) -> NamedPattern {
   error.found(tx.find<PatternRow>(access.patterns(), id)).named()
 }
 
+pub fn all(edit tx: Tx) -> List<NamedPattern> {
+  tx.all<PatternRow>("select * from {access.patterns()} order by id").map(row => row.named())
+}
+
 data Heading is Json, Row { id: Int, name: Text }
 
 fn list_patterns(_: SignedIn<Text>, paging: owned.Wanted<100>) -> Page<Heading> {

@@ -10,7 +10,7 @@ import server/row
 import server/verbs { Verbs }
 import ./access
 import ./accounts { Added }
-import ./wood { Flaw, Label, Species, Wood }
+import ./wood { Flaw, Label, Piece, Species, Wood }
 
 pub fn add_routes(edit router: http.Router<Text>) {
   router.query("GET /pieces", list_pieces)
@@ -38,6 +38,19 @@ fn find_row(edit tx: Tx, id: Int) -> PieceRow {
 fn flaws_of(edit tx: Tx, ids: [Int]) -> Map<Int, List<FlawRow>> {
   tx.all<FlawRow>("select * from {access.flaws()} where piece_id = any({ids}) order by id")
     .group_by(flaw => flaw.piece_id)
+}
+
+fn with_flaws(edit tx: Tx, rows: [PieceRow]) -> List<Piece> {
+  flaws = flaws_of(edit tx, rows.map(piece => piece.id))
+  rows.map(piece => Piece {
+    id: piece.id,
+    wood: piece.wood,
+    flaws: (flaws.get(piece.id) else []).map(flaw => flaw.shape.value),
+  })
+}
+
+pub fn attic(edit tx: Tx) -> List<Piece> {
+  with_flaws(edit tx, tx.all<PieceRow>("select * from {access.pieces()} order by id"))
 }
 
 fn views(edit tx: Tx, rows: [PieceRow]) -> List<PieceView> {

@@ -1,4 +1,3 @@
-import ./geometry { Point }
 import ./grid { disc_shadow, polygon_shadow }
 import ./samples { at }
 
