@@ -64,3 +64,13 @@ pub type Patterns {}
 Patterns is tables.Shared { name = "pattern" }
 
 pub fn patterns() -> sql.Writable<Patterns, sql.Everyone> { Patterns.rows() }
+
+pub type Reservations {}
+Reservations is tables.Shared { name = "reservation" }
+
+pub fn reservations() -> sql.Writable<Reservations, sql.Everyone> { Reservations.rows() }
+
+pub type ReservedPieces {}
+ReservedPieces is tables.Shared { name = "reserved_piece" }
+
+pub fn reserved_pieces() -> sql.Writable<ReservedPieces, sql.Everyone> { ReservedPieces.rows() }

@@ -69,5 +69,20 @@ pub Migrations is db.Schema {
         """,
     ),
     db.step("add_stock_patterns", stock_patterns),
+    db.step(
+      "create_reservation",
+      """
+        create table reservation (
+          id bigserial primary key,
+          name text not null,
+          pattern_id bigint not null references pattern);
+        create index reservation_by_pattern on reservation (pattern_id);
+        create table reserved_piece (
+          piece_id bigint primary key references piece,
+          reservation_id bigint not null references reservation on delete cascade,
+          part text not null);
+        create index reserved_piece_by_reservation on reserved_piece (reservation_id)
+        """,
+    ),
   ]
 }

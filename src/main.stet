@@ -14,12 +14,14 @@ import ./database
 import ./patterns
 import ./pieces
 import ./proposals
+import ./reservations
 
 fn add_routes(edit router: http.Router<Text>) {
   accounts.add_routes(edit router)
   patterns.add_routes(edit router)
   pieces.add_routes(edit router)
   proposals.add_routes(edit router)
+  reservations.add_routes(edit router)
   router.health("/healthz", () => true)
 }
 

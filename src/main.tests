@@ -253,3 +253,99 @@ test "a cello's spruce is offered last, and says what it could serve" {
     expect reply.json_at("sets.1.top.0.could_serve") == `{"pattern":"cello","part":"top"}`
   })
 }
+
+// ## Reservations
+
+// `maples` has the pieces for the back, the sides and the neck.
+fn reserve(top: [Int], maples: [Int], client: TestClient = maker()) -> Reply {
+  client.post(
+    "/reservations",
+    json.object()
+      .put("name", "Opus 12")
+      .put("pattern_id", violin)
+      .put("top", top)
+      .put("back", maples[0..1])
+      .put("sides", maples[1..2])
+      .put("neck", maples[2..3])
+      .finish(),
+  )
+}
+
+test "reserved wood isn't offered, reserved again or removed until a maker releases it" {
+  with_server(() => {
+    (ann, ids) = (add_apprentice("ann"), stock_up())
+    expect reserve(ids[..1], ids[1..], ann).status() == 403
+    id = reserve(ids[..1], ids[1..]).int_at("id")
+    expect proposals().body == `{"sets":[],"lacking":["top","back","sides","neck"]}`
+    expect ann.get("/pieces/{ids[2]}").int_at("reservation_id") == id
+    expect ann.get("/reservations").text_at("items.0.name") == "Opus 12"
+    expect reserve([record(spruce())], ids[1..]).contains("piece {ids[1]} is reserved")
+    expect maker().delete("/pieces/{ids[0]}").status() == 409
+    expect maker().delete("/patterns/{violin}").status() == 409
+
+    expect ann.delete("/reservations/{id}").status() == 403
+    expect maker().delete("/reservations/{id}").status() == 204
+    expect proposals().int_at("sets.size") == 1
+    expect ann.get("/reservations/{id}").status() == 404
+  })
+}
+
+test "a set that breaks a rule is refused whole" {
+  with_server(() => {
+    ids = stock_up()
+    half = Wood { ..spruce(), thickness: 20, split: "a" }
+    halves = [half, half, Wood { ..half, split: "b" }].map(wood => record(wood))
+    green = record(Wood { ..spruce(), cut_on: date("2026-01-01") })
+    flawed = record(spruce(), [knot(at(200, 62), 2)])
+    for (top, code) in [
+      (halves[1..], "unfit"),
+      ([green][..], "unseasoned"),
+      ([flawed][..], "unfit"),
+    ] {
+      reply = reserve(top, ids[1..])
+      expect reply.status() == 409 and reply.contains(code)
+    }
+
+    expect reserve([99], ids[1..]).status() == 404
+    expect reserve(ids[..1], [ids[1], ids[3], ids[3]]).status() == 400
+    expect maker().get("/reservations").int_at("items.size") == 0
+    expect reserve(halves[..2], ids[1..]).status() == 201
+  })
+}
+
+test "a reservation's placements heed a flaw that's found later" {
+  with_server(() => {
+    ids = stock_up()
+    path = "/reservations/{reserve(ids[..1], ids[1..]).int_at("id")}"
+    _ = maker().post("/pieces/{ids[0]}/flaws", json.encode(crack(at(0, 30), at(30, 30))))
+    expect maker().get(path).int_at("parts.0.pieces.0.placements.0.origin.x") == 35
+
+    _ = maker().post("/pieces/{ids[0]}/flaws", json.encode(knot(at(200, 62), 2)))
+    reply = maker().get(path)
+    expect reply.json_at("parts.0.fits") == "false" and reply.json_at("parts.1.fits") == "true"
+    expect reply.json_at("parts.0.pieces.0.placements") == "[]"
+  })
+}
+
+test "when two sets that share a piece are reserved at once, only one gets any wood" {
+  with_server(() => {
+    sets = [stock_up(), stock_up()]
+    statuses = simulate(
+      only: [],
+      () => tasks.map_index(2, i => reserve(sets[0][..1], sets[i][1..]).status()),
+    )
+    expect statuses.sorted() == [201, 409]
+    expect test_db.rows("select piece_id from reserved_piece").size == 4
+  })
+}
+
+test "a reservation is all or nothing whatever fails, and a retry doesn't repeat it" {
+  set_time_limit(120s)
+  with_server(() => {
+    (client, ids) = (maker().with_header("idempotency-key", "k"), stock_up())
+    _ = simulate(() => reserve(ids[..1], ids[1..], client))
+    expect test_db.rows("select piece_id from reserved_piece").size is 0 | 4
+    expect becomes_true(5m, () => reserve(ids[..1], ids[1..], client).end is :status(201))
+    expect maker().get("/reservations").int_at("items.size") == 1
+  })
+}

@@ -1,5 +1,6 @@
 // An instrument's pattern, which says what has to be sawn for each of its parts.
 import json { Json }
+import sql { Row }
 import ./geometry { Point, bounds_of }
 import ./wood { Species, Thickness }
 
@@ -11,6 +12,7 @@ pub table PartName | species: Species {
 }
 
 pub PartName is Json
+pub PartName is Row
 
 // A corner of a saw line. The grain has to run along x.
 pub type Corner = Point

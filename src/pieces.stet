@@ -26,7 +26,14 @@ data PieceRow is Row { id: Int, wood: Wood }
 data FlawRow is Row { id: Int, piece_id: Int, shape: json.AsText<Flaw> }
 
 data FlawView is Json { id: Int, flaw: Flaw }
-data PieceView is Json { id: Int, wood: Wood, flaws: List<FlawView>, is_seasoned: Bool }
+
+data PieceView is Json {
+  id: Int,
+  wood: Wood,
+  flaws: List<FlawView>,
+  is_seasoned: Bool,
+  reservation_id: Int?,
+}
 
 pub fn today() -> Date { time.date(Clock.now()) }
 
@@ -40,21 +47,38 @@ fn flaws_of(edit tx: Tx, ids: [Int]) -> Map<Int, List<FlawRow>> {
     .group_by(flaw => flaw.piece_id)
 }
 
-fn with_flaws(edit tx: Tx, rows: [PieceRow]) -> List<Piece> {
-  flaws = flaws_of(edit tx, rows.map(piece => piece.id))
+data Hold is Row { piece_id: Int, reservation_id: Int }
+
+// Returns the reservation of each of these pieces that has one, by the piece's id.
+fn reservations_of(edit tx: Tx, ids: [Int]) -> Map<Int, Int> {
+  holds = tx.all<Hold>("select * from {access.reserved_pieces()} where piece_id = any({ids})")
+  Map.of(holds, hold => (hold.piece_id, hold.reservation_id))
+}
+
+fn load(edit tx: Tx, rows: [PieceRow]) -> List<Piece> {
+  ids = rows.map(piece => piece.id)
+  (flaws, reservations) = (flaws_of(edit tx, ids), reservations_of(edit tx, ids))
   rows.map(piece => Piece {
     id: piece.id,
     wood: piece.wood,
     flaws: (flaws.get(piece.id) else []).map(flaw => flaw.shape.value),
+    is_reserved: reservations.has(piece.id),
   })
 }
 
 pub fn attic(edit tx: Tx) -> List<Piece> {
-  with_flaws(edit tx, tx.all<PieceRow>("select * from {access.pieces()} order by id"))
+  load(edit tx, tx.all<PieceRow>("select * from {access.pieces()} order by id"))
+}
+
+// Fails with 404 if any of them is missing.
+pub fn find_all(edit tx: Tx, ids: [Int]) -> List<Piece> {
+  rows = ids.sorted().map(id => find_row(edit tx, id))
+  load(edit tx, rows)
 }
 
 fn views(edit tx: Tx, rows: [PieceRow]) -> List<PieceView> {
-  flaws = flaws_of(edit tx, rows.map(piece => piece.id))
+  ids = rows.map(piece => piece.id)
+  (flaws, reservations) = (flaws_of(edit tx, ids), reservations_of(edit tx, ids))
   rows.map(piece => PieceView {
     id: piece.id,
     wood: piece.wood,
@@ -63,6 +87,7 @@ fn views(edit tx: Tx, rows: [PieceRow]) -> List<PieceView> {
       flaw: flaw.shape.value,
     }),
     is_seasoned: piece.wood.is_seasoned(today()),
+    reservation_id: reservations.get(piece.id),
   })
 }
 

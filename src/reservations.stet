@@ -1,0 +1,129 @@
+// The routes by which a maker sets wood aside for an instrument.
+import error
+import json { Json }
+import sql { Row }
+import server/db { Page, Tx }
+import server/http { Created, SignedIn, Staff }
+import server/owned
+import server/row
+import server/verbs { Verbs }
+import ./access
+import ./accounts { Added }
+import ./cutting { Cut, cut_part }
+import ./layout { Placement }
+import ./pattern { PartName, Pattern }
+import ./patterns
+import ./pieces
+import ./wood { Label, Piece, Wood }
+
+pub fn add_routes(edit router: http.Router<Text>) {
+  router.read("GET /reservations", list_reservations)
+  router.query("GET /reservations/:id", show_reservation)
+  router.change("POST /reservations", reserve)
+  router.change("DELETE /reservations/:id", release)
+}
+
+data Heading is Json, Row { id: Int, name: Text, pattern_id: Int }
+
+fn list_reservations(_: SignedIn<Text>, paging: owned.Wanted<100>) -> Page<Heading> {
+  db.page<Heading>(access.reservations(), "id", paging.page())
+}
+
+type PieceIds = List<Int> where 1 <= it.size <= 2, "must have one or two pieces"
+
+data NewReservation is Json {
+  name: Label,
+  pattern_id: Int,
+  top: PieceIds,
+  back: PieceIds,
+  sides: PieceIds,
+  neck: PieceIds,
+}
+
+fn NewReservation.ids(self, part: PartName) -> List<Int> {
+  match part {
+    :top => @top
+    :back => @back
+    :sides => @sides
+    :neck => @neck
+  }
+}
+
+data ReservedPiece is Row { piece_id: Int, reservation_id: Int, part: PartName }
+
+// A proposal may be out of date, so the wood is judged again as it's now recorded.
+fn reserve(_: Staff<Text>, edit tx: Tx, new: NewReservation) -> Created<Added> {
+  ids = PartName.all.flat_map(part => new.ids(part))
+  error.check(Set.of(ids).size == ids.size, "a piece is listed twice")
+
+  pattern = patterns.find(edit tx, new.pattern_id).parts
+  for part in PartName.all {
+    check_wood(pieces.find_all(edit tx, new.ids(part)), pattern, part)
+  }
+
+  added = row.required(tx.execute_one<Added>("""
+    insert into {access.reservations()} (name, pattern_id) values ({new.name}, {new.pattern_id})
+    returning id
+    """))
+  _ = tx.insert_all(
+    access.reserved_pieces(),
+    PartName.all.flat_map(part => {
+      new.ids(part).map(piece_id => ReservedPiece { piece_id, reservation_id: added.id, part })
+    }),
+  )
+
+  Created(added)
+}
+
+fn check_wood(chosen: [Piece], pattern: Pattern, part: PartName) {
+  for piece in chosen {
+    if piece.is_reserved {
+      fail error.conflict("piece {piece.id} is reserved", code: "reserved")
+    }
+
+    if not piece.wood.is_seasoned(pieces.today()) {
+      fail error.conflict("piece {piece.id} isn't seasoned", code: "unseasoned")
+    }
+  }
+
+  if cut_part(chosen, pattern, part) is none {
+    fail error.conflict("that wood can't give the {part}", code: "unfit")
+  }
+}
+
+data Held is Json { piece_id: Int, wood: Wood, placements: List<Placement> }
+data PartView is Json { part: PartName, fits: Bool, pieces: List<Held> }
+data ReservationView is Json { id: Int, name: Text, pattern_id: Int, parts: List<PartView> }
+
+// Placements aren't stored, so a flaw that's found later can't end up under one.
+fn show_reservation(_: SignedIn<Text>, edit tx: Tx, id: Int) -> ReservationView {
+  heading = error.found(tx.find<Heading>(access.reservations(), id))
+  pattern = patterns.find(edit tx, heading.pattern_id).parts
+  held =
+    tx.all<ReservedPiece>("select * from {access.reserved_pieces()} where reservation_id = {id}")
+  var parts = List<PartView>()
+  for part in PartName.all {
+    ids = held.filter(piece => piece.part == part).map(piece => piece.piece_id)
+    parts.push(part_view(pieces.find_all(edit tx, ids), pattern, part))
+  }
+
+  ReservationView { id, name: heading.name, pattern_id: heading.pattern_id, parts }
+}
+
+fn part_view(held: [Piece], pattern: Pattern, part: PartName) -> PartView {
+  found = cut_part(held, pattern, part)
+  cuts = found else held.map(piece => Cut { piece, placements: [] })
+  PartView {
+    part,
+    fits: found is not none,
+    pieces: cuts.map(cut => Held {
+      piece_id: cut.piece.id,
+      wood: cut.piece.wood,
+      placements: cut.placements,
+    }),
+  }
+}
+
+fn release(_: Staff<Text>, edit tx: Tx, id: Int) {
+  tx.must_change("delete from {access.reservations()} where id = {id}")
+}
