@@ -84,5 +84,16 @@ pub Migrations is db.Schema {
         create index reserved_piece_by_reservation on reserved_piece (reservation_id)
         """,
     ),
+    db.step("index_splits", "create index piece_by_split on piece (tree, split)"),
+    // A proposal tries every pair in a split.
+    db_rules.always(
+      "pieces_per_split",
+      "piece",
+      """
+        (select count(*) from piece sibling
+          where sibling.tree = piece.tree and sibling.split = piece.split) <= 8
+        """,
+      message: "At most 8 pieces can come from one split.",
+    ),
   ]
 }

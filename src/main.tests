@@ -3,6 +3,7 @@
 import json
 import keys { FakeKeys }
 import tasks
+import server/access_test { Customer }
 import server/db { Schema }
 import server/scenarios {
   Reply, TestClient, anonymous, as_user, becomes_true, day, kill, start, wait,
@@ -111,6 +112,16 @@ test "pieces are listed in pages, by species or by tree" {
       found = maker().get("/pieces?{query}")
       expect found.int_at("items.size") == 1 and found.int_at("items.0.id") == maple
     }
+  })
+}
+
+test "a split has at most eight pieces" {
+  with_server(() => {
+    leaf = Wood { ..spruce(), split: "a" }
+    for _ in 0..8 { _ = record(leaf) }
+    expect maker().post("/pieces", new_piece(leaf)).status() == 409
+    other = record(Wood { ..leaf, tree: "Paneveggio 8" })
+    expect maker().put("/pieces/{other}", json.encode(leaf)).status() == 409
   })
 }
 
@@ -348,4 +359,27 @@ test "a reservation is all or nothing whatever fails, and a retry doesn't repeat
     expect becomes_true(5m, () => reserve(ids[..1], ids[1..], client).end is :status(201))
     expect maker().get("/reservations").int_at("items.size") == 1
   })
+}
+
+// ## Access
+
+fn set_up_workshop(name: Str) -> Customer {
+  (apprentice, ids) = (add_apprentice(name), stock_up())
+  _ = reserve(ids[..1], ids[1..])
+  spare = stock_up()[0]
+  _ = apprentice.post("/pieces", new_piece(spruce()))
+  _ = apprentice.put("/pieces/{spare}", json.encode(spruce()))
+  _ = apprentice.post("/pieces/{spare}/flaws", json.encode(knot(at(1, 120), 1)))
+  Customer {
+    people: [maker(), apprentice],
+    refused: [
+      (apprentice, "POST PUT PATCH DELETE /* except /pieces /pieces/:id /pieces/:id/flaws"),
+    ],
+  }
+}
+
+// This finds each route by itself, so it covers those that are added later.
+test "no route lets a stranger in, and an apprentice only records wood" {
+  set_time_limit(5m)
+  access_test.run(with_server, set_up_workshop, [:shared("/*")])
 }
