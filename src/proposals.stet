@@ -1,5 +1,4 @@
 // The route that proposes sets of wood for a pattern.
-import arrays
 import error
 import json { Json }
 import time { Date }
@@ -8,7 +7,7 @@ import server/http { SignedIn }
 import server/verbs { Verbs }
 import ./cutting { Cut }
 import ./layout { Placement }
-import ./pattern { PartName }
+import ./pattern { PartName, Pattern }
 import ./patterns { NamedPattern }
 import ./pieces
 import ./proposing { propose }
@@ -56,26 +55,30 @@ fn proposal_view(
 ) -> ProposalView {
   shapes = known.map(named => named.parts)
   proposal = propose(chosen.parts, shapes, attic, today, limit)
-  uses = bigger_uses(chosen.parts, shapes)
-  sets = proposal.sets.map(set => {
-    [top, back, sides, neck] = arrays.map([set.top, set.back, set.sides, set.neck], cuts => {
-      cuts.map(cut => offer(cut, best_use(cut.piece, uses, shapes), known))
-    })
+  sparing = Sparing {
+    uses: bigger_uses(chosen.parts, shapes),
+    shapes,
+    names: known.map(named => named.name),
+  }
 
-    SetView { top, back, sides, neck }
+  sets = proposal.sets.map(set => SetView {
+    top: offers(set.top, sparing),
+    back: offers(set.back, sparing),
+    sides: offers(set.sides, sparing),
+    neck: offers(set.neck, sparing),
   })
 
   ProposalView { sets, lacking: proposal.lacking }
 }
 
-fn offer(cut: Cut, spared_for: Use?, known: [NamedPattern]) -> Offer {
-  Offer {
+data Sparing { uses: List<Use>, shapes: List<Pattern>, names: List<Text> }
+
+fn offers(cuts: [Cut], sparing: Sparing) -> List<Offer> {
+  cuts.map(cut => Offer {
     piece_id: cut.piece.id,
     wood: cut.piece.wood,
     placements: cut.placements,
-    could_serve: spared_for.map(use => BiggerUse {
-      pattern: known[use.pattern].name,
-      part: use.part,
-    }),
-  }
+    could_serve: best_use(cut.piece, sparing.uses, sparing.shapes)
+      .map(use => BiggerUse { pattern: sparing.names[use.pattern], part: use.part }),
+  })
 }
