@@ -15,7 +15,10 @@ import ./sparing { Use, best_use, bigger_uses }
 import ./wood { Piece, Wood }
 
 pub fn add_routes(edit router: http.Router<Text>) {
-  router.read("GET /patterns/:id/proposals", show_proposals)
+  // A large attic takes longer to search than a request is usually given.
+  router.with(http.Options { slow: :cut }, group => {
+    group.read("GET /patterns/:id/proposals", show_proposals)
+  })
 }
 
 type SetCount = Int where 1 <= it <= 10

@@ -18,9 +18,13 @@ import ./wood { Label, Piece, Wood }
 
 pub fn add_routes(edit router: http.Router<Text>) {
   router.read("GET /reservations", list_reservations)
-  router.query("GET /reservations/:id", show_reservation)
-  router.change("POST /reservations", reserve)
   router.change("DELETE /reservations/:id", release)
+
+  // These lay a set out, which can take seconds if its pieces are huge and full of cracks.
+  router.with(http.Options { cpu: 10s }, group => {
+    group.query("GET /reservations/:id", show_reservation)
+    group.change("POST /reservations", reserve)
+  })
 }
 
 data Heading is Json, Row { id: Int, name: Text, pattern_id: Int }

@@ -1,0 +1,108 @@
+#!/usr/bin/env python3
+"""Runs the built server on an attic of 20,000 pieces, and on the largest piece and pattern."""
+import json
+import math
+import os
+import subprocess
+import time
+import urllib.request
+from concurrent.futures import ThreadPoolExecutor
+
+TOKEN = "the maker's token for this script"
+PARTS = ["top", "back", "sides", "neck"]
+
+# Half of the pieces are in split pairs. One in ten is large, and some aren't seasoned.
+FILL_ATTIC = """
+select setseed(0.5);
+insert into piece
+  (shelf, species, tree, split, cut_on, length, width, thickness, angle, lines_per_cm, flame)
+select 'shelf ' || n / 50, (array['spruce', 'maple'])[1 + n / 100 % 2], 'tree ' || n / 100,
+  case when n % 4 < 2 then 'billet ' || n / 2 end, current_date - (n / 100 * 100),
+  (260 + random() * 260) * size, (50 + random() * 110) * size, (12 + random() * 48) * size,
+  random() * 6 - 3, 4 + random() * 10, random() * 5
+from generate_series(0, 19999) n, lateral (select 1 + (n % 10 = 0)::int as size) sizes;
+insert into flaw (piece_id, shape)
+select id, jsonb_build_object('kind', 'knot', 'radius', 4, 'center',
+  jsonb_build_object('x', (random() * length)::int, 'y', (random() * width)::int))
+from piece;
+insert into flaw (piece_id, shape)
+select id, jsonb_build_object('kind', 'crack',
+  'from', jsonb_build_object('x', 0, 'y', width / 2),
+  'to', jsonb_build_object('x', (random() * 60)::int, 'y', width / 2))
+from piece;
+"""
+
+
+def call(path, body=None):
+    request = urllib.request.Request(
+        os.environ["URL"] + path,
+        data=None if body is None else json.dumps(body).encode(),
+        headers={"authorization": "Bearer " + TOKEN, "content-type": "application/json"},
+    )
+    started = time.monotonic()
+    with urllib.request.urlopen(request, timeout=60) as reply:
+        content = reply.read()
+    print(f"{time.monotonic() - started:.2f} s  {path}")
+    return json.loads(content) if content.startswith(b"{") else None
+
+
+def wait_for_server():
+    for _ in range(300):
+        try:
+            return call("/healthz")
+        except OSError:
+            time.sleep(0.1)
+    raise SystemExit("the server didn't start")
+
+
+def piece_ids(wood_set):
+    return {part: [offer["piece_id"] for offer in wood_set[part]] for part in PARTS}
+
+
+def reserve_best(pattern_id, count):
+    path = f"/patterns/{pattern_id}/proposals?limit=10"
+    sets = call(path)["sets"]
+    assert len(sets) == count, len(sets)
+    chosen = piece_ids(sets[0])
+    added = call("/reservations", {"name": "next", "pattern_id": pattern_id, **chosen})
+    assert all(part["fits"] for part in call(f"/reservations/{added['id']}")["parts"])
+    offered = {id for found in call(path)["sets"] for ids in piece_ids(found).values() for id in ids}
+    assert offered.isdisjoint(id for ids in chosen.values() for id in ids)
+
+
+def try_largest_piece_and_pattern():
+    """Long cracks fill each plank but for a band at its far side, so every place gets tried."""
+    turns = [i * math.tau / 200 for i in range(200)]
+    oval = [{"x": round(700 + 700 * math.cos(t)), "y": round(30 + 30 * math.sin(t))} for t in turns]
+    parts = {part: {"outline": oval, "thickness": 500, "count": 12} for part in PARTS}
+    parts["top"]["count"] = 2
+    pattern_id = call("/patterns", {"name": "largest", "parts": parts})["id"]
+
+    cracks = [
+        {"kind": "crack", "from": {"x": 0, "y": i * 5}, "to": {"x": 3000, "y": i * 5 + 5}}
+        for i in range(100)
+    ]
+    for species in ["spruce", "maple", "maple", "maple"]:
+        wood = {
+            "shelf": "floor", "species": species, "tree": "giant", "cut_on": "1990-01-01",
+            "length": 3000, "width": 1000, "thickness": 500,
+            "grain": {"angle": 0, "lines_per_cm": 40, "flame": 5},
+        }
+        call("/pieces", {"wood": wood, "flaws": cracks})
+    reserve_best(pattern_id, 1)
+
+
+server = subprocess.Popen([os.environ["PROGRAM"]], env={**os.environ, "ADMIN_TOKEN": TOKEN})
+try:
+    wait_for_server()
+    psql = ["psql", "-q", "-v", "ON_ERROR_STOP=1", os.environ["DATABASE_URL"]]
+    subprocess.run(psql, input=FILL_ATTIC, text=True, check=True, stdout=subprocess.DEVNULL)
+    reserve_best(1, 10)
+    with ThreadPoolExecutor() as pool:
+        replies = list(pool.map(call, ["/patterns/1/proposals"] * 4))
+    assert all(reply == replies[0] for reply in replies)
+    assert len(call("/pieces?limit=100")["items"]) == 100
+    try_largest_piece_and_pattern()
+finally:
+    server.terminate()
+    server.wait()
