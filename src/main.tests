@@ -9,7 +9,8 @@ import server/scenarios {
   Reply, TestClient, anonymous, as_user, becomes_true, day, kill, start, wait,
 }
 import server/test_db
-import ./samples { at, box_fiddle, crack, date, knot, maple, spruce }
+import ./pattern { PartName, Pattern }
+import ./samples { at, block, box_fiddle, crack, date, knot, maple, spruce }
 import ./wood { Flaw, Wood }
 
 with scenarios
@@ -361,11 +362,41 @@ test "a reservation is all or nothing whatever fails, and a retry doesn't repeat
   })
 }
 
+// Adds a pattern whose parts all have two halves, and reserves a split pair for each.
+fn reserve_in_halves(name: Str) -> Reply {
+  part = block(100, 40, 10, 2)
+  parts = Pattern { top: part, back: part, sides: part, neck: part }
+  added = maker().post("/patterns", json.object().put("name", name).put("parts", parts).finish())
+  var body = json.object().put("name", name).put("pattern_id", added.int_at("id"))
+  for each_part in PartName.all {
+    half = Wood {
+      ..maple(100, 40, 10),
+      species: each_part.species,
+      split: "{name} {each_part.name}",
+    }
+
+    body = body.put(each_part.name, [record(half), record(half)])
+  }
+
+  maker().post("/reservations", body.finish())
+}
+
+test "any part that has two halves can be reserved as a split pair" {
+  with_server(() => {
+    reply = maker().get("/reservations/{reserve_in_halves("halves").int_at("id")}")
+    for i in 0..4 {
+      expect reply.json_at("parts.{i}.fits") == "true"
+      expect reply.int_at("parts.{i}.pieces.1.placements.0.layers") == 1
+    }
+  })
+}
+
 // ## Access
 
 fn set_up_workshop(name: Str) -> Customer {
   (apprentice, ids) = (add_apprentice(name), stock_up())
   _ = reserve(ids[..1], ids[1..])
+  _ = reserve_in_halves(name)
   spare = stock_up()[0]
   _ = apprentice.post("/pieces", new_piece(spruce()))
   _ = apprentice.put("/pieces/{spare}", json.encode(spruce()))
