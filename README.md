@@ -1,3 +1,65 @@
 # Wood for the Next Violin
 
-A violin workshop's HTTP service, on Postgres. It finds seasoned pieces of wood that are large enough for a pattern, clear of flaws and matched in appearance.
+A violin workshop's HTTP service, on Postgres. Apprentices record the wood in the attic. For a pattern, it slides each outline over a grid of each piece, and proposes sets for the top, back, sides and neck that are seasoned, clear of flaws and matched in appearance. It spares the pieces that a bigger instrument could use.
+
+## Running it
+Postgres 14 or later has to be installed. This serves http://127.0.0.1:8080 on a development database:
+
+    export ADMIN_TOKEN=$(openssl rand -hex 16)    # the first maker's token
+    stet run
+
+`stet release` builds it for use with the Postgres that DATABASE_URL names. HOST and PORT say where it listens.
+
+With the same ADMIN_TOKEN in another shell, record four pieces, ask for a violin, and reserve the set:
+
+    api() { p=$1; shift; curl -s "127.0.0.1:8080$p" -H "Authorization: Bearer $ADMIN_TOKEN" "$@"; echo; }
+
+    api /pieces --json '{
+      "wood": {"shelf": "A1", "species": "spruce", "tree": "Paneveggio 7", "cut_on": "1998-01-15",
+        "length": 450, "width": 135, "thickness": 40,
+        "grain": {"angle": 1, "lines_per_cm": 8, "flame": 0}},
+      "flaws": [{"kind": "knot", "center": {"x": 430, "y": 20}, "radius": 6},
+        {"kind": "crack", "from": {"x": 0, "y": 60}, "to": {"x": 35, "y": 62}}]}'
+    for width in 130 40 60; do api /pieces --json '{
+      "wood": {"shelf": "B2", "species": "maple", "tree": "Bosnia 2", "cut_on": "2004-12-03",
+        "length": 420, "width": '$width', "thickness": 45,
+        "grain": {"angle": 0, "lines_per_cm": 5, "flame": 4}}}'
+    done
+    api /patterns/1/proposals
+    api /reservations --json '{"name": "Opus 12", "pattern_id": 1,
+      "top": [1], "back": [2], "sides": [3], "neck": [4]}'
+    api /reservations/1
+
+## Routes
+Each needs a bearer token, apart from `GET /healthz`. Lists take `limit` and `after`, and a write that repeats an `idempotency-key` header is done once.
+
+| Route | Who | What |
+|-|-|-|
+| `POST /accounts`, `POST /accounts/:id/token` | maker | Adds `{name, role}`, an `apprentice` or a `maker`, and replaces their token |
+| `GET /pieces?species=&tree=`, `GET /pieces/:id` | anyone | Shows pieces, with their flaws, `is_seasoned` and any `reservation_id` |
+| `POST /pieces`, `PUT /pieces/:id` | anyone | Records `{wood, flaws}`, or corrects a piece's `wood` |
+| `POST /pieces/:id/flaws` | anyone | Records a knot or a crack |
+| `DELETE /pieces/:id`, `DELETE /pieces/:id/flaws/:flaw_id` | maker | Removes one |
+| `GET /patterns`, `GET /patterns/:id` | anyone | Shows patterns. A new database has a violin, a viola and a cello |
+| `POST /patterns`, `DELETE /patterns/:id` | maker | Adds `{name, parts}`, shaped as `GET` shows it, or removes one |
+| `GET /patterns/:id/proposals?limit=3` | anyone | Proposes up to 10 `sets`, best first. `lacking` names the parts that no wood will do for |
+| `POST /reservations`, `DELETE /reservations/:id` | maker | Reserves a set, or releases it |
+| `GET /reservations`, `GET /reservations/:id` | anyone | Shows reservations, and where to saw each piece |
+
+- **Sizes** are whole millimetres. From one corner of a piece, x runs along its length and y across its width.
+- **Grain** has an `angle` in degrees from x toward y (-90 to 90), `lines_per_cm` (1 to 40) and `flame` (0 for plain, to 5).
+- **Pieces that were split from one billet** get the same `tree` and the same `split` label in their `wood`.
+- **A pattern's part** has an `outline`, drawn with the grain along x, a `thickness`, and the `count` of blanks that it needs.
+- **A placement** has the `outline` to saw, as corners on the piece, and the number of `layers` to slice that into. Its `origin` and `pose` say how the template lies. A piece that a bigger instrument could use has `could_serve`.
+
+## What's proved, and what's tested
+These are proved of every set that the search returns, for the pieces and the date that it's given:
+- Each outline lies on its piece, which is of the right species and thick enough for its layers, and each part gets just the blanks that it needs.
+- Each outline is the pattern's, mirrored or not, turned to the piece's grain and rounded to the millimetre. The table of sines and cosines is tested at every angle.
+- No point of the millimetre grid is both in an outline and in a knot, a crack or another outline. Distances between those points are only tested.
+- The top comes from one piece, or from two of one tree with the same split label.
+- No piece is reserved, and each was cut at least 1,825 days ago. The exact anniversary is only tested.
+
+That a set's pieces are all different, and look alike, is checked on every call. A key in the database keeps a piece from being in two reservations.
+
+The rest is only tested: that wood which fits is found, the sparing of large pieces and the order of sets, loading the records and writing the replies, the checks on a reservation, and who may call what. On 20,000 pieces, a proposal takes about half a second.
