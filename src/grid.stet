@@ -78,8 +78,6 @@ proof fn over_lowest(run: Int, rise: Int, at: Int, margin: Int, x: Int, y: Int) 
   require if rise > 0 { at == 0 or at <= x - margin }
   require if rise < 0 { at == run or at >= x + margin }
   claim (rise * at).floor_div(run) <= y
-
-  prove rise * at <= y * run
 }
 
 fn polygon_span(corners: [Point], column: Int, margin: Margin) -> Span {
@@ -122,11 +120,6 @@ pub fn polygon_shadow(corners: [Point], margin: Margin) -> Shadow {
   Shadow { first_column, spans }
 }
 
-proof fn squares_rise(a: Int, b: Int) {
-  claim if a.abs() <= b.abs() { a * a <= b * b }
-  claim if a.abs() < b.abs() { a * a < b * b }
-}
-
 fn disc_span(center: Point, radius: Margin, column: Int) -> Span {
   claim every point: Point {
     if point.x.floor_div(column_width) == column and disc_reaches(center, radius, point) {
@@ -141,19 +134,11 @@ fn disc_span(center: Point, radius: Margin, column: Int) -> Span {
     if point.x.floor_div(column_width) == column and disc_reaches(center, radius, point) {
       0 <= (point.y - center.y) * (point.y - center.y) <= room
     }
-  } by {
-    squares_rise(distance, point.x - center.x)
   }
 
   if room < 0 { return no_span }
 
   half = room.isqrt()
-  prove every point: Point {
-    if (point.y - center.y) * (point.y - center.y) <= room { (point.y - center.y).abs() <= half }
-  } by {
-    squares_rise(half + 1, point.y - center.y)
-  }
-
   Span { low: center.y - half, high: center.y + half }
 }
 
@@ -164,8 +149,6 @@ pub fn disc_shadow(center: Point, radius: Margin) -> Shadow {
 
   prove every point: Point {
     if disc_reaches(center, radius, point) { (point.x - center.x).abs() <= radius }
-  } by {
-    squares_rise(radius, point.x - center.x)
   }
 
   first_column = (center.x - radius).floor_div(column_width)

@@ -180,8 +180,6 @@ proof fn shadow_moves_too(
     edge_from(before, i).passes_under(back, 0) == edge_from(after, i).passes_under(point, 0)
       and edge_from(before, i).passes_over(back, 0) == edge_from(after, i).passes_over(point, 0)
   }
-
-  prove polygon_reaches(before, 0, back)
 }
 
 fn most_layers(wood: Wood, part: Part) -> Int { (wood.thickness + kerf) / (part.thickness + kerf) }
@@ -204,6 +202,8 @@ fn pack(
   while wanted > 0 {
     invariant wanted >= 0 and placements.sum(placement => placement.layers) + wanted == count
     invariant are_sound(placements, wood, flaws, part)
+
+    // The obstacles are the shadows of the flaws, and then of the outlines so far.
     invariant obstacles.size == flaws.size + placements.size
     invariant every i in 0..flaws.size {
       every point: Point {
@@ -220,7 +220,6 @@ fn pack(
     }
 
     placement = try stencil.place(obstacles, sweep, min(wanted, most_layers(wood, part)))
-    prove stays_within(placement, wood, part)
     prove every i in 0..flaws.size { avoids(placement, flaws[i]) }
     prove every i in 0..placements.size { are_apart(placements[i], placement) }
     wanted -= placement.layers

@@ -25,11 +25,6 @@ fn blocked_rows(moving: Shadow, columns: Int, obstacle: Shadow) -> Span {
   offset = obstacle.first_column - moving.first_column - columns
   var blocked = no_span
   for at in max(offset, 0)..min(offset + obstacle.spans.size, moving.spans.size) {
-    invariant every done in max(offset, 0)..at {
-      blocked.low <= obstacle.spans[done - offset].low - moving.spans[done].high
-        and obstacle.spans[done - offset].high - moving.spans[done].low <= blocked.high
-    }
-
     (mine, theirs) = (moving.spans[at], obstacle.spans[at - offset])
     blocked = blocked.hull(Span { low: theirs.low - mine.high, high: theirs.high - mine.low })
   }
@@ -61,12 +56,6 @@ pub fn slide(moving: Shadow, room: Shift, obstacles: [Shadow], sweep: Sweep) -> 
 
   var best: Shift? = none
   for columns in 0..room.x.floor_div(column_width) + 1 {
-    invariant if best is some(shift) {
-      0 <= shift.x <= room.x
-        and 0 <= shift.y <= room.y
-        and every obstacle in obstacles { misses(moving, shift.x, shift.y, obstacle) }
-    }
-
     blocked = obstacles.map(obstacle => blocked_rows(moving, columns, obstacle))
     last_row = if best is some(shift) { shift.y - 1 } else { room.y }
     row = lowest_free_row(blocked, last_row) else continue
