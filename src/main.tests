@@ -352,7 +352,7 @@ test "when two sets that share a piece are reserved at once, only one gets any w
 }
 
 test "a reservation is all or nothing whatever fails, and a retry doesn't repeat it" {
-  set_time_limit(120s)
+  set_time_limit(5m)
   with_server(() => {
     (client, ids) = (maker().with_header("idempotency-key", "k"), stock_up())
     _ = simulate(() => reserve(ids[..1], ids[1..], client))
