@@ -61,6 +61,12 @@ pub fn bounds_of(corners: [Point]) -> Bounds {
     result.left <= corner.x <= result.right and result.bottom <= corner.y <= result.top
   }
 
+  // The box is no larger than it has to be.
+  claim corners.any(corner => corner.x == result.left)
+    and corners.any(corner => corner.x == result.right)
+    and corners.any(corner => corner.y == result.bottom)
+    and corners.any(corner => corner.y == result.top)
+
   first = corners[0]
   var bounds = Bounds { left: first.x, right: first.x, bottom: first.y, top: first.y }
   for corner in corners {

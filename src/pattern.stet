@@ -29,6 +29,8 @@ pub type TopPart = Part where it.count == 2, "must have a count of 2, for its tw
 pub data Pattern is Json { top: TopPart, back: Part, sides: Part, neck: Part }
 
 pub fn Pattern.part(self, name: PartName) -> read Part {
+  claim result == [@top, @back, @sides, @neck][Int(name)]
+
   match name {
     :top => @top
     :back => @back
@@ -39,6 +41,10 @@ pub fn Pattern.part(self, name: PartName) -> read Part {
 
 // One instrument is bigger than another if this, the length of its top, is greater.
 pub fn Pattern.size(self) -> Int {
+  // It's the furthest that two corners are apart along the grain, wherever the top is drawn.
+  claim @top.outline.all(a => @top.outline.all(b => a.x - b.x <= result))
+  claim @top.outline.any(a => @top.outline.any(b => a.x - b.x == result))
+
   bounds = bounds_of(@top.outline)
   bounds.right - bounds.left
 }

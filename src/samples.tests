@@ -28,6 +28,11 @@ pub fn block(length: Length, width: Width, thickness: Thickness, count: Count = 
   Part { outline: [at(0, 0), at(length, 0), at(length, width), at(0, width)], thickness, count }
 }
 
+// The same shape, drawn further from the origin.
+pub fn redrawn(part: Part, x: Int, y: Int) -> Part {
+  Part { ..part, outline: part.outline.map(corner => at(corner.x + x, corner.y + y)) }
+}
+
 pub fn box_fiddle() -> Pattern {
   Pattern {
     top: block(360, 110, 17, 2),

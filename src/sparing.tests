@@ -1,4 +1,4 @@
-import ./samples { at, box_bass, box_fiddle, knot, maple }
+import ./samples { at, box_bass, box_fiddle, knot, maple, redrawn }
 import ./wood { Flaw, Wood }
 
 fn spared_for(wood: Wood, flaws: List<Flaw> = []) -> PartName? {
@@ -20,4 +20,18 @@ test "a large piece isn't spared if its flaws rule the bigger instrument out" {
 
 test "nothing is spared for an instrument of the same size or smaller" {
   expect bigger_uses(box_bass(), [box_fiddle(), box_bass()]).is_empty()
+}
+
+test "where a pattern is drawn changes neither its size nor its bulk" {
+  (fiddle, bass) = (box_fiddle(), box_bass())
+  far_fiddle = Pattern { ..fiddle, top: redrawn(fiddle.top, 2000, 500) }
+  far_bass = Pattern { ..bass, neck: redrawn(bass.neck, 2000, 500) }
+  expect far_fiddle.size() == 360
+  expect bigger_uses(fiddle, [far_fiddle]).is_empty()
+  expect bigger_uses(far_fiddle, [far_bass]).map(use => (use.part, use.bulk)) == [
+    (:neck, 490 * 165 * 70),
+    (:back, 800 * 230 * 30),
+    (:top, 770 * 230 * 30),
+    (:sides, 830 * 130 * 3),
+  ]
 }
