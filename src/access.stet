@@ -73,4 +73,9 @@ pub fn reservations() -> sql.Writable<Reservations, sql.Everyone> { Reservations
 pub type ReservedPieces {}
 ReservedPieces is tables.Shared { name = "reserved_piece" }
 
-pub fn reserved_pieces() -> sql.Writable<ReservedPieces, sql.Everyone> { ReservedPieces.rows() }
+pub fn reserved_pieces() -> sql.Rows<ReservedPieces> { ReservedPieces.rows().read_only() }
+
+// A claim in src/main.stet says who may call this.
+pub fn reserved_pieces_to_write() -> sql.Writable<ReservedPieces, sql.Everyone> {
+  ReservedPieces.rows()
+}

@@ -29,12 +29,33 @@ pub fn place_on(piece: Piece, pattern: Pattern, name: PartName, count: Count) ->
   lay_out(piece.wood, piece.flaws, pattern.part(name), count)
 }
 
+// True if the search finds room on the piece for `count` blanks of the part.
+pub spec fn gives(piece: Piece, pattern: Pattern, name: PartName, count: Count) -> Bool {
+  place_on(piece, pattern, name, count) is not none
+}
+
+pub spec fn give_halves(a: Piece, b: Piece, pattern: Pattern, name: PartName) -> Bool {
+  pattern.part(name).count == 2
+    and a.wood.tree == b.wood.tree
+    and a.wood.split is not none
+    and a.wood.split == b.wood.split
+    and gives(a, pattern, name, 1)
+    and gives(b, pattern, name, 1)
+}
+
 // A part comes from one piece. If it has two halves, it may instead take one from each of two
 // pieces that were split apart. Returns none if these pieces won't do.
 pub fn cut_part(pieces: [Piece], pattern: Pattern, name: PartName) -> List<Cut>? {
   claim if result is some(cuts) { make_part(cuts, pattern, name) and are_from_one_split(cuts) }
   claim if result is some(cuts) {
     cuts.size == pieces.size and every i in 0..cuts.size { cuts[i].piece == pieces[i] }
+  }
+
+  // No wood that will do is refused.
+  claim (result is not none) == match pieces {
+    [piece] => gives(piece, pattern, name, pattern.part(name).count)
+    [a, b] => a.id != b.id and give_halves(a, b, pattern, name)
+    else => false
   }
 
   count = pattern.part(name).count

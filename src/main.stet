@@ -16,6 +16,10 @@ import ./pieces
 import ./proposals
 import ./reservations
 
+// Wood is only reserved by the route that's proved to check it first.
+claim never uses access.reserved_pieces_to_write except [reservations.save]
+claim never uses reservations.save except [reservations.reserve]
+
 fn add_routes(edit router: http.Router<Text>) {
   accounts.add_routes(edit router)
   patterns.add_routes(edit router)

@@ -362,12 +362,14 @@ test "a reservation is all or nothing whatever fails, and a retry doesn't repeat
   })
 }
 
-// Adds a pattern whose parts all have two halves, and reserves a split pair for each.
-fn reserve_in_halves(name: Str) -> Reply {
+// Adds a pattern whose parts all have two halves, and records a split pair for each. Returns the
+// body that would reserve them, and their ids.
+fn stock_up_in_halves(name: Str) -> (Text, List<Int>) {
   part = block(100, 40, 10, 2)
   parts = Pattern { top: part, back: part, sides: part, neck: part }
   added = maker().post("/patterns", json.object().put("name", name).put("parts", parts).finish())
   var body = json.object().put("name", name).put("pattern_id", added.int_at("id"))
+  var ids = List<Int>()
   for each_part in PartName.all {
     half = Wood {
       ..maple(100, 40, 10),
@@ -375,10 +377,39 @@ fn reserve_in_halves(name: Str) -> Reply {
       split: "{name} {each_part.name}",
     }
 
-    body = body.put(each_part.name, [record(half), record(half)])
+    pair = [record(half), record(half)]
+    body = body.put(each_part.name, pair)
+    ids.extend(pair)
   }
 
-  maker().post("/reservations", body.finish())
+  (body.finish(), ids)
+}
+
+fn reserve_in_halves(name: Str) -> Reply {
+  maker().post("/reservations", stock_up_in_halves(name).0)
+}
+
+test "any one piece that's green, too small or of another split keeps a set from being reserved" {
+  with_server(() => {
+    (body, ids) = stock_up_in_halves("halves")
+    for id in ids {
+      good = json.decode<Wood>(maker().get("/pieces/{id}").json_at("wood"))
+      for (bad, code) in [
+        (Wood { ..good, cut_on: date("2022-03-02") }, "unseasoned"),
+        (Wood { ..good, length: 99 }, "unfit"),
+        (Wood { ..good, split: "other" }, "unfit"),
+      ] {
+        expect maker().put("/pieces/{id}", json.encode(bad)).status() == 204
+        reply = maker().post("/reservations", body)
+        expect reply.status() == 409 and reply.text_at("code") == code
+      }
+
+      just_seasoned = Wood { ..good, cut_on: date("2022-03-01") }
+      expect maker().put("/pieces/{id}", json.encode(just_seasoned)).status() == 204
+    }
+
+    expect maker().post("/reservations", body).status() == 201
+  })
 }
 
 test "any part that has two halves can be reserved as a split pair" {

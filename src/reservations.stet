@@ -2,6 +2,7 @@
 import error
 import json { Json }
 import sql { Row }
+import time { Date }
 import server/db { Page, Tx }
 import server/http { Created, SignedIn, Staff }
 import server/owned
@@ -55,37 +56,61 @@ fn NewReservation.ids(self, part: PartName) -> List<Int> {
 
 data ReservedPiece is Row { piece_id: Int, reservation_id: Int, part: PartName }
 
+spec fn may_be_reserved(chosen: [Piece], pattern: Pattern, part: PartName, today: Date) -> Bool {
+  (every piece in chosen { not piece.is_reserved and piece.wood.is_seasoned(today) })
+    and cut_part(chosen, pattern, part) is not none
+}
+
 // A proposal may be out of date, so the wood is judged again as it's now recorded.
 fn reserve(_: Staff<Text>, edit tx: Tx, new: NewReservation) -> Created<Added> {
+  // Nothing is saved unless the wood that was loaded for each part may be reserved for it.
+  claim before save(_, saved) {
+    saved == new and any patterns.find(_, pattern_id) returned named {
+      pattern_id == new.pattern_id and any pieces.today() returned date {
+        every part: PartName {
+          any pieces.find_all(_, asked) returned found {
+            asked == new.ids(part) and may_be_reserved(found, named.parts, part, date)
+          }
+        }
+      }
+    }
+  }
+
   ids = PartName.all.flat_map(part => new.ids(part))
   error.check(Set.of(ids).size == ids.size, "a piece is listed twice")
 
-  pattern = patterns.find(edit tx, new.pattern_id).parts
+  (pattern, today) = (patterns.find(edit tx, new.pattern_id).parts, pieces.today())
   for part in PartName.all {
-    check_wood(pieces.find_all(edit tx, new.ids(part)), pattern, part)
+    check_wood(pieces.find_all(edit tx, new.ids(part)), pattern, part, today)
   }
 
+  Created(save(edit tx, new))
+}
+
+fn save(edit tx: Tx, new: NewReservation) -> Added {
   added = row.required(tx.execute_one<Added>("""
     insert into {access.reservations()} (name, pattern_id) values ({new.name}, {new.pattern_id})
     returning id
     """))
   _ = tx.insert_all(
-    access.reserved_pieces(),
+    access.reserved_pieces_to_write(),
     PartName.all.flat_map(part => {
       new.ids(part).map(piece_id => ReservedPiece { piece_id, reservation_id: added.id, part })
     }),
   )
 
-  Created(added)
+  added
 }
 
-fn check_wood(chosen: [Piece], pattern: Pattern, part: PartName) {
+fn check_wood(chosen: [Piece], pattern: Pattern, part: PartName, today: Date) {
+  claim succeeds == may_be_reserved(chosen, pattern, part, today)
+
   for piece in chosen {
     if piece.is_reserved {
       fail error.conflict("piece {piece.id} is reserved", code: "reserved")
     }
 
-    if not piece.wood.is_seasoned(pieces.today()) {
+    if not piece.wood.is_seasoned(today) {
       fail error.conflict("piece {piece.id} isn't seasoned", code: "unseasoned")
     }
   }

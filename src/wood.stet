@@ -45,6 +45,10 @@ pub const seasoning_years = 5
 
 // Wood that was cut on 29 February is ready on 1 March.
 pub fn Wood.is_seasoned(self, today: Date) -> Bool {
+  claim result
+    == (today.year - @cut_on.year > 5
+      or (today.year - @cut_on.year == 5
+        and 100 * today.month + today.day >= 100 * @cut_on.month + @cut_on.day))
   claim if result { time.days_between(@cut_on, today) >= 5 * 365 }
   claim if time.days_between(@cut_on, today) > 5 * 366 { result }
 
