@@ -1,4 +1,6 @@
-import ./samples { at, box_bass, box_fiddle, date, knot, maple, spruce }
+import random
+import ./pattern { Part }
+import ./samples { at, block, box_bass, box_fiddle, date, knot, maple, redrawn, spruce }
 import ./wood { Flame, Grain, Label, Wood }
 
 fn back() -> Wood { maple(390, 120, 40) }
@@ -90,10 +92,197 @@ test "sets share no piece, and the one that uses least wood is first" {
   expect chosen(attic_of(thirds + small[1..] + large[1..])) == [[0, 1, 3, 4, 5]]
 }
 
+test "neither half of a split pair is in a later set, whatever part it's for" {
+  // Each part is longer and narrower than the last, so no wood will do for two.
+  parts = List.filled_by(4, i => block(100 + 10 * i, 70 - 10 * i, 10, 2))
+  pattern = Pattern { top: parts[0], back: parts[1], sides: parts[2], neck: parts[3] }
+  for paired in PartName.all {
+    // Three leaves give only one pair, though the other parts have wood for two sets.
+    woods = PartName.all.flat_map(name => {
+      (length, width) = (100 + 10 * Int(name), 70 - 10 * Int(name))
+      thick = Wood { ..maple(length, width, 22), species: name.species }
+      leaf = Wood { ..thick, thickness: 10, split: "a" }
+      if name == paired { List.filled(3, leaf) } else { List.filled(2, thick) }
+    })
+
+    expect propose(pattern, [], attic_of(woods), date("2027-03-01"), 5).sets.size == 1
+  }
+}
+
+test "a split pair is spared if either half could serve a bigger instrument" {
+  maples: List<Wood> = [back(), sides(), neck()]
+  for_bass_top = Wood { ..half("a"), length: 770, width: 230, thickness: 30 }
+  long = Wood { ..spruce(), length: 2000, thickness: 100 }
+  expect chosen(attic_of(maples + [half("a"), for_bass_top, long])) == [[5, 0, 1, 2]]
+  expect chosen(attic_of(maples + [for_bass_top, half("a"), long])) == [[5, 0, 1, 2]]
+}
+
+test "`lacking` names just the part that's missing" {
+  woods: List<Wood> = [spruce(), maple(390, 120, 40), maple(420, 40, 12), maple(270, 60, 50)]
+  for name in PartName.all {
+    attic = attic_of(woods).filter(piece => piece.id != Int(name))
+    expect for_fiddle(attic) == Proposal { sets: [], lacking: [name] }
+  }
+}
+
 test "the last check refuses a piece that's used twice, and maple that doesn't match" {
   set = for_fiddle(attic_of([spruce(), back(), sides(), neck()])).sets[0]
   expect set.is_matched() and not WoodSet { ..set, neck: set.back }.is_matched()
 
   plain = Cut { ..set.neck[0], piece: Piece { id: 9, wood: flamed(neck(), 0) } }
   expect not WoodSet { ..set, neck: [plain] }.is_matched()
+}
+
+// ## Against a plain model
+// It's written from NOTES.md, tries every set, and calls none of the search. Each outline is a
+// block that's over half as long and as wide as any piece. So a piece has room for one at most, and
+// a knot at its centre spoils it.
+
+fn draw_part(edit rng: random.Rng, length: Int, count: Int) -> Part {
+  shape = block(length, 40 + 10 * rng.below(2), 8 + 2 * rng.below(2), count)
+  redrawn(shape, 200 * rng.below(2), 100 * rng.below(2))
+}
+
+fn draw_pattern(edit rng: random.Rng, length: Int) -> Pattern {
+  Pattern {
+    top: draw_part(edit rng, length, 2),
+    back: draw_part(edit rng, length + 10 * rng.below(2), 1 + rng.below(2)),
+    sides: draw_part(edit rng, length + 10 * rng.below(2), [1, 2, 2, 3][rng.below(4)]),
+    neck: draw_part(edit rng, length + 10 * rng.below(2), 1 + rng.below(2)),
+  }
+}
+
+// Most pieces are thin, and from one split, so that pairs compete for them.
+fn draw_piece(edit rng: random.Rng, id: Int) -> Piece {
+  wood = Wood {
+    shelf: "A1",
+    species: if rng.below(3) == 0 { :spruce } else { :maple },
+    tree: "tree {rng.below(4) / 3}",
+    split: if rng.below(6) == 0 { none } else { "billet {rng.below(6) / 5}" },
+    cut_on: date(if rng.below(12) == 0 { "2022-03-02" } else { "2022-03-01" }),
+    length: [100, 115, 130, 130, 145, 160][rng.below(6)],
+    width: 45 + 5 * rng.below(5),
+    thickness: [10, 10, 10, 10, 20, 34][rng.below(6)],
+    grain: Grain { angle: 0, lines_per_cm: 1 + rng.below(5), flame: rng.below(8) / 3 },
+  }
+
+  flaws = List.filled(rng.below(12) / 11, knot(at(wood.length / 2, wood.width / 2), 1))
+  Piece { id, wood, flaws, is_reserved: rng.below(12) == 0 }
+}
+
+fn Pattern.plain_parts(self) -> List<Part> { [@top, @back, @sides, @neck] }
+fn Part.plain_length(self) -> Int { @outline[2].x - @outline[0].x }
+fn Part.plain_width(self) -> Int { @outline[2].y - @outline[0].y }
+
+// `at` is the part's position, so the top's is 0.
+fn plain_gives(piece: Piece, pattern: Pattern, at: Int, count: Int) -> Bool {
+  (wood, part) = (piece.wood, pattern.plain_parts()[at])
+  (wood.species == :spruce) == (at == 0)
+    and piece.flaws.is_empty()
+    and part.plain_length() <= wood.length
+    and part.plain_width() <= wood.width
+    and count * part.thickness + (count - 1) * 2 <= wood.thickness
+}
+
+fn plain_worth(piece: Piece, pattern: Pattern, patterns: [Pattern]) -> Int {
+  var most = 0
+  for other in patterns {
+    for at, part in other.plain_parts() {
+      if other.top.plain_length() > pattern.top.plain_length()
+          and plain_gives(piece, other, at, 1) {
+        most = max(most, part.plain_length() * part.plain_width() * part.thickness)
+      }
+    }
+  }
+
+  most
+}
+
+fn plain_match(pieces: [Piece]) -> Bool {
+  Set.of(pieces.map(piece => piece.id)).size == pieces.size and pieces.all(a => pieces.all(b => {
+    (x, y) = (a.wood.grain, b.wood.grain)
+    a.wood.species != b.wood.species
+      or (x.flame <= y.flame + 1 and x.lines_per_cm <= y.lines_per_cm + 3)
+  }))
+}
+
+// Returns each piece or pair that's on offer and can give the part.
+fn plain_ways(attic: [Piece], pattern: Pattern, at: Int) -> List<List<Piece>> {
+  stock = attic.filter(piece => not piece.is_reserved and piece.wood.cut_on <= date("2022-03-01"))
+  count = pattern.plain_parts()[at].count
+  var ways = List<List<Piece>>()
+  for i, b in stock {
+    if plain_gives(b, pattern, at, count) { ways.push([b]) }
+    for a in stock[..i] {
+      is_split =
+        a.wood.split is not none and (a.wood.tree, a.wood.split) == (b.wood.tree, b.wood.split)
+      are_halves = count == 2 and [a, b].all(piece => plain_gives(piece, pattern, at, 1))
+      if is_split and are_halves and plain_match([a, b]) { ways.push([a, b]) }
+    }
+  }
+
+  ways
+}
+
+data PlainSet { parts: List<List<Piece>> = [], pieces: List<Piece> = [] }
+
+fn plain_sets(attic: [Piece], pattern: Pattern) -> List<PlainSet> {
+  var sets: List<PlainSet> = [PlainSet {}]
+  for at in 0..4 {
+    ways = plain_ways(attic, pattern, at)
+    sets = sets
+      .flat_map(set => ways.map(way => PlainSet {
+        parts: set.parts + [way],
+        pieces: set.pieces + way,
+      }))
+      .filter(set => plain_match(set.pieces))
+  }
+
+  sets
+}
+
+fn PlainSet.rank(self, worths: Map<Int, Int>) -> (Int, Bool, Int) {
+  maple_trees = Set.of(@parts[1..].flat_map(way => way.map(piece => piece.wood.tree)))
+  volume = @pieces.sum(piece => piece.wood.length * piece.wood.width * piece.wood.thickness)
+  (@pieces.sum(piece => worths[piece.id]), maple_trees.size > 1, volume)
+}
+
+// Draws a workshop, and checks its proposal. Sets that tie may come in any order.
+fn check_against_model(seed: u32) -> Proposal {
+  var rng = random.new(seed)
+  patterns = [100, 100, 115, 130].map(length => draw_pattern(edit rng, length))
+  (pattern, limit) = (patterns[rng.below(3)], 1 + rng.below(4))
+  attic = List.filled_by(6 + rng.below(21), at => draw_piece(edit rng, 100 - 3 * at))
+  worths = Map.of(attic, piece => (piece.id, plain_worth(piece, pattern, patterns)))
+
+  proposal = propose(pattern, patterns, attic, date("2027-03-01"), limit)
+  expect proposal.lacking
+    == PartName.all.filter(name => plain_ways(attic, pattern, Int(name)).is_empty())
+
+  var left = plain_sets(attic, pattern)
+  for set in proposal.sets {
+    parts = [set.top, set.back, set.sides, set.neck].map(cuts => cuts.map(cut => cut.piece))
+    offered = PlainSet { parts, pieces: parts.flat_map(way => way) }
+    expect left.has(offered)
+    expect left.map(other => other.rank(worths)).min() == offered.rank(worths)
+    left.retain(other => not other.pieces.any(piece => offered.pieces.has(piece)))
+  }
+
+  expect proposal.sets.size == limit or (proposal.sets.size < limit and left.is_empty())
+  proposal
+}
+
+test "each set is the best of all that are left, and none is missed" (seed: u32) {
+  _ = check_against_model(seed)
+}
+
+test "a thousand attics agree with the model, and reach each kind of answer" {
+  proposals = List.filled_by(1000, seed => check_against_model(u32(seed)))
+  sets = proposals.flat_map(proposal => proposal.sets)
+  expect proposals.count(proposal => proposal.sets.size >= 2) >= 50
+  expect proposals.any(proposal => proposal.sets.is_empty() and proposal.lacking.is_empty())
+  for name in PartName.all {
+    expect proposals.any(proposal => proposal.lacking == [name])
+    expect sets.any(set => [set.top, set.back, set.sides, set.neck][Int(name)].size == 2)
+  }
 }
