@@ -1,6 +1,8 @@
 // Chooses the maple for a set: a back, sides and a neck that look alike, at the least cost.
 import ./wood { Grain, max_flame, max_lines_per_cm }
 
+part proofs/matching
+
 const flame_tolerance = 1
 const lines_tolerance = 3
 
@@ -49,7 +51,81 @@ fn Maple.rank(self) -> (Int, Bool, Int) {
 // The sources for each part. Each list has the cheapest first.
 pub data Choices { backs: List<Source> = [], sides: List<Source> = [], necks: List<Source> = [] }
 
+// ## The rules
+
+pub spec fn Source.looks_like(self, other: Source) -> Bool {
+  look_alike(@first.grain, other.first.grain)
+    and look_alike(@first.grain, other.second.grain)
+    and look_alike(@second.grain, other.first.grain)
+    and look_alike(@second.grain, other.second.grain)
+}
+
+pub spec fn Source.is_apart_from(self, other: Source) -> Bool {
+  @first.index != other.first.index
+    and @first.index != other.second.index
+    and @second.index != other.first.index
+    and @second.index != other.second.index
+}
+
+pub spec fn Maple.shares_no_piece(self) -> Bool {
+  @back.is_apart_from(@sides) and @back.is_apart_from(@neck) and @sides.is_apart_from(@neck)
+}
+
+pub spec fn Maple.looks_alike(self) -> Bool {
+  @back.looks_like(@back)
+    and @back.looks_like(@sides)
+    and @back.looks_like(@neck)
+    and @sides.looks_like(@sides)
+    and @sides.looks_like(@neck)
+    and @neck.looks_like(@neck)
+}
+
+pub spec fn Maple.loss(self) -> Int { @back.cost.loss + @sides.cost.loss + @neck.cost.loss }
+pub spec fn Maple.volume(self) -> Int { @back.cost.volume + @sides.cost.volume + @neck.cost.volume }
+
+pub spec fn Maple.is_one_tree(self) -> Bool {
+  @back.first.tree == @sides.first.tree and @back.first.tree == @neck.first.tree
+}
+
+pub spec fn Maple.is_as_good_as(self, other: Maple) -> Bool {
+  if @loss() != other.loss() { return @loss() < other.loss() }
+  if @is_one_tree() != other.is_one_tree() { return @is_one_tree() }
+  @volume() <= other.volume()
+}
+
+pub spec fn is_cheapest_first(sources: [Source]) -> Bool {
+  every j in 0..sources.size {
+    every i in 0..j { sources[i].cost <= sources[j].cost }
+  }
+}
+
+pub spec fn Choices.is_in_order(self) -> Bool {
+  is_cheapest_first(@backs) and is_cheapest_first(@sides) and is_cheapest_first(@necks)
+}
+
+pub spec fn Choices.offers(self, maple: Maple) -> Bool {
+  @backs.has(maple.back) and @sides.has(maple.sides) and @necks.has(maple.neck)
+}
+
+pub spec fn Choices.allows(self, maple: Maple) -> Bool {
+  @offers(maple) and maple.shares_no_piece() and maple.looks_alike()
+}
+
+// ## The search
+
 pub fn Choices.only(self, keeps: fn(Sample) -> Bool) -> Choices {
+  claim if @is_in_order() { result.is_in_order() }
+  claim every maple: Maple {
+    result.offers(maple)
+      == (@offers(maple)
+        and keeps(maple.back.first)
+        and keeps(maple.back.second)
+        and keeps(maple.sides.first)
+        and keeps(maple.sides.second)
+        and keeps(maple.neck.first)
+        and keeps(maple.neck.second))
+  }
+
   Choices {
     backs: @backs.filter(source => keeps(source.first) and keeps(source.second)),
     sides: @sides.filter(source => keeps(source.first) and keeps(source.second)),
@@ -58,17 +134,40 @@ pub fn Choices.only(self, keeps: fn(Sample) -> Bool) -> Choices {
 }
 
 fn Choices.by_tree(self) -> Map<Size, Choices> {
+  claim every tree: Size {
+    if result.get(tree) is some(group) and @is_in_order() { group.is_in_order() }
+  }
+
+  claim every tree: Size, maple: Maple {
+    (result.get(tree) is some(group) and group.offers(maple))
+      == (@offers(maple) and maple.is_one_tree() and maple.back.first.tree == tree)
+  }
+
   var trees = Map<Size, Choices>()
-  for back in @backs {
+  for i, back in @backs {
+    invariant are_grouped(trees, @backs[..i], [], [])
+
     trees.get_or_insert(back.first.tree, Choices {}).backs.push(back)
   }
 
-  for side in @sides {
+  for i, side in @sides {
+    invariant are_grouped(trees, @backs, @sides[..i], [])
+
     trees.get_or_insert(side.first.tree, Choices {}).sides.push(side)
   }
 
-  for neck in @necks {
+  for i, neck in @necks {
+    invariant are_grouped(trees, @backs, @sides, @necks[..i])
+
     trees.get_or_insert(neck.first.tree, Choices {}).necks.push(neck)
+  }
+
+  prove every tree: Size {
+    if trees.get(tree) is some(group) {
+      group.backs == of_tree(@backs, tree)
+        and group.sides == of_tree(@sides, tree)
+        and group.necks == of_tree(@necks, tree)
+    }
   }
 
   trees
@@ -76,10 +175,32 @@ fn Choices.by_tree(self) -> Map<Size, Choices> {
 
 // Returns the cheapest three that share no piece, whatever they look like.
 fn Choices.cheapest(self) -> Maple? {
+  proved require @is_in_order()
+  claim if result is some(maple) { @offers(maple) and maple.shares_no_piece() }
+  claim every other: Maple {
+    if @offers(other) and other.shares_no_piece() { is_as_cheap(result, other) }
+  }
+
   cheapest_neck = try @necks.first()
   var best: Maple? = none
-  for back in @backs {
-    for sides in @sides {
+  for i, back in @backs {
+    invariant if best is some(maple) { @offers(maple) and maple.shares_no_piece() }
+    invariant every other: Maple {
+      if @offers(other) and other.shares_no_piece() and @backs[..i].has(other.back) {
+        is_as_cheap(best, other)
+      }
+    }
+
+    for j, sides in @sides {
+      invariant if best is some(maple) { @offers(maple) and maple.shares_no_piece() }
+      invariant every other: Maple {
+        if @offers(other) and other.shares_no_piece() {
+          if @backs[..i].has(other.back) or (other.back == back and @sides[..j].has(other.sides)) {
+            is_as_cheap(best, other)
+          }
+        }
+      }
+
       floor = back.cost.plus(sides.cost).plus(cheapest_neck.cost)
       if best is some(found) and found.cost() <= floor { break }
       if back.overlaps(sides) { continue }
@@ -98,18 +219,83 @@ fn keep_cheaper(edit best: Maple?, maple: Maple) {
   best = maple
 }
 
-// Pieces all look alike just when they lie in one window of flame and grain lines, as wide as the
-// tolerances. So this tries each window, where trying each three sources would take too long.
-pub fn Choices.best(self) -> Maple? {
-  var finalists = List<Maple>()
-  for flame in 0..=max_flame {
-    flamed = @only(piece => flame <= piece.grain.flame <= flame + flame_tolerance)
-    for lines in 1..=max_lines_per_cm {
-      alike = flamed.only(piece => lines <= piece.grain.lines_per_cm <= lines + lines_tolerance)
-      finalists.push(alike.cheapest() else continue)
-      for _, of_one_tree in alike.by_tree() { finalists.push(of_one_tree.cheapest() else continue) }
+// Returns the best three that share no piece, whatever they look like.
+fn Choices.best_of_any_look(self) -> Maple? {
+  proved require @is_in_order()
+  claim if result is some(maple) { @offers(maple) and maple.shares_no_piece() }
+  claim every other: Maple {
+    if @offers(other) and other.shares_no_piece() {
+      result is some(maple) and maple.is_as_good_as(other)
     }
   }
 
-  finalists.min_by(maple => maple.rank())
+  var best = try @cheapest()
+  spec cheapest = best
+  trees = @by_tree()
+  for tree, of_one_tree in trees {
+    invariant @offers(best) and best.shares_no_piece() and best.is_as_good_as(cheapest)
+    invariant every other: Maple {
+      if @offers(other) and other.shares_no_piece() and other.is_one_tree() {
+        _rest.has(other.back.first.tree) or best.is_as_good_as(other)
+      }
+    }
+
+    prove of_one_tree.is_in_order()
+    prove every other: Maple {
+      of_one_tree.offers(other)
+        == (@offers(other) and other.is_one_tree() and other.back.first.tree == tree)
+    }
+
+    maple = of_one_tree.cheapest() else continue
+    if maple.rank() < best.rank() { best = maple }
+  }
+
+  best
+}
+
+// Pieces all look alike just when they lie in one window of flame and grain lines, as wide as the
+// tolerances. So this tries each window, where trying each three sources would take too long.
+pub fn Choices.best(self) -> Maple? {
+  proved require @is_in_order()
+  claim if result is some(maple) { @allows(maple) }
+  claim every other: Maple {
+    if @allows(other) { result is some(maple) and maple.is_as_good_as(other) }
+  }
+
+  var best: Maple? = none
+  for flame in 0..max_flame + 1 {
+    invariant if best is some(maple) { @allows(maple) }
+    invariant every other: Maple {
+      if @allows(other) and other.least_flame() < flame {
+        best is some(maple) and maple.is_as_good_as(other)
+      }
+    }
+
+    flamed = @only(piece => flame <= piece.grain.flame <= flame + flame_tolerance)
+    for lines in 1..max_lines_per_cm + 1 {
+      invariant if best is some(maple) { @allows(maple) }
+      invariant every other: Maple {
+        if @allows(other) and (other.least_flame(), other.fewest_lines()) < (flame, lines) {
+          best is some(maple) and maple.is_as_good_as(other)
+        }
+      }
+
+      alike = flamed.only(piece => lines <= piece.grain.lines_per_cm <= lines + lines_tolerance)
+      prove every other: Maple {
+        if @allows(other) and other.least_flame() == flame and other.fewest_lines() == lines {
+          alike.offers(other)
+        }
+      }
+
+      prove every other: Maple {
+        if alike.offers(other) { @offers(other) and other.looks_alike() }
+      }
+
+      maple = alike.best_of_any_look() else continue
+      if best is some(found) and found.rank() <= maple.rank() { continue }
+      best = maple
+    }
+  }
+
+  best
 }

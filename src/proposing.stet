@@ -1,7 +1,7 @@
 // Proposes sets of wood for an instrument, from all that's in the attic.
 import time { Date }
 import ./cutting { Cut, are_from_one_split, cut_part, make_part, place_on }
-import ./matching { Choices, Cost, Sample, Source, look_alike }
+import ./matching { Choices, Cost, Sample, Source, is_cheapest_first, look_alike }
 import ./pattern { PartName, Pattern }
 import ./sparing { best_use, bigger_uses }
 import ./wood { Piece }
@@ -70,6 +70,8 @@ fn sources_for(
   stock: [Piece],
   singles: [Source],
 ) -> List<Source> {
+  claim is_cheapest_first(result)
+
   count = pattern.part(name).count
   var sources = List<Source>(), halves = Map<(Size, Text), List<Source>>()
   for index, piece in stock {
