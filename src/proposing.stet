@@ -1,10 +1,13 @@
 // Proposes sets of wood for an instrument, from all that's in the attic.
 import time { Date }
-import ./cutting { Cut, are_from_one_split, cut_part, make_part, place_on }
+import ./cutting { Cut, are_from_one_split, cut_part, give_halves, gives, make_part, place_on }
+import ./lots { Lot, have_own_ids }
 import ./matching { Choices, Cost, Sample, Source, is_cheapest_first, look_alike }
 import ./pattern { PartName, Pattern }
-import ./sparing { best_use, bigger_uses }
+import ./sparing { best_use, bigger_uses, worth }
 import ./wood { Piece }
+
+part proofs/proposing
 
 pub data WoodSet { top: List<Cut>, back: List<Cut>, sides: List<Cut>, neck: List<Cut> }
 
@@ -49,11 +52,35 @@ fn WoodSet.is_matched(self) -> Bool {
 
 // ## The search
 
+fn stock_of(attic: [Piece], today: Date) -> List<Piece> {
+  claim every piece: Piece {
+    result.has(piece)
+      == (attic.has(piece) and not piece.is_reserved and piece.wood.is_seasoned(today))
+  }
+
+  claim if have_own_ids(attic) { have_own_ids(result) }
+
+  attic.filter(piece => not piece.is_reserved and piece.wood.is_seasoned(today))
+}
+
 // Returns each piece as a source of its own, whether or not it's large enough for anything.
 fn appraise(stock: [Piece], pattern: Pattern, patterns: [Pattern]) -> List<Source> {
+  claim are_samples_of(result, stock) and are_costed(result, stock, pattern, patterns)
+
   uses = bigger_uses(pattern, patterns)
   var trees = Map<Text, Size>(), singles = List<Source>()
   for index, piece in stock {
+    invariant singles.size == index
+    invariant every name, first in trees { first < index and stock[first].wood.tree == name }
+    invariant every i in 0..index { trees.get(stock[i].wood.tree) == singles[i].first.tree }
+    invariant every i in 0..index {
+      singles[i].second == singles[i].first
+        and singles[i].first.index == i
+        and singles[i].first.grain == stock[i].wood.grain
+    }
+
+    invariant are_costed(singles, stock, pattern, patterns)
+
     tree = trees.get_or_insert(piece.wood.tree, index)
     sample = Sample { index, tree, grain: piece.wood.grain }
     cost = Cost { loss: best_use(piece, uses, patterns)?.bulk else 0, volume: piece.wood.volume() }
@@ -70,11 +97,32 @@ fn sources_for(
   stock: [Piece],
   singles: [Source],
 ) -> List<Source> {
+  proved require are_samples_of(singles, stock)
   claim is_cheapest_first(result)
+  claim are_sources_for(result, name, pattern, stock, singles)
+  claim if have_own_ids(stock) { result.is_empty() == is_lacking(name, pattern, stock) } by {
+    is_empty_if_lacking(result, name, pattern, stock, singles)
+  }
 
   count = pattern.part(name).count
   var sources = List<Source>(), halves = Map<(Size, Text), List<Source>>()
   for index, piece in stock {
+    invariant are_all_sound(sources, name, pattern, stock, singles)
+    invariant are_all_found(sources, name, pattern, stock, index)
+    invariant every key, known in halves {
+      every half in known {
+        half.first.index < index
+          and half == singles[half.first.index]
+          and is_half_at(half.first.index, key, name, pattern, stock, singles)
+      }
+    }
+
+    invariant every i in 0..index {
+      if stock[i].wood.split is some(label) and count == 2 and gives(stock[i], pattern, name, 1) {
+        halves.get((singles[i].first.tree, label)) is some(known) and known.has(singles[i])
+      }
+    }
+
     single = singles[index]
     if place_on(piece, pattern, name, count) is not none { sources.push(single) }
 
@@ -82,7 +130,26 @@ fn sources_for(
     if count != 2 or place_on(piece, pattern, name, 1) is none { continue }
 
     edit siblings = halves.get_or_insert((single.first.tree, split), [])
-    for sibling in siblings {
+    prove every half in siblings {
+      half.first.index < index
+        and half == singles[half.first.index]
+        and give_halves(stock[half.first.index], piece, pattern, name)
+    }
+
+    prove every i in 0..index {
+      if give_at(stock, i, index, pattern, name) { siblings.has(singles[i]) }
+    }
+
+    for at, sibling in siblings {
+      invariant are_all_sound(sources, name, pattern, stock, singles)
+      invariant are_all_found(sources, name, pattern, stock, index)
+      invariant if give_at(stock, index, index, pattern, name) { has_source(sources, index, index) }
+      invariant every done in 0..at {
+        if look_alike(siblings[done].first.grain, single.first.grain) {
+          has_source(sources, siblings[done].first.index, index)
+        }
+      }
+
       if look_alike(sibling.first.grain, single.first.grain) {
         sources.push(Source {
           ..sibling,
@@ -121,7 +188,15 @@ pub fn propose(
   claim every set in result.sets { set.makes(pattern) and are_from_one_split(set.top) }
   claim every set in result.sets { set.is_matched() }
 
-  stock = attic.filter(piece => not piece.is_reserved and piece.wood.is_seasoned(today))
+  // A part is lacking just if no piece or pair on offer can give it.
+  claim if have_own_ids(attic) {
+    every name: PartName {
+      result.lacking.has(name)
+        == not any lot: Lot { lot.is_on_offer(attic, today) and lot.gives(pattern, name) }
+    }
+  }
+
+  stock = stock_of(attic, today)
   singles = appraise(stock, pattern, patterns)
   var tops = sources_for(:top, pattern, stock, singles)
   var choices = Choices {
