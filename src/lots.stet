@@ -38,6 +38,87 @@ pub spec fn Lot.volume(self) -> Int {
   @first.wood.volume() + if @first == @second { 0 } else { @second.wood.volume() }
 }
 
+pub spec fn Lot.is_apart_from(self, other: Lot) -> Bool {
+  @first.id != other.first.id
+    and @first.id != other.second.id
+    and @second.id != other.first.id
+    and @second.id != other.second.id
+}
+
+pub spec fn Lot.looks_like(self, other: Lot) -> Bool {
+  look_alike(@first.wood.grain, other.first.wood.grain)
+    and look_alike(@first.wood.grain, other.second.wood.grain)
+    and look_alike(@second.wood.grain, other.first.wood.grain)
+    and look_alike(@second.wood.grain, other.second.wood.grain)
+}
+
+// ## Sets
+
+pub data Lots { top: Lot, back: Lot, sides: Lot, neck: Lot }
+
+pub spec fn Lots.is_in(self, pieces: [Piece]) -> Bool {
+  @top.is_in(pieces) and @back.is_in(pieces) and @sides.is_in(pieces) and @neck.is_in(pieces)
+}
+
+pub spec fn Lots.is_on_offer(self, attic: [Piece], today: Date) -> Bool {
+  @top.is_on_offer(attic, today)
+    and @back.is_on_offer(attic, today)
+    and @sides.is_on_offer(attic, today)
+    and @neck.is_on_offer(attic, today)
+}
+
+// True if each lot gives its part, they share no piece, and the maple looks alike.
+pub spec fn Lots.make_a_set(self, pattern: Pattern) -> Bool {
+  @top.gives(pattern, :top)
+    and @back.gives(pattern, :back)
+    and @sides.gives(pattern, :sides)
+    and @neck.gives(pattern, :neck)
+    and @top.is_apart_from(@back)
+    and @top.is_apart_from(@sides)
+    and @top.is_apart_from(@neck)
+    and @back.is_apart_from(@sides)
+    and @back.is_apart_from(@neck)
+    and @sides.is_apart_from(@neck)
+    and @back.looks_like(@sides)
+    and @back.looks_like(@neck)
+    and @sides.looks_like(@neck)
+}
+
+pub spec fn Lots.avoid(self, lot: Lot) -> Bool {
+  @top.is_apart_from(lot)
+    and @back.is_apart_from(lot)
+    and @sides.is_apart_from(lot)
+    and @neck.is_apart_from(lot)
+}
+
+pub spec fn Lots.is_apart_from(self, other: Lots) -> Bool {
+  @avoid(other.top) and @avoid(other.back) and @avoid(other.sides) and @avoid(other.neck)
+}
+
+pub spec fn Lots.loss(self, pattern: Pattern, patterns: [Pattern]) -> Int {
+  @top.loss(pattern, patterns)
+    + @back.loss(pattern, patterns)
+    + @sides.loss(pattern, patterns)
+    + @neck.loss(pattern, patterns)
+}
+
+pub spec fn Lots.volume(self) -> Int {
+  @top.volume() + @back.volume() + @sides.volume() + @neck.volume()
+}
+
+// The two halves of a lot are always of one tree.
+pub spec fn Lots.has_one_maple_tree(self) -> Bool {
+  @back.first.wood.tree == @sides.first.wood.tree and @back.first.wood.tree == @neck.first.wood.tree
+}
+
+// Sparing comes first, then maple from a single tree, and then the least wood.
+pub spec fn Lots.is_as_good_as(self, other: Lots, pattern: Pattern, patterns: [Pattern]) -> Bool {
+  (mine, theirs) = (@loss(pattern, patterns), other.loss(pattern, patterns))
+  if mine != theirs { return mine < theirs }
+  if @has_one_maple_tree() != other.has_one_maple_tree() { return @has_one_maple_tree() }
+  @volume() <= other.volume()
+}
+
 // The database's key sees to this.
 pub spec fn have_own_ids(pieces: [Piece]) -> Bool {
   every j in 0..pieces.size {

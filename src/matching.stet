@@ -51,6 +51,9 @@ fn Maple.rank(self) -> (Int, Bool, Int) {
 // The sources for each part. Each list has the cheapest first.
 pub data Choices { backs: List<Source> = [], sides: List<Source> = [], necks: List<Source> = [] }
 
+// The wood for a whole instrument.
+pub data Pick { top: Source, maple: Maple }
+
 // ## The rules
 
 pub spec fn Source.looks_like(self, other: Source) -> Bool {
@@ -109,6 +112,48 @@ pub spec fn Choices.offers(self, maple: Maple) -> Bool {
 
 pub spec fn Choices.allows(self, maple: Maple) -> Bool {
   @offers(maple) and maple.shares_no_piece() and maple.looks_alike()
+}
+
+pub spec fn Maple.is_apart_from(self, source: Source) -> Bool {
+  @back.is_apart_from(source) and @sides.is_apart_from(source) and @neck.is_apart_from(source)
+}
+
+// A top is spruce, so it can only share a piece with another top.
+pub spec fn Pick.is_apart_from(self, other: Pick) -> Bool {
+  @top.is_apart_from(other.top)
+    and @maple.is_apart_from(other.maple.back)
+    and @maple.is_apart_from(other.maple.sides)
+    and @maple.is_apart_from(other.maple.neck)
+}
+
+pub spec fn Pick.is_from(self, tops: [Source], choices: Choices) -> Bool {
+  tops.has(@top) and choices.allows(@maple)
+}
+
+pub spec fn Pick.is_as_good_as(self, other: Pick) -> Bool {
+  @top.cost <= other.top.cost and @maple.is_as_good_as(other.maple)
+}
+
+// True if the first `count` picks leave all of this one's wood.
+pub spec fn Pick.is_left_by(self, picks: [Pick], count: Int) -> Bool {
+  count <= picks.size and every i in 0..count { picks[i].is_apart_from(self) }
+}
+
+// True if each pick is the best of what the earlier ones leave.
+pub spec fn are_best_first(picks: [Pick], tops: [Source], choices: Choices) -> Bool {
+  every i in 0..picks.size {
+    picks[i].is_from(tops, choices) and picks[i].is_left_by(picks, i) and every other: Pick {
+      if other.is_from(tops, choices) and other.is_left_by(picks, i) {
+        picks[i].is_as_good_as(other)
+      }
+    }
+  }
+}
+
+pub spec fn leave_nothing(picks: [Pick], tops: [Source], choices: Choices) -> Bool {
+  not any other: Pick {
+    other.is_from(tops, choices) and other.is_left_by(picks, picks.size)
+  }
 }
 
 // ## The search
@@ -298,4 +343,49 @@ pub fn Choices.best(self) -> Maple? {
   }
 
   best
+}
+
+// Returns up to `limit` picks that share no piece, the best first.
+pub fn choose(tops: [Source], choices: Choices, limit: Size) -> List<Pick> {
+  proved require is_cheapest_first(tops), choices.is_in_order()
+  claim are_best_first(result, tops, choices)
+  claim result.size == limit or (result.size < limit and leave_nothing(result, tops, choices))
+
+  var picks = List<Pick>(), tops_left = copy tops, left = copy choices
+  while picks.size < limit {
+    invariant picks.size <= limit and is_cheapest_first(tops_left) and left.is_in_order()
+    invariant are_best_first(picks, tops, choices)
+    invariant every other: Pick {
+      other.is_from(tops_left, left)
+        == (other.is_from(tops, choices) and other.is_left_by(picks, picks.size))
+    }
+
+    top = tops_left.first() else break
+    maple = left.best() else break
+    pick = Pick { top, maple }
+    prove pick.is_from(tops_left, left)
+    prove every other: Pick {
+      if other.is_from(tops_left, left) { pick.is_as_good_as(other) }
+    }
+
+    spec (earlier, tops_before, before) = (picks, tops_left, left)
+    picks.push(pick)
+    tops_left.retain(other => not other.overlaps(top))
+    left = left.only(piece => not maple.has(piece.index))
+    prove every other: Pick {
+      other.is_from(tops_left, left)
+        == (other.is_from(tops_before, before) and pick.is_apart_from(other))
+    }
+
+    prove every other: Pick {
+      every i in 0..=earlier.size { other.is_left_by(picks, i) == other.is_left_by(earlier, i) }
+    }
+
+    prove every other: Pick {
+      other.is_left_by(picks, picks.size)
+        == (other.is_left_by(earlier, earlier.size) and pick.is_apart_from(other))
+    }
+  }
+
+  picks
 }

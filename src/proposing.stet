@@ -1,15 +1,20 @@
 // Proposes sets of wood for an instrument, from all that's in the attic.
 import time { Date }
 import ./cutting { Cut, are_from_one_split, cut_part, give_halves, gives, make_part, place_on }
-import ./lots { Lot, have_own_ids }
-import ./matching { Choices, Cost, Sample, Source, is_cheapest_first, look_alike }
+import ./lots { Lot, Lots, have_own_ids }
+import ./matching {
+  Choices, Cost, Maple, Pick, Sample, Source, are_best_first, choose, is_cheapest_first,
+  leave_nothing, look_alike,
+}
 import ./pattern { PartName, Pattern }
 import ./sparing { best_use, bigger_uses, worth }
 import ./wood { Piece }
 
 part proofs/proposing
 
-pub data WoodSet { top: List<Cut>, back: List<Cut>, sides: List<Cut>, neck: List<Cut> }
+type Cuts = List<Cut> where 1 <= it.size <= 2
+
+pub data WoodSet { top: Cuts, back: Cuts, sides: Cuts, neck: Cuts }
 
 // `lacking` has the parts for which no wood on offer will do.
 pub data Proposal { sets: List<WoodSet>, lacking: List<PartName> }
@@ -48,6 +53,19 @@ fn WoodSet.is_matched(self) -> Bool {
   }
 
   true
+}
+
+spec fn lot_of(cuts: Cuts) -> Lot {
+  Lot { first: cuts[0].piece, second: cuts[cuts.size - 1].piece }
+}
+
+spec fn WoodSet.lots(self) -> Lots {
+  Lots { top: lot_of(@top), back: lot_of(@back), sides: lot_of(@sides), neck: lot_of(@neck) }
+}
+
+// True if none of these lots' pieces is in the first `count` sets.
+spec fn is_left_by(lots: Lots, sets: [WoodSet], count: Int) -> Bool {
+  count <= sets.size and every i in 0..count { sets[i].lots().is_apart_from(lots) }
 }
 
 // ## The search
@@ -166,13 +184,32 @@ fn sources_for(
   sources
 }
 
-fn cuts_from(source: Source, name: PartName, pattern: Pattern, stock: [Piece]) -> List<Cut> {
+fn cuts_from(source: Source, name: PartName, pattern: Pattern, stock: [Piece]) -> Cuts {
+  claim is_lot_of(lot_of(result), source, stock)
   claim make_part(result, pattern, name) and are_from_one_split(result)
   claim every cut in result { stock.has(cut.piece) }
 
   var pieces: List<Piece> = [stock[source.first.index]]
   if source.second.index != source.first.index { pieces.push(stock[source.second.index]) }
   cut_part(pieces, pattern, name) else panic("a source can give the part that it was found for")
+}
+
+fn set_from(pick: Pick, pattern: Pattern, stock: [Piece]) -> WoodSet {
+  claim result.makes(pattern) and are_from_one_split(result.top) and result.is_matched()
+  claim result.lots().is_in(stock) and is_set_of(result, pick, stock)
+
+  set = WoodSet {
+    top: cuts_from(pick.top, :top, pattern, stock),
+    back: cuts_from(pick.maple.back, :back, pattern, stock),
+    sides: cuts_from(pick.maple.sides, :sides, pattern, stock),
+    neck: cuts_from(pick.maple.neck, :neck, pattern, stock),
+  }
+
+  if not set.is_matched() {
+    panic("the search only chooses different pieces that look alike")
+  }
+
+  set
 }
 
 // Returns up to `limit` sets, the best first. They share no piece, so all of them could be
@@ -188,6 +225,36 @@ pub fn propose(
   claim every set in result.sets { set.makes(pattern) and are_from_one_split(set.top) }
   claim every set in result.sets { set.is_matched() }
 
+  // No piece is used twice, in one set or in two.
+  claim if have_own_ids(attic) {
+    every i, set in result.sets {
+      set.lots().make_a_set(pattern) and is_left_by(set.lots(), result.sets, i)
+    }
+  }
+
+  // Each set is the best of all that the earlier ones leave.
+  claim if have_own_ids(attic) {
+    every i, set in result.sets {
+      every other: Lots {
+        if other.is_on_offer(attic, today)
+            and other.make_a_set(pattern)
+            and is_left_by(other, result.sets, i) {
+          set.lots().is_as_good_as(other, pattern, patterns)
+        }
+      }
+    }
+  }
+
+  // It only stops short of the limit when no set is left.
+  claim result.sets.size <= limit
+  claim if have_own_ids(attic) and result.sets.size < limit {
+    not any other: Lots {
+      other.is_on_offer(attic, today)
+        and other.make_a_set(pattern)
+        and is_left_by(other, result.sets, result.sets.size)
+    }
+  }
+
   // A part is lacking just if no piece or pair on offer can give it.
   claim if have_own_ids(attic) {
     every name: PartName {
@@ -198,8 +265,8 @@ pub fn propose(
 
   stock = stock_of(attic, today)
   singles = appraise(stock, pattern, patterns)
-  var tops = sources_for(:top, pattern, stock, singles)
-  var choices = Choices {
+  tops = sources_for(:top, pattern, stock, singles)
+  choices = Choices {
     backs: sources_for(:back, pattern, stock, singles),
     sides: sources_for(:sides, pattern, stock, singles),
     necks: sources_for(:neck, pattern, stock, singles),
@@ -212,25 +279,19 @@ pub fn propose(
     :neck => choices.necks.is_empty()
   })
 
-  var sets = List<WoodSet>()
-  while sets.size < limit {
-    top = tops.first() else break
-    maple = choices.best() else break
-    set = WoodSet {
-      top: cuts_from(top, :top, pattern, stock),
-      back: cuts_from(maple.back, :back, pattern, stock),
-      sides: cuts_from(maple.sides, :sides, pattern, stock),
-      neck: cuts_from(maple.neck, :neck, pattern, stock),
-    }
-
-    if not set.is_matched() {
-      panic("the search only chooses different pieces that look alike")
-    }
-
-    sets.push(set)
-    tops.retain(other => not other.overlaps(top))
-    choices = choices.only(piece => not maple.has(piece.index))
+  picks = choose(tops, choices, limit)
+  sets = picks.map(pick => set_from(pick, pattern, stock))
+  spec search = Search { pattern, patterns, stock, singles, tops, choices }
+  prove every i in 0..sets.size {
+    if have_own_ids(attic) { is_best_at(sets, i, search) }
+  } by {
+    set_is_best(sets, picks, search, i)
   }
 
+  prove if have_own_ids(attic) and sets.size < limit { leave_no_set(sets, search) } by {
+    none_is_missed(sets, picks, search)
+  }
+
+  prove every lots: Lots { lots.is_on_offer(attic, today) == lots.is_in(stock) }
   Proposal { sets, lacking }
 }

@@ -184,3 +184,270 @@ proof fn is_empty_if_lacking(
 spec fn is_lacking(name: PartName, pattern: Pattern, stock: [Piece]) -> Bool {
   not any lot: Lot { lot.is_in(stock) and lot.gives(pattern, name) }
 }
+
+// ## Sets
+
+// What `propose` has worked out before it chooses.
+spec data Search {
+  pattern: Pattern,
+  patterns: List<Pattern>,
+  stock: List<Piece>,
+  singles: List<Source>,
+  tops: List<Source>,
+  choices: Choices,
+}
+
+spec fn Search.sources(self, name: PartName) -> [Source] {
+  match name {
+    :top => @tops
+    :back => @choices.backs
+    :sides => @choices.sides
+    :neck => @choices.necks
+  }
+}
+
+spec fn Search.is_sound(self) -> Bool {
+  opaque
+  have_own_ids(@stock)
+    and are_samples_of(@singles, @stock)
+    and are_costed(@singles, @stock, @pattern, @patterns)
+    and every name: PartName {
+      are_sources_for(@sources(name), name, @pattern, @stock, @singles)
+    }
+}
+
+spec fn Search.pairs(self, name: PartName, source: Source, lot: Lot) -> Bool {
+  opaque
+  @sources(name).has(source) and stands_for(source, lot, @stock)
+}
+
+proof fn one_lot(search: Search, name: PartName, source: Source, lot: Lot) {
+  require search.is_sound(), search.pairs(name, source, lot)
+  claim lot.is_in(search.stock) and lot.gives(search.pattern, name)
+  claim search.sources(name).has(source) and source.looks_like(source)
+  claim source.cost.loss == lot.loss(search.pattern, search.patterns)
+    and source.cost.volume == lot.volume()
+  claim lot.first.wood.species == name.species and lot.second.wood.species == name.species
+
+  prove are_sources_for(search.sources(name), name, search.pattern, search.stock, search.singles)
+  prove is_made_of(source, search.singles)
+    and give_at(search.stock, source.first.index, source.second.index, search.pattern, name)
+  prove (lot.first == lot.second) == (source.first.index == source.second.index)
+}
+
+proof fn two_lots(
+  search: Search,
+  name: PartName,
+  source: Source,
+  lot: Lot,
+  other_name: PartName,
+  other_source: Source,
+  other: Lot,
+) {
+  require search.is_sound(),
+    search.pairs(name, source, lot),
+    search.pairs(other_name, other_source, other)
+  claim source.is_apart_from(other_source) == lot.is_apart_from(other)
+  claim source.looks_like(other_source) == lot.looks_like(other)
+  claim (source.first.tree == other_source.first.tree)
+    == (lot.first.wood.tree == other.first.wood.tree)
+  claim if name.species != other_name.species { lot.is_apart_from(other) }
+
+  one_lot(search, name, source, lot)
+  one_lot(search, other_name, other_source, other)
+  prove are_sources_for(search.sources(name), name, search.pattern, search.stock, search.singles)
+  prove are_sources_for(
+    search.sources(other_name),
+    other_name,
+    search.pattern,
+    search.stock,
+    search.singles,
+  )
+  prove is_made_of(source, search.singles) and is_made_of(other_source, search.singles)
+}
+
+spec fn Search.pairs_all(self, pick: Pick, lots: Lots) -> Bool {
+  @pairs(:top, pick.top, lots.top)
+    and @pairs(:back, pick.maple.back, lots.back)
+    and @pairs(:sides, pick.maple.sides, lots.sides)
+    and @pairs(:neck, pick.maple.neck, lots.neck)
+}
+
+proof fn one_set(search: Search, pick: Pick, lots: Lots) {
+  require search.is_sound(), search.pairs_all(pick, lots)
+  claim pick.is_from(search.tops, search.choices) == lots.make_a_set(search.pattern)
+  claim pick.top.cost.loss + pick.maple.loss() == lots.loss(search.pattern, search.patterns)
+  claim pick.top.cost.volume + pick.maple.volume() == lots.volume()
+  claim pick.maple.is_one_tree() == lots.has_one_maple_tree()
+
+  Maple { back, sides, neck } = pick.maple
+  one_lot(search, :top, pick.top, lots.top)
+  one_lot(search, :back, back, lots.back)
+  one_lot(search, :sides, sides, lots.sides)
+  one_lot(search, :neck, neck, lots.neck)
+  against_lot(search, pick, lots, :top, pick.top, lots.top)
+  two_lots(search, :back, back, lots.back, :sides, sides, lots.sides)
+  two_lots(search, :back, back, lots.back, :neck, neck, lots.neck)
+  two_lots(search, :sides, sides, lots.sides, :neck, neck, lots.neck)
+}
+
+proof fn against_lot(
+  search: Search,
+  pick: Pick,
+  lots: Lots,
+  name: PartName,
+  source: Source,
+  lot: Lot,
+) {
+  require search.is_sound(), search.pairs_all(pick, lots), search.pairs(name, source, lot)
+  claim lots.avoid(lot)
+    == if name == :top { pick.top.is_apart_from(source) } else { pick.maple.is_apart_from(source) }
+  claim if name == :top {
+    lots.back.is_apart_from(lot) and lots.sides.is_apart_from(lot) and lots.neck.is_apart_from(lot)
+  }
+
+  two_lots(search, :top, pick.top, lots.top, name, source, lot)
+  two_lots(search, :back, pick.maple.back, lots.back, name, source, lot)
+  two_lots(search, :sides, pick.maple.sides, lots.sides, name, source, lot)
+  two_lots(search, :neck, pick.maple.neck, lots.neck, name, source, lot)
+}
+
+proof fn two_sets(search: Search, pick: Pick, lots: Lots, other_pick: Pick, other: Lots) {
+  require search.is_sound(), search.pairs_all(pick, lots), search.pairs_all(other_pick, other)
+  claim pick.is_apart_from(other_pick) == lots.is_apart_from(other)
+  claim if pick.is_as_good_as(other_pick) {
+    lots.is_as_good_as(other, search.pattern, search.patterns)
+  }
+
+  one_set(search, pick, lots)
+  one_set(search, other_pick, other)
+  against_lot(search, pick, lots, :top, other_pick.top, other.top)
+  against_lot(search, pick, lots, :back, other_pick.maple.back, other.back)
+  against_lot(search, pick, lots, :sides, other_pick.maple.sides, other.sides)
+  against_lot(search, pick, lots, :neck, other_pick.maple.neck, other.neck)
+}
+
+spec fn Search.source_of(self, name: PartName, lot: Lot) -> Source? {
+  claim if result is some(source) { @pairs(name, source, lot) }
+  claim if @is_sound() and lot.is_in(@stock) and lot.gives(@pattern, name) {
+    result is not none
+  } by {
+    lot_has_source(lot, @sources(name), name, @pattern, @stock, @singles)
+  }
+
+  @sources(name).first_where(source => stands_for(source, lot, @stock))
+}
+
+spec fn Search.pick_of(self, lots: Lots) -> Pick? {
+  opaque
+
+  claim if result is some(pick) { @pairs_all(pick, lots) }
+  claim if @is_sound() and lots.is_in(@stock) and lots.make_a_set(@pattern) { result is not none }
+
+  maple = Maple {
+    back: try @source_of(:back, lots.back),
+    sides: try @source_of(:sides, lots.sides),
+    neck: try @source_of(:neck, lots.neck),
+  }
+
+  Pick { top: try @source_of(:top, lots.top), maple }
+}
+
+spec fn is_set_of(set: WoodSet, pick: Pick, stock: [Piece]) -> Bool {
+  is_lot_of(lot_of(set.top), pick.top, stock)
+    and is_lot_of(lot_of(set.back), pick.maple.back, stock)
+    and is_lot_of(lot_of(set.sides), pick.maple.sides, stock)
+    and is_lot_of(lot_of(set.neck), pick.maple.neck, stock)
+}
+
+spec fn are_sets_of(sets: [WoodSet], picks: [Pick], search: Search) -> Bool {
+  sets.size == picks.size and every i in 0..sets.size {
+    is_set_of(sets[i], picks[i], search.stock) and picks[i].is_from(search.tops, search.choices)
+  }
+}
+
+proof fn left_alike(
+  sets: [WoodSet],
+  picks: [Pick],
+  search: Search,
+  pick: Pick,
+  lots: Lots,
+  count: Int,
+) {
+  require search.is_sound(),
+    are_sets_of(sets, picks, search),
+    search.pairs_all(pick, lots),
+    count <= sets.size
+  claim is_left_by(lots, sets, count) == pick.is_left_by(picks, count)
+
+  prove every i in 0..count {
+    picks[i].is_apart_from(pick) == sets[i].lots().is_apart_from(lots)
+  } by {
+    two_sets(search, picks[i], sets[i].lots(), pick, lots)
+  }
+}
+
+spec fn is_rival(other: Lots, sets: [WoodSet], count: Int, search: Search) -> Bool {
+  other.is_in(search.stock) and other.make_a_set(search.pattern) and is_left_by(other, sets, count)
+}
+
+spec fn is_best_at(sets: [WoodSet], i: Int, search: Search) -> Bool {
+  0 <= i < sets.size
+    and sets[i].lots().make_a_set(search.pattern)
+    and is_left_by(sets[i].lots(), sets, i)
+    and every other: Lots {
+      if is_rival(other, sets, i, search) {
+        sets[i].lots().is_as_good_as(other, search.pattern, search.patterns)
+      }
+    }
+}
+
+spec fn leave_no_set(sets: [WoodSet], search: Search) -> Bool {
+  every other: Lots { not is_rival(other, sets, sets.size, search) }
+}
+
+proof fn rival_has_pick(sets: [WoodSet], picks: [Pick], search: Search, other: Lots, count: Int) {
+  require search.is_sound(), are_sets_of(sets, picks, search), is_rival(other, sets, count, search)
+  claim search.pick_of(other) is some(pick)
+    and pick.is_from(search.tops, search.choices)
+    and pick.is_left_by(picks, count)
+
+  if search.pick_of(other) is some(pick) {
+    one_set(search, pick, other)
+    left_alike(sets, picks, search, pick, other, count)
+  }
+}
+
+proof fn set_is_best(sets: [WoodSet], picks: [Pick], search: Search, i: Int) {
+  require search.is_sound(),
+    are_sets_of(sets, picks, search),
+    are_best_first(picks, search.tops, search.choices)
+  require 0 <= i < sets.size
+  claim is_best_at(sets, i, search)
+
+  lots = sets[i].lots()
+  prove search.pairs_all(picks[i], lots)
+  one_set(search, picks[i], lots)
+  left_alike(sets, picks, search, picks[i], lots, i)
+  prove every other: Lots {
+    if is_rival(other, sets, i, search) {
+      lots.is_as_good_as(other, search.pattern, search.patterns)
+    }
+  } by {
+    rival_has_pick(sets, picks, search, other, i)
+    if search.pick_of(other) is some(pick) { two_sets(search, picks[i], lots, pick, other) }
+  }
+}
+
+proof fn none_is_missed(sets: [WoodSet], picks: [Pick], search: Search) {
+  require search.is_sound(),
+    are_sets_of(sets, picks, search),
+    leave_nothing(picks, search.tops, search.choices)
+  claim leave_no_set(sets, search)
+
+  prove every other: Lots {
+    if is_rival(other, sets, sets.size, search) { false }
+  } by {
+    rival_has_pick(sets, picks, search, other, sets.size)
+  }
+}
