@@ -25,6 +25,12 @@ pub spec fn are_from_one_split(cuts: [Cut]) -> Bool {
 
 // Returns where to saw `count` blanks of a part from one piece.
 pub fn place_on(piece: Piece, pattern: Pattern, name: PartName, count: Count) -> List<Placement>? {
+  claim if piece.wood.species == (if name == :top { :spruce } else { :maple }) {
+    result == lay_out(piece.wood, piece.flaws, pattern.part(name), count)
+  } else {
+    result is none
+  }
+
   if piece.wood.species != name.species { return none }
   lay_out(piece.wood, piece.flaws, pattern.part(name), count)
 }

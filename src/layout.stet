@@ -15,6 +15,7 @@ const kerf = 2       // what the saw takes, between two outlines or two layers
 pub data Placement is Json { pose: Pose, origin: Point, outline: List<Point>, layers: Int }
 
 // ## The rules
+// These have the distances from NOTES.md written out, so that they judge the constants above.
 
 // The piece is a rectangle, so an outline is on it if its corners are.
 spec fn is_on(outline: [Point], wood: Wood) -> Bool {
@@ -24,7 +25,7 @@ spec fn is_on(outline: [Point], wood: Wood) -> Bool {
 pub spec fn stays_within(placement: Placement, wood: Wood, part: Part) -> Bool {
   is_on(placement.outline, wood)
     and placement.layers >= 1
-    and placement.layers * part.thickness + (placement.layers - 1) * kerf <= wood.thickness
+    and placement.layers * part.thickness + (placement.layers - 1) * 2 <= wood.thickness
 }
 
 pub spec fn follows_grain(placement: Placement, wood: Wood, part: Part) -> Bool {
@@ -42,8 +43,8 @@ pub spec fn follows_grain(placement: Placement, wood: Wood, part: Part) -> Bool 
 
 pub spec fn spoils(flaw: Flaw, point: Point) -> Bool {
   match flaw {
-    :knot(knot) => disc_reaches(knot.center, knot.radius + clearance, point)
-    :crack(crack) => polygon_reaches([crack.from, crack.to], clearance, point)
+    :knot(knot) => disc_reaches(knot.center, knot.radius + 3, point)
+    :crack(crack) => polygon_reaches([crack.from, crack.to], 3, point)
   }
 }
 
@@ -55,7 +56,7 @@ pub spec fn avoids(placement: Placement, flaw: Flaw) -> Bool {
 
 pub spec fn are_apart(earlier: Placement, later: Placement) -> Bool {
   every point: Point {
-    not (polygon_reaches(later.outline, 0, point) and polygon_reaches(earlier.outline, kerf, point))
+    not (polygon_reaches(later.outline, 0, point) and polygon_reaches(earlier.outline, 2, point))
   }
 }
 
@@ -68,6 +69,24 @@ pub spec fn are_sound(placements: [Placement], wood: Wood, flaws: [Flaw], part: 
     and every j in 0..placements.size {
       every i in 0..j { are_apart(placements[i], placements[j]) }
     }
+}
+
+// True if the outline, once it's turned to the grain, is no longer and no wider than the piece.
+spec fn has_room(wood: Wood, part: Part, pose: Pose) -> Bool {
+  every i in 0..part.outline.size {
+    every j in 0..part.outline.size {
+      turn(part.outline[i], wood.grain.angle, pose).x
+            - turn(part.outline[j], wood.grain.angle, pose).x
+          <= wood.length
+        and turn(part.outline[i], wood.grain.angle, pose).y
+            - turn(part.outline[j], wood.grain.angle, pose).y
+          <= wood.width
+    }
+  }
+}
+
+spec fn is_thick_enough(wood: Wood, part: Part, count: Int) -> Bool {
+  count * part.thickness + (count - 1) * 2 <= wood.thickness
 }
 
 // ## The search
@@ -93,6 +112,9 @@ spec fn Stencil.is_for(self, wood: Wood, part: Part) -> Bool {
 // Returns none if the piece is too short or too narrow.
 fn stencil_on(wood: Wood, part: Part, pose: Pose) -> Stencil? {
   claim if result is some(stencil) { stencil.is_for(wood, part) }
+  claim if has_room(wood, part, pose) {
+    result is some(stencil) and stencil.room.x >= 0 and stencil.room.y >= 0
+  }
 
   turned = part.outline.map(corner => turn(corner, wood.grain.angle, pose))
   bounds = bounds_of(turned)
@@ -143,6 +165,8 @@ fn Stencil.place(self, obstacles: [Shadow], sweep: Sweep, layers: Int) -> Placem
       is_on(placement.outline, wood) and follows_grain(placement, wood, part)
     }
   }
+
+  claim if obstacles.is_empty() and @room.x >= 0 and @room.y >= 0 { result is not none }
 
   shadow = polygon_shadow(@outline, 0)
   shift = try slide(shadow, @room, obstacles, sweep)
@@ -196,12 +220,21 @@ fn pack(
   proved require stencil.is_for(wood, part), most_layers(wood, part) >= 1
   claim if result is some(placements) { are_sound(placements, wood, flaws, part) }
   claim if result is some(placements) { placements.sum(placement => placement.layers) == count }
+  claim if flaws.is_empty()
+      and count <= most_layers(wood, part)
+      and stencil.room.x >= 0
+      and stencil.room.y >= 0 {
+    result is not none
+  }
 
   var obstacles = flaws.map(flaw => flaw_shadow(flaw))
   var placements = List<Placement>(), wanted: Int = count
   while wanted > 0 {
     invariant wanted >= 0 and placements.sum(placement => placement.layers) + wanted == count
     invariant are_sound(placements, wood, flaws, part)
+    invariant if count <= most_layers(wood, part) {
+      wanted == 0 or (wanted == count and placements.is_empty())
+    }
 
     // The obstacles are the shadows of the flaws, and then of the outlines so far.
     invariant obstacles.size == flaws.size + placements.size
@@ -235,6 +268,14 @@ pub fn lay_out(wood: Wood, flaws: [Flaw], part: Part, count: Count) -> List<Plac
   claim if result is some(placements) { are_sound(placements, wood, flaws, part) }
   claim if result is some(placements) { placements.sum(placement => placement.layers) == count }
 
+  // Clear wood that's large enough for one outline, and thick enough for all the blanks, is used.
+  claim every pose: Pose {
+    if flaws.is_empty() and is_thick_enough(wood, part, count) and has_room(wood, part, pose) {
+      result is not none
+    }
+  }
+
+  prove if is_thick_enough(wood, part, count) { count <= most_layers(wood, part) }
   if most_layers(wood, part) == 0 { return none }
 
   for pose in Pose.all {

@@ -129,3 +129,33 @@ test "outlines keep their distance from flaws and from each other" {
 
   expect placed > 500
 }
+
+// Hides a place for one outline among flaws, which leave it only what the grid may round away.
+test "a clear place is found, whatever the grain and however many flaws are around it" {
+  var rng = random.new(1737), surrounded = 0
+  for _ in 0..400 {
+    wood = plank(200, 150, 10, rng.below(181) - 90)
+    outline: List<Corner> = List.filled_by(3, _ => at(rng.below(70), rng.below(40)))
+    (pose, x, y) = (Pose.all[rng.below(4)], rng.below(201), rng.below(151))
+    hidden = outline
+      .map(corner => turn(corner, wood.grain.angle, pose))
+      .map(corner => at(corner.x + x, corner.y + y))
+    if not hidden.all(corner => corner.x <= 195 and wood.has(corner)) { continue }
+
+    var flaws = List<Flaw>()
+    while flaws.size < 100 {
+      from = at(rng.below(201), rng.below(151))
+      (to, radius) = (at(rng.below(201), rng.below(151)), 1 + rng.below(9))
+      if gap(hidden, from, to) > 15.0 {
+        flaws.push(crack(from, to))
+      } else if gap(hidden, from, from) > F64(radius) + 15.0 {
+        flaws.push(knot(from, radius))
+      }
+    }
+
+    expect lay_out(wood, flaws, Part { outline, thickness: 10, count: 1 }, 1) is not none
+    surrounded += 1
+  }
+
+  expect surrounded > 150
+}

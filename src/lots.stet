@@ -34,8 +34,12 @@ pub spec fn Lot.loss(self, pattern: Pattern, patterns: [Pattern]) -> Int {
     + if @first == @second { 0 } else { worth(@second, pattern, patterns) }
 }
 
+spec fn volume_of(piece: Piece) -> Int {
+  piece.wood.length * piece.wood.width * piece.wood.thickness
+}
+
 pub spec fn Lot.volume(self) -> Int {
-  @first.wood.volume() + if @first == @second { 0 } else { @second.wood.volume() }
+  volume_of(@first) + if @first == @second { 0 } else { volume_of(@second) }
 }
 
 pub spec fn Lot.is_apart_from(self, other: Lot) -> Bool {

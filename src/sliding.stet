@@ -37,6 +37,8 @@ fn lowest_free_row(blocked: [Span], last_row: Int) -> Int? {
     0 <= row <= last_row and every span in blocked { not (span.low <= row <= span.high) }
   }
 
+  claim if blocked.is_empty() and last_row >= 0 { result == 0 }
+
   var row = 0
   while row <= last_row {
     span = blocked.first_where(span => span.low <= row <= span.high) else return row
@@ -53,6 +55,8 @@ pub fn slide(moving: Shadow, room: Shift, obstacles: [Shadow], sweep: Sweep) -> 
       and 0 <= shift.y <= room.y
       and every obstacle in obstacles { misses(moving, shift.x, shift.y, obstacle) }
   }
+
+  claim if obstacles.is_empty() and room.x >= 0 and room.y >= 0 { result is not none }
 
   var best: Shift? = none
   for columns in 0..room.x.floor_div(column_width) + 1 {

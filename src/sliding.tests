@@ -24,7 +24,8 @@ fn cells(shadow: Shadow, columns: Int, rows: Int) -> Set<(Int, Int)> {
   found
 }
 
-// The claims allow a search that finds nothing. This shows that it misses no place on the grid.
+// The claims allow a search that gives up at any obstacle. This shows that it misses no place on
+// the grid.
 test "it finds the place that trying every cell finds" (
   shape: [Spot; 4],
   cracks: [[Spot; 2]; 3],
