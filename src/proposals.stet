@@ -49,6 +49,14 @@ fn show_proposals(
   request.compute(() => proposal_view(chosen, known, attic, today, wanted.limit))
 }
 
+spec fn show(offers: [Offer], cuts: [Cut]) -> Bool {
+  offers.size == cuts.size and every i, cut in cuts {
+    offers[i].piece_id == cut.piece.id
+      and offers[i].wood == cut.piece.wood
+      and offers[i].placements == cut.placements
+  }
+}
+
 fn proposal_view(
   chosen: NamedPattern,
   known: [NamedPattern],
@@ -56,6 +64,24 @@ fn proposal_view(
   today: Date,
   limit: Size,
 ) -> ProposalView {
+  // The reply has just what the search found, so its claims hold of the reply.
+  claim if propose(
+    chosen.parts,
+    known.map(named => named.parts),
+    attic,
+    today,
+    limit,
+  ) returns found {
+    result.lacking == found.lacking
+      and result.sets.size == found.sets.size
+      and every i, set in found.sets {
+        show(result.sets[i].top, set.top)
+          and show(result.sets[i].back, set.back)
+          and show(result.sets[i].sides, set.sides)
+          and show(result.sets[i].neck, set.neck)
+      }
+  }
+
   shapes = known.map(named => named.parts)
   proposal = propose(chosen.parts, shapes, attic, today, limit)
   sparing = Sparing {

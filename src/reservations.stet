@@ -11,7 +11,7 @@ import server/verbs { Verbs }
 import ./access
 import ./accounts { Added }
 import ./cutting { Cut, cut_part }
-import ./layout { Placement }
+import ./layout { Placement, are_sound }
 import ./pattern { PartName, Pattern }
 import ./patterns
 import ./pieces
@@ -140,6 +140,16 @@ fn show_reservation(_: SignedIn<Text>, edit tx: Tx, id: Int) -> ReservationView 
 }
 
 fn part_view(held: [Piece], pattern: Pattern, part: PartName) -> PartView {
+  claim result.part == part and result.fits == (cut_part(held, pattern, part) is not none)
+
+  // Each piece is shown, with placements that keep the rules or else with none.
+  claim result.pieces.size == held.size and every i, shown in result.pieces {
+    shown.piece_id == held[i].id
+      and shown.wood == held[i].wood
+      and are_sound(shown.placements, held[i].wood, held[i].flaws, pattern.part(part))
+      and (result.fits or shown.placements.is_empty())
+  }
+
   found = cut_part(held, pattern, part)
   cuts = found else held.map(piece => Cut { piece, placements: [] })
   PartView {
