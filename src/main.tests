@@ -1,5 +1,6 @@
 // These tests run the real server beside an empty database, on a simulated network and clock.
 // The clock starts on 2027-03-01.
+import error
 import json
 import keys { FakeKeys }
 import random
@@ -130,6 +131,18 @@ test "a split has at most eight pieces" {
   })
 }
 
+test "when two pieces race for a split's last place, one is refused" {
+  with_server(() => {
+    leaf = Wood { ..spruce(), split: "a" }
+    for _ in 0..7 { _ = record(leaf) }
+    statuses = simulate(
+      only: [],
+      () => tasks.map_index(2, _ => maker().post("/pieces", new_piece(leaf)).status()),
+    )
+    expect statuses.sorted() == [201, 409]
+  })
+}
+
 test "only a maker removes a piece" {
   with_server(() => {
     id = record(spruce())
@@ -174,6 +187,34 @@ test "when two flaws race for a piece's last place, one is refused" {
     statuses =
       tasks.map_index(2, _ => maker().post("/pieces/{id}/flaws", json.encode(flaw)).status())
     expect statuses.sorted() == [201, 409]
+  })
+}
+
+test "a flaw doesn't end up off a piece that's made shorter at the same time" {
+  with_server(() => {
+    path = "/pieces/{record(spruce())}"
+    statuses = simulate(only: [], () => tasks.map_index(2, i => if i == 0 {
+      maker().post("{path}/flaws", json.encode(knot(at(410, 60), 2))).status()
+    } else {
+      maker().put(path, json.encode(Wood { ..spruce(), length: 400 })).status()
+    }))
+
+    shown = maker().get(path)
+    expect (statuses, shown.int_at("wood.length"), shown.int_at("flaws.size")) is (
+      [201, 409],
+      420,
+      1,
+    ) | ([400, 204], 400, 0)
+  })
+}
+
+test "a piece isn't recorded without its flaws" {
+  with_server(() => {
+    expect maker()
+        .post("/pieces", new_piece(spruce(), List.filled(101, knot(at(1, 1), 1))))
+        .status()
+      == 409
+    expect maker().get("/pieces").int_at("items.size") == 0
   })
 }
 
@@ -270,6 +311,18 @@ test "a cello's spruce is offered last, and says what it could serve" {
   })
 }
 
+test "a proposal has three sets, unless it's asked for another number" {
+  with_server(() => {
+    for _ in 0..4 { _ = stock_up() }
+    expect proposals().int_at("sets.size") == 3
+    for (limit, size) in [(1, 1), (10, 4)] {
+      expect maker().get("/patterns/{violin}/proposals?limit={limit}").int_at("sets.size") == size
+    }
+
+    expect maker().get("/patterns/{violin}/proposals?limit=11").status() == 400
+  })
+}
+
 // ## Reservations
 
 // `maples` has the pieces for the back, the sides and the neck.
@@ -355,6 +408,41 @@ test "when two sets that share a piece are reserved at once, only one gets any w
   })
 }
 
+test "a piece is either reserved or removed, when both are asked at once" {
+  with_server(() => {
+    ids = stock_up()
+    statuses = simulate(only: [], () => tasks.map_index(2, i => if i == 0 {
+      reserve(ids[..1], ids[1..]).status()
+    } else {
+      maker().delete("/pieces/{ids[3]}").status()
+    }))
+
+    held = test_db.rows("select piece_id from reserved_piece").size
+    expect (statuses, held) is ([201, 409], 4) | ([404, 204], 0)
+  })
+}
+
+// The route's own check would hide the loss of this key from every other test.
+test "the database itself refuses to put a piece in a second reservation" {
+  with_server(() => {
+    (first, second) = (stock_up(), stock_up())
+    spare = record(spruce())
+    _ = reserve(first[..1], first[1..])
+    id = reserve(second[..1], second[1..]).int_at("id")
+    with db.Pool = db.new_pool(), db.Db = test_db.of_scene() {
+      expect add_to_reservation(id, spare) succeeds
+      expect add_to_reservation(id, first[0]) fails error.Error { status: 409, .. }
+    }
+  })
+}
+
+fn add_to_reservation(id: Int, piece_id: Int) {
+  db.transaction(tx => tx.execute("""
+    insert into {access.reserved_pieces_to_write()} (piece_id, reservation_id, part)
+    values ({piece_id}, {id}, 'top')
+    """))
+}
+
 test "a reservation is all or nothing whatever fails, and a retry doesn't repeat it" {
   set_time_limit(5m)
   with_server(() => {
@@ -413,6 +501,17 @@ test "any one piece that's green, too small or of another split keeps a set from
     }
 
     expect maker().post("/reservations", body).status() == 201
+  })
+}
+
+test "a reserved top no longer fits if its halves turn out to be from different splits" {
+  with_server(() => {
+    (body, ids) = stock_up_in_halves("halves")
+    path = "/reservations/{maker().post("/reservations", body).int_at("id")}"
+    corrected = Wood { ..maple(100, 40, 10), species: :spruce, split: "other" }
+    expect maker().put("/pieces/{ids[1]}", json.encode(corrected)).status() == 204
+    reply = maker().get(path)
+    expect reply.json_at("parts.0.fits") == "false" and reply.json_at("parts.1.fits") == "true"
   })
 }
 
