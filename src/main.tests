@@ -15,8 +15,8 @@ import server/test_db
 import ./cutting { Cut, cut_part }
 import ./pattern { PartName, Pattern }
 import ./proposing { propose }
-import ./samples { at, block, box_fiddle, crack, date, knot, maple, spruce }
-import ./wood { Flaw, Piece, Wood }
+import ./samples { at, block, box_bass, box_fiddle, crack, date, knot, maple, spruce }
+import ./wood { Flaw, Grain, Piece, Wood }
 
 with scenarios
 
@@ -108,6 +108,25 @@ test "a piece is shown as it was recorded, even after a restart, and can be corr
   })
 }
 
+test "every measurement is stored as it was given, at both ends of its range" {
+  with_server(() => {
+    for wood in [
+      Wood {
+        ..maple(1, 1, 1),
+        cut_on: date("1500-01-01"),
+        grain: Grain { angle: -90, lines_per_cm: 1, flame: 0 },
+      },
+      Wood {
+        ..maple(3000, 1000, 500),
+        split: "Città",
+        grain: Grain { angle: 90, lines_per_cm: 40, flame: 5 },
+      },
+    ] {
+      expect maker().get("/pieces/{record(wood)}").json_at("wood") == json.encode(wood)
+    }
+  })
+}
+
 test "pieces are listed in pages, by species or by tree" {
   with_server(() => {
     _ = record(spruce())
@@ -170,9 +189,17 @@ test "anyone records a flaw, and only a maker removes one" {
 
 test "a flaw has to be on its piece" {
   with_server(() => {
-    id = record(spruce(), [knot(at(420, 125), 4)])
-    for flaw in [knot(at(421, 0), 4), knot(at(0, -1), 4), crack(at(0, 0), at(10, 126))] {
+    good = knot(at(0, 0), 4)
+    id = record(spruce(), [good, knot(at(420, 125), 4)])
+    for flaw in [
+      knot(at(421, 0), 4),
+      knot(at(-1, 0), 4),
+      knot(at(0, -1), 4),
+      crack(at(0, 0), at(10, 126)),
+      crack(at(10, 126), at(0, 0)),
+    ] {
       expect maker().post("/pieces", new_piece(spruce(), [flaw])).status() == 400
+      expect maker().post("/pieces", new_piece(spruce(), [good, flaw])).status() == 400
       expect maker().post("/pieces/{id}/flaws", json.encode(flaw)).status() == 400
     }
 
@@ -289,6 +316,17 @@ test "a new flaw moves a placement, or withdraws the piece" {
   })
 }
 
+test "the last of a piece's hundred flaws is heeded" {
+  with_server(() => {
+    top = stock_up()[0]
+    expect maker().delete("/pieces/{top}").status() == 204
+    id = record(spruce(), List.filled(99, knot(at(420, 125), 1)))
+    expect proposals().int_at("sets.size") == 1
+    _ = maker().post("/pieces/{id}/flaws", json.encode(knot(at(200, 62), 2)))
+    expect proposals().body == `{"sets":[],"lacking":["top"]}`
+  })
+}
+
 test "wood is offered from the day that it's seasoned" {
   with_server(() => {
     top = stock_up()[0]
@@ -308,6 +346,26 @@ test "a cello's spruce is offered last, and says what it could serve" {
     expect reply.int_at("sets.0.top.0.piece_id") != large
     expect reply.int_at("sets.1.top.0.piece_id") == large
     expect reply.json_at("sets.1.top.0.could_serve") == `{"pattern":"cello","part":"top"}`
+  })
+}
+
+test "wood is spared for any bigger pattern, even one that the maker has added" {
+  with_server(() => {
+    _ = stock_up()
+    long = record(Wood { ..spruce(), length: 1000 })
+    expect proposals().int_at("sets.0.top.0.piece_id") != long
+    expect maker().delete("/pieces/1").status() == 204
+    expect proposals().int_at("sets.0.top.0.piece_id") == long
+      and not proposals().contains("could_serve")
+
+    for (name, length) in [("slim", 900), ("too long", 1001)] {
+      parts = Pattern { ..box_bass(), top: block(length, 100, 20, 2) }
+      _ = maker().post("/patterns", json.object().put("name", name).put("parts", parts).finish())
+    }
+
+    expect proposals().json_at("sets.0.top.0.could_serve") == `{"pattern":"slim","part":"top"}`
+    stout = record(Wood { ..spruce(), thickness: 200 })
+    expect proposals().int_at("sets.0.top.0.piece_id") == stout
   })
 }
 

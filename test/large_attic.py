@@ -59,10 +59,61 @@ def piece_ids(wood_set):
     return {part: [offer["piece_id"] for offer in wood_set[part]] for part in PARTS}
 
 
+def query(sql):
+    psql = ["psql", "-qAt", "-v", "ON_ERROR_STOP=1", os.environ["DATABASE_URL"]]
+    return subprocess.run(psql, input=sql, text=True, check=True, stdout=subprocess.PIPE).stdout
+
+
+def side(a, b, point):
+    return (b[0] - a[0]) * (point[1] - a[1]) - (b[1] - a[1]) * (point[0] - a[0])
+
+
+def distance(point, a, b):
+    run, rise = b[0] - a[0], b[1] - a[1]
+    along = ((point[0] - a[0]) * run + (point[1] - a[1]) * rise) / (run * run + rise * rise or 1)
+    along = min(max(along, 0), 1)
+    return math.dist(point, (a[0] + along * run, a[1] + along * rise))
+
+
+def gap(outline, a, b):
+    """Returns how far the line from a to b is from the outline, which is 0 if it enters it."""
+    least, is_inside = math.inf, False
+    for c, d in zip(outline, outline[1:] + outline[:1]):
+        if side(a, b, c) * side(a, b, d) < 0 and side(c, d, a) * side(c, d, b) < 0:
+            return 0
+        if (c[1] > a[1]) != (d[1] > a[1]) and (side(c, d, a) > 0) == (d[1] > c[1]):
+            is_inside = not is_inside
+        least = min(least, distance(a, c, d), distance(b, c, d), distance(c, a, b))
+    return 0 if is_inside else least
+
+
+def xy(shown):
+    return shown["x"], shown["y"]
+
+
+def check_offer(offer):
+    """Reads the database itself, so that a row which the server didn't load is noticed."""
+    piece = offer["piece_id"]
+    is_seasoned = f"select cut_on + interval '5 years' <= now() from piece where id = {piece}"
+    assert query(is_seasoned).strip() == "t", piece
+    flaws = query(f"select shape from flaw where piece_id = {piece}").splitlines()
+    assert flaws and offer["placements"], piece
+    for placement in offer["placements"]:
+        outline = [xy(corner) for corner in placement["outline"]]
+        for flaw in map(json.loads, flaws):
+            ends = [xy(flaw.get(end) or flaw["center"]) for end in ["from", "to"]]
+            assert gap(outline, *ends) >= flaw.get("radius", 0) + 3, (piece, flaw)
+
+
 def reserve_best(pattern_id, count):
     path = f"/patterns/{pattern_id}/proposals?limit=10"
     sets = call(path)["sets"]
     assert len(sets) == count, len(sets)
+    offers = [offer for found in sets for part in PARTS for offer in found[part]]
+    assert len({offer["piece_id"] for offer in offers}) == len(offers)
+    for offer in offers:
+        check_offer(offer)
+
     chosen = piece_ids(sets[0])
     added = call("/reservations", {"name": "next", "pattern_id": pattern_id, **chosen})
     assert all(part["fits"] for part in call(f"/reservations/{added['id']}")["parts"])
@@ -95,8 +146,7 @@ def try_largest_piece_and_pattern():
 server = subprocess.Popen([os.environ["PROGRAM"]], env={**os.environ, "ADMIN_TOKEN": TOKEN})
 try:
     wait_for_server()
-    psql = ["psql", "-q", "-v", "ON_ERROR_STOP=1", os.environ["DATABASE_URL"]]
-    subprocess.run(psql, input=FILL_ATTIC, text=True, check=True, stdout=subprocess.DEVNULL)
+    query(FILL_ATTIC)
     reserve_best(1, 10)
     with ThreadPoolExecutor() as pool:
         replies = list(pool.map(call, ["/patterns/1/proposals"] * 4))
