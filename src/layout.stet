@@ -231,13 +231,19 @@ fn pack(
   var placements = List<Placement>(), wanted: Int = count
   while wanted > 0 {
     invariant wanted >= 0 and placements.sum(placement => placement.layers) + wanted == count
+
+    // What has been placed so far keeps every rule.
     invariant are_sound(placements, wood, flaws, part)
+
+    // If one outline is enough, there's no second turn.
     invariant if count <= most_layers(wood, part) {
       wanted == 0 or (wanted == count and placements.is_empty())
     }
 
     // The obstacles are the shadows of the flaws, and then of the outlines so far.
     invariant obstacles.size == flaws.size + placements.size
+
+    // Each flaw lies in its shadow, and so does each outline with the saw's cut.
     invariant every i in 0..flaws.size {
       every point: Point {
         if spoils(flaws[i], point) { obstacles[i].covers(point.x, point.y) }
@@ -275,7 +281,6 @@ pub fn lay_out(wood: Wood, flaws: [Flaw], part: Part, count: Count) -> List<Plac
     }
   }
 
-  prove if is_thick_enough(wood, part, count) { count <= most_layers(wood, part) }
   if most_layers(wood, part) == 0 { return none }
 
   for pose in Pose.all {

@@ -123,7 +123,7 @@ pub spec fn Lots.is_as_good_as(self, other: Lots, pattern: Pattern, patterns: [P
   @volume() <= other.volume()
 }
 
-// The database's key sees to this.
+// The table's primary key makes this true of the attic.
 pub spec fn have_own_ids(pieces: [Piece]) -> Bool {
   every j in 0..pieces.size {
     every i in 0..j { pieces[i].id != pieces[j].id }

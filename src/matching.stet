@@ -229,15 +229,7 @@ fn Choices.cheapest(self) -> Maple? {
   cheapest_neck = try @necks.first()
   var best: Maple? = none
   for i, back in @backs {
-    invariant if best is some(maple) { @offers(maple) and maple.shares_no_piece() }
-    invariant every other: Maple {
-      if @offers(other) and other.shares_no_piece() and @backs[..i].has(other.back) {
-        is_as_cheap(best, other)
-      }
-    }
-
     for j, sides in @sides {
-      invariant if best is some(maple) { @offers(maple) and maple.shares_no_piece() }
       invariant every other: Maple {
         if @offers(other) and other.shares_no_piece() {
           if @backs[..i].has(other.back) or (other.back == back and @sides[..j].has(other.sides)) {
@@ -309,7 +301,6 @@ pub fn Choices.best(self) -> Maple? {
 
   var best: Maple? = none
   for flame in 0..max_flame + 1 {
-    invariant if best is some(maple) { @allows(maple) }
     invariant every other: Maple {
       if @allows(other) and other.least_flame() < flame {
         best is some(maple) and maple.is_as_good_as(other)
@@ -318,7 +309,6 @@ pub fn Choices.best(self) -> Maple? {
 
     flamed = @only(piece => flame <= piece.grain.flame <= flame + flame_tolerance)
     for lines in 1..max_lines_per_cm + 1 {
-      invariant if best is some(maple) { @allows(maple) }
       invariant every other: Maple {
         if @allows(other) and (other.least_flame(), other.fewest_lines()) < (flame, lines) {
           best is some(maple) and maple.is_as_good_as(other)
@@ -326,14 +316,12 @@ pub fn Choices.best(self) -> Maple? {
       }
 
       alike = flamed.only(piece => lines <= piece.grain.lines_per_cm <= lines + lines_tolerance)
+
+      // Any three that look alike are in the window that starts at their least flame and lines.
       prove every other: Maple {
         if @allows(other) and other.least_flame() == flame and other.fewest_lines() == lines {
           alike.offers(other)
         }
-      }
-
-      prove every other: Maple {
-        if alike.offers(other) { @offers(other) and other.looks_alike() }
       }
 
       maple = alike.best_of_any_look() else continue
@@ -354,7 +342,8 @@ pub fn choose(tops: [Source], choices: Choices, limit: Size) -> List<Pick> {
   var picks = List<Pick>(), tops_left = copy tops, left = copy choices
   while picks.size < limit {
     invariant picks.size <= limit and is_cheapest_first(tops_left) and left.is_in_order()
-    invariant are_best_first(picks, tops, choices)
+
+    // What's left is all of the wood that no pick has taken.
     invariant every other: Pick {
       other.is_from(tops_left, left)
         == (other.is_from(tops, choices) and other.is_left_by(picks, picks.size))
@@ -363,27 +352,17 @@ pub fn choose(tops: [Source], choices: Choices, limit: Size) -> List<Pick> {
     top = tops_left.first() else break
     maple = left.best() else break
     pick = Pick { top, maple }
-    prove pick.is_from(tops_left, left)
     prove every other: Pick {
       if other.is_from(tops_left, left) { pick.is_as_good_as(other) }
     }
 
-    spec (earlier, tops_before, before) = (picks, tops_left, left)
+    spec earlier = picks
     picks.push(pick)
     tops_left.retain(other => not other.overlaps(top))
     left = left.only(piece => not maple.has(piece.index))
-    prove every other: Pick {
-      other.is_from(tops_left, left)
-        == (other.is_from(tops_before, before) and pick.is_apart_from(other))
-    }
 
     prove every other: Pick {
       every i in 0..=earlier.size { other.is_left_by(picks, i) == other.is_left_by(earlier, i) }
-    }
-
-    prove every other: Pick {
-      other.is_left_by(picks, picks.size)
-        == (other.is_left_by(earlier, earlier.size) and pick.is_apart_from(other))
     }
   }
 

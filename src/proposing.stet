@@ -97,8 +97,6 @@ fn appraise(stock: [Piece], pattern: Pattern, patterns: [Pattern]) -> List<Sourc
         and singles[i].first.grain == stock[i].wood.grain
     }
 
-    invariant are_costed(singles, stock, pattern, patterns)
-
     tree = trees.get_or_insert(piece.wood.tree, index)
     sample = Sample { index, tree, grain: piece.wood.grain }
     cost = Cost { loss: best_use(piece, uses, patterns)?.bulk else 0, volume: piece.wood.volume() }
@@ -127,6 +125,8 @@ fn sources_for(
   for index, piece in stock {
     invariant are_all_sound(sources, name, pattern, stock, singles)
     invariant are_all_found(sources, name, pattern, stock, index)
+
+    // `halves` has just the pieces so far that can give one half, each under its tree and split.
     invariant every key, known in halves {
       every half in known {
         half.first.index < index
@@ -225,7 +225,7 @@ pub fn propose(
   claim every set in result.sets { set.makes(pattern) and are_from_one_split(set.top) }
   claim every set in result.sets { set.is_matched() }
 
-  // No piece is used twice, in one set or in two.
+  // Each set is a whole one, and no piece is used twice, in one set or in two.
   claim if have_own_ids(attic) {
     every i, set in result.sets {
       set.lots().make_a_set(pattern) and is_left_by(set.lots(), result.sets, i)
@@ -281,6 +281,8 @@ pub fn propose(
 
   picks = choose(tops, choices, limit)
   sets = picks.map(pick => set_from(pick, pattern, stock))
+
+  // `choose` is proved of sources. These steps carry that over to the pieces.
   spec search = Search { pattern, patterns, stock, singles, tops, choices }
   prove every i in 0..sets.size {
     if have_own_ids(attic) { is_best_at(sets, i, search) }

@@ -28,7 +28,6 @@ spec fn are_grouped(
   }
 }
 
-// Three sources that look alike lie in the window that starts at their least flame and lines.
 spec fn Source.least_flame(self) -> Int { min(@first.grain.flame, @second.grain.flame) }
 
 spec fn Source.fewest_lines(self) -> Int {

@@ -140,7 +140,6 @@ proof fn lot_has_source(
 
   i = stock.find(lot.first) else return
   j = stock.find(lot.second) else return
-  prove give_at(stock, min(i, j), max(i, j), pattern, name)
   prove has_source(sources, min(i, j), max(i, j))
 }
 
@@ -216,11 +215,13 @@ spec fn Search.is_sound(self) -> Bool {
     }
 }
 
+// True if the source was found for this part, and stands for the lot.
 spec fn Search.pairs(self, name: PartName, source: Source, lot: Lot) -> Bool {
   opaque
   @sources(name).has(source) and stands_for(source, lot, @stock)
 }
 
+// The search's figures for a source are true of its lot.
 proof fn one_lot(search: Search, name: PartName, source: Source, lot: Lot) {
   require search.is_sound(), search.pairs(name, source, lot)
   claim lot.is_in(search.stock) and lot.gives(search.pattern, name)
@@ -235,6 +236,7 @@ proof fn one_lot(search: Search, name: PartName, source: Source, lot: Lot) {
   prove (lot.first == lot.second) == (source.first.index == source.second.index)
 }
 
+// Two sources compare as their lots do.
 proof fn two_lots(
   search: Search,
   name: PartName,
@@ -291,6 +293,7 @@ proof fn one_set(search: Search, pick: Pick, lots: Lots) {
   two_lots(search, :sides, sides, lots.sides, :neck, neck, lots.neck)
 }
 
+// Only lots of one species can share a piece.
 proof fn against_lot(
   search: Search,
   pick: Pick,
@@ -366,6 +369,7 @@ spec fn are_sets_of(sets: [WoodSet], picks: [Pick], search: Search) -> Bool {
   }
 }
 
+// The first sets leave the lots just if the first picks leave their sources.
 proof fn left_alike(
   sets: [WoodSet],
   picks: [Pick],
@@ -387,6 +391,7 @@ proof fn left_alike(
   }
 }
 
+// True if `other` could have been offered after the first `count` sets.
 spec fn is_rival(other: Lots, sets: [WoodSet], count: Int, search: Search) -> Bool {
   other.is_in(search.stock) and other.make_a_set(search.pattern) and is_left_by(other, sets, count)
 }
@@ -426,7 +431,6 @@ proof fn set_is_best(sets: [WoodSet], picks: [Pick], search: Search, i: Int) {
   claim is_best_at(sets, i, search)
 
   lots = sets[i].lots()
-  prove search.pairs_all(picks[i], lots)
   one_set(search, picks[i], lots)
   left_alike(sets, picks, search, picks[i], lots, i)
   prove every other: Lots {
