@@ -14,7 +14,7 @@
 3. No outline touches a recorded knot or crack, or another outline.
 4. The two halves of a top come from the same split piece.
 5. Wood that's reserved, or not yet seasoned, is never offered.
-6. No piece is promised twice, whether to two parts of a set or to two instruments.
+6. No piece is promised twice, whether to two parts of a set, to two sets of a proposal or to two instruments.
 7. The wood in a set looks alike, and wood for a bigger instrument is only offered after the sets that spare it.
 
 ## Other rules
@@ -22,10 +22,12 @@
 - An outline keeps more than 3 mm from a flaw, and may touch the piece's edge. The saw takes 2 mm between outlines and between layers.
 - A flaw goes through the whole thickness. A knot's centre and a crack's ends have to be on the piece, so a correction that would leave one off it is refused.
 - The grid is 5 mm along a piece and 1 mm across, and rounds toward safety, so a fit that's tighter than that may be missed.
+- A notch that opens along the piece counts as part of its outline, so a flaw can't lie in one.
 - Several outlines on one piece share a pose, and each takes the first clear place, starting from the end and then from the side. A tight packing of many may be missed.
 - Any part with a count of 2 may come from a split pair, as a top may. Other parts come from one piece.
 - An instrument is bigger if its top is longer. A piece's worth to bigger instruments is the volume of the box around the bulkiest blank that it could give one.
 - Sets are ranked by the least such worth, then by whether the maple is from one tree, and then by the least wood. Each is the best of what the earlier ones leave, so they share no piece.
+- Two halves that don't look alike aren't offered as a pair, so their part may be `lacking`.
 - If there's no set and nothing is `lacking`, the maple doesn't match, or one piece is needed for two parts.
 - A reservation takes whole pieces, and lasts until it's released, so leave it in place once the wood is used. Its pieces and its pattern can't be removed.
 - A reservation is refused with 409 if a piece is reserved or unseasoned, or can't give its part. The maker may reserve wood that doesn't look alike.

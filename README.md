@@ -53,13 +53,33 @@ Each needs a bearer token, apart from `GET /healthz`. Lists take `limit` and `af
 - **A placement** has the `outline` to saw, as corners on the piece, and the number of `layers` to slice that into. Its `origin` and `pose` say how the template lies. A piece that a bigger instrument could use has `could_serve`.
 
 ## What's proved, and what's tested
-These are proved of every set that the search returns, for the pieces and the date that it's given:
+### Proved
+These hold of every proposal's reply, for the pieces, patterns and date that the search is given:
 - Each outline lies on its piece, which is of the right species and thick enough for its layers, and each part gets just the blanks that it needs.
-- Each outline is the pattern's, mirrored or not, turned to the piece's grain and rounded to the millimetre. The table of sines and cosines is tested at every angle.
-- No point of the millimetre grid is both in an outline and in a knot, a crack or another outline. Distances between those points are only tested.
+- Each outline is the pattern's, mirrored or not, turned to the piece's grain and rounded to the millimetre.
+- No point of the millimetre grid in an outline is within 3 mm of a knot or a crack, or within 2 mm of an earlier outline on that piece.
 - The top comes from one piece, or from two of one tree with the same split label.
-- No piece is reserved, and each was cut at least 1,825 days ago. The exact anniversary is only tested.
+- No piece is reserved, and each has reached the fifth anniversary of its cutting.
+- No piece is used twice, in one set or in two, and the pieces of one species in a set look alike.
+- Each set is the best of all that the earlier ones leave, by the ranking in NOTES.md. So wood for a bigger instrument comes after the sets that spare it, and both halves of a pair count.
+- There are fewer sets than the limit only if no other can be made from what's left.
+- `lacking` names just the parts that no piece on offer can give, and no pair that looks alike.
 
-That a set's pieces are all different, and look alike, is checked on every call. A key in the database keeps a piece from being in two reservations.
+A reservation is only saved once the pieces that were loaded for each part are found to be free, seasoned and able to give it, and that check refuses no such pieces. No other route calls the code that saves one. When one is shown, each outline in it is on its piece, along the grain, and clear of the flaws and the other outlines.
 
-The rest is only tested: that wood which fits is found, the sparing of large pieces and the order of sets, loading the records and writing the replies, the checks on a reservation, and who may call what. On 20,000 pieces, a proposal takes about half a second.
+### Where the proofs stop
+- **Whether a piece can give a part** means, in the last three points above, that the layout search finds room on it. That's proved to happen if the piece has no flaws, has room for the turned outline, and is thick enough to give all the blanks from that one. Finding a place among flaws, or for several outlines, is only tested, and NOTES.md says which tight fits may be missed.
+- **The last four points take it that pieces have different ids,** which the table's key ensures.
+- **They're about calls that return.** That the search doesn't panic or run too long is tested. On 20,000 pieces, a proposal takes about half a second.
+- **They don't see into SQL,** or the writing of JSON.
+
+### Checked as it runs
+- The search checks each set again for a repeated piece or a mismatch, and fails the request if it finds one.
+- The database refuses a piece in two reservations, the removal of a reserved piece or its pattern, a 101st flaw, and a ninth piece in a split.
+
+### Only tested
+- The table of sines and cosines, at every angle, and the distances between the grid's points.
+- Loading and saving the records. A scene makes random changes and compares the replies with a plain list, others race two requests, and test/large_attic.py measures the offers against the database's own rows.
+- The pattern and part that `could_serve` names, the checks on a new piece or flaw, and who may call what.
+
+The whole search is also tested against a plain model that tries every set, and shares none of its code.
