@@ -61,6 +61,13 @@ test "only a maker hands out tokens, and a new token ends the last one" {
   })
 }
 
+test "the admin's token is a setting, so it can't be replaced by a request" {
+  with_server(() => {
+    reply = maker().post("/accounts/1/token", "")
+    expect reply.status() == 409 and reply.contains("ADMIN_TOKEN")
+  })
+}
+
 // ## Pieces
 
 test "a piece that can't exist is refused" {
