@@ -4,6 +4,7 @@ import error
 import json
 import keys { FakeKeys }
 import random
+import sql
 import tasks
 import time { Date }
 import server/access_test { Customer }
@@ -65,6 +66,36 @@ test "the admin's token is a setting, so it can't be replaced by a request" {
   with_server(() => {
     reply = maker().post("/accounts/1/token", "")
     expect reply.status() == 409 and reply.contains("ADMIN_TOKEN")
+  })
+}
+
+test "each account has just one token that works, however often a new one is asked for" {
+  with_server(() => {
+    var tokens: List<List<Text>> = [[admin_token]]
+    for role in Role.all {
+      _ = maker().post("/accounts", json.object().put("name", "Ann").put("role", role).finish())
+      tokens.push([])
+    }
+
+    for _ in 0..2 {
+      for i, edit held in tokens {
+        reply = maker().post("/accounts/{i + 1}/token", "")
+        if reply.status() == 201 { held.push(reply.text_at("token")) }
+      }
+    }
+
+    for held in tokens {
+      working = held.filter(token => with_token("holder", token).get("/pieces").status() == 200)
+      expect working == held.last_items(1) and working.size == 1
+    }
+  })
+}
+
+test "a token that an earlier build stored for the admin stops working" {
+  stored: Sql = "update account set token_hash = sha256('second key') where id = 1"
+  test_db.run(main, database.Migrations.steps[..11], inserts: [stored], () => {
+    expect test_db.rows("select id from account where token_hash is not null").is_empty()
+    expect maker().get("/pieces").status() == 200
   })
 }
 
