@@ -35,7 +35,7 @@ Each needs a bearer token, apart from `GET /healthz`. Lists take `limit` and `af
 
 | Route | Who | What |
 |-|-|-|
-| `POST /accounts`, `POST /accounts/:id/token` | maker | Adds `{name, role}`, an `apprentice` or a `maker`, and replaces their token |
+| `POST /accounts`, `POST /accounts/:id/token` | maker | Adds `{name, role}`, an `apprentice` or a `maker`, and replaces their token. The admin's is only replaced by changing ADMIN_TOKEN |
 | `GET /pieces?species=&tree=`, `GET /pieces/:id` | anyone | Shows pieces, with their flaws, `is_seasoned` and any `reservation_id` |
 | `POST /pieces`, `PUT /pieces/:id` | anyone | Records `{wood, flaws}`, or corrects a piece's `wood` |
 | `POST /pieces/:id/flaws` | anyone | Records a knot or a crack |

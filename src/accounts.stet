@@ -1,4 +1,5 @@
 // A maker adds accounts, and hands out their tokens.
+import error
 import json { Json }
 import sql { Row }
 import server/auth
@@ -29,6 +30,10 @@ fn add_account(maker: Staff<Text>, edit tx: Tx, new: NewAccount) -> Created<Adde
 
 // The account's last token stops working. `must_change` fails with 404 if no row matches.
 fn replace_token(maker: Staff<Text>, edit tx: Tx, id: Int) -> http.Response {
+  if id == access.admin_id {
+    fail error.conflict("the admin's token is replaced by changing ADMIN_TOKEN", code: "admin")
+  }
+
   token = auth.new_token()
   tx.must_change(
     "update {access.accounts_for_maker(maker)} set token_hash = {token.hash} where id = {id}"

@@ -95,5 +95,13 @@ pub Migrations is db.Schema {
         """,
       message: "At most 8 pieces can come from one split.",
     ),
+    // The admin's one token is ADMIN_TOKEN.
+    db.step(
+      "store_no_admin_token",
+      """
+        update account set token_hash = null where id = 1;
+        alter table account add constraint no_admin_token check (id <> 1 or token_hash is null)
+        """,
+    ),
   ]
 }
