@@ -120,6 +120,14 @@ test "a piece that can't exist is refused" {
   })
 }
 
+test "a NUL in a label, or the year 0000, is refused with the name of its field" {
+  with_server(() => {
+    good = new_piece(spruce())
+    expect maker().post("/pieces", good.replace("A1", `A\u0000`)).text_at("field") == "wood.shelf"
+    expect maker().post("/pieces", good.replace("2010", "0000")).text_at("field") == "wood.cut_on"
+  })
+}
+
 test "a retry doesn't record a piece twice, even if a reply is lost" {
   with_server(() => {
     (client, body) = (maker().with_header("idempotency-key", "k"), new_piece(spruce()))
