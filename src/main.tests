@@ -629,6 +629,36 @@ test "any part that has two halves can be reserved as a split pair" {
   })
 }
 
+// ## Text that can't be stored
+
+// Puts a NUL in each text of a good body in turn.
+fn expect_nuls_refused(body: Str, send: fn(Str) -> Reply) {
+  for end in 0..body.size {
+    if not body[..end].ends_with(`":"`) { continue }
+    name = body[..end - 3].split('"').last() else panic("a text has a name")
+    reply = send(body[..end] + `\u0000` + body[end..])
+    expect reply.status() == 400 and reply.text_at("field").ends_with(name)
+  }
+
+  expect send(body).status() is 201 | 204
+}
+
+test "whichever text has a NUL, the reply names its field" {
+  with_server(() => {
+    for (path, body) in [
+      ("/accounts", json.object().put("name", "Ann").put("role", "maker").finish()),
+      ("/pieces", new_piece(Wood { ..spruce(), split: "a" })),
+      ("/patterns", json.object().put("name", "box").put("parts", box_fiddle()).finish()),
+      ("/reservations", stock_up_in_halves("halves").0),
+    ] {
+      expect_nuls_refused(body, sent => maker().post(path, sent))
+    }
+
+    expect_nuls_refused(json.encode(spruce()), sent => maker().put("/pieces/1", sent))
+    expect maker().get("/pieces?tree=a%00").text_at("field") == "tree"
+  })
+}
+
 // ## Against a plain list
 // The search is proved for the pieces that it's given. This checks that those are the recorded
 // ones.
