@@ -8,6 +8,7 @@ import server/http { Created, Staff }
 import server/row
 import server/verbs { Verbs }
 import ./access { Role }
+import ./wood { Label }
 
 pub fn add_routes(edit router: http.Router<Text>) {
   router.change("POST /accounts", add_account)
@@ -16,9 +17,7 @@ pub fn add_routes(edit router: http.Router<Text>) {
   router.change("POST /accounts/:id/token", replace_token, key: :ignored)
 }
 
-type Name = Text where 1 <= it.char_count() <= 100
-
-data NewAccount is Json { name: Name, role: Role }
+data NewAccount is Json { name: Label, role: Role }
 pub data Added is Json, Row { id: Int }
 
 fn add_account(maker: Staff<Text>, edit tx: Tx, new: NewAccount) -> Created<Added> {

@@ -10,7 +10,11 @@ pub Species is Json
 pub Species is Row
 
 pub type Label = Text
-  where it.char_count() <= 100 and not unicode.trim(it).is_empty(), "must have 1 to 100 characters"
+  where it.char_count() <= 100 and not unicode.trim(it).is_empty(), "must have 1 to 100 characters",
+    not it.has(0), "can't have a NUL"
+
+// Postgres has no year 0.
+pub type CuttingDate = Date where it.year >= 1, "can't be in the year 0000"
 
 pub type Length = Int where 1 <= it <= 3000
 pub type Width = Int where 1 <= it <= 1000
@@ -34,7 +38,7 @@ pub data Wood is Json, Row {
   species: Species,
   tree: Label,
   split: Label? = none,  // Pieces that were split from one billet of the tree share this label.
-  cut_on: Date,
+  cut_on: CuttingDate,
   length: Length,
   width: Width,
   thickness: Thickness,
