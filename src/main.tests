@@ -500,6 +500,22 @@ test "a reservation's placements heed a flaw that's found later" {
   })
 }
 
+test "a reservation doesn't say where to saw a piece that turns out to be green, until it's dry" {
+  with_server(() => {
+    ids = stock_up()
+    path = "/reservations/{reserve(ids[..1], ids[1..]).int_at("id")}"
+    green = Wood { ..spruce(), cut_on: date("2022-03-02") }
+    expect maker().put("/pieces/{ids[0]}", json.encode(green)).status() == 204
+    reply = maker().get(path)
+    expect reply.json_at("parts.0.fits") == "false" and reply.json_at("parts.1.fits") == "true"
+    expect reply.json_at("parts.0.pieces.0.placements") == "[]"
+    expect reply.json_at("parts.0.pieces.0.is_seasoned") == "false"
+
+    wait(day)
+    expect maker().get(path).int_at("parts.0.pieces.0.placements.size") == 1
+  })
+}
+
 test "when two sets that share a piece are reserved at once, only one gets any wood" {
   with_server(() => {
     sets = [stock_up(), stock_up()]
