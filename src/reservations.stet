@@ -133,13 +133,20 @@ fn show_reservation(_: SignedIn<Text>, edit tx: Tx, id: Int) -> ReservationView 
   var parts = List<PartView>()
   for part in PartName.all {
     ids = held.filter(piece => piece.part == part).map(piece => piece.piece_id)
-    parts.push(part_view(pieces.find_all(edit tx, ids), pattern, part))
+    parts.push(part_view(pieces.find_all(edit tx, ids), pattern, part, pieces.today()))
   }
 
   ReservationView { id, name: heading.name, pattern_id: heading.pattern_id, parts }
 }
 
-fn part_view(held: [Piece], pattern: Pattern, part: PartName) -> PartView {
+fn part_view(held: [Piece], pattern: Pattern, part: PartName, today: Date) -> PartView {
+  // The maker is never told to saw green wood, or that a part fits without all of its blanks.
+  claim if result.fits {
+    (every piece in held { piece.wood.is_seasoned(today) })
+      and result.pieces.sum(shown => shown.placements.sum(placement => placement.layers))
+        == pattern.part(part).count
+  }
+
   claim result.part == part and result.fits == (cut_part(held, pattern, part) is not none)
 
   // Each piece is shown, with placements that keep the rules or else with none.
