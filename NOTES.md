@@ -31,7 +31,7 @@
 - If there's no set and nothing is `lacking`, the maple doesn't match, or one piece is needed for two parts.
 - A reservation takes whole pieces, and lasts until it's released, so leave it in place once the wood is used. Its pieces and its pattern can't be removed.
 - A reservation is refused with 409 if a piece is reserved or unseasoned, or can't give its part. The maker may reserve wood that doesn't look alike.
-- A reserved piece can still be corrected or given a flaw. Its placements are worked out at each read, and a part that no longer fits has `fits: false` and none.
+- A reserved piece can still be corrected or given a flaw. Its placements are worked out at each read, and a part that no longer fits, or whose wood turns out not to be seasoned, has `fits: false` and none.
 - Dates are in UTC, and a cutting date can't be in the future. Wood that's cut on 29 February is seasoned on 1 March.
 - Labels are compared exactly as they're written.
 - A piece is at most 3000 × 1000 × 500 mm, with 100 flaws. A split has at most 8 pieces, and a part 200 corners and 12 blanks.

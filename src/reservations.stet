@@ -120,7 +120,7 @@ fn check_wood(chosen: [Piece], pattern: Pattern, part: PartName, today: Date) {
   }
 }
 
-data Held is Json { piece_id: Int, wood: Wood, placements: List<Placement> }
+data Held is Json { piece_id: Int, wood: Wood, is_seasoned: Bool, placements: List<Placement> }
 data PartView is Json { part: PartName, fits: Bool, pieces: List<Held> }
 data ReservationView is Json { id: Int, name: Text, pattern_id: Int, parts: List<PartView> }
 
@@ -147,7 +147,10 @@ fn part_view(held: [Piece], pattern: Pattern, part: PartName, today: Date) -> Pa
         == pattern.part(part).count
   }
 
-  claim result.part == part and result.fits == (cut_part(held, pattern, part) is not none)
+  claim result.part == part
+    and result.fits
+      == (held.all(piece => piece.wood.is_seasoned(today))
+        and cut_part(held, pattern, part) is not none)
 
   // Each piece is shown, with placements that keep the rules or else with none.
   claim result.pieces.size == held.size and every i, shown in result.pieces {
@@ -157,7 +160,8 @@ fn part_view(held: [Piece], pattern: Pattern, part: PartName, today: Date) -> Pa
       and (result.fits or shown.placements.is_empty())
   }
 
-  found = cut_part(held, pattern, part)
+  is_seasoned = held.all(piece => piece.wood.is_seasoned(today))
+  found = if is_seasoned { cut_part(held, pattern, part) } else { none }
   cuts = found else held.map(piece => Cut { piece, placements: [] })
   PartView {
     part,
@@ -165,6 +169,7 @@ fn part_view(held: [Piece], pattern: Pattern, part: PartName, today: Date) -> Pa
     pieces: cuts.map(cut => Held {
       piece_id: cut.piece.id,
       wood: cut.piece.wood,
+      is_seasoned: cut.piece.wood.is_seasoned(today),
       placements: cut.placements,
     }),
   }
