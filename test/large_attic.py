@@ -121,26 +121,64 @@ def reserve_best(pattern_id, count):
     assert offered.isdisjoint(id for ids in chosen.values() for id in ids)
 
 
-def try_largest_piece_and_pattern():
-    """Long cracks fill each plank but for a band at its far side, so every place gets tried."""
+def add_oval_pattern(name, half_length, half_width):
     turns = [i * math.tau / 200 for i in range(200)]
-    oval = [{"x": round(700 + 700 * math.cos(t)), "y": round(30 + 30 * math.sin(t))} for t in turns]
+    oval = [
+        {"x": round(half_length * (1 + math.cos(t))), "y": round(half_width * (1 + math.sin(t)))}
+        for t in turns
+    ]
     parts = {part: {"outline": oval, "thickness": 500, "count": 12} for part in PARTS}
     parts["top"]["count"] = 2
-    pattern_id = call("/patterns", {"name": "largest", "parts": parts})["id"]
+    return call("/patterns", {"name": name, "parts": parts})["id"]
 
+
+def add_cracked_plank(part, count, spacing):
+    """Long cracks fill it but for a band at its far side, so every place gets tried."""
     cracks = [
-        {"kind": "crack", "from": {"x": 0, "y": i * 5}, "to": {"x": 3000, "y": i * 5 + 5}}
-        for i in range(100)
+        {"kind": "crack", "from": {"x": 0, "y": y}, "to": {"x": 3000, "y": y + 5}}
+        for y in range(0, count * spacing, spacing)
     ]
-    for species in ["spruce", "maple", "maple", "maple"]:
-        wood = {
-            "shelf": "floor", "species": species, "tree": "giant", "cut_on": "1990-01-01",
-            "length": 3000, "width": 1000, "thickness": 500,
-            "grain": {"angle": 0, "lines_per_cm": 40, "flame": 5},
-        }
-        call("/pieces", {"wood": wood, "flaws": cracks})
+    wood = {
+        "shelf": "floor", "species": "spruce" if part == "top" else "maple", "tree": "giant",
+        "cut_on": "1990-01-01", "length": 3000, "width": 1000, "thickness": 500,
+        "grain": {"angle": 0, "lines_per_cm": 40, "flame": 5},
+    }
+    return call("/pieces", {"wood": wood, "flaws": cracks})["id"]
+
+
+def try_largest_piece_and_pattern():
+    pattern_id = add_oval_pattern("largest", 700, 30)
+    for part in PARTS:
+        add_cracked_plank(part, 100, 5)
     reserve_best(pattern_id, 1)
+
+
+def seconds_for(path):
+    started = time.monotonic()
+    call(path)
+    return time.monotonic() - started
+
+
+def try_slow_reservation():
+    """A late knot leaves room for all but the last outlines, so every layout gets tried."""
+    pattern_id = add_oval_pattern("slow", 800, 10)
+    chosen = {part: [add_cracked_plank(part, 30, 24)] for part in PARTS}
+    added = call("/reservations", {"name": "slow", "pattern_id": pattern_id, **chosen})
+    knot = {"kind": "knot", "center": {"x": 1500, "y": 950}, "radius": 110}
+    for [piece] in chosen.values():
+        call(f"/pieces/{piece}/flaws", knot)
+
+    # Other callers don't wait for it, even if it's asked for on every core.
+    path = f"/reservations/{added['id']}"
+    alone = seconds_for(path)
+    with ThreadPoolExecutor(8) as pool:
+        reads = []
+        for _ in range(8):
+            reads.append(pool.submit(call, path))
+            time.sleep(alone / 20)
+        waited = max(seconds_for("/pieces/1") for _ in range(8))
+        assert not any(read.result()["parts"][1]["fits"] for read in reads)
+    assert waited < alone / 3, (waited, alone)
 
 
 server = subprocess.Popen([os.environ["PROGRAM"]], env={**os.environ, "ADMIN_TOKEN": TOKEN})
@@ -153,6 +191,7 @@ try:
     assert all(reply == replies[0] for reply in replies)
     assert len(call("/pieces?limit=100")["items"]) == 100
     try_largest_piece_and_pattern()
+    try_slow_reservation()
 finally:
     server.terminate()
     server.wait()
