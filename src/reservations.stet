@@ -22,9 +22,9 @@ pub fn add_routes(edit router: http.Router<Text>) {
   router.change("DELETE /reservations/:id", release)
 
   // These lay a set out, which can take seconds if its pieces are huge and full of cracks.
-  router.with(http.Options { cpu: 10s }, group => {
-    group.query("GET /reservations/:id", show_reservation)
-    group.change("POST /reservations", reserve)
+  router.with(http.Options { cpu: 10s }, group => group.change("POST /reservations", reserve))
+  router.with(http.Options { slow: :cut }, group => {
+    group.read("GET /reservations/:id", show_reservation)
   })
 }
 
@@ -124,17 +124,29 @@ data Held is Json { piece_id: Int, wood: Wood, is_seasoned: Bool, placements: Li
 data PartView is Json { part: PartName, fits: Bool, pieces: List<Held> }
 data ReservationView is Json { id: Int, name: Text, pattern_id: Int, parts: List<PartView> }
 
-// Placements aren't stored, so a flaw that's found later can't end up under one.
-fn show_reservation(_: SignedIn<Text>, edit tx: Tx, id: Int) -> ReservationView {
+// `held` has the pieces for each part, in the order of `PartName`.
+data Reservation { heading: Heading, pattern: Pattern, held: List<List<Piece>> }
+
+fn find(edit tx: Tx, id: Int) -> Reservation {
   heading = error.found(tx.find<Heading>(access.reservations(), id))
   pattern = patterns.find(edit tx, heading.pattern_id).parts
-  held =
+  rows =
     tx.all<ReservedPiece>("select * from {access.reserved_pieces()} where reservation_id = {id}")
-  var parts = List<PartView>()
-  for part in PartName.all {
-    ids = held.filter(piece => piece.part == part).map(piece => piece.piece_id)
-    parts.push(part_view(pieces.find_all(edit tx, ids), pattern, part, pieces.today()))
-  }
+  held = PartName.all.map(part => {
+    pieces.find_all(edit tx, rows.filter(piece => piece.part == part).map(piece => piece.piece_id))
+  })
+
+  Reservation { heading, pattern, held }
+}
+
+// Placements aren't stored, so a flaw that's found later can't end up under one. They're worked out
+// after the snapshot has ended, so that it delays nobody else.
+fn show_reservation(_: SignedIn<Text>, request: http.Request, id: Int) -> ReservationView {
+  Reservation { heading, pattern, held } = db.snapshot(tx => find(edit tx, id))
+  today = pieces.today()
+  parts = request.compute(() => {
+    PartName.all.map(part => part_view(held[Int(part)], pattern, part, today))
+  })
 
   ReservationView { id, name: heading.name, pattern_id: heading.pattern_id, parts }
 }
