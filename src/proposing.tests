@@ -117,6 +117,26 @@ test "a split pair is spared if either half could serve a bigger instrument" {
   expect chosen(attic_of(maples + [for_bass_top, half("a"), long])) == [[5, 0, 1, 2]]
 }
 
+test "a viola's only top isn't used up to spare a half that can't make a bass's" {
+  viola = Pattern { ..box_fiddle(), top: block(430, 130, 20, 2) }
+  for_viola = Wood { ..spruce(), length: 430, width: 130, thickness: 42 }
+  wide = Wood { ..half("a"), length: 770, width: 230, thickness: 30 }
+  attic = attic_of([for_viola, wide, back(), sides(), neck()])
+  mate = Piece { id: 5, wood: wide }
+  cases: List<(List<Piece>, Int)> = [
+    ([], 1),
+    ([Piece { ..mate, is_reserved: true }], 1),
+    ([Piece { ..mate, flaws: [knot(at(385, 115), 100)] }], 1),
+    ([Piece { ..mate, wood: Wood { ..wide, length: 800, split: "b" } }], 1),
+    ([mate], 0),
+    ([Piece { ..mate, wood: Wood { ..wide, cut_on: date("2026-01-01") } }], 0),
+  ]
+  for (mates, top) in cases {
+    proposal = propose(box_fiddle(), [viola, box_bass()], attic + mates, date("2027-03-01"), 1)
+    expect proposal.sets[0].top.map(cut => cut.piece.id) == [top]
+  }
+}
+
 test "`lacking` names just the part that's missing" {
   woods: List<Wood> = [spruce(), maple(390, 120, 40), maple(420, 40, 12), maple(270, 60, 50)]
   for name in PartName.all {
