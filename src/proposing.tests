@@ -204,18 +204,19 @@ fn plain_gives(piece: Piece, pattern: Pattern, at: Int, count: Int) -> Bool {
     and count * part.thickness + (count - 1) * 2 <= wood.thickness
 }
 
-fn plain_worth(piece: Piece, pattern: Pattern, patterns: [Pattern]) -> Int {
-  var most = 0
-  for other in patterns {
+// A piece is only worth something to an instrument that could be offered it, now or once it's dry.
+fn plain_worths(attic: [Piece], pattern: Pattern, patterns: [Pattern]) -> Map<Int, Int> {
+  var worths = Map.of(attic, piece => (piece.id, 0))
+  for other in patterns.filter(other => other.top.plain_length() > pattern.top.plain_length()) {
     for at, part in other.plain_parts() {
-      if other.top.plain_length() > pattern.top.plain_length()
-          and plain_gives(piece, other, at, 1) {
-        most = max(most, part.plain_length() * part.plain_width() * part.thickness)
+      bulk = part.plain_length() * part.plain_width() * part.thickness
+      for way in plain_ways(attic, other, at, cut_by: "9999-12-31") {
+        for piece in way { worths[piece.id] = max(worths[piece.id], bulk) }
       }
     }
   }
 
-  most
+  worths
 }
 
 fn plain_match(pieces: [Piece]) -> Bool {
@@ -227,8 +228,13 @@ fn plain_match(pieces: [Piece]) -> Bool {
 }
 
 // Returns each piece or pair that's on offer and can give the part.
-fn plain_ways(attic: [Piece], pattern: Pattern, at: Int) -> List<List<Piece>> {
-  stock = attic.filter(piece => not piece.is_reserved and piece.wood.cut_on <= date("2022-03-01"))
+fn plain_ways(
+  attic: [Piece],
+  pattern: Pattern,
+  at: Int,
+  cut_by: Str = "2022-03-01",
+) -> List<List<Piece>> {
+  stock = attic.filter(piece => not piece.is_reserved and piece.wood.cut_on <= date(cut_by))
   count = pattern.plain_parts()[at].count
   var ways = List<List<Piece>>()
   for i, b in stock {
@@ -273,7 +279,7 @@ fn check_against_model(seed: u32) -> Proposal {
   patterns = [100, 100, 115, 130].map(length => draw_pattern(edit rng, length))
   (pattern, limit) = (patterns[rng.below(3)], 1 + rng.below(4))
   attic = List.filled_by(6 + rng.below(21), at => draw_piece(edit rng, 100 - 3 * at))
-  worths = Map.of(attic, piece => (piece.id, plain_worth(piece, pattern, patterns)))
+  worths = plain_worths(attic, pattern, patterns)
 
   proposal = propose(pattern, patterns, attic, date("2027-03-01"), limit)
   expect proposal.lacking
