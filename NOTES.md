@@ -25,7 +25,7 @@
 - A notch that opens along the piece counts as part of its outline, so a flaw can't lie in one.
 - Several outlines on one piece share a pose, and each takes the first clear place, starting from the end and then from the side. A tight packing of many may be missed.
 - Any part with a count of 2 may come from a split pair, as a top may. Other parts come from one piece.
-- An instrument is bigger if its top is longer. A piece's worth to bigger instruments is the volume of the box around the bulkiest blank that it could give one.
+- An instrument is bigger if its top is longer. A piece's worth to bigger instruments is the volume of the box around the bulkiest blank that it could give one. That only counts if it gives the whole part, alone or with a matching half from its split that isn't reserved. That half may still be green.
 - Sets are ranked by the least such worth, then by whether the maple is from one tree, and then by the least wood. Each is the best of what the earlier ones leave, so they share no piece.
 - Two halves that don't look alike aren't offered as a pair, so their part may be `lacking`.
 - If there's no set and nothing is `lacking`, the maple doesn't match, or one piece is needed for two parts.

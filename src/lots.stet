@@ -29,9 +29,9 @@ pub spec fn Lot.gives(self, pattern: Pattern, name: PartName) -> Bool {
 }
 
 // What bigger instruments lose if it's used.
-pub spec fn Lot.loss(self, pattern: Pattern, patterns: [Pattern]) -> Int {
-  worth(@first, pattern, patterns)
-    + if @first == @second { 0 } else { worth(@second, pattern, patterns) }
+pub spec fn Lot.loss(self, pattern: Pattern, patterns: [Pattern], attic: [Piece]) -> Int {
+  worth(@first, pattern, patterns, attic)
+    + if @first == @second { 0 } else { worth(@second, pattern, patterns, attic) }
 }
 
 spec fn volume_of(piece: Piece) -> Int {
@@ -99,11 +99,11 @@ pub spec fn Lots.is_apart_from(self, other: Lots) -> Bool {
   @avoid(other.top) and @avoid(other.back) and @avoid(other.sides) and @avoid(other.neck)
 }
 
-pub spec fn Lots.loss(self, pattern: Pattern, patterns: [Pattern]) -> Int {
-  @top.loss(pattern, patterns)
-    + @back.loss(pattern, patterns)
-    + @sides.loss(pattern, patterns)
-    + @neck.loss(pattern, patterns)
+pub spec fn Lots.loss(self, pattern: Pattern, patterns: [Pattern], attic: [Piece]) -> Int {
+  @top.loss(pattern, patterns, attic)
+    + @back.loss(pattern, patterns, attic)
+    + @sides.loss(pattern, patterns, attic)
+    + @neck.loss(pattern, patterns, attic)
 }
 
 pub spec fn Lots.volume(self) -> Int {
@@ -116,8 +116,14 @@ pub spec fn Lots.has_one_maple_tree(self) -> Bool {
 }
 
 // Sparing comes first, then maple from a single tree, and then the least wood.
-pub spec fn Lots.is_as_good_as(self, other: Lots, pattern: Pattern, patterns: [Pattern]) -> Bool {
-  (mine, theirs) = (@loss(pattern, patterns), other.loss(pattern, patterns))
+pub spec fn Lots.is_as_good_as(
+  self,
+  other: Lots,
+  pattern: Pattern,
+  patterns: [Pattern],
+  attic: [Piece],
+) -> Bool {
+  (mine, theirs) = (@loss(pattern, patterns, attic), other.loss(pattern, patterns, attic))
   if mine != theirs { return mine < theirs }
   if @has_one_maple_tree() != other.has_one_maple_tree() { return @has_one_maple_tree() }
   @volume() <= other.volume()

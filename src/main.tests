@@ -385,7 +385,7 @@ test "wood is offered from the day that it's seasoned" {
 
 test "a cello's spruce is offered last, and says what it could serve" {
   with_server(() => {
-    large = record(Wood { ..spruce(), length: 800, width: 240 })
+    large = record(Wood { ..spruce(), length: 800, width: 240, thickness: 62 })
     for _ in 0..2 { _ = stock_up() }
     _ = maker().delete("/pieces/{large + 1}")
     reply = proposals()
@@ -395,10 +395,21 @@ test "a cello's spruce is offered last, and says what it could serve" {
   })
 }
 
+test "a half only says that it could serve a cello while its other half is there" {
+  with_server(() => {
+    _ = maker().delete("/pieces/{stock_up()[0]}")
+    half = Wood { ..spruce(), length: 770, width: 228, thickness: 30, split: "a" }
+    (_, green) = (record(half), record(Wood { ..half, cut_on: date("2026-01-01") }))
+    expect proposals().json_at("sets.0.top.0.could_serve") == `{"pattern":"cello","part":"top"}`
+    _ = maker().delete("/pieces/{green}")
+    expect proposals().int_at("sets.size") == 1 and not proposals().contains("cello")
+  })
+}
+
 test "wood is spared for any bigger pattern, even one that the maker has added" {
   with_server(() => {
     _ = stock_up()
-    long = record(Wood { ..spruce(), length: 1000 })
+    long = record(Wood { ..spruce(), length: 1000, thickness: 42 })
     expect proposals().int_at("sets.0.top.0.piece_id") != long
     expect maker().delete("/pieces/1").status() == 204
     expect proposals().int_at("sets.0.top.0.piece_id") == long

@@ -11,7 +11,7 @@ import ./pattern { PartName, Pattern }
 import ./patterns { NamedPattern }
 import ./pieces
 import ./proposing { propose }
-import ./sparing { Use, best_use, bigger_uses }
+import ./sparing { Splits, Use, best_use, bigger_uses, splits_of }
 import ./wood { Piece, Wood }
 
 pub fn add_routes(edit router: http.Router<Text>) {
@@ -88,6 +88,7 @@ fn proposal_view(
     uses: bigger_uses(chosen.parts, shapes),
     shapes,
     names: known.map(named => named.name),
+    splits: splits_of(attic),
   }
 
   sets = proposal.sets.map(set => SetView {
@@ -100,14 +101,14 @@ fn proposal_view(
   ProposalView { sets, lacking: proposal.lacking }
 }
 
-data Sparing { uses: List<Use>, shapes: List<Pattern>, names: List<Text> }
+data Sparing { uses: List<Use>, shapes: List<Pattern>, names: List<Text>, splits: Splits }
 
 fn offers(cuts: [Cut], sparing: Sparing) -> List<Offer> {
   cuts.map(cut => Offer {
     piece_id: cut.piece.id,
     wood: cut.piece.wood,
     placements: cut.placements,
-    could_serve: best_use(cut.piece, sparing.uses, sparing.shapes)
+    could_serve: best_use(cut.piece, sparing.uses, sparing.shapes, sparing.splits)
       .map(use => BiggerUse { pattern: sparing.names[use.pattern], part: use.part }),
   })
 }

@@ -7,7 +7,7 @@ import ./matching {
   leave_nothing, look_alike,
 }
 import ./pattern { PartName, Pattern }
-import ./sparing { best_use, bigger_uses, worth }
+import ./sparing { best_use, bigger_uses, splits_of, worth }
 import ./wood { Piece }
 
 part proofs/proposing
@@ -82,10 +82,10 @@ fn stock_of(attic: [Piece], today: Date) -> List<Piece> {
 }
 
 // Returns each piece as a source of its own, whether or not it's large enough for anything.
-fn appraise(stock: [Piece], pattern: Pattern, patterns: [Pattern]) -> List<Source> {
-  claim are_samples_of(result, stock) and are_costed(result, stock, pattern, patterns)
+fn appraise(stock: [Piece], pattern: Pattern, patterns: [Pattern], attic: [Piece]) -> List<Source> {
+  claim are_samples_of(result, stock) and are_costed(result, stock, pattern, patterns, attic)
 
-  uses = bigger_uses(pattern, patterns)
+  (uses, splits) = (bigger_uses(pattern, patterns), splits_of(attic))
   var trees = Map<Text, Size>(), singles = List<Source>()
   for index, piece in stock {
     invariant singles.size == index
@@ -99,7 +99,11 @@ fn appraise(stock: [Piece], pattern: Pattern, patterns: [Pattern]) -> List<Sourc
 
     tree = trees.get_or_insert(piece.wood.tree, index)
     sample = Sample { index, tree, grain: piece.wood.grain }
-    cost = Cost { loss: best_use(piece, uses, patterns)?.bulk else 0, volume: piece.wood.volume() }
+    cost = Cost {
+      loss: best_use(piece, uses, patterns, splits)?.bulk else 0,
+      volume: piece.wood.volume(),
+    }
+
     singles.push(Source { first: sample, second: sample, cost })
   }
 
@@ -239,7 +243,7 @@ pub fn propose(
         if other.is_on_offer(attic, today)
             and other.make_a_set(pattern)
             and is_left_by(other, result.sets, i) {
-          set.lots().is_as_good_as(other, pattern, patterns)
+          set.lots().is_as_good_as(other, pattern, patterns, attic)
         }
       }
     }
@@ -264,7 +268,7 @@ pub fn propose(
   }
 
   stock = stock_of(attic, today)
-  singles = appraise(stock, pattern, patterns)
+  singles = appraise(stock, pattern, patterns, attic)
   tops = sources_for(:top, pattern, stock, singles)
   choices = Choices {
     backs: sources_for(:back, pattern, stock, singles),
@@ -283,7 +287,7 @@ pub fn propose(
   sets = picks.map(pick => set_from(pick, pattern, stock))
 
   // `choose` is proved of sources. These steps carry that over to the pieces.
-  spec search = Search { pattern, patterns, stock, singles, tops, choices }
+  spec search = Search { pattern, patterns, attic, stock, singles, tops, choices }
   prove every i in 0..sets.size {
     if have_own_ids(attic) { is_best_at(sets, i, search) }
   } by {

@@ -65,12 +65,12 @@ test "maple that doesn't match gives no set, though no part is lacking" {
 }
 
 test "a piece for a bigger instrument is spared, even at the cost of more wood" {
-  for_bass_sides = maple(830, 130, 3)
+  for_bass_sides = maple(830, 130, 13)
   stout = maple(700, 120, 40)
   expect chosen(attic_of([spruce(), back(), neck(), for_bass_sides, stout])) == [[0, 1, 4, 2]]
   expect chosen(attic_of([spruce(), back(), neck(), for_bass_sides])) == [[0, 1, 3, 2]]
 
-  for_bass_top = Wood { ..spruce(), length: 770, width: 230, thickness: 30 }
+  for_bass_top = Wood { ..spruce(), length: 770, width: 230, thickness: 62 }
   long = Wood { ..spruce(), length: 2000, thickness: 100 }
   expect chosen(attic_of([for_bass_top, long, back(), sides(), neck()])) == [[1, 2, 3, 4]]
 }
@@ -111,7 +111,7 @@ test "neither half of a split pair is in a later set, whatever part it's for" {
 
 test "a split pair is spared if either half could serve a bigger instrument" {
   maples: List<Wood> = [back(), sides(), neck()]
-  for_bass_top = Wood { ..half("a"), length: 770, width: 230, thickness: 30 }
+  for_bass_top = Wood { ..half("a"), length: 770, width: 230, thickness: 62 }
   long = Wood { ..spruce(), length: 2000, thickness: 100 }
   expect chosen(attic_of(maples + [half("a"), for_bass_top, long])) == [[5, 0, 1, 2]]
   expect chosen(attic_of(maples + [for_bass_top, half("a"), long])) == [[5, 0, 1, 2]]

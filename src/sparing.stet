@@ -1,6 +1,7 @@
 // Works out what a bigger instrument would lose if a piece were used for this one.
-import ./cutting { place_on }
+import ./cutting { give_halves, gives, place_on }
 import ./geometry { bounds_of }
+import ./matching { look_alike }
 import ./pattern { Part, PartName, Pattern }
 import ./wood { Piece }
 
@@ -18,29 +19,46 @@ fn bulk_of(part: Part) -> Int {
 
 // ## The rule
 
-spec fn worth_as(piece: Piece, other: Pattern, part: PartName) -> Int {
-  if place_on(piece, other, part, 1) is none { 0 } else { bulk_of(other.part(part)) }
+// True if the piece can give the whole part, alone or with another half from its split. That half
+// may still be green, since it will dry.
+spec fn serves(piece: Piece, other: Pattern, part: PartName, attic: [Piece]) -> Bool {
+  opaque
+  gives(piece, other, part, other.part(part).count) or any mate in attic {
+    mate.id != piece.id
+      and not mate.is_reserved
+      and give_halves(piece, mate, other, part)
+      and look_alike(piece.wood.grain, mate.wood.grain)
+  }
 }
 
-// The bulkiest blank that the piece can give an instrument that's bigger than `pattern`, or 0.
-pub spec fn worth(piece: Piece, pattern: Pattern, patterns: [Pattern]) -> Int {
+spec fn worth_as(piece: Piece, other: Pattern, part: PartName, attic: [Piece]) -> Int {
+  if serves(piece, other, part, attic) { bulk_of(other.part(part)) } else { 0 }
+}
+
+// The bulkiest blank of a part that the piece can serve as, in an instrument that's bigger than
+// `pattern`, or 0.
+pub spec fn worth(piece: Piece, pattern: Pattern, patterns: [Pattern], attic: [Piece]) -> Int {
   claim result >= 0
   claim every other in patterns {
     every part: PartName {
-      if other.size() > pattern.size() { worth_as(piece, other, part) <= result }
+      if other.size() > pattern.size() { worth_as(piece, other, part, attic) <= result }
     }
   }
 
   claim result == 0 or any other in patterns {
-    other.size() > pattern.size() and any part: PartName { worth_as(piece, other, part) == result }
+    other.size() > pattern.size()
+      and any part: PartName { worth_as(piece, other, part, attic) == result }
   }
 
   other = patterns.last() else return 0
-  rest = worth(piece, pattern, patterns[..patterns.size - 1])
+  rest = worth(piece, pattern, patterns[..patterns.size - 1], attic)
   if other.size() <= pattern.size() { return rest }
 
-  plates = max(worth_as(piece, other, :top), worth_as(piece, other, :back))
-  max(max(rest, plates), max(worth_as(piece, other, :sides), worth_as(piece, other, :neck)))
+  plates = max(worth_as(piece, other, :top, attic), worth_as(piece, other, :back, attic))
+  max(
+    max(rest, plates),
+    max(worth_as(piece, other, :sides, attic), worth_as(piece, other, :neck, attic)),
+  )
 }
 
 // ## The search
@@ -89,15 +107,80 @@ pub fn bigger_uses(pattern: Pattern, patterns: [Pattern]) -> List<Use> {
   uses.sorted_by(candidate => -candidate.bulk)
 }
 
-// Returns the first of `uses` of which the piece can give a blank, clear of its flaws.
-pub fn best_use(piece: Piece, uses: [Use], patterns: [Pattern]) -> Use? {
-  claim every pattern: Pattern {
-    if are_bigger_uses(uses, pattern, patterns) {
-      (result?.bulk else 0) == worth(piece, pattern, patterns)
+// The pieces that aren't reserved, by their tree and split.
+pub data Splits { pieces: Map<(Text, Text?), List<Piece>> }
+
+pub spec fn Splits.are_of(self, attic: [Piece]) -> Bool {
+  opaque
+  every piece: Piece, mate: Piece {
+    (@pieces.get((piece.wood.tree, piece.wood.split)) is some(mates) and mates.has(mate))
+      == (attic.has(mate) and not mate.is_reserved and piece.wood.was_split_with(mate.wood))
+  }
+}
+
+pub fn splits_of(attic: [Piece]) -> Splits {
+  claim result.are_of(attic)
+
+  free = attic.filter(piece => not piece.is_reserved and piece.wood.split is not none)
+  Splits { pieces: free.group_by(piece => (piece.wood.tree, piece.wood.split)) }
+}
+
+fn can_serve(piece: Piece, other: Pattern, part: PartName, splits: Splits) -> Bool {
+  claim every attic: [Piece] {
+    if splits.are_of(attic) { result == serves(piece, other, part, attic) }
+  }
+
+  count = other.part(part).count
+  if place_on(piece, other, part, count) is not none { return true }
+
+  mates = splits.pieces.get((piece.wood.tree, piece.wood.split)) else return false
+  if count != 2 or place_on(piece, other, part, 1) is none { return false }
+
+  mates.any(mate => {
+    mate.id != piece.id
+      and look_alike(piece.wood.grain, mate.wood.grain)
+      and place_on(mate, other, part, 1) is not none
+  })
+}
+
+// Returns the first of `uses` that the piece can serve.
+pub fn best_use(piece: Piece, uses: [Use], patterns: [Pattern], splits: Splits) -> Use? {
+  claim every pattern: Pattern, attic: [Piece] {
+    if are_bigger_uses(uses, pattern, patterns) and splits.are_of(attic) {
+      (result?.bulk else 0) == worth(piece, pattern, patterns, attic)
     }
   }
 
-  uses.first_where(
-    candidate => place_on(piece, patterns[candidate.pattern], candidate.part, 1) is not none
-  )
+  at = uses.find_where(
+    candidate => can_serve(piece, patterns[candidate.pattern], candidate.part, splits)
+  ) else uses.size
+  prove every pattern: Pattern, attic: [Piece] {
+    if are_bigger_uses(uses, pattern, patterns) and splits.are_of(attic) {
+      (uses.get(at)?.bulk else 0) == worth(piece, pattern, patterns, attic)
+    }
+  } by {
+    first_is_bulkiest(piece, uses, at, pattern, patterns, attic)
+  }
+
+  uses.get(at)
+}
+
+proof fn first_is_bulkiest(
+  piece: Piece,
+  uses: [Use],
+  at: Int,
+  pattern: Pattern,
+  patterns: [Pattern],
+  attic: [Piece],
+) {
+  require are_bigger_uses(uses, pattern, patterns), 0 <= at <= uses.size
+  require every i in 0..at {
+    not serves(piece, patterns[uses[i].pattern], uses[i].part, attic)
+  }
+
+  require if at < uses.size {
+    serves(piece, patterns[uses[at].pattern], uses[at].part, attic)
+  }
+
+  claim (uses.get(at)?.bulk else 0) == worth(piece, pattern, patterns, attic)
 }

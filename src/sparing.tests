@@ -3,7 +3,12 @@ import ./wood { Flaw, Wood }
 
 fn spared_for(wood: Wood, flaws: List<Flaw> = []) -> PartName? {
   patterns = [box_fiddle(), box_bass()]
-  best_use(Piece { id: 1, wood, flaws }, bigger_uses(box_fiddle(), patterns), patterns)?.part
+  best_use(
+    Piece { id: 1, wood, flaws },
+    bigger_uses(box_fiddle(), patterns),
+    patterns,
+    splits_of([]),
+  )?.part
 }
 
 test "a piece is valued by the bulkiest blank of a bigger instrument that it could give" {

@@ -24,9 +24,10 @@ spec fn are_costed(
   stock: [Piece],
   pattern: Pattern,
   patterns: [Pattern],
+  attic: [Piece],
 ) -> Bool {
   singles.size <= stock.size and every i in 0..singles.size {
-    singles[i].cost.loss == worth(stock[i], pattern, patterns)
+    singles[i].cost.loss == worth(stock[i], pattern, patterns, attic)
       and singles[i].cost.volume == stock[i].wood.volume()
   }
 }
@@ -190,6 +191,7 @@ spec fn is_lacking(name: PartName, pattern: Pattern, stock: [Piece]) -> Bool {
 spec data Search {
   pattern: Pattern,
   patterns: List<Pattern>,
+  attic: List<Piece>,
   stock: List<Piece>,
   singles: List<Source>,
   tops: List<Source>,
@@ -209,7 +211,7 @@ spec fn Search.is_sound(self) -> Bool {
   opaque
   have_own_ids(@stock)
     and are_samples_of(@singles, @stock)
-    and are_costed(@singles, @stock, @pattern, @patterns)
+    and are_costed(@singles, @stock, @pattern, @patterns, @attic)
     and every name: PartName {
       are_sources_for(@sources(name), name, @pattern, @stock, @singles)
     }
@@ -226,7 +228,7 @@ proof fn one_lot(search: Search, name: PartName, source: Source, lot: Lot) {
   require search.is_sound(), search.pairs(name, source, lot)
   claim lot.is_in(search.stock) and lot.gives(search.pattern, name)
   claim search.sources(name).has(source) and source.looks_like(source)
-  claim source.cost.loss == lot.loss(search.pattern, search.patterns)
+  claim source.cost.loss == lot.loss(search.pattern, search.patterns, search.attic)
     and source.cost.volume == lot.volume()
   claim lot.first.wood.species == name.species and lot.second.wood.species == name.species
 
@@ -278,7 +280,8 @@ spec fn Search.pairs_all(self, pick: Pick, lots: Lots) -> Bool {
 proof fn one_set(search: Search, pick: Pick, lots: Lots) {
   require search.is_sound(), search.pairs_all(pick, lots)
   claim pick.is_from(search.tops, search.choices) == lots.make_a_set(search.pattern)
-  claim pick.top.cost.loss + pick.maple.loss() == lots.loss(search.pattern, search.patterns)
+  claim pick.top.cost.loss + pick.maple.loss()
+    == lots.loss(search.pattern, search.patterns, search.attic)
   claim pick.top.cost.volume + pick.maple.volume() == lots.volume()
   claim pick.maple.is_one_tree() == lots.has_one_maple_tree()
 
@@ -319,7 +322,7 @@ proof fn two_sets(search: Search, pick: Pick, lots: Lots, other_pick: Pick, othe
   require search.is_sound(), search.pairs_all(pick, lots), search.pairs_all(other_pick, other)
   claim pick.is_apart_from(other_pick) == lots.is_apart_from(other)
   claim if pick.is_as_good_as(other_pick) {
-    lots.is_as_good_as(other, search.pattern, search.patterns)
+    lots.is_as_good_as(other, search.pattern, search.patterns, search.attic)
   }
 
   one_set(search, pick, lots)
@@ -402,7 +405,7 @@ spec fn is_best_at(sets: [WoodSet], i: Int, search: Search) -> Bool {
     and is_left_by(sets[i].lots(), sets, i)
     and every other: Lots {
       if is_rival(other, sets, i, search) {
-        sets[i].lots().is_as_good_as(other, search.pattern, search.patterns)
+        sets[i].lots().is_as_good_as(other, search.pattern, search.patterns, search.attic)
       }
     }
 }
@@ -435,7 +438,7 @@ proof fn set_is_best(sets: [WoodSet], picks: [Pick], search: Search, i: Int) {
   left_alike(sets, picks, search, picks[i], lots, i)
   prove every other: Lots {
     if is_rival(other, sets, i, search) {
-      lots.is_as_good_as(other, search.pattern, search.patterns)
+      lots.is_as_good_as(other, search.pattern, search.patterns, search.attic)
     }
   } by {
     rival_has_pick(sets, picks, search, other, i)
