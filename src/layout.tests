@@ -65,6 +65,21 @@ test "two outlines go side by side beyond a knot that would leave room for only 
     == [(15, 0, 1), (0, 43, 1)]
 }
 
+test "two outlines fit a clear piece whichever way its grain slants" {
+  expect places(plank(135, 113, angle: each(-20, 20)), [], block(100, 40, 10, 2)).size == 2
+}
+
+test "two halves lie as mirror images, with a knot in the waste of each" {
+  wedge = Part {
+    outline: [at(0, 0), at(100, 0), at(100, 20), at(50, 60), at(0, 20)],
+    thickness: 10,
+    count: 2,
+  }
+
+  knots = [at(5, 5), at(95, 5), at(5, 120), at(95, 120)].map(center => knot(center, 15))
+  expect places(plank(100, 125), knots, wedge).size == 2
+}
+
 // ## Against plain geometry, in floats
 
 fn distance(point: Point, a: Point, b: Point) -> F64 {
