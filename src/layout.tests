@@ -174,3 +174,56 @@ test "a clear place is found, whatever the grain and however many flaws are arou
 
   expect surrounded > 150
 }
+
+// ## Against trying every place on the grid
+
+fn meet(a: Shadow, b: Shadow) -> Bool {
+  for i, mine in a.spans {
+    theirs = b.spans.get(a.first_column + i - b.first_column) else continue
+    if max(mine.low, theirs.low) <= min(mine.high, theirs.high) { return true }
+  }
+
+  false
+}
+
+// Returns the outline in each pose, at each place on the grid where it's clear of the flaws.
+fn clear_outlines(wood: Wood, flaws: [Flaw], part: Part) -> List<List<Point>> {
+  obstacles = flaws.map(flaw => flaw_shadow(flaw))
+  var clear = List<List<Point>>()
+  for pose in Pose.all {
+    stencil = stencil_on(wood, part, pose) else continue
+    for x in 0..=stencil.room.x by 5 {
+      for y in 0..=stencil.room.y {
+        outline = shifted(stencil.outline, Shift { x, y })
+        shadow = polygon_shadow(outline, 0)
+        if not obstacles.any(obstacle => meet(shadow, obstacle)) { clear.push(outline) }
+      }
+    }
+  }
+
+  clear
+}
+
+test "two outlines are laid out just if the grid has two clear places that are apart" {
+  var rng = random.new(1742), fitted = 0
+  for _ in 0..1000 {
+    wood = plank(30 + rng.below(30), 15 + rng.below(25), 22, rng.below(61) - 30)
+    spots = List.filled_by(4, _ => at(rng.below(wood.length + 1), rng.below(wood.width + 1)))
+    flaws = copy [knot(spots[0], 1), knot(spots[1], 3), crack(spots[2], spots[3])][..rng.below(4)]
+    outline: List<Corner> = List.filled_by(3 + rng.below(3), _ => at(rng.below(40), rng.below(20)))
+    (thickness, count) = [(22, 2), (10, 3), (10, 4)][rng.below(3)]
+    part = Part { outline, thickness, count }
+
+    clear = clear_outlines(wood, flaws, part)
+    shadows = clear.map(second => polygon_shadow(second, 0))
+    fits = clear.any(first => {
+      with_cut = polygon_shadow(first, 2)
+      shadows.any(second => not meet(with_cut, second))
+    })
+
+    expect (lay_out(wood, flaws, part, part.count) is not none) == fits
+    if fits { fitted += 1 }
+  }
+
+  expect 200 < fitted < 800
+}
