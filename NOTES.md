@@ -23,7 +23,7 @@
 - A flaw goes through the whole thickness. A knot's centre and a crack's ends have to be on the piece, so a correction that would leave one off it is refused.
 - The grid is 5 mm along a piece and 1 mm across, and rounds toward safety, so a fit that's tighter than that may be missed.
 - A notch that opens along the piece counts as part of its outline, so a flaw can't lie in one.
-- Several outlines on one piece share a pose, and each takes the first clear place, starting from the end and then from the side. A tight packing of many may be missed.
+- Several outlines on one piece are first tried in one pose, each at the first clear place, starting from the end and then from the side. If that fails, two outlines are tried in every two poses and places on the grid. A packing of three or more may be missed.
 - Any part with a count of 2 may come from a split pair, as a top may. Other parts come from one piece.
 - An instrument is bigger if its top is longer. A piece's worth to bigger instruments is the volume of the box around the bulkiest blank that it could give one. That only counts if it gives the whole part, alone or with a matching half from its split that isn't reserved. That half may still be green.
 - Sets are ranked by the least such worth, then by whether the maple is from one tree, and then by the least wood. Each is the best of what the earlier ones leave, so they share no piece.

@@ -3,7 +3,7 @@ import json { Json }
 import ./geometry { Point, bounds_of, disc_reaches, edge_from, polygon_reaches }
 import ./grid { Shadow, disc_shadow, polygon_shadow }
 import ./pattern { Count, Part }
-import ./sliding { Shift, Sweep, misses, slide }
+import ./sliding { Shift, Sweep, leave_room, misses, outermost_shifts, slide }
 import ./turning { Pose, is_turned, turn }
 import ./wood { Flaw, Wood }
 
@@ -137,6 +137,22 @@ fn shifted(outline: [Point], shift: Shift) -> List<Point> {
   outline.map(corner => moved(corner, shift))
 }
 
+// Returns the stencil moved by `shift`, with no room to move further.
+fn Stencil.pinned(self, shift: Shift) -> Stencil {
+  claim every wood: Wood, part: Part {
+    if @is_for(wood, part) and 0 <= shift.x <= @room.x and 0 <= shift.y <= @room.y {
+      result.is_for(wood, part)
+    }
+  }
+
+  Stencil {
+    pose: @pose,
+    origin: moved(@origin, shift),
+    outline: shifted(@outline, shift),
+    room: Shift { x: 0, y: 0 },
+  }
+}
+
 fn flaw_shadow(flaw: Flaw) -> Shadow {
   claim every point: Point {
     if spoils(flaw, point) { result.covers(point.x, point.y) }
@@ -208,22 +224,24 @@ proof fn shadow_moves_too(
 
 fn most_layers(wood: Wood, part: Part) -> Int { (wood.thickness + kerf) / (part.thickness + kerf) }
 
-// Each outline takes the first clear place, and gives as many layers as are still wanted.
+// Each outline takes the first clear place, and gives as many layers as are still wanted. One is
+// drawn from `first`, and any others from `rest`.
 fn pack(
   wood: Wood,
   flaws: [Flaw],
   part: Part,
   count: Count,
-  stencil: Stencil,
+  first: Stencil,
+  rest: Stencil,
   sweep: Sweep,
 ) -> List<Placement>? {
-  proved require stencil.is_for(wood, part), most_layers(wood, part) >= 1
+  proved require first.is_for(wood, part), rest.is_for(wood, part), most_layers(wood, part) >= 1
   claim if result is some(placements) { are_sound(placements, wood, flaws, part) }
   claim if result is some(placements) { placements.sum(placement => placement.layers) == count }
   claim if flaws.is_empty()
       and count <= most_layers(wood, part)
-      and stencil.room.x >= 0
-      and stencil.room.y >= 0 {
+      and first.room.x >= 0
+      and first.room.y >= 0 {
     result is not none
   }
 
@@ -258,6 +276,7 @@ fn pack(
       }
     }
 
+    stencil = if placements.is_empty() { first } else { rest }
     placement = try stencil.place(obstacles, sweep, min(wanted, most_layers(wood, part)))
     prove every i in 0..flaws.size { avoids(placement, flaws[i]) }
     prove every i in 0..placements.size { are_apart(placements[i], placement) }
@@ -267,6 +286,45 @@ fn pack(
   }
 
   placements
+}
+
+// A stencil, with the outermost places at which it's clear of the flaws.
+data Range { stencil: Stencil, shadow: Shadow, shifts: List<Shift> }
+
+fn range_on(wood: Wood, obstacles: [Shadow], part: Part, pose: Pose) -> Range? {
+  claim if result is some(range) { range.is_for(wood, part) }
+
+  stencil = try stencil_on(wood, part, pose)
+  shadow = polygon_shadow(stencil.outline, 0)
+  shifts = outermost_shifts(shadow, stencil.room, obstacles)
+  if shifts.is_empty() { none } else { Range { stencil, shadow, shifts } }
+}
+
+spec fn Range.is_for(self, wood: Wood, part: Part) -> Bool {
+  @stencil.is_for(wood, part) and every shift in @shifts {
+    0 <= shift.x <= @stencil.room.x and 0 <= shift.y <= @stencil.room.y
+  }
+}
+
+// Tries every two poses. Returns a stencil that's pinned where it leaves room for another, and that
+// other.
+fn stencils_for_two(wood: Wood, flaws: [Flaw], part: Part) -> (Stencil, Stencil)? {
+  claim if result is some((first, second)) {
+    first.is_for(wood, part) and second.is_for(wood, part)
+  }
+
+  obstacles = flaws.map(flaw => flaw_shadow(flaw))
+  ranges = Pose.all.filter_map(pose => range_on(wood, obstacles, part, pose))
+  prove every range in ranges { range.is_for(wood, part) }
+  for first in ranges {
+    with_cut = polygon_shadow(first.stencil.outline, kerf)
+    for second in ranges {
+      shift = leave_room(with_cut, first.shifts, second.shadow, second.shifts) else continue
+      return (first.stencil.pinned(shift), second.stencil)
+    }
+  }
+
+  none
 }
 
 // Returns where to saw `count` blanks of the part, or none if no way was found.
@@ -286,12 +344,17 @@ pub fn lay_out(wood: Wood, flaws: [Flaw], part: Part, count: Count) -> List<Plac
   for pose in Pose.all {
     stencil = stencil_on(wood, part, pose) else continue
     for sweep in Sweep.all {
-      if pack(wood, flaws, part, count, stencil, sweep) is some(placements) { return placements }
+      if pack(wood, flaws, part, count, stencil, stencil, sweep) is some(placements) {
+        return placements
+      }
 
       // Either sweep finds a single outline's place if it has one.
       if count <= most_layers(wood, part) { break }
     }
   }
 
-  none
+  // The first clear place may have been in the way. For two outlines, every other can be tried.
+  if count.ceil_div(most_layers(wood, part)) != 2 { return none }
+  (first, second) = try stencils_for_two(wood, flaws, part)
+  pack(wood, flaws, part, count, first, second, :from_end)
 }

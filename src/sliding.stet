@@ -69,3 +69,39 @@ pub fn slide(moving: Shadow, room: Shift, obstacles: [Shadow], sweep: Sweep) -> 
 
   best
 }
+
+// ## Two shadows at once
+// If two clear places are apart, they stay so as each moves away from the other, across the piece.
+// So only the outermost places in each column have to be tried.
+
+// Returns the lowest and the highest clear shift in each column, starting from the piece's end.
+pub fn outermost_shifts(moving: Shadow, room: Shift, obstacles: [Shadow]) -> List<Shift> {
+  claim every shift in result { 0 <= shift.x <= room.x and 0 <= shift.y <= room.y }
+
+  var shifts = List<Shift>()
+  for columns in 0..room.x.floor_div(column_width) + 1 {
+    blocked = obstacles.map(obstacle => blocked_rows(moving, columns, obstacle))
+    lowest = lowest_free_row(blocked, room.y) else continue
+    mirrored = blocked.map(span => Span { low: room.y - span.high, high: room.y - span.low })
+    from_far_side = lowest_free_row(mirrored, room.y) else panic("one row is known to be free")
+    shifts.push(Shift { x: columns * column_width, y: lowest })
+    shifts.push(Shift { x: columns * column_width, y: room.y - from_far_side })
+  }
+
+  shifts
+}
+
+// Returns one of `firsts` at which the first shadow leaves the second clear at one of `seconds`.
+// Both lists come from `outermost_shifts`.
+pub fn leave_room(first: Shadow, firsts: [Shift], second: Shadow, seconds: [Shift]) -> Shift? {
+  claim if result is some(shift) { firsts.has(shift) }
+
+  // Which rows are blocked only depends on how many columns the second is beyond the first.
+  least = ((try seconds.first()).x - (try firsts.last()).x) / column_width
+  most = ((try seconds.last()).x - (try firsts.first()).x) / column_width
+  blocked = List.filled_by(most - least + 1, i => blocked_rows(second, least + i, first))
+  firsts.first_where(a => seconds.any(b => {
+    span = blocked[(b.x - a.x) / column_width - least]
+    not (span.low <= b.y - a.y <= span.high)
+  }))
+}
