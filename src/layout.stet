@@ -341,6 +341,12 @@ pub fn lay_out(wood: Wood, flaws: [Flaw], part: Part, count: Count) -> List<Plac
 
   if most_layers(wood, part) == 0 { return none }
 
+  // The search for two outlines misses nothing, so if it fails, there's no need to sweep.
+  var for_two: (Stencil, Stencil)? = none
+  if count.ceil_div(most_layers(wood, part)) == 2 {
+    for_two = some(try stencils_for_two(wood, flaws, part))
+  }
+
   for pose in Pose.all {
     stencil = stencil_on(wood, part, pose) else continue
     for sweep in Sweep.all {
@@ -353,8 +359,7 @@ pub fn lay_out(wood: Wood, flaws: [Flaw], part: Part, count: Count) -> List<Plac
     }
   }
 
-  // The first clear place may have been in the way. For two outlines, every other can be tried.
-  if count.ceil_div(most_layers(wood, part)) != 2 { return none }
-  (first, second) = try stencils_for_two(wood, flaws, part)
+  // The first clear place was in the way, or the two need different poses.
+  (first, second) = try for_two
   pack(wood, flaws, part, count, first, second, :from_end)
 }
