@@ -7,6 +7,12 @@
 - **Is a piece that's large enough for a bigger instrument ever offered?** Yes, but after the sets that spare it, and the proposal says what it could have served.
 - **May one piece give two parts,** such as the back and the sides? No. Saw it up first, and record the pieces.
 - **How is a wedge measured?** As the rectangular block that it's sure to contain. A taper isn't recorded.
+- **May two halves point in opposite directions along the grain?** Yes, if that's how they fit. Forbidding it would keep their sheen alike, and refuse some boards.
+- **Is the search fine enough?** It may miss a gap between flaws with under 10 mm to spare along the piece, three or more outlines side by side, or a knot in the waist of a plate that lies across its piece. A finer one would be slower.
+- **Are `a` and `A ` the same label?** No, so a slip of the keyboard keeps two halves apart. Ignoring case could join two billets that the workshop tells apart.
+- **Should an unlikely record be refused?** It isn't. Wood that's dated 0026 counts as seasoned, pieces of one tree may have different dates, and an outline may have no area.
+- **How much may an apprentice record?** There's no quota. About 60 of the largest planks, each with 100 long cracks, make proposals time out until a maker removes them, and 800,000 flaws in all make them fail.
+- **Should accounts be listed or removed?** They can't be. A maker shuts someone out by replacing their token, so has to keep their id.
 
 ## Rules that must always hold
 1. Every outline lies within its piece, and the piece is thick enough for all that's sawn from it.
@@ -21,7 +27,7 @@
 - The top is spruce, and the back, sides and neck are maple.
 - An outline keeps more than 3 mm from a flaw, and may touch the piece's edge. The saw takes 2 mm between outlines and between layers.
 - A flaw goes through the whole thickness. A knot's centre and a crack's ends have to be on the piece, so a correction that would leave one off it is refused.
-- The grid is 5 mm along a piece and 1 mm across, and rounds toward safety, so a fit that's tighter than that may be missed.
+- The grid is 5 mm along a piece and 1 mm across, and rounds toward safety, so a tight fit may be missed.
 - A notch that opens along the piece counts as part of its outline, so a flaw can't lie in one.
 - Several outlines on one piece are first tried in one pose, each at the first clear place, starting from the end and then from the side. If that fails, two outlines are tried in every two poses and places on the grid. A packing of three or more may be missed.
 - Any part with a count of 2 may come from a split pair, as a top may. Other parts come from one piece.
@@ -32,6 +38,6 @@
 - A reservation takes whole pieces, and lasts until it's released, so leave it in place once the wood is used. Its pieces and its pattern can't be removed.
 - A reservation is refused with 409 if a piece is reserved or unseasoned, or can't give its part. The maker may reserve wood that doesn't look alike.
 - A reserved piece can still be corrected or given a flaw. Its placements are worked out at each read, and a part that no longer fits, or whose wood turns out not to be seasoned, has `fits: false` and none.
-- Dates are in UTC, and a cutting date can't be in the future. Wood that's cut on 29 February is seasoned on 1 March.
-- Labels are compared exactly as they're written.
+- Dates are in UTC, and a cutting date can't be in the future, or in the year 0000. Wood that's cut on 29 February is seasoned on 1 March.
+- Labels are compared exactly as they're written. A label or a name has 1 to 100 characters, isn't blank and has no NUL.
 - A piece is at most 3000 × 1000 × 500 mm, with 100 flaws. A split has at most 8 pieces, and a part 200 corners and 12 blanks.

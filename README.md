@@ -42,7 +42,7 @@ Each needs a bearer token, apart from `GET /healthz`. Lists take `limit` and `af
 | `DELETE /pieces/:id`, `DELETE /pieces/:id/flaws/:flaw_id` | maker | Removes one |
 | `GET /patterns`, `GET /patterns/:id` | anyone | Shows patterns. A new database has a violin, a viola and a cello |
 | `POST /patterns`, `DELETE /patterns/:id` | maker | Adds `{name, parts}`, shaped as `GET` shows it, or removes one |
-| `GET /patterns/:id/proposals?limit=3` | anyone | Proposes up to 10 `sets`, best first. `lacking` names the parts that no wood will do for |
+| `GET /patterns/:id/proposals?limit=3` | anyone | Proposes up to 10 `sets`, best first. `lacking` names the parts for which no wood was found |
 | `POST /reservations`, `DELETE /reservations/:id` | maker | Reserves a set, or releases it |
 | `GET /reservations`, `GET /reservations/:id` | anyone | Shows reservations, and where to saw each piece |
 
@@ -65,20 +65,21 @@ These hold of every proposal's reply, for the pieces, patterns and date that the
 - There are fewer sets than the limit only if no other can be made from what's left.
 - `lacking` names just the parts that no piece on offer can give, and no pair that looks alike.
 
-A reservation is only saved once the pieces that were loaded for each part are found to be free, seasoned and able to give it, and that check refuses no such pieces. No other route calls the code that saves one. When one is shown, each outline in it is on its piece, along the grain, and clear of the flaws and the other outlines.
+A reservation is only saved once the pieces that were loaded for each part are found to be free, seasoned and able to give it, and that check refuses no such pieces. No other route calls the code that saves one. When one is shown, each outline in it is on its piece, along the grain, and clear of the flaws and the other outlines. A part has outlines only if its wood is seasoned and they give all of its blanks.
 
 ### Where the proofs stop
 - **Whether a piece can give a part** means, in the last three points above, that the layout search finds room on it. That's proved to happen if the piece has no flaws, has room for the turned outline, and is thick enough to give all the blanks from that one. Finding a place among flaws, or for several outlines, is only tested, and NOTES.md says which tight fits may be missed.
 - **The last four points take it that pieces have different ids,** which the table's key ensures.
-- **They're about calls that return.** That the search doesn't panic or run too long is tested. On 20,000 pieces, a proposal takes about half a second.
+- **They're about calls that return.** That the search doesn't panic or run too long is tested. On 20,000 pieces, a proposal takes under a second with three patterns, and about three seconds with thirty.
 - **They don't see into SQL,** or the writing of JSON.
 
 ### Checked as it runs
 - The search checks each set again for a repeated piece or a mismatch, and fails the request if it finds one.
-- The database refuses a piece in two reservations, the removal of a reserved piece or its pattern, a 101st flaw, and a ninth piece in a split.
+- The database refuses a piece in two reservations, the removal of a reserved piece or its pattern, a 101st flaw, a ninth piece in a split, and a stored token for the admin.
 
 ### Only tested
 - The table of sines and cosines, at every angle, and the distances between the grid's points.
+- That two outlines are found wherever the grid has room for them, against trying every two places.
 - Loading and saving the records. A scene makes random changes and compares the replies with a plain list, others race two requests, and test/large_attic.py measures the offers against the database's own rows.
 - The pattern and part that `could_serve` names, the checks on a new piece or flaw, and who may call what.
 
