@@ -259,14 +259,6 @@ proof fn two_lots(
 
   one_lot(search, name, source, lot)
   one_lot(search, other_name, other_source, other)
-  prove are_sources_for(search.sources(name), name, search.pattern, search.stock, search.singles)
-  prove are_sources_for(
-    search.sources(other_name),
-    other_name,
-    search.pattern,
-    search.stock,
-    search.singles,
-  )
   prove is_made_of(source, search.singles) and is_made_of(other_source, search.singles)
 }
 
