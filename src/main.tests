@@ -17,7 +17,7 @@ import ./cutting { Cut, cut_part }
 import ./pattern { PartName, Pattern }
 import ./proposing { propose }
 import ./samples { at, block, box_bass, box_fiddle, crack, date, knot, maple, spruce }
-import ./wood { Flaw, Grain, Piece, Wood }
+import ./wood { Flaw, Grain, Length, Piece, Width, Wood }
 
 with scenarios
 
@@ -652,6 +652,77 @@ test "any part that has two halves can be reserved as a split pair" {
     for i in 0..4 {
       expect reply.json_at("parts.{i}.fits") == "true"
       expect reply.int_at("parts.{i}.pieces.1.placements.0.layers") == 1
+    }
+  })
+}
+
+// ## Halves that point the same way
+
+const clear_maples: List<Wood> = [maple(420, 130, 40), maple(420, 40, 12), maple(280, 60, 46)]
+
+fn record_maples() -> List<Int> { clear_maples.map(wood => record(wood)) }
+
+fn board(length: Length, width: Width) -> Wood { Wood { ..spruce(), length, width, thickness: 20 } }
+
+// It's barely larger than half of a violin's top, so a knot near its side says which way that lies.
+fn split_half() -> Wood { Wood { ..board(370, 112), split: "a" } }
+fn knot_for_as_drawn() -> Flaw { knot(at(295, 108), 2) }
+fn knot_for_end_for_end() -> Flaw { knot(at(75, 108), 2) }
+
+fn expect_no_top_from(top: [Int], maples: [Int]) {
+  expect proposals().body == `{"sets":[],"lacking":["top"]}`
+  reply = reserve(top, maples)
+  expect reply.status() == 409 and reply.text_at("code") == "unfit"
+}
+
+test "a board that only has room for two halves head to tail gives no top" {
+  with_server(() => expect_no_top_from([record(board(400, 205))], record_maples()))
+}
+
+test "a board that only has room for two halves head to tail gives no back" {
+  with_server(() => {
+    _ = record(Wood { ..spruce(), width: 130 })
+    for wood in [maple(400, 208, 20), clear_maples[1], clear_maples[2]] { _ = record(wood) }
+    expect proposals().body == `{"sets":[],"lacking":["back"]}`
+  })
+}
+
+test "a longer board gives two halves that point the same way" {
+  with_server(() => {
+    _ = (record(board(500, 205)), record_maples())
+    reply = proposals()
+    expect reply.int_at("sets.size") == 1 and reply.int_at("sets.0.top.0.placements.size") == 2
+    are_as_drawn =
+      [0, 1].map(i => reply.text_at("sets.0.top.0.placements.{i}.pose") is "as_drawn" | "flipped")
+    expect are_as_drawn[0] == are_as_drawn[1]
+  })
+}
+
+test "a split pair whose halves only fit head to tail gives no top" {
+  with_server(() => {
+    pair = [
+      record(split_half(), [knot_for_as_drawn()]),
+      record(split_half(), [knot_for_end_for_end()]),
+    ]
+    expect_no_top_from(pair, record_maples())
+  })
+}
+
+test "the first half of a pair turns to suit the second, until a knot stops it" {
+  with_server(() => {
+    (pair, maples) =
+      ([record(split_half()), record(split_half(), [knot_for_end_for_end()])], record_maples())
+    offered = proposals()
+    expect offered.int_at("sets.size") == 1 and offered.int_at("sets.0.top.1.piece_id") == pair[1]
+    expect offered.text_at("sets.0.top.0.placements.0.pose") is "end_for_end" | "rotated"
+    expect offered.text_at("sets.0.top.1.placements.0.pose") == "end_for_end"
+
+    path = "/reservations/{reserve(pair, maples).int_at("id")}"
+    _ = maker().post("/pieces/{pair[0]}/flaws", json.encode(knot_for_as_drawn()))
+    shown = maker().get(path)
+    for i in 0..4 { expect shown.json_at("parts.{i}.fits") == "{i > 0}" }
+    for i in 0..2 {
+      expect shown.json_at("parts.0.pieces.{i}.placements") == "[]"
     }
   })
 }
