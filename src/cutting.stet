@@ -1,13 +1,25 @@
 // Says which pieces may be used together for one part, and how they're to be sawn.
-import ./layout { Placement, are_sound, lay_out }
+import ./layout { Placement, are_sound, lay_out, point_same_way }
 import ./pattern { Count, Part, PartName, Pattern }
 import ./wood { Piece }
 
 pub data Cut { piece: Piece, placements: List<Placement> }
 
-// The cuts give just the blanks that the part needs, and keep every rule of a layout.
+spec fn point_one_way(cuts: [Cut]) -> Bool {
+  every cut in cuts {
+    every other in cuts {
+      every a in cut.placements {
+        every b in other.placements { point_same_way(a, b) }
+      }
+    }
+  }
+}
+
+// The cuts give just the blanks that the part needs, and keep every rule of a layout. If the blanks
+// are two halves, they point the same way along the grain.
 pub spec fn make_part(cuts: [Cut], pattern: Pattern, name: PartName) -> Bool {
   cuts.sum(cut => cut.placements.sum(placement => placement.layers)) == pattern.part(name).count
+    and (pattern.part(name).count != 2 or point_one_way(cuts))
     and every cut in cuts {
       cut.piece.wood.species == name.species
         and are_sound(cut.placements, cut.piece.wood, cut.piece.flaws, pattern.part(name))

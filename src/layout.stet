@@ -60,6 +60,10 @@ pub spec fn are_apart(earlier: Placement, later: Placement) -> Bool {
   }
 }
 
+pub spec fn point_same_way(a: Placement, b: Placement) -> Bool {
+  (a.pose is :as_drawn | :flipped) == (b.pose is :as_drawn | :flipped)
+}
+
 pub spec fn are_sound(placements: [Placement], wood: Wood, flaws: [Flaw], part: Part) -> Bool {
   (every placement in placements {
     stays_within(placement, wood, part)

@@ -187,10 +187,10 @@ fn meet(a: Shadow, b: Shadow) -> Bool {
 }
 
 // Returns the outline in each pose, at each place on the grid where it's clear of the flaws.
-fn clear_outlines(wood: Wood, flaws: [Flaw], part: Part) -> List<List<Point>> {
+fn clear_outlines(wood: Wood, flaws: [Flaw], part: Part, poses: [Pose]) -> List<List<Point>> {
   obstacles = flaws.map(flaw => flaw_shadow(flaw))
   var clear = List<List<Point>>()
-  for pose in Pose.all {
+  for pose in poses {
     stencil = stencil_on(wood, part, pose) else continue
     for x in 0..=stencil.room.x by 5 {
       for y in 0..=stencil.room.y {
@@ -204,6 +204,15 @@ fn clear_outlines(wood: Wood, flaws: [Flaw], part: Part) -> List<List<Point>> {
   clear
 }
 
+fn has_two_apart(clear: [List<Point>]) -> Bool {
+  shadows = clear.map(second => polygon_shadow(second, 0))
+  clear.any(first => {
+    with_cut = polygon_shadow(first, 2)
+    shadows.any(second => not meet(with_cut, second))
+  })
+}
+
+// Two halves have to point the same way, and three or four blanks needn't.
 test "two outlines are laid out just if the grid has two clear places that are apart" {
   var rng = random.new(1742), fitted = 0
   for _ in 0..1000 {
@@ -214,13 +223,13 @@ test "two outlines are laid out just if the grid has two clear places that are a
     (thickness, count) = [(22, 2), (10, 3), (10, 4)][rng.below(3)]
     part = Part { outline, thickness, count }
 
-    clear = clear_outlines(wood, flaws, part)
-    shadows = clear.map(second => polygon_shadow(second, 0))
-    fits = clear.any(first => {
-      with_cut = polygon_shadow(first, 2)
-      shadows.any(second => not meet(with_cut, second))
-    })
+    allowed: List<List<Pose>> = if count == 2 {
+      [[:as_drawn, :flipped], [:end_for_end, :rotated]]
+    } else {
+      [[:as_drawn, :flipped, :end_for_end, :rotated]]
+    }
 
+    fits = allowed.any(poses => has_two_apart(clear_outlines(wood, flaws, part, poses)))
     expect (lay_out(wood, flaws, part, part.count) is not none) == fits
     if fits { fitted += 1 }
   }

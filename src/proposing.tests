@@ -1,7 +1,7 @@
 import random
 import ./pattern { Part }
-import ./samples { at, block, box_bass, box_fiddle, date, knot, maple, redrawn, spruce }
-import ./wood { Flame, Grain, Label, Wood }
+import ./samples { at, block, box_bass, box_fiddle, crack, date, knot, maple, redrawn, spruce }
+import ./wood { Flame, Flaw, Grain, Label, Wood }
 
 fn back() -> Wood { maple(390, 120, 40) }
 fn sides() -> Wood { maple(420, 40, 12) }
@@ -155,11 +155,18 @@ test "the last check refuses a piece that's used twice, and maple that doesn't m
 
 // ## Against a plain model
 // It's written from NOTES.md, tries every set, and calls none of the search. Each outline is a
-// block that's over half as long and as wide as any piece. So a piece has room for one at most, and
-// a knot at its centre spoils it.
+// block with a thin tail, and the block is over half as long and as wide as any piece. So a piece
+// has room for one at most, and a knot at its centre spoils it. A crack that stops 95 mm short of
+// one end leaves room for the block at that end alone, with the tail beside the crack.
 
 fn draw_part(edit rng: random.Rng, length: Int, count: Int) -> Part {
-  shape = block(length, 40 + 10 * rng.below(2), 8 + 2 * rng.below(2), count)
+  width = 40 + 10 * rng.below(2)
+  shape = Part {
+    outline: [at(0, 0), at(length, 0), at(length, 5), at(85, 5), at(85, width), at(0, width)],
+    thickness: 8 + 2 * rng.below(2),
+    count,
+  }
+
   redrawn(shape, 200 * rng.below(2), 100 * rng.below(2))
 }
 
@@ -186,22 +193,36 @@ fn draw_piece(edit rng: random.Rng, id: Int) -> Piece {
     grain: Grain { angle: 0, lines_per_cm: 1 + rng.below(5), flame: rng.below(8) / 3 },
   }
 
-  flaws = List.filled(rng.below(12) / 11, knot(at(wood.length / 2, wood.width / 2), 1))
+  middle = wood.width / 2
+  flaws: List<Flaw> = match rng.below(12) {
+    0 => [knot(at(wood.length / 2, middle), 1)]
+    1 | 2 => [crack(at(95, middle), at(wood.length, middle))]
+    3 | 4 => [crack(at(0, middle), at(wood.length - 95, middle))]
+    else => []
+  }
+
   Piece { id, wood, flaws, is_reserved: rng.below(12) == 0 }
 }
 
 fn Pattern.plain_parts(self) -> List<Part> { [@top, @back, @sides, @neck] }
 fn Part.plain_length(self) -> Int { @outline[2].x - @outline[0].x }
-fn Part.plain_width(self) -> Int { @outline[2].y - @outline[0].y }
+fn Part.plain_width(self) -> Int { @outline[4].y - @outline[0].y }
 
 // `at` is the part's position, so the top's is 0.
 fn plain_gives(piece: Piece, pattern: Pattern, at: Int, count: Int) -> Bool {
   (wood, part) = (piece.wood, pattern.plain_parts()[at])
   (wood.species == :spruce) == (at == 0)
-    and piece.flaws.is_empty()
+    and not piece.flaws.any(flaw => flaw is :knot(_))
     and part.plain_length() <= wood.length
     and part.plain_width() <= wood.width
     and count * part.thickness + (count - 1) * 2 <= wood.thickness
+}
+
+// True if the pieces are cracked at opposite ends, so that their blanks would lie head to tail.
+fn plain_clash(a: Piece, b: Piece) -> Bool {
+  a.flaws.first() is some(:crack(mine))
+    and b.flaws.first() is some(:crack(theirs))
+    and mine.from.x != theirs.from.x
 }
 
 // A piece is only worth something to an instrument that could be offered it, now or once it's dry.
@@ -243,7 +264,9 @@ fn plain_ways(
       is_split =
         a.wood.split is not none and (a.wood.tree, a.wood.split) == (b.wood.tree, b.wood.split)
       are_halves = count == 2 and [a, b].all(piece => plain_gives(piece, pattern, at, 1))
-      if is_split and are_halves and plain_match([a, b]) { ways.push([a, b]) }
+      if is_split and are_halves and not plain_clash(a, b) and plain_match([a, b]) {
+        ways.push([a, b])
+      }
     }
   }
 
