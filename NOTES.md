@@ -7,7 +7,6 @@
 - **Is a piece that's large enough for a bigger instrument ever offered?** Yes, but after the sets that spare it, and the proposal says what it could have served.
 - **May one piece give two parts,** such as the back and the sides? No. Saw it up first, and record the pieces.
 - **How is a wedge measured?** As the rectangular block that it's sure to contain. A taper isn't recorded.
-- **May two halves point in opposite directions along the grain?** Yes, if that's how they fit. Forbidding it would keep their sheen alike, and refuse some boards.
 - **Is the search fine enough?** It may miss a gap between flaws with under 10 mm to spare along the piece, three or more outlines side by side, or a knot in the waist of a plate that lies across its piece. A finer one would be slower.
 - **Are `a` and `A ` the same label?** No, so a slip of the keyboard keeps two halves apart. Ignoring case could join two billets that the workshop tells apart.
 - **Should an unlikely record be refused?** It isn't. Wood that's dated 0026 counts as seasoned, pieces of one tree may have different dates, and an outline may have no area.
@@ -22,6 +21,7 @@
 5. Wood that's reserved, or not yet seasoned, is never offered.
 6. No piece is promised twice, whether to two parts of a set, to two sets of a proposal or to two instruments.
 7. The wood in a set looks alike, and wood for a bigger instrument is only offered after the sets that spare it.
+8. The two halves of a plate, or of any part with a count of 2, point the same way along the grain. Either both are `as_drawn` or `flipped`, or both are `end_for_end` or `rotated`.
 
 ## Other rules
 - The top is spruce, and the back, sides and neck are maple.
@@ -29,8 +29,9 @@
 - A flaw goes through the whole thickness. A knot's centre and a crack's ends have to be on the piece, so a correction that would leave one off it is refused.
 - The grid is 5 mm along a piece and 1 mm across, and rounds toward safety, so a tight fit may be missed.
 - A notch that opens along the piece counts as part of its outline, so a flaw can't lie in one.
-- Several outlines on one piece are first tried in one pose, each at the first clear place, starting from the end and then from the side. If that fails, two outlines are tried in every two poses and places on the grid. A packing of three or more may be missed.
-- Any part with a count of 2 may come from a split pair, as a top may. Other parts come from one piece.
+- Several outlines on one piece are first tried in one pose, each at the first clear place, starting from the end and then from the side. If that fails, two outlines are tried in every two poses that rule 8 allows, and every two places on the grid. A packing of three or more may be missed.
+- Any part with a count of 2 may come from a split pair, as a top may. Other parts come from one piece, and their blanks may point either way.
+- The pieces of a split are taken to have been measured from the same end. Either half turns to suit the other, and wood that only gives them head to tail can't give that part, to this instrument or a bigger one.
 - An instrument is bigger if its top is longer. A piece's worth to bigger instruments is the volume of the box around the bulkiest blank that it could give one. That only counts if it gives the whole part, alone or with a matching half from its split that isn't reserved. That half may still be green.
 - Sets are ranked by the least such worth, then by whether the maple is from one tree, and then by the least wood. Each is the best of what the earlier ones leave, so they share no piece.
 - Two halves that don't look alike aren't offered as a pair, so their part may be `lacking`.

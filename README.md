@@ -48,7 +48,7 @@ Each needs a bearer token, apart from `GET /healthz`. Lists take `limit` and `af
 
 - **Sizes** are whole millimetres. From one corner of a piece, x runs along its length and y across its width.
 - **Grain** has an `angle` in degrees from x toward y (-90 to 90), `lines_per_cm` (1 to 40) and `flame` (0 for plain, to 5).
-- **Pieces that were split from one billet** get the same `tree` and the same `split` label in their `wood`.
+- **Pieces that were split from one billet** get the same `tree` and the same `split` label in their `wood`. **Measure them all from the same end of the billet,** so that the two halves of a plate point the same way.
 - **A pattern's part** has an `outline`, drawn with the grain along x, a `thickness`, and the `count` of blanks that it needs.
 - **A placement** has the `outline` to saw, as corners on the piece, and the number of `layers` to slice that into. Its `origin` and `pose` say how the template lies. A piece that a bigger instrument could use has `could_serve`.
 
@@ -59,16 +59,17 @@ These hold of every proposal's reply, for the pieces, patterns and date that the
 - Each outline is the pattern's, mirrored or not, turned to the piece's grain and rounded to the millimetre.
 - No point of the millimetre grid in an outline is within 3 mm of a knot or a crack, or within 2 mm of an earlier outline on that piece.
 - The top comes from one piece, or from two of one tree with the same split label.
+- The two halves of any part with a count of 2 point the same way, whether they're on one piece or on two.
 - No piece is reserved, and each has reached the fifth anniversary of its cutting.
 - No piece is used twice, in one set or in two, and the pieces of one species in a set look alike.
 - Each set is the best of all that the earlier ones leave, by the ranking in NOTES.md. So wood for a bigger instrument comes after the sets that spare it, and both halves of a pair count.
 - There are fewer sets than the limit only if no other can be made from what's left.
 - `lacking` names just the parts that no piece on offer can give, and no pair that looks alike.
 
-A reservation is only saved once the pieces that were loaded for each part are found to be free, seasoned and able to give it, and that check refuses no such pieces. No other route calls the code that saves one. When one is shown, each outline in it is on its piece, along the grain, and clear of the flaws and the other outlines. A part has outlines only if its wood is seasoned and they give all of its blanks.
+A reservation is only saved once the pieces that were loaded for each part are found to be free, seasoned and able to give it, and that check refuses no such pieces. No other route calls the code that saves one. When one is shown, each outline in it is on its piece, along the grain, and clear of the flaws and the other outlines. A part has outlines only if its wood is seasoned and they give all of its blanks, and two halves point the same way.
 
 ### Where the proofs stop
-- **Whether a piece can give a part** means, in the last three points above, that the layout search finds room on it. That's proved to happen if the piece has no flaws, has room for the turned outline, and is thick enough to give all the blanks from that one. Finding a place among flaws, or for several outlines, is only tested, and NOTES.md says which tight fits may be missed.
+- **Whether a piece can give a part** means, in the last three points above, that the layout search finds room on it. For a pair, it has to find room on both for halves that point the same way. That's proved to happen if the piece has no flaws, has room for the turned outline, and is thick enough to give all its blanks from that one. Finding a place among flaws, or for several outlines, is only tested, and NOTES.md says which tight fits may be missed.
 - **The last four points take it that pieces have different ids,** which the table's key ensures.
 - **They're about calls that return.** That the search doesn't panic or run too long is tested. On 20,000 pieces, a proposal takes under a second with three patterns, and about three seconds with thirty.
 - **They don't see into SQL,** or the writing of JSON.

@@ -1,6 +1,7 @@
 // Says which pieces may be used together for one part, and how they're to be sawn.
-import ./layout { Placement, are_sound, lay_out, point_same_way }
-import ./pattern { Count, Part, PartName, Pattern }
+import ./layout { Placement, are_sound, lay_out, lay_out_half, point_same_way }
+import ./pattern { Part, PartName, Pattern }
+import ./turning { Way }
 import ./wood { Piece }
 
 pub data Cut { piece: Piece, placements: List<Placement> }
@@ -35,21 +36,45 @@ pub spec fn are_from_one_split(cuts: [Cut]) -> Bool {
       and cuts[0].piece.wood.split == cuts[1].piece.wood.split)
 }
 
-// Returns where to saw `count` blanks of a part from one piece.
-pub fn place_on(piece: Piece, pattern: Pattern, name: PartName, count: Count) -> List<Placement>? {
+// Returns where to saw the whole of a part from one piece.
+pub fn place_on(piece: Piece, pattern: Pattern, name: PartName) -> List<Placement>? {
   claim if piece.wood.species == (if name == :top { :spruce } else { :maple }) {
-    result == lay_out(piece.wood, piece.flaws, pattern.part(name), count)
+    result == lay_out(piece.wood, piece.flaws, pattern.part(name))
   } else {
     result is none
   }
 
   if piece.wood.species != name.species { return none }
-  lay_out(piece.wood, piece.flaws, pattern.part(name), count)
+  lay_out(piece.wood, piece.flaws, pattern.part(name))
 }
 
-// True if the search finds room on the piece for `count` blanks of the part.
-pub spec fn gives(piece: Piece, pattern: Pattern, name: PartName, count: Count) -> Bool {
-  place_on(piece, pattern, name, count) is not none
+// Returns where to saw one half of a part, so that it points this way.
+fn place_half_on(piece: Piece, pattern: Pattern, name: PartName, way: Way) -> Placement? {
+  claim if piece.wood.species == (if name == :top { :spruce } else { :maple }) {
+    result == lay_out_half(piece.wood, piece.flaws, pattern.part(name), way)
+  } else {
+    result is none
+  }
+
+  if piece.wood.species != name.species { return none }
+  lay_out_half(piece.wood, piece.flaws, pattern.part(name), way)
+}
+
+// True if the search finds room on the piece for the whole part.
+pub spec fn gives(piece: Piece, pattern: Pattern, name: PartName) -> Bool {
+  place_on(piece, pattern, name) is not none
+}
+
+pub spec fn gives_half(piece: Piece, pattern: Pattern, name: PartName, way: Way) -> Bool {
+  opaque
+  place_half_on(piece, pattern, name, way) is not none
+}
+
+// Returns each way in which one half of the part can point on this piece.
+pub fn ways_for_half(piece: Piece, pattern: Pattern, name: PartName) -> List<Way> {
+  claim every way: Way { result.has(way) == gives_half(piece, pattern, name, way) }
+
+  Way.all.filter(way => place_half_on(piece, pattern, name, way) is not none)
 }
 
 pub spec fn give_halves(a: Piece, b: Piece, pattern: Pattern, name: PartName) -> Bool {
@@ -57,8 +82,9 @@ pub spec fn give_halves(a: Piece, b: Piece, pattern: Pattern, name: PartName) ->
     and a.wood.tree == b.wood.tree
     and a.wood.split is not none
     and a.wood.split == b.wood.split
-    and gives(a, pattern, name, 1)
-    and gives(b, pattern, name, 1)
+    and any way: Way {
+      gives_half(a, pattern, name, way) and gives_half(b, pattern, name, way)
+    }
 }
 
 // A part comes from one piece. If it has two halves, it may instead take one from each of two
@@ -71,18 +97,22 @@ pub fn cut_part(pieces: [Piece], pattern: Pattern, name: PartName) -> List<Cut>?
 
   // No wood that will do is refused.
   claim (result is not none) == match pieces {
-    [piece] => gives(piece, pattern, name, pattern.part(name).count)
+    [piece] => gives(piece, pattern, name)
     [a, b] => a.id != b.id and give_halves(a, b, pattern, name)
     else => false
   }
 
-  count = pattern.part(name).count
   match pieces {
-    [piece] => [Cut { piece, placements: try place_on(piece, pattern, name, count) }]
-    [a, b] if count == 2 and a.id != b.id and a.wood.was_split_with(b.wood) => [
-      Cut { piece: a, placements: try place_on(a, pattern, name, 1) },
-      Cut { piece: b, placements: try place_on(b, pattern, name, 1) },
-    ]
+    [piece] => [Cut { piece, placements: try place_on(piece, pattern, name) }]
+    [a, b] if pattern.part(name).count == 2 and a.id != b.id and a.wood.was_split_with(b.wood) =>
+      cut_halves(a, b, pattern, name, :forward) else cut_halves(a, b, pattern, name, :backward)
     else => none
   }
+}
+
+fn cut_halves(a: Piece, b: Piece, pattern: Pattern, name: PartName, way: Way) -> List<Cut>? {
+  [
+    Cut { piece: a, placements: [try place_half_on(a, pattern, name, way)] },
+    Cut { piece: b, placements: [try place_half_on(b, pattern, name, way)] },
+  ]
 }

@@ -1,3 +1,4 @@
+import ./turning { Pose }
 import ./samples { at, box_fiddle, knot, spruce }
 import ./wood { Label, Wood }
 
@@ -21,6 +22,21 @@ test "a top doesn't come from any other pair" {
   expect not makes(:top, [half(1, "a"), half(2, "a", "Paneveggio 8")])
   expect not makes(:top, [half(1, "a"), half(1, "a")])
   expect not makes(:top, [half(1, "a"), Piece { ..half(2, "a"), flaws: [knot(at(200, 60), 2)] }])
+}
+
+test "a pair gives two halves just if its knots let them point the same way" {
+  wedge = Part { outline: [at(0, 0), at(100, 0), at(0, 60)], thickness: 20, count: 2 }
+  pattern = Pattern { ..box_fiddle(), top: wedge }
+
+  // A knot in each of these corners leaves one pose, in the order of `Pose.all`.
+  corners = [at(95, 55), at(95, 5), at(5, 55), at(5, 5)]
+  wood = Wood { ..half(0, "a").wood, length: 100, width: 60 }
+  (i, j) = (each(0..4), each(0..4))
+  pair =
+    [(1, i), (2, j)].map(((id, corner)) => Piece { id, wood, flaws: [knot(corners[corner], 4)] })
+  poses = (cut_part(pair, pattern, :top) else []).map(cut => cut.placements[0].pose)
+  expected: List<Pose> = if (i < 2) == (j < 2) { [Pose.all[i], Pose.all[j]] } else { [] }
+  expect poses == expected
 }
 
 test "a part needs enough wood, of its own species" {

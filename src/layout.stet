@@ -2,9 +2,9 @@
 import json { Json }
 import ./geometry { Point, bounds_of, disc_reaches, edge_from, polygon_reaches }
 import ./grid { Shadow, disc_shadow, polygon_shadow }
-import ./pattern { Count, Part }
+import ./pattern { Part }
 import ./sliding { Shift, Sweep, leave_room, misses, outermost_shifts, slide }
-import ./turning { Pose, is_turned, turn }
+import ./turning { Pose, Way, is_turned, turn }
 import ./wood { Flaw, Wood }
 
 const clearance = 3  // between an outline and a flaw
@@ -115,7 +115,7 @@ spec fn Stencil.is_for(self, wood: Wood, part: Part) -> Bool {
 
 // Returns none if the piece is too short or too narrow.
 fn stencil_on(wood: Wood, part: Part, pose: Pose) -> Stencil? {
-  claim if result is some(stencil) { stencil.is_for(wood, part) }
+  claim if result is some(stencil) { stencil.is_for(wood, part) and stencil.pose == pose }
   claim if has_room(wood, part, pose) {
     result is some(stencil) and stencil.room.x >= 0 and stencil.room.y >= 0
   }
@@ -177,6 +177,7 @@ spec fn is_clear_of(outline: [Point], obstacle: Shadow) -> Bool {
 fn Stencil.place(self, obstacles: [Shadow], sweep: Sweep, layers: Int) -> Placement? {
   claim if result is some(placement) {
     placement.layers == layers
+      and placement.pose == @pose
       and every obstacle in obstacles { is_clear_of(placement.outline, obstacle) }
   }
 
@@ -228,39 +229,57 @@ proof fn shadow_moves_too(
 
 fn most_layers(wood: Wood, part: Part) -> Int { (wood.thickness + kerf) / (part.thickness + kerf) }
 
+// Returns the first clear place for one outline, in any of these poses.
+fn place_one(wood: Wood, flaws: [Flaw], part: Part, layers: Int, poses: [Pose]) -> Placement? {
+  proved require 1 <= layers <= most_layers(wood, part)
+  claim if result is some(placement) {
+    are_sound([placement], wood, flaws, part)
+      and placement.layers == layers
+      and poses.has(placement.pose)
+  }
+
+  claim every pose in poses {
+    if flaws.is_empty() and has_room(wood, part, pose) { result is not none }
+  }
+
+  stencils = poses.filter_map(pose => stencil_on(wood, part, pose))
+  if stencils.is_empty() { return none }
+
+  obstacles = flaws.map(flaw => flaw_shadow(flaw))
+  for stencil in stencils {
+    if stencil.place(obstacles, :from_end, layers) is some(placement) { return placement }
+  }
+
+  none
+}
+
 // Each outline takes the first clear place, and gives as many layers as are still wanted. One is
 // drawn from `first`, and any others from `rest`.
 fn pack(
   wood: Wood,
   flaws: [Flaw],
   part: Part,
-  count: Count,
   first: Stencil,
   rest: Stencil,
   sweep: Sweep,
 ) -> List<Placement>? {
   proved require first.is_for(wood, part), rest.is_for(wood, part), most_layers(wood, part) >= 1
   claim if result is some(placements) { are_sound(placements, wood, flaws, part) }
-  claim if result is some(placements) { placements.sum(placement => placement.layers) == count }
-  claim if flaws.is_empty()
-      and count <= most_layers(wood, part)
-      and first.room.x >= 0
-      and first.room.y >= 0 {
-    result is not none
+  claim if result is some(placements) {
+    placements.sum(placement => placement.layers) == part.count
+  }
+
+  claim if result is some(placements) {
+    every placement in placements { placement.pose == first.pose or placement.pose == rest.pose }
   }
 
   var obstacles = flaws.map(flaw => flaw_shadow(flaw))
-  var placements = List<Placement>(), wanted: Int = count
+  var placements = List<Placement>(), wanted: Int = part.count
   while wanted > 0 {
-    invariant wanted >= 0 and placements.sum(placement => placement.layers) + wanted == count
+    invariant wanted >= 0 and placements.sum(placement => placement.layers) + wanted == part.count
 
     // What has been placed so far keeps every rule.
     invariant are_sound(placements, wood, flaws, part)
-
-    // If one outline is enough, there's no second turn.
-    invariant if count <= most_layers(wood, part) {
-      wanted == 0 or (wanted == count and placements.is_empty())
-    }
 
     // The obstacles are the shadows of the flaws, and then of the outlines so far.
     invariant obstacles.size == flaws.size + placements.size
@@ -310,11 +329,13 @@ spec fn Range.is_for(self, wood: Wood, part: Part) -> Bool {
   }
 }
 
-// Tries every two poses. Returns a stencil that's pinned where it leaves room for another, and that
-// other.
+// Tries every two poses that the part allows. Returns a stencil that's pinned where it leaves room
+// for another, and that other.
 fn stencils_for_two(wood: Wood, flaws: [Flaw], part: Part) -> (Stencil, Stencil)? {
   claim if result is some((first, second)) {
-    first.is_for(wood, part) and second.is_for(wood, part)
+    first.is_for(wood, part)
+      and second.is_for(wood, part)
+      and (part.count != 2 or first.pose.way == second.pose.way)
   }
 
   obstacles = flaws.map(flaw => flaw_shadow(flaw))
@@ -323,6 +344,7 @@ fn stencils_for_two(wood: Wood, flaws: [Flaw], part: Part) -> (Stencil, Stencil)
   for first in ranges {
     with_cut = polygon_shadow(first.stencil.outline, kerf)
     for second in ranges {
+      if part.count == 2 and first.stencil.pose.way != second.stencil.pose.way { continue }
       shift = leave_room(with_cut, first.shifts, second.shadow, second.shifts) else continue
       return (first.stencil.pinned(shift), second.stencil)
     }
@@ -331,39 +353,66 @@ fn stencils_for_two(wood: Wood, flaws: [Flaw], part: Part) -> (Stencil, Stencil)
   none
 }
 
-// Returns where to saw `count` blanks of the part, or none if no way was found.
-pub fn lay_out(wood: Wood, flaws: [Flaw], part: Part, count: Count) -> List<Placement>? {
+// Returns where to saw all of the part's blanks, or none if no way was found.
+pub fn lay_out(wood: Wood, flaws: [Flaw], part: Part) -> List<Placement>? {
   claim if result is some(placements) { are_sound(placements, wood, flaws, part) }
-  claim if result is some(placements) { placements.sum(placement => placement.layers) == count }
+  claim if result is some(placements) {
+    placements.sum(placement => placement.layers) == part.count
+  }
+
+  claim if part.count == 2 and result is some(placements) {
+    every a in placements {
+      every b in placements { point_same_way(a, b) }
+    }
+  }
 
   // Clear wood that's large enough for one outline, and thick enough for all the blanks, is used.
   claim every pose: Pose {
-    if flaws.is_empty() and is_thick_enough(wood, part, count) and has_room(wood, part, pose) {
+    if flaws.is_empty() and is_thick_enough(wood, part, part.count) and has_room(wood, part, pose) {
       result is not none
     }
   }
 
-  if most_layers(wood, part) == 0 { return none }
+  layers = most_layers(wood, part)
+  if layers == 0 { return none }
+  if part.count <= layers {
+    return [try place_one(wood, flaws, part, part.count, Pose.all)]
+  }
 
   // The search for two outlines misses nothing, so if it fails, there's no need to sweep.
   var for_two: (Stencil, Stencil)? = none
-  if count.ceil_div(most_layers(wood, part)) == 2 {
-    for_two = some(try stencils_for_two(wood, flaws, part))
-  }
+  if part.count.ceil_div(layers) == 2 { for_two = some(try stencils_for_two(wood, flaws, part)) }
 
   for pose in Pose.all {
     stencil = stencil_on(wood, part, pose) else continue
     for sweep in Sweep.all {
-      if pack(wood, flaws, part, count, stencil, stencil, sweep) is some(placements) {
-        return placements
-      }
-
-      // Either sweep finds a single outline's place if it has one.
-      if count <= most_layers(wood, part) { break }
+      if pack(wood, flaws, part, stencil, stencil, sweep) is some(placements) { return placements }
     }
   }
 
   // The first clear place was in the way, or the two need different poses.
   (first, second) = try for_two
-  pack(wood, flaws, part, count, first, second, :from_end)
+  pack(wood, flaws, part, first, second, :from_end)
+}
+
+// Returns where to saw one blank that points this way, or none if no place was found.
+pub fn lay_out_half(wood: Wood, flaws: [Flaw], part: Part, way: Way) -> Placement? {
+  claim if result is some(placement) {
+    are_sound([placement], wood, flaws, part)
+      and placement.layers == 1
+      and placement.pose.way == way
+  }
+
+  // Clear wood that's large enough for it is used.
+  claim every pose: Pose {
+    if pose.way == way
+        and flaws.is_empty()
+        and is_thick_enough(wood, part, 1)
+        and has_room(wood, part, pose) {
+      result is not none
+    }
+  }
+
+  if most_layers(wood, part) == 0 { return none }
+  place_one(wood, flaws, part, 1, Pose.all.filter(pose => pose.way == way))
 }

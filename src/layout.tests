@@ -9,7 +9,7 @@ fn plank(length: Length, width: Width, thickness: Thickness = 10, angle: Angle =
 
 // Returns each placement's origin and layers.
 fn places(wood: Wood, flaws: [Flaw], part: Part) -> List<(Int, Int, Int)> {
-  (lay_out(wood, flaws, part, part.count) else []).map(
+  (lay_out(wood, flaws, part) else []).map(
     placement => (Int(placement.origin.x), Int(placement.origin.y), placement.layers)
   )
 }
@@ -27,7 +27,7 @@ test "an outline turns with the grain, even if it would fit unturned" {
   expect places(plank(100, 40, angle: 2), [], part) == []
   expect places(plank(100, 40, angle: 90), [], part) == []
   expect places(plank(40, 100, angle: 90), [], part) == [(40, 0, 1)]
-  expect lay_out(plank(110, 90, angle: 30), [], part, 1)?.first()?.outline
+  expect lay_out(plank(110, 90, angle: 30), [], part)?.first()?.outline
     == [at(20, 0), at(107, 50), at(87, 85), at(0, 35)]
 }
 
@@ -47,7 +47,7 @@ test "a knot can lie in the waste, whichever corner it's in" {
     (at(5, 55), Pose.end_for_end),
     (at(5, 5), Pose.rotated),
   ] {
-    expect lay_out(plank(100, 60), [knot(center, 4)], wedge, 1)?.first()?.pose == pose
+    expect lay_out(plank(100, 60), [knot(center, 4)], wedge)?.first()?.pose == pose
   }
 }
 
@@ -128,8 +128,7 @@ test "outlines keep their distance from flaws and from each other" {
       crack(spots[2], spots[3]),
       crack(spots[4], spots[5]),
     ]
-    [first, second] =
-      lay_out(wood, flaws, Part { outline, thickness: 10, count: 2 }, 2) else continue
+    [first, second] = lay_out(wood, flaws, Part { outline, thickness: 10, count: 2 }) else continue
     placed += 1
     for found in [first.outline, second.outline] {
       expect gap(found, spots[0], spots[0]) >= 1.0 + 3.0
@@ -168,7 +167,7 @@ test "a clear place is found, whatever the grain and however many flaws are arou
       }
     }
 
-    expect lay_out(wood, flaws, Part { outline, thickness: 10, count: 1 }, 1) is not none
+    expect lay_out(wood, flaws, Part { outline, thickness: 10, count: 1 }) is not none
     surrounded += 1
   }
 
@@ -230,7 +229,7 @@ test "two outlines are laid out just if the grid has two clear places that are a
     }
 
     fits = allowed.any(poses => has_two_apart(clear_outlines(wood, flaws, part, poses)))
-    expect (lay_out(wood, flaws, part, part.count) is not none) == fits
+    expect (lay_out(wood, flaws, part) is not none) == fits
     if fits { fitted += 1 }
   }
 

@@ -21,9 +21,7 @@ pub spec fn Lot.is_on_offer(self, attic: [Piece], today: Date) -> Bool {
 }
 
 pub spec fn Lot.gives(self, pattern: Pattern, name: PartName) -> Bool {
-  if @first == @second {
-    return gives(@first, pattern, name, pattern.part(name).count)
-  }
+  if @first == @second { return gives(@first, pattern, name) }
 
   give_halves(@first, @second, pattern, name) and look_alike(@first.wood.grain, @second.wood.grain)
 }

@@ -1,6 +1,9 @@
 // Proposes sets of wood for an instrument, from all that's in the attic.
 import time { Date }
-import ./cutting { Cut, are_from_one_split, cut_part, give_halves, gives, make_part, place_on }
+import ./cutting {
+  Cut, are_from_one_split, cut_part, give_halves, gives, gives_half, make_part, place_on,
+  ways_for_half,
+}
 import ./lots { Lot, Lots, have_own_ids }
 import ./matching {
   Choices, Cost, Maple, Pick, Sample, Source, are_best_first, choose, is_cheapest_first,
@@ -8,6 +11,7 @@ import ./matching {
 }
 import ./pattern { PartName, Pattern }
 import ./sparing { best_use, bigger_uses, splits_of, worth }
+import ./turning { Way }
 import ./wood { Piece }
 
 part proofs/proposing
@@ -110,6 +114,14 @@ fn appraise(stock: [Piece], pattern: Pattern, patterns: [Pattern], attic: [Piece
   singles
 }
 
+// A piece that can give one half of a part, and the ways in which that can point.
+data Half { source: Source, ways: List<Way> }
+
+fn Half.suits(self, other: Half) -> Bool {
+  look_alike(@source.first.grain, other.source.first.grain)
+    and @ways.any(way => other.ways.has(way))
+}
+
 // Returns each piece or split pair that can give the part, the cheapest first.
 fn sources_for(
   name: PartName,
@@ -125,7 +137,7 @@ fn sources_for(
   }
 
   count = pattern.part(name).count
-  var sources = List<Source>(), halves = Map<(Size, Text), List<Source>>()
+  var sources = List<Source>(), halves = Map<(Size, Text), List<Half>>()
   for index, piece in stock {
     invariant are_all_sound(sources, name, pattern, stock, singles)
     invariant are_all_found(sources, name, pattern, stock, index)
@@ -133,33 +145,47 @@ fn sources_for(
     // `halves` has just the pieces so far that can give one half, each under its tree and split.
     invariant every key, known in halves {
       every half in known {
-        half.first.index < index
-          and half == singles[half.first.index]
-          and is_half_at(half.first.index, key, name, pattern, stock, singles)
+        half.source.first.index < index and half.is_of(key, name, pattern, stock, singles)
       }
     }
 
     invariant every i in 0..index {
-      if stock[i].wood.split is some(label) and count == 2 and gives(stock[i], pattern, name, 1) {
-        halves.get((singles[i].first.tree, label)) is some(known) and known.has(singles[i])
+      every way: Way {
+        if stock[i].wood.split is some(label)
+            and count == 2
+            and gives_half(stock[i], pattern, name, way) {
+          halves.get((singles[i].first.tree, label)) is some(known)
+            and any half in known { half.source.first.index == i }
+        }
       }
     }
 
     single = singles[index]
-    if place_on(piece, pattern, name, count) is not none { sources.push(single) }
+    if place_on(piece, pattern, name) is not none { sources.push(single) }
 
     split = piece.wood.split else continue
-    if count != 2 or place_on(piece, pattern, name, 1) is none { continue }
+    if count != 2 { continue }
+
+    latest = Half { source: single, ways: ways_for_half(piece, pattern, name) }
+    if latest.ways.is_empty() { continue }
 
     edit siblings = halves.get_or_insert((single.first.tree, split), [])
+    spec split_key = (single.first.tree, split)
+    prove latest.is_of(split_key, name, pattern, stock, singles)
     prove every half in siblings {
-      half.first.index < index
-        and half == singles[half.first.index]
-        and give_halves(stock[half.first.index], piece, pattern, name)
+      half.source.first.index < index and half.is_of(split_key, name, pattern, stock, singles)
+    }
+
+    prove every half in siblings {
+      half.suits(latest) == give_at(stock, half.source.first.index, index, pattern, name)
+    } by {
+      suit_if_they_give(half, latest, split_key, name, pattern, stock, singles)
     }
 
     prove every i in 0..index {
-      if give_at(stock, i, index, pattern, name) { siblings.has(singles[i]) }
+      if give_at(stock, i, index, pattern, name) {
+        any half in siblings { half.source.first.index == i }
+      }
     }
 
     for at, sibling in siblings {
@@ -167,21 +193,21 @@ fn sources_for(
       invariant are_all_found(sources, name, pattern, stock, index)
       invariant if give_at(stock, index, index, pattern, name) { has_source(sources, index, index) }
       invariant every done in 0..at {
-        if look_alike(siblings[done].first.grain, single.first.grain) {
-          has_source(sources, siblings[done].first.index, index)
+        if siblings[done].suits(latest) {
+          has_source(sources, siblings[done].source.first.index, index)
         }
       }
 
-      if look_alike(sibling.first.grain, single.first.grain) {
+      if sibling.suits(latest) {
         sources.push(Source {
-          ..sibling,
+          ..sibling.source,
           second: single.first,
-          cost: sibling.cost.plus(single.cost),
+          cost: sibling.source.cost.plus(single.cost),
         })
       }
     }
 
-    siblings.push(single)
+    siblings.push(latest)
   }
 
   sources.sort_by(source => source.cost)

@@ -11,7 +11,7 @@ import server/verbs { Verbs }
 import ./access
 import ./accounts { Added }
 import ./cutting { Cut, cut_part }
-import ./layout { Placement, are_sound }
+import ./layout { Placement, are_sound, point_same_way }
 import ./pattern { PartName, Pattern }
 import ./patterns
 import ./pieces
@@ -163,6 +163,17 @@ fn part_view(held: [Piece], pattern: Pattern, part: PartName, today: Date) -> Pa
     and result.fits
       == (held.all(piece => piece.wood.is_seasoned(today))
         and cut_part(held, pattern, part) is not none)
+
+  // Nor to saw two halves head to tail.
+  claim if pattern.part(part).count == 2 {
+    every shown in result.pieces {
+      every other in result.pieces {
+        every a in shown.placements {
+          every b in other.placements { point_same_way(a, b) }
+        }
+      }
+    }
+  }
 
   // Each piece is shown, with placements that keep the rules or else with none.
   claim result.pieces.size == held.size and every i, shown in result.pieces {

@@ -1,5 +1,5 @@
 // Works out what a bigger instrument would lose if a piece were used for this one.
-import ./cutting { give_halves, gives, place_on }
+import ./cutting { give_halves, gives, place_on, ways_for_half }
 import ./geometry { bounds_of }
 import ./matching { look_alike }
 import ./pattern { Part, PartName, Pattern }
@@ -23,7 +23,7 @@ fn bulk_of(part: Part) -> Int {
 // may still be green, since it will dry.
 spec fn serves(piece: Piece, other: Pattern, part: PartName, attic: [Piece]) -> Bool {
   opaque
-  gives(piece, other, part, other.part(part).count) or any mate in attic {
+  gives(piece, other, part) or any mate in attic {
     mate.id != piece.id
       and not mate.is_reserved
       and give_halves(piece, mate, other, part)
@@ -130,16 +130,16 @@ fn can_serve(piece: Piece, other: Pattern, part: PartName, splits: Splits) -> Bo
     if splits.are_of(attic) { result == serves(piece, other, part, attic) }
   }
 
-  count = other.part(part).count
-  if place_on(piece, other, part, count) is not none { return true }
+  if place_on(piece, other, part) is not none { return true }
 
   mates = splits.pieces.get((piece.wood.tree, piece.wood.split)) else return false
-  if count != 2 or place_on(piece, other, part, 1) is none { return false }
+  if other.part(part).count != 2 { return false }
 
-  mates.any(mate => {
+  ways = ways_for_half(piece, other, part)
+  not ways.is_empty() and mates.any(mate => {
     mate.id != piece.id
       and look_alike(piece.wood.grain, mate.wood.grain)
-      and place_on(mate, other, part, 1) is not none
+      and ways_for_half(mate, other, part).any(way => ways.has(way))
   })
 }
 

@@ -4,13 +4,16 @@ import ./geometry { Point }
 import ./pattern { Corner }
 import ./wood { Angle }
 
+// Which way a template points along the grain.
+pub type Way = forward | backward
+
 // The four ways in which a template can lie along the grain. A flaw goes right through the wood, so
 // a blank that's sawn as a mirror image only has to be turned over.
-pub table Pose | x_sign: Sign | y_sign: Sign {
-  as_drawn     | 1            | 1
-  flipped      | 1            | -1
-  end_for_end  | -1           | 1
-  rotated      | -1           | -1
+pub table Pose | x_sign: Sign | y_sign: Sign | way: Way {
+  as_drawn     | 1            | 1            | :forward
+  flipped      | 1            | -1           | :forward
+  end_for_end  | -1           | 1            | :backward
+  rotated      | -1           | -1           | :backward
 }
 
 pub Pose is Json

@@ -47,7 +47,7 @@ spec fn is_made_of(source: Source, singles: [Source]) -> Bool {
 spec fn give_at(stock: [Piece], i: Int, j: Int, pattern: Pattern, name: PartName) -> Bool {
   0 <= i <= j < stock.size
     and if i == j {
-      gives(stock[i], pattern, name, pattern.part(name).count)
+      gives(stock[i], pattern, name)
     } else {
       give_halves(stock[i], stock[j], pattern, name)
         and look_alike(stock[i].wood.grain, stock[j].wood.grain)
@@ -86,21 +86,37 @@ spec fn are_all_found(
   }
 }
 
-// True if the piece at `i` is of this split, and can give one half of the part.
-spec fn is_half_at(
-  i: Int,
+// True if the half stands for a piece of this split, and has the ways in which that can give one.
+spec fn Half.is_of(
+  self,
   key: (Size, Text),
   name: PartName,
   pattern: Pattern,
   stock: [Piece],
   singles: [Source],
 ) -> Bool {
-  0 <= i < stock.size
+  i = @source.first.index
+  i < stock.size
     and i < singles.size
+    and @source == singles[i]
     and singles[i].first.tree == key.0
     and stock[i].wood.split == some(key.1)
     and pattern.part(name).count == 2
-    and gives(stock[i], pattern, name, 1)
+    and every way: Way { @ways.has(way) == gives_half(stock[i], pattern, name, way) }
+}
+
+proof fn suit_if_they_give(
+  a: Half,
+  b: Half,
+  key: (Size, Text),
+  name: PartName,
+  pattern: Pattern,
+  stock: [Piece],
+  singles: [Source],
+) {
+  require are_samples_of(singles, stock), a.source.first.index < b.source.first.index
+  require a.is_of(key, name, pattern, stock, singles), b.is_of(key, name, pattern, stock, singles)
+  claim a.suits(b) == give_at(stock, a.source.first.index, b.source.first.index, pattern, name)
 }
 
 // ## Lots
