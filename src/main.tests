@@ -14,9 +14,10 @@ import server/scenarios {
 }
 import server/test_db
 import ./cutting { Cut, cut_part }
+import ./layout { Placement }
 import ./pattern { PartName, Pattern }
 import ./proposing { propose }
-import ./samples { at, block, box_bass, box_fiddle, crack, date, knot, maple, spruce }
+import ./samples { at, block, box_bass, box_fiddle, crack, date, gap, knot, maple, spruce }
 import ./wood { Flaw, Grain, Length, Piece, Width, Wood }
 
 with scenarios
@@ -724,6 +725,21 @@ test "the first half of a pair turns to suit the second, until a knot stops it" 
     for i in 0..2 {
       expect shown.json_at("parts.0.pieces.{i}.placements") == "[]"
     }
+  })
+}
+
+// ## Tight fits
+
+test "a billet with a crack in one end gives a top at its other end" {
+  with_server(() => {
+    billet = record(Wood { ..spruce(), length: 385, width: 115 }, [crack(at(0, 74), at(39, 74))])
+    maples = record_maples()
+    reply = proposals()
+    expect reply.int_at("sets.size") == 1 and reply.int_at("sets.0.top.0.piece_id") == billet
+    placements = json.decode<List<Placement>>(reply.json_at("sets.0.top.0.placements"))
+    expect placements.map(placement => placement.layers) == [2]
+    expect gap(placements[0].outline, at(0, 74), at(39, 74)) > 3.0
+    expect reserve([billet], maples).status() == 201
   })
 }
 

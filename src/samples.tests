@@ -1,4 +1,4 @@
-// Wood and patterns for tests to start from.
+// Wood and patterns for tests to start from, and a ruler to check the answers with.
 import time { Date }
 import ./geometry { Coordinate, Point }
 import ./pattern { Count, Part, Pattern }
@@ -54,4 +54,39 @@ pub fn box_bass() -> Pattern {
 pub fn maple(length: Length, width: Width, thickness: Thickness) -> Wood {
   grain = Grain { angle: 0, lines_per_cm: 5, flame: 3 }
   Wood { ..spruce(), species: :maple, tree: "Bosnia 2", length, width, thickness, grain }
+}
+
+// ## Plain geometry, in floats
+
+fn distance(point: Point, a: Point, b: Point) -> F64 {
+  (x, y, run, rise) = (F64(point.x - a.x), F64(point.y - a.y), F64(b.x - a.x), F64(b.y - a.y))
+  t = if a == b {
+    0.0
+  } else {
+    ((x * run + y * rise) / (run * run + rise * rise)).clamp(0.0, 1.0)
+  }
+
+  ((x - t * run).powi(2) + (y - t * rise).powi(2)).sqrt()
+}
+
+fn side(a: Point, b: Point, point: Point) -> Int {
+  ((b.x - a.x) * (point.y - a.y) - (b.y - a.y) * (point.x - a.x)).sign()
+}
+
+// Returns how far the line from `a` to `b` is from the polygon, which is 0 if it enters it.
+pub fn gap(outline: [Point], a: Point, b: Point) -> F64 {
+  var least = F64.infinity(), is_inside = false
+  for i, c in outline {
+    d = outline[(i + 1) % outline.size]
+    if side(a, b, c) * side(a, b, d) < 0 and side(c, d, a) * side(c, d, b) < 0 { return 0.0 }
+    if (c.y > a.y) != (d.y > a.y) and (side(c, d, a) > 0) == (d.y > c.y) {
+      is_inside = not is_inside
+    }
+
+    for each_gap in [distance(a, c, d), distance(b, c, d), distance(c, a, b), distance(d, a, b)] {
+      least = min(least, each_gap)
+    }
+  }
+
+  if is_inside { 0.0 } else { least }
 }
