@@ -111,7 +111,7 @@ test "outlines keep their distance from flaws and from each other" {
   expect placed > 500
 }
 
-// Hides a place for one outline among flaws, which leave it only what the grid may round away.
+// Hides a place for one outline among flaws, which keep just over 6 mm from it.
 test "a clear place is found, whatever the grain and however many flaws are around it" {
   var rng = random.new(1737), surrounded = 0
   for _ in 0..400 {
@@ -121,15 +121,15 @@ test "a clear place is found, whatever the grain and however many flaws are arou
     hidden = outline
       .map(corner => turn(corner, wood.grain.angle, pose))
       .map(corner => at(corner.x + x, corner.y + y))
-    if not hidden.all(corner => corner.x <= 195 and wood.has(corner)) { continue }
+    if not hidden.all(corner => wood.has(corner)) { continue }
 
     var flaws = List<Flaw>()
     while flaws.size < 100 {
       from = at(rng.below(201), rng.below(151))
       (to, radius) = (at(rng.below(201), rng.below(151)), 1 + rng.below(9))
-      if gap(hidden, from, to) > 15.0 {
+      if gap(hidden, from, to) > 6.0 {
         flaws.push(crack(from, to))
-      } else if gap(hidden, from, from) > F64(radius) + 15.0 {
+      } else if gap(hidden, from, from) > F64(radius) + 6.0 {
         flaws.push(knot(from, radius))
       }
     }
@@ -139,6 +139,54 @@ test "a clear place is found, whatever the grain and however many flaws are arou
   }
 
   expect surrounded > 150
+}
+
+fn near(edit rng: random.Rng, point: Point) -> Point {
+  at(point.x + rng.below(25) - 12, point.y + rng.below(25) - 12)
+}
+
+fn gap_to(outline: [Point], flaw: Flaw) -> F64 {
+  match flaw {
+    :knot(knot) => gap(outline, knot.center, knot.center) - F64(knot.radius)
+    :crack(crack) => gap(outline, crack.from, crack.to)
+  }
+}
+
+// Draws knots by the outline's corners and cracks along its edges, as close as 6 mm allows.
+fn hem_in(edit rng: random.Rng, outline: [Point], wood: Wood) -> List<Flaw> {
+  var flaws = List<Flaw>()
+  for _ in 0..100 {
+    for i, corner in outline {
+      (from, to) = (near(edit rng, corner), near(edit rng, outline[(i + 1) % outline.size]))
+      for flaw in [crack(from, to), knot(from, 1 + rng.below(5))] {
+        if flaw.is_on(wood) and 6.0 < gap_to(outline, flaw) < 6.5 { flaws.push(flaw) }
+      }
+    }
+  }
+
+  flaws
+}
+
+// The piece's edges hold the outline on some sides, so that it can't slip away from the flaws.
+test "one outline is found wherever it's over 6 mm from every flaw, and keeps over 3 mm" {
+  var rng = random.new(1744)
+  for _ in 0..1500 {
+    outline: List<Corner> = List.filled_by(3, _ => at(rng.below(90), rng.below(60)))
+    (angle, pose) = (rng.below(181) - 90, Pose.all[rng.below(4)])
+    turned = outline.map(corner => turn(corner, angle, pose))
+    box = bounds_of(turned)
+    spare = List.filled_by(4, _ => rng.below(2) * rng.below(20))
+    hidden =
+      turned.map(corner => at(corner.x - box.left + spare[0], corner.y - box.bottom + spare[1]))
+    far = bounds_of(hidden)
+    wood = plank(max(far.right + spare[2], 1), max(far.top + spare[3], 1), 22, angle)
+    flaws = hem_in(edit rng, hidden, wood)
+
+    part = Part { outline, thickness: 10, count: 2 }
+    for found in [lay_out(wood, flaws, part)?.first(), lay_out_half(wood, flaws, part, pose.way)] {
+      expect found is some(placement) and flaws.all(flaw => gap_to(placement.outline, flaw) > 3.0)
+    }
+  }
 }
 
 // ## Against trying every place on the grid
