@@ -7,7 +7,6 @@
 - **Is a piece that's large enough for a bigger instrument ever offered?** Yes, but after the sets that spare it, and the proposal says what it could have served.
 - **May one piece give two parts,** such as the back and the sides? No. Saw it up first, and record the pieces.
 - **How is a wedge measured?** As the rectangular block that it's sure to contain. A taper isn't recorded.
-- **Is the search fine enough?** It may miss a gap between flaws with under 10 mm to spare along the piece, three or more outlines side by side, or a knot in the waist of a plate that lies across its piece. A finer one would be slower.
 - **Are `a` and `A ` the same label?** No, so a slip of the keyboard keeps two halves apart. Ignoring case could join two billets that the workshop tells apart.
 - **Should an unlikely record be refused?** It isn't. Wood that's dated 0026 counts as seasoned, pieces of one tree may have different dates, and an outline may have no area.
 - **How much may an apprentice record?** There's no quota. About 60 of the largest planks, each with 100 long cracks, make proposals time out until a maker removes them, and 800,000 flaws in all make them fail.
@@ -22,14 +21,16 @@
 6. No piece is promised twice, whether to two parts of a set, to two sets of a proposal or to two instruments.
 7. The wood in a set looks alike, and wood for a bigger instrument is only offered after the sets that spare it.
 8. The two halves of a plate, or of any part with a count of 2, point the same way along the grain. Either both are `as_drawn` or `flipped`, or both are `end_for_end` or `rotated`.
+9. A part is only called `lacking` if no wood on offer can give it, within the limits of the search that are given below.
 
 ## Other rules
 - The top is spruce, and the back, sides and neck are maple.
 - An outline keeps more than 3 mm from a flaw, and may touch the piece's edge. The saw takes 2 mm between outlines and between layers.
 - A flaw goes through the whole thickness. A knot's centre and a crack's ends have to be on the piece, so a correction that would leave one off it is refused.
-- The grid is 5 mm along a piece and 1 mm across, and rounds toward safety, so a tight fit may be missed.
-- A notch that opens along the piece counts as part of its outline, so a flaw can't lie in one.
-- Several outlines on one piece are first tried in one pose, each at the first clear place, starting from the end and then from the side. If that fails, two outlines are tried in every two poses that rule 8 allows, and every two places on the grid. A packing of three or more may be missed.
+- Where one outline is needed from a piece, it's found whenever some pose and whole-millimetre place keeps it on the piece and more than 6 mm from every flaw, apart from the next rule. A closer fit may be missed.
+- A notch that opens along the piece counts as part of its outline, so a flaw can't lie in one. The waist of a plate that lies across its piece is such a notch.
+- Several outlines on one piece are placed on a grid of 5 mm along it and 1 mm across, which rounds toward safety. So a gap between flaws with under 10 mm to spare along the piece may be missed.
+- They're first tried in one pose, each at the first clear place, starting from the end and then from the side. If that fails, two outlines are tried in every two poses that rule 8 allows, and every two places on the grid. A packing of three or more may be missed.
 - Any part with a count of 2 may come from a split pair, as a top may. Other parts come from one piece, and their blanks may point either way.
 - The pieces of a split are taken to have been measured from the same end. Either half turns to suit the other, and wood that only gives them head to tail can't give that part, to this instrument or a bigger one.
 - An instrument is bigger if its top is longer. A piece's worth to bigger instruments is the volume of the box around the bulkiest blank that it could give one. That only counts if it gives the whole part, alone or with a matching half from its split that isn't reserved. That half may still be green.

@@ -80,6 +80,7 @@ A reservation is only saved once the pieces that were loaded for each part are f
 
 ### Only tested
 - The table of sines and cosines, at every angle, and the distances between the grid's points.
+- That one outline is found wherever it's more than 6 mm from every flaw, on drawn pieces whose flaws come that close.
 - That two outlines are found wherever the grid has room for them, against trying every two places.
 - Loading and saving the records. A scene makes random changes and compares the replies with a plain list, others race two requests, and test/large_attic.py measures the offers against the database's own rows.
 - The pattern and part that `could_serve` names, the checks on a new piece or flaw, and who may call what.

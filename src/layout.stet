@@ -1,7 +1,7 @@
 // Lays a part's outline out on one piece, as many times as it takes to get the blanks.
 import json { Json }
 import ./geometry { Point, bounds_of, disc_reaches, edge_from, polygon_reaches }
-import ./grid { Shadow, disc_shadow, polygon_shadow }
+import ./grid { Grid, Shadow, disc_shadow, polygon_shadow }
 import ./pattern { Part }
 import ./sliding { Shift, Sweep, leave_room, misses, outermost_shifts, slide }
 import ./turning { Pose, Way, is_turned, turn }
@@ -157,14 +157,15 @@ fn Stencil.pinned(self, shift: Shift) -> Stencil {
   }
 }
 
-fn flaw_shadow(flaw: Flaw) -> Shadow {
+fn flaw_shadow(flaw: Flaw, grid: Grid) -> Shadow {
+  claim result.grid == grid
   claim every point: Point {
     if spoils(flaw, point) { result.covers(point.x, point.y) }
   }
 
   match flaw {
-    :knot(knot) => disc_shadow(knot.center, knot.radius + clearance)
-    :crack(crack) => polygon_shadow([crack.from, crack.to], clearance)
+    :knot(knot) => disc_shadow(knot.center, knot.radius + clearance, grid)
+    :crack(crack) => polygon_shadow([crack.from, crack.to], clearance, grid)
   }
 }
 
@@ -174,7 +175,8 @@ spec fn is_clear_of(outline: [Point], obstacle: Shadow) -> Bool {
   }
 }
 
-fn Stencil.place(self, obstacles: [Shadow], sweep: Sweep, layers: Int) -> Placement? {
+fn Stencil.place(self, grid: Grid, obstacles: [Shadow], sweep: Sweep, layers: Int) -> Placement? {
+  proved require every obstacle in obstacles { obstacle.grid == grid }
   claim if result is some(placement) {
     placement.layers == layers
       and placement.pose == @pose
@@ -189,7 +191,7 @@ fn Stencil.place(self, obstacles: [Shadow], sweep: Sweep, layers: Int) -> Placem
 
   claim if obstacles.is_empty() and @room.x >= 0 and @room.y >= 0 { result is not none }
 
-  shadow = polygon_shadow(@outline, 0)
+  shadow = polygon_shadow(@outline, 0, grid)
   shift = try slide(shadow, @room, obstacles, sweep)
   outline = shifted(@outline, shift)
   prove every point: Point {
@@ -245,9 +247,12 @@ fn place_one(wood: Wood, flaws: [Flaw], part: Part, layers: Int, poses: [Pose]) 
   stencils = poses.filter_map(pose => stencil_on(wood, part, pose))
   if stencils.is_empty() { return none }
 
-  obstacles = flaws.map(flaw => flaw_shadow(flaw))
-  for stencil in stencils {
-    if stencil.place(obstacles, :from_end, layers) is some(placement) { return placement }
+  // The coarse grid is quicker, and the fine one finds the tight fits.
+  for grid in Grid.all {
+    obstacles = flaws.map(flaw => flaw_shadow(flaw, grid))
+    for stencil in stencils {
+      if stencil.place(grid, obstacles, :from_end, layers) is some(placement) { return placement }
+    }
   }
 
   none
@@ -273,7 +278,7 @@ fn pack(
     every placement in placements { placement.pose == first.pose or placement.pose == rest.pose }
   }
 
-  var obstacles = flaws.map(flaw => flaw_shadow(flaw))
+  var obstacles = flaws.map(flaw => flaw_shadow(flaw, :coarse))
   var placements = List<Placement>(), wanted: Int = part.count
   while wanted > 0 {
     invariant wanted >= 0 and placements.sum(placement => placement.layers) + wanted == part.count
@@ -283,6 +288,7 @@ fn pack(
 
     // The obstacles are the shadows of the flaws, and then of the outlines so far.
     invariant obstacles.size == flaws.size + placements.size
+    invariant every obstacle in obstacles { obstacle.grid == :coarse }
 
     // Each flaw lies in its shadow, and so does each outline with the saw's cut.
     invariant every i in 0..flaws.size {
@@ -300,11 +306,11 @@ fn pack(
     }
 
     stencil = if placements.is_empty() { first } else { rest }
-    placement = try stencil.place(obstacles, sweep, min(wanted, most_layers(wood, part)))
+    placement = try stencil.place(:coarse, obstacles, sweep, min(wanted, most_layers(wood, part)))
     prove every i in 0..flaws.size { avoids(placement, flaws[i]) }
     prove every i in 0..placements.size { are_apart(placements[i], placement) }
     wanted -= placement.layers
-    obstacles.push(polygon_shadow(placement.outline, kerf))
+    obstacles.push(polygon_shadow(placement.outline, kerf, :coarse))
     placements.push(placement)
   }
 
@@ -318,7 +324,7 @@ fn range_on(wood: Wood, obstacles: [Shadow], part: Part, pose: Pose) -> Range? {
   claim if result is some(range) { range.is_for(wood, part) }
 
   stencil = try stencil_on(wood, part, pose)
-  shadow = polygon_shadow(stencil.outline, 0)
+  shadow = polygon_shadow(stencil.outline, 0, :coarse)
   shifts = outermost_shifts(shadow, stencil.room, obstacles)
   if shifts.is_empty() { none } else { Range { stencil, shadow, shifts } }
 }
@@ -338,11 +344,11 @@ fn stencils_for_two(wood: Wood, flaws: [Flaw], part: Part) -> (Stencil, Stencil)
       and (part.count != 2 or first.pose.way == second.pose.way)
   }
 
-  obstacles = flaws.map(flaw => flaw_shadow(flaw))
+  obstacles = flaws.map(flaw => flaw_shadow(flaw, :coarse))
   ranges = Pose.all.filter_map(pose => range_on(wood, obstacles, part, pose))
   prove every range in ranges { range.is_for(wood, part) }
   for first in ranges {
-    with_cut = polygon_shadow(first.stencil.outline, kerf)
+    with_cut = polygon_shadow(first.stencil.outline, kerf, :coarse)
     for second in ranges {
       if part.count == 2 and first.stencil.pose.way != second.stencil.pose.way { continue }
       shift = leave_room(with_cut, first.shifts, second.shadow, second.shifts) else continue

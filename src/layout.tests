@@ -36,7 +36,8 @@ test "an outline keeps more than 3 mm from a flaw" {
   expect places(plank(100, 60), [knot(at(50, 10), 6)], part) == [(0, 20, 1)]
   expect places(plank(100, 59), [knot(at(50, 10), 6)], part) == []
   expect places(plank(135, 40), [crack(at(0, 20), at(30, 20))], part) == [(35, 0, 1)]
-  expect places(plank(134, 40), [crack(at(0, 20), at(30, 20))], part) == []
+  expect places(plank(134, 40), [crack(at(0, 20), at(30, 20))], part) == [(34, 0, 1)]
+  expect places(plank(133, 40), [crack(at(0, 20), at(30, 20))], part) == []
 }
 
 test "a knot can lie in the waste, whichever corner it's in" {
@@ -202,14 +203,14 @@ fn meet(a: Shadow, b: Shadow) -> Bool {
 
 // Returns the outline in each pose, at each place on the grid where it's clear of the flaws.
 fn clear_outlines(wood: Wood, flaws: [Flaw], part: Part, poses: [Pose]) -> List<List<Point>> {
-  obstacles = flaws.map(flaw => flaw_shadow(flaw))
+  obstacles = flaws.map(flaw => flaw_shadow(flaw, :coarse))
   var clear = List<List<Point>>()
   for pose in poses {
     stencil = stencil_on(wood, part, pose) else continue
     for x in 0..=stencil.room.x by 5 {
       for y in 0..=stencil.room.y {
         outline = shifted(stencil.outline, Shift { x, y })
-        shadow = polygon_shadow(outline, 0)
+        shadow = polygon_shadow(outline, 0, :coarse)
         if not obstacles.any(obstacle => meet(shadow, obstacle)) { clear.push(outline) }
       }
     }
@@ -219,9 +220,9 @@ fn clear_outlines(wood: Wood, flaws: [Flaw], part: Part, poses: [Pose]) -> List<
 }
 
 fn has_two_apart(clear: [List<Point>]) -> Bool {
-  shadows = clear.map(second => polygon_shadow(second, 0))
+  shadows = clear.map(second => polygon_shadow(second, 0, :coarse))
   clear.any(first => {
-    with_cut = polygon_shadow(first, 2)
+    with_cut = polygon_shadow(first, 2, :coarse)
     shadows.any(second => not meet(with_cut, second))
   })
 }

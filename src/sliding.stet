@@ -1,5 +1,5 @@
 // Slides a shadow over the grid, until it's clear of some others.
-import ./grid { Shadow, Span, column_width, no_span }
+import ./grid { Shadow, Span, no_span }
 
 // How far a shadow has moved, in millimetres.
 pub data Shift { x: Int, y: Int }
@@ -17,8 +17,8 @@ pub spec fn misses(moving: Shadow, by_x: Int, by_y: Int, obstacle: Shadow) -> Bo
 // by `columns`. Neither shadow has gaps, so those shifts have none either.
 fn blocked_rows(moving: Shadow, columns: Int, obstacle: Shadow) -> Span {
   claim every row: Int {
-    if not (result.low <= row <= result.high) {
-      misses(moving, columns * column_width, row, obstacle)
+    if obstacle.grid == moving.grid and not (result.low <= row <= result.high) {
+      misses(moving, columns * moving.grid.column_width, row, obstacle)
     }
   }
 
@@ -50,6 +50,7 @@ fn lowest_free_row(blocked: [Span], last_row: Int) -> Int? {
 
 // Returns a shift, of no more than `room`, after which `moving` is clear of every obstacle.
 pub fn slide(moving: Shadow, room: Shift, obstacles: [Shadow], sweep: Sweep) -> Shift? {
+  proved require every obstacle in obstacles { obstacle.grid == moving.grid }
   claim if result is some(shift) {
     0 <= shift.x <= room.x
       and 0 <= shift.y <= room.y
@@ -59,11 +60,11 @@ pub fn slide(moving: Shadow, room: Shift, obstacles: [Shadow], sweep: Sweep) -> 
   claim if obstacles.is_empty() and room.x >= 0 and room.y >= 0 { result is not none }
 
   var best: Shift? = none
-  for columns in 0..room.x.floor_div(column_width) + 1 {
+  for columns in 0..moving.grid.column_of(room.x) + 1 {
     blocked = obstacles.map(obstacle => blocked_rows(moving, columns, obstacle))
     last_row = if best is some(shift) { shift.y - 1 } else { room.y }
     row = lowest_free_row(blocked, last_row) else continue
-    best = Shift { x: columns * column_width, y: row }
+    best = Shift { x: columns * moving.grid.column_width, y: row }
     if sweep == :from_end or row == 0 { break }
   }
 
@@ -79,13 +80,13 @@ pub fn outermost_shifts(moving: Shadow, room: Shift, obstacles: [Shadow]) -> Lis
   claim every shift in result { 0 <= shift.x <= room.x and 0 <= shift.y <= room.y }
 
   var shifts = List<Shift>()
-  for columns in 0..room.x.floor_div(column_width) + 1 {
+  for columns in 0..moving.grid.column_of(room.x) + 1 {
     blocked = obstacles.map(obstacle => blocked_rows(moving, columns, obstacle))
     lowest = lowest_free_row(blocked, room.y) else continue
     mirrored = blocked.map(span => Span { low: room.y - span.high, high: room.y - span.low })
     from_far_side = lowest_free_row(mirrored, room.y) else panic("one row is known to be free")
-    shifts.push(Shift { x: columns * column_width, y: lowest })
-    shifts.push(Shift { x: columns * column_width, y: room.y - from_far_side })
+    shifts.push(Shift { x: columns * moving.grid.column_width, y: lowest })
+    shifts.push(Shift { x: columns * moving.grid.column_width, y: room.y - from_far_side })
   }
 
   shifts
@@ -97,6 +98,7 @@ pub fn leave_room(first: Shadow, firsts: [Shift], second: Shadow, seconds: [Shif
   claim if result is some(shift) { firsts.has(shift) }
 
   // Which rows are blocked only depends on how many columns the second is beyond the first.
+  column_width = first.grid.column_width
   least = ((try seconds.first()).x - (try firsts.last()).x) / column_width
   most = ((try seconds.last()).x - (try firsts.first()).x) / column_width
   blocked = List.filled_by(most - least + 1, i => blocked_rows(second, least + i, first))
