@@ -29,7 +29,7 @@
 - A flaw goes through the whole thickness. A knot's centre and a crack's ends have to be on the piece, so a correction that would leave one off it is refused.
 - Where one outline is needed from a piece, it's found whenever some pose and whole-millimetre place keeps it on the piece and more than 6 mm from every flaw, apart from the next rule. A closer fit may be missed.
 - A notch that opens along the piece counts as part of its outline, so a flaw can't lie in one. The waist of a plate that lies across its piece is such a notch.
-- Several outlines on one piece are placed on a grid of 5 mm along it and 1 mm across, which rounds toward safety. So a gap between flaws with under 10 mm to spare along the piece may be missed.
+- Several outlines on one piece are placed on a grid of 5 mm along it and 1 mm across, which rounds toward safety. So a tight fit may be missed, such as a gap between flaws with under 10 mm to spare along the piece.
 - They're first tried in one pose, each at the first clear place, starting from the end and then from the side. If that fails, two outlines are tried in every two poses that rule 8 allows, and every two places on the grid. A packing of three or more may be missed.
 - Any part with a count of 2 may come from a split pair, as a top may. Other parts come from one piece, and their blanks may point either way.
 - The pieces of a split are taken to have been measured from the same end. Either half turns to suit the other, and wood that only gives them head to tail can't give that part, to this instrument or a bigger one.

@@ -23,7 +23,7 @@ pub const no_span = Span { low: 1_000_000, high: -1_000_000 }
 pub data Shadow { grid: Grid, first_column: Int, spans: List<Span> }
 
 pub spec fn Shadow.covers(self, x: Int, y: Int) -> Bool {
-  at = @grid.column_of(x) - @first_column
+  at = x.floor_div(@grid.column_width) - @first_column
   0 <= at < @spans.size and @spans[at].low <= y <= @spans[at].high
 }
 
@@ -97,28 +97,32 @@ proof fn over_lowest(run: Int, inward: Int, rise: Int, at: Int, margin: Int, x: 
   claim (rise * at + inward).floor_div(run) <= y
 }
 
-fn polygon_span(corners: [Point], grid: Grid, column: Int, margin: Margin) -> Span {
-  claim every point: Point {
-    if grid.column_of(point.x) == column and polygon_reaches(corners, margin, point) {
-      result.low <= point.y <= result.high
-    }
+// True if the point's column reaches down to it where the edge passes under it, and up to it where
+// the edge passes over.
+spec fn Shadow.allows_for(self, edge: Edge, margin: Int, point: Point) -> Bool {
+  span = @spans.get(@grid.column_of(point.x) - @first_column) else return true
+  (not edge.passes_under(point, margin) or span.low <= point.y)
+    and (not edge.passes_over(point, margin) or point.y <= span.high)
+}
+
+// Widens the shadow until it has every row that comes within `margin` of the edge.
+fn Shadow.add_edge(edit self, edge: Edge, margin: Margin) {
+  claim @grid == old @grid and @first_column == old @first_column and @spans.size == old @spans.size
+  claim every at in 0..@spans.size {
+    @spans[at].low <= (old @spans)[at].low and @spans[at].high >= (old @spans)[at].high
   }
 
-  var span = no_span
-  for i in 0..corners.size {
+  claim every point: Point { @allows_for(edge, margin, point) }
+
+  from = max(@grid.column_of(edge.left.x - margin - 1) - @first_column, 0)
+  to = @grid.column_of(edge.right.x + margin) - @first_column
+  for at in from..to + 1 {
     invariant every point: Point {
-      every done in 0..i {
-        if grid.column_of(point.x) == column {
-          (if edge_from(corners, done).passes_under(point, margin) { span.low <= point.y })
-            and (if edge_from(corners, done).passes_over(point, margin) { point.y <= span.high })
-        }
-      }
+      if @grid.column_of(point.x) - @first_column < at { @allows_for(edge, margin, point) }
     }
 
-    span = span.hull(edge_span(edge_from(corners, i), grid, column, margin))
+    @spans[at] = @spans[at].hull(edge_span(edge, @grid, @first_column + at, margin))
   }
-
-  span
 }
 
 pub fn polygon_shadow(corners: [Point], margin: Margin, grid: Grid) -> Shadow {
@@ -131,11 +135,21 @@ pub fn polygon_shadow(corners: [Point], margin: Margin, grid: Grid) -> Shadow {
   bounds = bounds_of(corners)
   first_column = grid.column_of(bounds.left - margin)
   last_column = grid.column_of(bounds.right + margin)
-  spans = List.filled_by(last_column - first_column + 1, i => {
-    polygon_span(corners, grid, first_column + i, margin)
-  })
+  var shadow = Shadow {
+    grid,
+    first_column,
+    spans: List.filled(last_column - first_column + 1, no_span),
+  }
 
-  Shadow { grid, first_column, spans }
+  for i in 0..corners.size {
+    invariant every point: Point {
+      every done in 0..i { shadow.allows_for(edge_from(corners, done), margin, point) }
+    }
+
+    shadow.add_edge(edge_from(corners, i), margin)
+  }
+
+  shadow
 }
 
 fn disc_span(center: Point, radius: Margin, grid: Grid, column: Int) -> Span {

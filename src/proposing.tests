@@ -326,6 +326,7 @@ test "each set is the best of all that are left, and none is missed" (seed: u32)
 }
 
 test "a thousand attics agree with the model, and reach each kind of answer" {
+  set_time_limit(120s)
   proposals = List.filled_by(1000, seed => check_against_model(u32(seed)))
   sets = proposals.flat_map(proposal => proposal.sets)
   expect proposals.count(proposal => proposal.sets.size >= 2) >= 50

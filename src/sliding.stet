@@ -14,17 +14,18 @@ pub spec fn misses(moving: Shadow, by_x: Int, by_y: Int, obstacle: Shadow) -> Bo
 }
 
 // Returns the shifts across the piece at which `moving` meets the obstacle, once it has moved along
-// by `columns`. Neither shadow has gaps, so those shifts have none either.
-fn blocked_rows(moving: Shadow, columns: Int, obstacle: Shadow) -> Span {
+// by `columns`. Neither shadow has gaps, so those shifts have none either. A `step` over 1 skips
+// columns, and so may return only some of them.
+fn blocked_rows(moving: Shadow, columns: Int, obstacle: Shadow, step: Int = 1) -> Span {
   claim every row: Int {
-    if obstacle.grid == moving.grid and not (result.low <= row <= result.high) {
+    if step == 1 and obstacle.grid == moving.grid and not (result.low <= row <= result.high) {
       misses(moving, columns * moving.grid.column_width, row, obstacle)
     }
   }
 
   offset = obstacle.first_column - moving.first_column - columns
   var blocked = no_span
-  for at in max(offset, 0)..min(offset + obstacle.spans.size, moving.spans.size) {
+  for at in max(offset, 0)..min(offset + obstacle.spans.size, moving.spans.size) by step {
     (mine, theirs) = (moving.spans[at], obstacle.spans[at - offset])
     blocked = blocked.hull(Span { low: theirs.low - mine.high, high: theirs.high - mine.low })
   }
@@ -41,11 +42,28 @@ fn lowest_free_row(blocked: [Span], last_row: Int) -> Int? {
 
   var row = 0
   while row <= last_row {
-    span = blocked.first_where(span => span.low <= row <= span.high) else return row
-    row = span.high + 1
+    tried = row
+    for at, span in blocked {
+      invariant row >= tried
+      invariant if row == tried {
+        every seen in blocked[..at] { not (seen.low <= row <= seen.high) }
+      }
+
+      if span.low <= row <= span.high { row = span.high + 1 }
+    }
+
+    if row == tried { return row }
   }
 
   none
+}
+
+// True if a few of the columns are enough to show that no row is free, as they usually are.
+fn is_plainly_blocked(moving: Shadow, columns: Int, obstacles: [Shadow], last_row: Int) -> Bool {
+  [64, 8].any(step => {
+    blocked = obstacles.map(obstacle => blocked_rows(moving, columns, obstacle, step))
+    lowest_free_row(blocked, last_row) is none
+  })
 }
 
 // Returns a shift, of no more than `room`, after which `moving` is clear of every obstacle.
@@ -61,8 +79,10 @@ pub fn slide(moving: Shadow, room: Shift, obstacles: [Shadow], sweep: Sweep) -> 
 
   var best: Shift? = none
   for columns in 0..moving.grid.column_of(room.x) + 1 {
-    blocked = obstacles.map(obstacle => blocked_rows(moving, columns, obstacle))
     last_row = if best is some(shift) { shift.y - 1 } else { room.y }
+    if is_plainly_blocked(moving, columns, obstacles, last_row) { continue }
+
+    blocked = obstacles.map(obstacle => blocked_rows(moving, columns, obstacle))
     row = lowest_free_row(blocked, last_row) else continue
     best = Shift { x: columns * moving.grid.column_width, y: row }
     if sweep == :from_end or row == 0 { break }

@@ -150,6 +150,7 @@ def try_largest_piece_and_pattern():
     pattern_id = add_oval_pattern("largest", 700, 30)
     for part in PARTS:
         add_cracked_plank(part, 100, 5)
+        add_cracked_plank(part, 100, 10)  # It has no clear band, so both grids are tried in full.
     reserve_best(pattern_id, 1)
 
 
