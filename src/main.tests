@@ -129,6 +129,42 @@ test "a NUL in a label, or the year 0000, is refused with the name of its field"
   })
 }
 
+test "a cutting date before the year 1000 is refused with the name of its field" {
+  with_server(() => {
+    (good, id) = (json.encode(spruce()), record(spruce()))
+    for typed in ["0026-03-01", "0999-12-31"] {
+      recorded = maker().post("/pieces", new_piece(spruce()).replace("2010-01-15", typed))
+      expect recorded.status() == 400 and recorded.text_at("field") == "wood.cut_on"
+      corrected = maker().put("/pieces/{id}", good.replace("2010-01-15", typed))
+      expect corrected.status() == 400 and corrected.text_at("field") == "cut_on"
+      expect maker().get("/pieces/{id}").json_at("wood") == good
+    }
+
+    oldest = Wood { ..spruce(), cut_on: date("1000-01-01") }
+    expect maker().post("/pieces", new_piece(oldest)).status() == 201
+    expect maker().put("/pieces/{id}", json.encode(oldest)).status() == 204
+  })
+}
+
+test "a piece that an earlier build stored with such a date still opens, and can be corrected" {
+  stored: Sql = """
+    insert into piece
+      (shelf, species, tree, cut_on, length, width, thickness, angle, lines_per_cm, flame)
+    values ('A1', 'spruce', 'Paneveggio 7', '0026-03-01', 420, 125, 40, 0, 8, 0)
+    """
+  test_db.run(main, database.Migrations.steps, inserts: [stored], () => {
+    _ = record_maples()
+    expect maker().get("/pieces/1").text_at("wood.cut_on") == "0026-03-01"
+    expect maker().get("/pieces").int_at("items.size") == 4
+    expect maker().post("/pieces/1/flaws", json.encode(knot(at(420, 125), 1))).status() == 201
+    expect proposals().int_at("sets.0.top.0.piece_id") == 1
+
+    corrected = Wood { ..spruce(), cut_on: date("2026-03-01") }
+    expect maker().put("/pieces/1", json.encode(corrected)).status() == 204
+    expect proposals().body == `{"sets":[],"lacking":["top"]}`
+  })
+}
+
 test "a retry doesn't record a piece twice, even if a reply is lost" {
   with_server(() => {
     (client, body) = (maker().with_header("idempotency-key", "k"), new_piece(spruce()))
