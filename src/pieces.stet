@@ -111,6 +111,10 @@ fn show_piece(_: SignedIn<Text>, edit tx: Tx, id: Int) -> PieceView {
   views(edit tx, [find_row(edit tx, id)])[0]
 }
 
+// A year that's typed short would make green wood look seasoned. This isn't part of `CuttingDate`,
+// since a piece that's already stored with such a year still has to open.
+spec fn has_full_year(wood: Wood) -> Bool { wood.cut_on.year >= 1000 }
+
 fn check_cutting_date(wood: Wood) {
   error.check(wood.cut_on <= today(), "cut_on is in the future")
 }
@@ -130,6 +134,8 @@ fn add_piece(_: SignedIn<Text>, edit tx: Tx, piece: NewPiece) -> Created<Added> 
 }
 
 fn insert_piece(edit tx: Tx, new: Wood) -> Added {
+  proved require has_full_year(new)
+
   row.required(tx.execute_one<Added>("""
     insert into {access.pieces()}
       (shelf, species, tree, split, cut_on, length, width, thickness, angle, lines_per_cm, flame)
@@ -147,6 +153,12 @@ fn correct_piece(_: SignedIn<Text>, edit tx: Tx, id: Int, corrected: Wood) {
   if not (flaws_of(edit tx, [id]).get(id) else []).all(flaw => flaw.shape.value.is_on(corrected)) {
     fail error.conflict("a recorded flaw would be off the piece", code: "flaw_off_piece")
   }
+
+  update_piece(edit tx, piece, corrected)
+}
+
+fn update_piece(edit tx: Tx, piece: PieceRow, corrected: Wood) {
+  proved require has_full_year(corrected)
 
   tx.save(access.pieces(), piece, PieceRow { ..piece, wood: corrected })
 }
