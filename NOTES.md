@@ -8,7 +8,7 @@
 - **May one piece give two parts,** such as the back and the sides? No. Saw it up first, and record the pieces.
 - **How is a wedge measured?** As the rectangular block that it's sure to contain. A taper isn't recorded.
 - **Are `a` and `A ` the same label?** No, so a slip of the keyboard keeps two halves apart. Ignoring case could join two billets that the workshop tells apart.
-- **Should an unlikely record be refused?** It isn't. Wood that's dated 0026 counts as seasoned, pieces of one tree may have different dates, and an outline may have no area.
+- **Should an unlikely record be refused?** It isn't. Pieces of one tree may have different dates, and an outline may have no area.
 - **How much may an apprentice record?** There's no quota. About 60 of the largest planks, each with 100 long cracks, make proposals time out until a maker removes them, and 800,000 flaws in all make them fail.
 - **Should accounts be listed or removed?** They can't be. A maker shuts someone out by replacing their token, so has to keep their id.
 
@@ -40,6 +40,7 @@
 - A reservation takes whole pieces, and lasts until it's released, so leave it in place once the wood is used. Its pieces and its pattern can't be removed.
 - A reservation is refused with 409 if a piece is reserved or unseasoned, or can't give its part. The maker may reserve wood that doesn't look alike.
 - A reserved piece can still be corrected or given a flaw. Its placements are worked out at each read, and a part that no longer fits, or whose wood turns out not to be seasoned, has `fits: false` and none.
-- Dates are in UTC, and a cutting date can't be in the future, or in the year 0000. Wood that's cut on 29 February is seasoned on 1 March.
+- Dates are in UTC, and a cutting date can't be in the future, or before the year 1000. Wood that's cut on 29 February is seasoned on 1 March.
+- A piece that's already stored with a date before the year 1000 still opens, and counts as seasoned until it's corrected.
 - Labels are compared exactly as they're written. A label or a name has 1 to 100 characters, isn't blank and has no NUL.
 - A piece is at most 3000 × 1000 × 500 mm, with 100 flaws. A split has at most 8 pieces, and a part 200 corners and 12 blanks.

@@ -68,6 +68,8 @@ These hold of every proposal's reply, for the pieces, patterns and date that the
 
 A reservation is only saved once the pieces that were loaded for each part are found to be free, seasoned and able to give it, and that check refuses no such pieces. No other route calls the code that saves one. When one is shown, each outline in it is on its piece, along the grain, and clear of the flaws and the other outlines. A part has outlines only if its wood is seasoned and they give all of its blanks, and two halves point the same way.
 
+The code that records or corrects a piece is never given a cutting date before the year 1000.
+
 ### Where the proofs stop
 - **Whether a piece can give a part** means, in the last three points above, that the layout search finds room on it. For a pair, it has to find room on both for halves that point the same way. That's proved to happen if the piece has no flaws, has room for the turned outline, and is thick enough to give all its blanks from that one. Finding a place among flaws, or for several outlines, is only tested, and NOTES.md says which tight fits may be missed.
 - **The last four points take it that pieces have different ids,** which the table's key ensures.

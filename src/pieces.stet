@@ -115,7 +115,11 @@ fn show_piece(_: SignedIn<Text>, edit tx: Tx, id: Int) -> PieceView {
 // since a piece that's already stored with such a year still has to open.
 spec fn has_full_year(wood: Wood) -> Bool { wood.cut_on.year >= 1000 }
 
-fn check_cutting_date(wood: Wood) {
+type FullYear = Int where it >= 1000
+
+// `field` is where the date is in the request's body.
+fn check_cutting_date(wood: Wood, field: Str) {
+  _ = error.check_field(field, FullYear.of(wood.cut_on.year), "can't be before the year 1000")
   error.check(wood.cut_on <= today(), "cut_on is in the future")
 }
 
@@ -125,7 +129,7 @@ fn check_flaw(flaw: Flaw, wood: Wood) { error.check(flaw.is_on(wood), "a flaw is
 data NewPiece is Json { wood: Wood, flaws: List<Flaw> = [] }
 
 fn add_piece(_: SignedIn<Text>, edit tx: Tx, piece: NewPiece) -> Created<Added> {
-  check_cutting_date(piece.wood)
+  check_cutting_date(piece.wood, "wood.cut_on")
   for flaw in piece.flaws { check_flaw(flaw, piece.wood) }
 
   added = insert_piece(edit tx, piece.wood)
@@ -148,7 +152,7 @@ fn insert_piece(edit tx: Tx, new: Wood) -> Added {
 }
 
 fn correct_piece(_: SignedIn<Text>, edit tx: Tx, id: Int, corrected: Wood) {
-  check_cutting_date(corrected)
+  check_cutting_date(corrected, "cut_on")
   piece = find_row(edit tx, id)
   if not (flaws_of(edit tx, [id]).get(id) else []).all(flaw => flaw.shape.value.is_on(corrected)) {
     fail error.conflict("a recorded flaw would be off the piece", code: "flaw_off_piece")
