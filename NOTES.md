@@ -1,16 +1,7 @@
 # Notes
 
 ## Open questions
-- **How long does wood season?** The spec gives no time. It's five years from the cutting date, for any species and thickness.
-- **What is "the same split piece"?** Either one recorded piece that yields both halves, or two recorded pieces with the same `tree` and the same `split` label. The same tree alone isn't enough. Whether a piece was cleft or sawn isn't recorded.
-- **What is "matched in appearance"?** Any two pieces of one species in a set differ by at most 1 grade of flame and 3 grain lines per cm. Colour isn't recorded.
-- **Is a piece that's large enough for a bigger instrument ever offered?** Yes, but after the sets that spare it, and the proposal says what it could have served.
-- **May one piece give two parts,** such as the back and the sides? No. Saw it up first, and record the pieces.
-- **How is a wedge measured?** As the rectangular block that it's sure to contain. A taper isn't recorded.
-- **Are `a` and `A ` the same label?** No, so a slip of the keyboard keeps two halves apart. Ignoring case could join two billets that the workshop tells apart.
-- **Should an unlikely record be refused?** It isn't. Pieces of one tree may have different dates, and an outline may have no area.
-- **How much may an apprentice record?** There's no quota. About 60 of the largest planks, each with 100 long cracks, make proposals time out until a maker removes them, and 800,000 flaws in all make them fail.
-- **Should accounts be listed or removed?** They can't be. A maker shuts someone out by replacing their token, so has to keep their id.
+- **Which way do halves point if the grain runs nearly across their pieces?** Rule 8 goes by the poses alone. So on a split pair with grain angles of 85 and -85, two `as_drawn` halves count as matched, though they point to opposite sides of the billet.
 
 ## Rules that must always hold
 1. Every outline lies within its piece, and the piece is thick enough for all that's sawn from it.
@@ -25,6 +16,11 @@
 
 ## Other rules
 - The top is spruce, and the back, sides and neck are maple.
+- Wood is seasoned five years after its cutting date, for any species and thickness.
+- "The same split piece" is either one recorded piece that yields both halves, or two with the same `tree` and the same `split` label. The same tree alone isn't enough. Whether a piece was cleft or sawn isn't recorded.
+- The wood in a set looks alike if any two pieces of one species differ by at most 1 grade of flame and 3 grain lines per cm. Colour isn't recorded.
+- One piece never gives two parts, such as the back and the sides. Saw it up first, and record the pieces.
+- A wedge is measured as the rectangular block that it's sure to contain. A taper isn't recorded.
 - An outline keeps more than 3 mm from a flaw, and may touch the piece's edge. The saw takes 2 mm between outlines and between layers.
 - A flaw goes through the whole thickness. A knot's centre and a crack's ends have to be on the piece, so a correction that would leave one off it is refused.
 - Where one outline is needed from a piece, it's found whenever some pose and whole-millimetre place keeps it on the piece and more than 6 mm from every flaw, apart from the next rule. A closer fit may be missed.
@@ -34,6 +30,7 @@
 - Any part with a count of 2 may come from a split pair, as a top may. Other parts come from one piece, and their blanks may point either way.
 - The pieces of a split are taken to have been measured from the same end. Either half turns to suit the other, and wood that only gives them head to tail can't give that part, to this instrument or a bigger one.
 - An instrument is bigger if its top is longer. A piece's worth to bigger instruments is the volume of the box around the bulkiest blank that it could give one. That only counts if it gives the whole part, alone or with a matching half from its split that isn't reserved. That half may still be green.
+- A piece that a bigger instrument could use is still offered, after the sets that spare it, and the proposal says what it could have served.
 - Sets are ranked by the least such worth, then by whether the maple is from one tree, and then by the least wood. Each is the best of what the earlier ones leave, so they share no piece.
 - Two halves that don't look alike aren't offered as a pair, so their part may be `lacking`.
 - If there's no set and nothing is `lacking`, the maple doesn't match, or one piece is needed for two parts.
@@ -42,5 +39,8 @@
 - A reserved piece can still be corrected or given a flaw. Its placements are worked out at each read, and a part that no longer fits, or whose wood turns out not to be seasoned, has `fits: false` and none.
 - Dates are in UTC, and a cutting date can't be in the future, or before the year 1000. Wood that's cut on 29 February is seasoned on 1 March.
 - A piece that's already stored with a date before the year 1000 still opens, and counts as seasoned until it's corrected.
-- Labels are compared exactly as they're written. A label or a name has 1 to 100 characters, isn't blank and has no NUL.
+- Labels are compared exactly as they're written, so `a` and `A ` keep two halves apart. A label or a name has 1 to 100 characters, isn't blank and has no NUL.
+- Pieces of one tree may have different dates, and an outline may have no area.
 - A piece is at most 3000 × 1000 × 500 mm, with 100 flaws. A split has at most 8 pieces, and a part 200 corners and 12 blanks.
+- There's no quota on what an apprentice records. About 60 of the largest planks, each with 100 long cracks, make proposals time out until a maker removes them, and 800,000 flaws in all make them fail.
+- Accounts can't be listed or removed. A maker shuts someone out by replacing their token, so has to keep their id.
