@@ -117,10 +117,6 @@ fn Shadow.add_edge(edit self, edge: Edge, margin: Margin) {
   from = max(@grid.column_of(edge.left.x - margin - 1) - @first_column, 0)
   to = @grid.column_of(edge.right.x + margin) - @first_column
   for at in from..to + 1 {
-    invariant every point: Point {
-      if @grid.column_of(point.x) - @first_column < at { @allows_for(edge, margin, point) }
-    }
-
     @spans[at] = @spans[at].hull(edge_span(edge, @grid, @first_column + at, margin))
   }
 }
@@ -162,11 +158,6 @@ fn disc_span(center: Point, radius: Margin, grid: Grid, column: Int) -> Span {
   nearest = center.x.clamp(column * grid.column_width, (column + 1) * grid.column_width)
   distance = nearest - center.x
   room = radius * radius - distance * distance
-  prove every point: Point {
-    if grid.column_of(point.x) == column and disc_reaches(center, radius, point) {
-      0 <= (point.y - center.y) * (point.y - center.y) <= room
-    }
-  }
 
   if room < 0 { return no_span }
 

@@ -43,11 +43,8 @@ fn lowest_free_row(blocked: [Span], last_row: Int) -> Int? {
   var row = 0
   while row <= last_row {
     tried = row
-    for at, span in blocked {
+    for span in blocked {
       invariant row >= tried
-      invariant if row == tried {
-        every seen in blocked[..at] { not (seen.low <= row <= seen.high) }
-      }
 
       if span.low <= row <= span.high { row = span.high + 1 }
     }

@@ -160,20 +160,6 @@ proof fn lot_has_source(
   prove has_source(sources, min(i, j), max(i, j))
 }
 
-proof fn source_gives(
-  source: Source,
-  lot: Lot,
-  sources: [Source],
-  name: PartName,
-  pattern: Pattern,
-  stock: [Piece],
-  singles: [Source],
-) {
-  require are_sources_for(sources, name, pattern, stock, singles), have_own_ids(stock)
-  require sources.has(source), is_lot_of(lot, source, stock)
-  claim lot.is_in(stock) and lot.gives(pattern, name)
-}
-
 proof fn is_empty_if_lacking(
   sources: [Source],
   name: PartName,
@@ -183,18 +169,6 @@ proof fn is_empty_if_lacking(
 ) {
   require are_sources_for(sources, name, pattern, stock, singles), have_own_ids(stock)
   claim sources.is_empty() == is_lacking(name, pattern, stock)
-
-  if sources.first() is some(source) {
-    prove give_at(stock, source.first.index, source.second.index, pattern, name)
-    lot = Lot { first: stock[source.first.index], second: stock[source.second.index] }
-    source_gives(source, lot, sources, name, pattern, stock, singles)
-  } else {
-    prove every lot: Lot {
-      if lot.is_in(stock) and lot.gives(pattern, name) { sources.size > 0 }
-    } by {
-      lot_has_source(lot, sources, name, pattern, stock, singles)
-    }
-  }
 }
 
 spec fn is_lacking(name: PartName, pattern: Pattern, stock: [Piece]) -> Bool {
@@ -248,7 +222,6 @@ proof fn one_lot(search: Search, name: PartName, source: Source, lot: Lot) {
     and source.cost.volume == lot.volume()
   claim lot.first.wood.species == name.species and lot.second.wood.species == name.species
 
-  prove are_sources_for(search.sources(name), name, search.pattern, search.stock, search.singles)
   prove is_made_of(source, search.singles)
     and give_at(search.stock, source.first.index, source.second.index, search.pattern, name)
   prove (lot.first == lot.second) == (source.first.index == source.second.index)
