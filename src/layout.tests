@@ -168,12 +168,23 @@ fn hem_in(edit rng: random.Rng, outline: [Point], wood: Wood) -> List<Flaw> {
   flaws
 }
 
+// Draws an outline and an angle that leave no notch open along the piece. That's a triangle at any
+// angle, or a shape whose waist opens toward the side.
+fn draw_unnotched(edit rng: random.Rng) -> (List<Corner>, Angle) {
+  if rng.below(3) > 0 {
+    return (List.filled_by(3, _ => at(rng.below(90), rng.below(60))), rng.below(181) - 90)
+  }
+
+  (left, waist, right) = (30 + rng.below(30), 10 + rng.below(20), 30 + rng.below(30))
+  ([at(0, 0), at(0, left), at(40, waist), at(80, right), at(80, 0)], rng.below(61) - 30)
+}
+
 // The piece's edges hold the outline on some sides, so that it can't slip away from the flaws.
 test "one outline is found wherever it's over 6 mm from every flaw, and keeps over 3 mm" {
   var rng = random.new(1744)
-  for _ in 0..1500 {
-    outline: List<Corner> = List.filled_by(3, _ => at(rng.below(90), rng.below(60)))
-    (angle, pose) = (rng.below(181) - 90, Pose.all[rng.below(4)])
+  for _ in 0..2500 {
+    (outline, angle) = draw_unnotched(edit rng)
+    pose = Pose.all[rng.below(4)]
     turned = outline.map(corner => turn(corner, angle, pose))
     box = bounds_of(turned)
     spare = List.filled_by(4, _ => rng.below(2) * rng.below(20))
