@@ -114,6 +114,7 @@ fn Shadow.add_edge(edit self, edge: Edge, margin: Margin) {
 
   claim every point: Point { @allows_for(edge, margin, point) }
 
+  // A column includes its far boundary, so an edge that starts on that is in the column before too.
   from = max(@grid.column_of(edge.left.x - margin - 1) - @first_column, 0)
   to = @grid.column_of(edge.right.x + margin) - @first_column
   for at in from..to + 1 {

@@ -1,5 +1,5 @@
 // Works out what a bigger instrument would lose if a piece were used for this one.
-import ./cutting { give_halves, gives, place_on, ways_for_half }
+import ./cutting { give_halves, gives, gives_half, place_on, ways_for_half }
 import ./geometry { bounds_of }
 import ./matching { look_alike }
 import ./pattern { Part, PartName, Pattern }
@@ -136,6 +136,15 @@ fn can_serve(piece: Piece, other: Pattern, part: PartName, splits: Splits) -> Bo
   if other.part(part).count != 2 { return false }
 
   ways = ways_for_half(piece, other, part)
+
+  // Spelling this out keeps the proof quick.
+  prove every mate: Piece {
+    if piece.wood.was_split_with(mate.wood) {
+      give_halves(piece, mate, other, part)
+        == any way in ways { gives_half(mate, other, part, way) }
+    }
+  }
+
   not ways.is_empty() and mates.any(mate => {
     mate.id != piece.id
       and look_alike(piece.wood.grain, mate.wood.grain)
