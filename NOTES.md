@@ -1,10 +1,10 @@
 # Notes
 
 ## Open questions
-- **Which way do halves point if the grain runs nearly across their pieces?** Rule 8 goes by the poses alone. So on a split pair with grain angles of 85 and -85, two `as_drawn` halves count as matched, though they point to opposite sides of the billet.
+None.
 
 ## Rules that must always hold
-1. Every outline lies within its piece, and the piece is thick enough for all that's sawn from it.
+1. Every outline lies within its piece, and no blank is laid where the wood is too thin for it, at any point of its outline.
 2. Every outline runs along the grain of its piece.
 3. No outline touches a recorded knot or crack, or another outline.
 4. The two halves of a top come from the same split piece.
@@ -12,7 +12,7 @@
 6. No piece is promised twice, whether to two parts of a set, to two sets of a proposal or to two instruments.
 7. The wood in a set looks alike, and wood for a bigger instrument is only offered after the sets that spare it.
 8. The two halves of a plate, or of any part with a count of 2, point the same way along the grain. Either both are `as_drawn` or `flipped`, or both are `end_for_end` or `rotated`.
-9. A part is only called `lacking` if no wood on offer can give it, within the limits of the search that are given below.
+9. A part is only called `lacking` if no wood on offer, wedge or flat, can give it, within the limits of the search that are given below.
 
 ## Other rules
 - The top is spruce, and the back, sides and neck are maple.
@@ -20,18 +20,23 @@
 - "The same split piece" is either one recorded piece that yields both halves, or two with the same `tree` and the same `split` label. The same tree alone isn't enough. Whether a piece was cleft or sawn isn't recorded.
 - The wood in a set looks alike if any two pieces of one species differ by at most 1 grade of flame and 3 grain lines per cm. Colour isn't recorded.
 - One piece never gives two parts, such as the back and the sides. Saw it up first, and record the pieces.
-- A wedge is measured as the rectangular block that it's sure to contain. A taper isn't recorded.
+- A wedge is `thickness` thick along y = 0, and thins evenly to its `thin_edge` along y = `width`. A piece without one is flat. A correction replaces all of the `wood`, so one that leaves `thin_edge` out removes it.
+- A blank needs its `thickness` at the outline's lowest y as drawn, falling evenly to any `edge_thickness` at its highest. That taper turns and mirrors with the outline. An outline with no height needs `thickness` everywhere.
+- A place is thick enough if, at each corner, the layers and the cuts between them need no more than the wood has there. Neither taper is rounded. What a corner needs goes by where it's drawn, and what the wood has goes by where it is on the saw line.
+- All the layers of an outline lie the same way round. Outlines on one wedge may have different numbers of layers.
+- The stock tops and backs have an `edge_thickness` of 7 for the violin, 8 for the viola and 12 for the cello, in an older database too. A maker's own pattern never gains one, whatever its name.
 - An outline keeps more than 3 mm from a flaw, and may touch the piece's edge. The saw takes 2 mm between outlines and between layers.
 - A flaw goes through the whole thickness. A knot's centre and a crack's ends have to be on the piece, so a correction that would leave one off it is refused.
-- Where one outline is needed from a piece, it's found whenever some pose and whole-millimetre place keeps it on the piece and more than 6 mm from every flaw, apart from the next rule. A closer fit may be missed.
+- One outline is used if it can give all that's needed from a piece. It's found whenever some pose and whole-millimetre place is thick enough, on the piece and more than 6 mm from every flaw, apart from the next rule. A closer fit may be missed.
 - A notch that opens along the piece counts as part of its outline, so a flaw can't lie in one. The waist of a plate that lies across its piece is such a notch.
 - Several outlines on one piece are placed on a grid of 5 mm along it and 1 mm across, which rounds toward safety. So a tight fit may be missed, such as a gap between flaws with under 10 mm to spare along the piece.
-- They're first tried in one pose, each at the first clear place, starting from the end and then from the side. If that fails, two outlines are tried in every two poses that rule 8 allows, and every two places on the grid. A packing of three or more may be missed.
+- They're first tried in one pose, each at the first clear place that's thick enough for a layer, starting from the end and then from the side. Each gives as many of the blanks as it can there. If that fails, two outlines are tried in every two poses that rule 8 allows, and every two places on the grid that give all the blanks between them. A packing of three or more may be missed.
 - Any part with a count of 2 may come from a split pair, as a top may. Other parts come from one piece, and their blanks may point either way.
+- Which way a half points goes by its pose alone. So on a split pair with grain angles of 85 and -85, two `as_drawn` halves count as matched.
 - The pieces of a split are taken to have been measured from the same end. Either half turns to suit the other, and wood that only gives them head to tail can't give that part, to this instrument or a bigger one.
-- An instrument is bigger if its top is longer. A piece's worth to bigger instruments is the volume of the box around the bulkiest blank that it could give one. That only counts if it gives the whole part, alone or with a matching half from its split that isn't reserved. That half may still be green.
+- An instrument is bigger if its top is longer. A piece's worth to bigger instruments is the volume of the box around the bulkiest blank that it could give one, at that blank's full `thickness`. That only counts if it gives the whole part, alone or with a matching half from its split that isn't reserved. That half may still be green.
 - A piece that a bigger instrument could use is still offered, after the sets that spare it, and the proposal says what it could have served.
-- Sets are ranked by the least such worth, then by whether the maple is from one tree, and then by the least wood. Each is the best of what the earlier ones leave, so they share no piece.
+- Sets are ranked by the least such worth, then by whether the maple is from one tree, and then by the least wood, in which a wedge counts as its true volume, unrounded. Each is the best of what the earlier ones leave, so they share no piece.
 - Two halves that don't look alike aren't offered as a pair, so their part may be `lacking`.
 - If there's no set and nothing is `lacking`, the maple doesn't match, or one piece is needed for two parts.
 - A reservation takes whole pieces, and lasts until it's released, so leave it in place once the wood is used. Its pieces and its pattern can't be removed.
