@@ -103,5 +103,17 @@ pub Migrations is db.Schema {
         alter table account add constraint no_admin_token check (id <> 1 or token_hash is null)
         """,
     ),
+    // The stock patterns are known by their ids, since a maker may have reused one's name.
+    db.step(
+      "taper_stock_plates",
+      """
+        update pattern
+        set parts = jsonb_set(
+          jsonb_set(parts, array['top', 'edge_thickness'], to_jsonb(stock.edge)),
+          array['back', 'edge_thickness'], to_jsonb(stock.edge))
+        from (values (1, 7), (2, 8), (3, 12)) stock (id, edge)
+        where pattern.id = stock.id
+        """,
+    ),
   ]
 }

@@ -15,7 +15,7 @@ import server/scenarios {
 import server/test_db
 import ./cutting { Cut, cut_part }
 import ./layout { Placement }
-import ./pattern { PartName, Pattern }
+import ./pattern { Part, PartName, Pattern }
 import ./proposing { propose }
 import ./samples { at, block, box_bass, box_fiddle, crack, date, gap, knot, maple, spruce }
 import ./wood { Flaw, Grain, Length, Piece, Width, Wood }
@@ -353,6 +353,61 @@ test "only a maker adds and removes patterns, and a top has two halves" {
     expect ann.delete("/patterns/{id}").status() == 403
     expect maker().delete("/patterns/{id}").status() == 204
     expect ann.get("/patterns/{id}").status() == 404
+  })
+}
+
+fn add_pattern(name: Str, parts: Pattern) -> Reply {
+  maker().post("/patterns", json.object().put("name", name).put("parts", parts).finish())
+}
+
+fn parts_of(pattern: Int) -> Pattern {
+  json.decode<Pattern>(maker().get("/patterns/{pattern}").json_at("parts"))
+}
+
+// Returns each part's `edge_thickness`, or 0 if it has none.
+fn edges_of(pattern: Int) -> List<Int> {
+  parts = parts_of(pattern)
+  PartName.all.map(name => parts.part(name).edge_thickness else 0)
+}
+
+test "the stock tops and backs taper" {
+  with_server(() => {
+    expect [1, 2, 3].map(id => edges_of(id)) == [[7, 7, 0, 0], [8, 8, 0, 0], [12, 12, 0, 0]]
+  })
+}
+
+test "an older database's stock plates gain a taper, and a maker's don't, whatever their name" {
+  replace_viola: Sql = """
+    with removed as (delete from pattern where name = 'viola' returning parts)
+    insert into pattern (name, parts) select 'viola', parts from removed
+    """
+  test_db.run(main, database.Migrations.steps[..12], inserts: [replace_viola], () => {
+    expect maker().get("/patterns/4").text_at("name") == "viola"
+    expect [1, 3, 4].map(id => edges_of(id)) == [[7, 7, 0, 0], [12, 12, 0, 0], [0, 0, 0, 0]]
+  })
+}
+
+test "any part's edge may be from 1 to its thickness, and another is refused by name" {
+  with_server(() => {
+    part = Part { ..block(100, 40, 17, 2), edge_thickness: 9 }
+    parts = Pattern { top: part, back: part, sides: part, neck: part }
+    good = json.object().put("name", "box").put("parts", parts).finish()
+    for name in PartName.all {
+      shown = `"` + name.name + `":` + json.encode(part)
+      for edge in ["0", "18", "-1", "501", "7.5"] {
+        bad = good.replace(shown, shown.replace(`ness":9`, `ness":` + edge))
+        reply = maker().post("/patterns", bad)
+        expect reply.status() == 400 and reply.text_at("field") == "parts.{name}.edge_thickness"
+      }
+    }
+
+    extremes = Pattern {
+      ..parts,
+      top: Part { ..part, edge_thickness: 1 },
+      neck: Part { ..part, edge_thickness: 17 },
+    }
+
+    expect parts_of(add_pattern("extremes", extremes).int_at("id")) == extremes
   })
 }
 
@@ -971,6 +1026,8 @@ fn set_up_workshop(name: Str) -> Customer {
   (apprentice, ids) = (add_apprentice(name), stock_up())
   _ = reserve(ids[..1], ids[1..])
   _ = reserve_in_halves(name)
+  plate = Part { ..box_fiddle().top, edge_thickness: 7 }
+  _ = add_pattern("{name}'s fiddle", Pattern { ..box_fiddle(), top: plate })
   spare = stock_up()[0]
   _ = apprentice.post("/pieces", new_piece(spruce()))
   _ = apprentice.put("/pieces/{spare}", json.encode(spruce()))

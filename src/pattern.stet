@@ -21,8 +21,17 @@ pub type Corner = Point
 pub type Outline = List<Corner> where 3 <= it.size <= 200, "must have 3 to 200 corners"
 pub type Count = Int where 1 <= it <= 12
 
-// `count` blanks of this shape are needed.
-pub data Part is Json { outline: Outline, thickness: Thickness, count: Count }
+// `count` blanks of this shape are needed. Each has to be `thickness` thick at the outline's lowest
+// y, and may thin evenly to `edge_thickness` at its highest.
+pub data Part is Json {
+  outline: Outline,
+  thickness: Thickness,
+  edge_thickness: Thickness? = none,
+  count: Count,
+}
+
+// How much thinner a blank may be at its edge than at its joint.
+pub fn Part.taper(self) -> Int { @thickness - (@edge_thickness else @thickness) }
 
 pub type TopPart = Part where it.count == 2, "must have a count of 2, for its two halves"
 

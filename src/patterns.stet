@@ -8,7 +8,7 @@ import server/owned
 import server/verbs { Verbs }
 import ./access
 import ./accounts { Added }
-import ./pattern { Pattern }
+import ./pattern { PartName, Pattern }
 import ./wood { Label }
 
 // A pattern can't be edited, so a reservation always means what it did when it was made.
@@ -44,7 +44,16 @@ fn show_pattern(_: SignedIn<Text>, edit tx: Tx, id: Int) -> NamedPattern { find(
 
 data NewPattern is Json { name: Label, parts: Pattern }
 
+// This isn't a rule of `Part`, since the reply would then name the part and not its field.
+fn check_edges(parts: Pattern) {
+  for name in PartName.all {
+    field = "parts.{name}.edge_thickness"
+    _ = error.check_field(field, Size.of(parts.part(name).taper()), "can't be over the thickness")
+  }
+}
+
 fn add_pattern(_: Staff<Text>, edit tx: Tx, new: NewPattern) -> Created<Added> {
+  check_edges(new.parts)
   Created(
     tx.execute_one<Added>("""
       insert into {access.patterns()} (name, parts) values ({new.name}, {json.AsText(new.parts)})
