@@ -115,5 +115,12 @@ pub Migrations is db.Schema {
         where pattern.id = stock.id
         """,
     ),
+    db.step(
+      "add_thin_edge",
+      """
+        alter table piece add column thin_edge integer
+          constraint thin_edge_is_thinner check (thin_edge between 0 and thickness)
+        """,
+    ),
   ]
 }

@@ -32,8 +32,10 @@ pub spec fn Lot.loss(self, pattern: Pattern, patterns: [Pattern], attic: [Piece]
     + if @first == @second { 0 } else { worth(@second, pattern, patterns, attic) }
 }
 
+// In halves of a cubic millimetre, so that a wedge's isn't rounded.
 spec fn volume_of(piece: Piece) -> Int {
-  piece.wood.length * piece.wood.width * piece.wood.thickness
+  wood = piece.wood
+  wood.length * wood.width * (wood.thickness + (wood.thin_edge else wood.thickness))
 }
 
 pub spec fn Lot.volume(self) -> Int {

@@ -196,17 +196,57 @@ test "every measurement is stored as it was given, at both ends of its range" {
     for wood in [
       Wood {
         ..maple(1, 1, 1),
+        thin_edge: 0,
         cut_on: date("1500-01-01"),
         grain: Grain { angle: -90, lines_per_cm: 1, flame: 0 },
       },
       Wood {
         ..maple(3000, 1000, 500),
+        thin_edge: 500,
         split: "Città",
         grain: Grain { angle: 90, lines_per_cm: 40, flame: 5 },
       },
     ] {
       expect maker().get("/pieces/{record(wood)}").json_at("wood") == json.encode(wood)
     }
+  })
+}
+
+test "a correction adds, changes or removes a thin edge" {
+  with_server(() => {
+    path = "/pieces/{record(spruce())}"
+    expect not maker().get(path).contains("thin_edge")
+    for wood in [Wood { ..spruce(), thin_edge: 15 }, Wood { ..spruce(), thin_edge: 0 }, spruce()] {
+      expect maker().put(path, json.encode(wood)).status() == 204
+      expect maker().get(path).json_at("wood") == json.encode(wood)
+      expect maker().get("/pieces").json_at("items.0.wood") == json.encode(wood)
+    }
+  })
+}
+
+test "a thin edge that isn't from 0 to the thickness is refused with the name of its field" {
+  with_server(() => {
+    good = Wood { ..spruce(), thickness: 45, thin_edge: 15 }
+    path = "/pieces/{record(good)}"
+    for edge in ["46", "-1", "501", "7.5"] {
+      (from, to) = (`"thin_edge":15`, `"thin_edge":` + edge)
+      recorded = maker().post("/pieces", new_piece(good).replace(from, to))
+      expect recorded.status() == 400 and recorded.text_at("field") == "wood.thin_edge"
+      corrected = maker().put(path, json.encode(good).replace(from, to))
+      expect corrected.status() == 400 and corrected.text_at("field") == "thin_edge"
+      expect maker().get(path).json_at("wood") == json.encode(good)
+    }
+  })
+}
+
+test "a piece from before there were wedges is flat" {
+  stored: Sql = """
+    insert into piece
+      (shelf, species, tree, cut_on, length, width, thickness, angle, lines_per_cm, flame)
+    values ('A1', 'spruce', 'Paneveggio 7', '2010-01-15', 420, 125, 40, 0, 8, 0)
+    """
+  test_db.run(main, database.Migrations.steps[..12], inserts: [stored], () => {
+    expect maker().get("/pieces/1").json_at("wood") == json.encode(spruce())
   })
 }
 
@@ -1027,10 +1067,11 @@ fn set_up_workshop(name: Str) -> Customer {
   _ = reserve(ids[..1], ids[1..])
   _ = reserve_in_halves(name)
   plate = Part { ..box_fiddle().top, edge_thickness: 7 }
-  _ = add_pattern("{name}'s fiddle", Pattern { ..box_fiddle(), top: plate })
+  _ = add_pattern("{name}'s plates", Pattern { top: plate, back: plate, sides: plate, neck: plate })
   spare = stock_up()[0]
-  _ = apprentice.post("/pieces", new_piece(spruce()))
-  _ = apprentice.put("/pieces/{spare}", json.encode(spruce()))
+  tapered = Wood { ..spruce(), thin_edge: 20 }
+  _ = apprentice.post("/pieces", new_piece(tapered))
+  _ = apprentice.put("/pieces/{spare}", json.encode(tapered))
   _ = apprentice.post("/pieces/{spare}/flaws", json.encode(knot(at(1, 120), 1)))
   Customer {
     people: [maker(), apprentice],

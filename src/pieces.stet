@@ -123,6 +123,11 @@ fn check_cutting_date(wood: Wood, field: Str) {
   error.check(wood.cut_on <= today(), "cut_on is in the future")
 }
 
+// This isn't a rule of `Wood`, since the reply then wouldn't name the field.
+fn check_thin_edge(wood: Wood, field: Str) {
+  _ = error.check_field(field, Size.of(wood.taper()), "can't be over the thickness")
+}
+
 fn check_flaw(flaw: Flaw, wood: Wood) { error.check(flaw.is_on(wood), "a flaw is off the piece") }
 
 // The flaws come with the piece, so that it's never on offer without them.
@@ -130,6 +135,7 @@ data NewPiece is Json { wood: Wood, flaws: List<Flaw> = [] }
 
 fn add_piece(_: SignedIn<Text>, edit tx: Tx, piece: NewPiece) -> Created<Added> {
   check_cutting_date(piece.wood, "wood.cut_on")
+  check_thin_edge(piece.wood, "wood.thin_edge")
   for flaw in piece.flaws { check_flaw(flaw, piece.wood) }
 
   added = insert_piece(edit tx, piece.wood)
@@ -142,10 +148,11 @@ fn insert_piece(edit tx: Tx, new: Wood) -> Added {
 
   row.required(tx.execute_one<Added>("""
     insert into {access.pieces()}
-      (shelf, species, tree, split, cut_on, length, width, thickness, angle, lines_per_cm, flame)
+      (shelf, species, tree, split, cut_on, length, width, thickness, thin_edge,
+        angle, lines_per_cm, flame)
     values (
       {new.shelf}, {new.species}, {new.tree}, {new.split}, {new.cut_on},
-      {new.length}, {new.width}, {new.thickness},
+      {new.length}, {new.width}, {new.thickness}, {new.thin_edge},
       {new.grain.angle}, {new.grain.lines_per_cm}, {new.grain.flame})
     returning id
     """))
@@ -153,6 +160,7 @@ fn insert_piece(edit tx: Tx, new: Wood) -> Added {
 
 fn correct_piece(_: SignedIn<Text>, edit tx: Tx, id: Int, corrected: Wood) {
   check_cutting_date(corrected, "cut_on")
+  check_thin_edge(corrected, "thin_edge")
   piece = find_row(edit tx, id)
   if not (flaws_of(edit tx, [id]).get(id) else []).all(flaw => flaw.shape.value.is_on(corrected)) {
     fail error.conflict("a recorded flaw would be off the piece", code: "flaw_off_piece")

@@ -105,7 +105,7 @@ fn appraise(stock: [Piece], pattern: Pattern, patterns: [Pattern], attic: [Piece
     sample = Sample { index, tree, grain: piece.wood.grain }
     cost = Cost {
       loss: best_use(piece, uses, patterns, splits)?.bulk else 0,
-      volume: piece.wood.volume(),
+      volume: piece.wood.doubled_volume(),
     }
 
     singles.push(Source { first: sample, second: sample, cost })

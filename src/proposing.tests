@@ -92,6 +92,15 @@ test "sets share no piece, and the one that uses least wood is first" {
   expect chosen(attic_of(thirds + small[1..] + large[1..])) == [[0, 1, 3, 4, 5]]
 }
 
+test "a wedge ranks by its true volume, to the half of a cubic millimetre" {
+  maples: List<Wood> = [back(), sides(), neck()]
+  flat = Wood { ..spruce(), length: 362, width: 143, thickness: 43 }
+  larger = Wood { ..spruce(), length: 461, width: 111, thickness: 51, thin_edge: 36 }
+  smaller = Wood { ..spruce(), length: 419, width: 125, thickness: 49, thin_edge: 36 }
+  expect chosen(attic_of(maples + [larger, flat])) == [[4, 0, 1, 2]]
+  expect chosen(attic_of(maples + [flat, smaller])) == [[4, 0, 1, 2]]
+}
+
 test "neither half of a split pair is in a later set, whatever part it's for" {
   // Each part is longer and narrower than the last, so no wood will do for two.
   parts = List.filled_by(4, i => block(100 + 10 * i, 70 - 10 * i, 10, 2))

@@ -19,6 +19,7 @@ pub type CuttingDate = Date where it.year >= 1, "can't be in the year 0000"
 pub type Length = Int where 1 <= it <= 3000
 pub type Width = Int where 1 <= it <= 1000
 pub type Thickness = Int where 1 <= it <= 500
+pub type ThinEdge = Int where 0 <= it <= 500
 
 // Degrees from the piece's length (x) toward its width (y).
 pub type Angle = Int where -90 <= it <= 90
@@ -42,6 +43,7 @@ pub data Wood is Json, Row {
   length: Length,
   width: Width,
   thickness: Thickness,
+  thin_edge: ThinEdge? = none,  // A wedge thins evenly to this, from y = 0 to y = width.
   grain: Grain,
 }
 
@@ -62,7 +64,11 @@ pub fn Wood.is_seasoned(self, today: Date) -> Bool {
 
 pub fn Wood.has(self, point: Point) -> Bool { 0 <= point.x <= @length and 0 <= point.y <= @width }
 
-pub fn Wood.volume(self) -> Int { @length * @width * @thickness }
+// How much thinner the piece is at its far side than along y = 0.
+pub fn Wood.taper(self) -> Int { @thickness - (@thin_edge else @thickness) }
+
+// It's doubled so that a wedge's is a whole number.
+pub fn Wood.doubled_volume(self) -> Int { @length * @width * (2 * @thickness - @taper()) }
 
 // Two billets of different trees may have been given the same label.
 pub fn Wood.was_split_with(self, other: Wood) -> Bool {

@@ -28,7 +28,7 @@ spec fn are_costed(
 ) -> Bool {
   singles.size <= stock.size and every i in 0..singles.size {
     singles[i].cost.loss == worth(stock[i], pattern, patterns, attic)
-      and singles[i].cost.volume == stock[i].wood.volume()
+      and singles[i].cost.volume == stock[i].wood.doubled_volume()
   }
 }
 
