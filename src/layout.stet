@@ -2,20 +2,20 @@
 import json { Json }
 import ./geometry { Point, bounds_of, disc_reaches, edge_from, polygon_reaches }
 import ./grid { Grid, Shadow, disc_shadow, polygon_shadow }
-import ./pattern { Part }
+import ./pattern { Count, Part }
 import ./sliding { Shift, Sweep, leave_room, misses, outermost_shifts, slide }
+import ./taper { gives_layers, is_thick_enough_at, kerf, layers_at, leeway, most_layers }
 import ./turning { Pose, Way, is_turned, turn }
 import ./wood { Flaw, Wood }
 
 const clearance = 3  // between an outline and a flaw
-const kerf = 2       // what the saw takes, between two outlines or two layers
 
 // `outline` is the saw line on the piece, and `origin` is where the pattern's (0, 0) lands. What's
 // sawn out is then sliced through its thickness into `layers` blanks.
 pub data Placement is Json { pose: Pose, origin: Point, outline: List<Point>, layers: Int }
 
 // ## The rules
-// These have the distances from NOTES.md written out, so that they judge the constants above.
+// These have the distances from NOTES.md written out, so that they judge the constants.
 
 // The piece is a rectangle, so an outline is on it if its corners are.
 spec fn is_on(outline: [Point], wood: Wood) -> Bool {
@@ -26,6 +26,9 @@ pub spec fn stays_within(placement: Placement, wood: Wood, part: Part) -> Bool {
   is_on(placement.outline, wood)
     and placement.layers >= 1
     and placement.layers * part.thickness + (placement.layers - 1) * 2 <= wood.thickness
+    and every i, corner in placement.outline {
+      is_thick_enough_at(wood, part, placement.layers, i, corner.y)
+    }
 }
 
 pub spec fn follows_grain(placement: Placement, wood: Wood, part: Part) -> Bool {
@@ -89,17 +92,34 @@ spec fn has_room(wood: Wood, part: Part, pose: Pose) -> Bool {
   }
 }
 
-spec fn is_thick_enough(wood: Wood, part: Part, count: Int) -> Bool {
-  count * part.thickness + (count - 1) * 2 <= wood.thickness
+// True if the wood is thick enough for these layers when the outline lies against its thick edge,
+// where each corner's y is the furthest that it's beyond another's.
+spec fn is_thick_enough(wood: Wood, part: Part, pose: Pose, layers: Int) -> Bool {
+  layers * part.thickness + (layers - 1) * 2 <= wood.thickness and every i in 0..part.outline.size {
+    every j in 0..part.outline.size {
+      is_thick_enough_at(
+        wood,
+        part,
+        layers,
+        i,
+        turn(part.outline[i], wood.grain.angle, pose).y
+          - turn(part.outline[j], wood.grain.angle, pose).y,
+      )
+    }
+  }
 }
 
 // ## The search
 
 // An outline that's been turned to the grain, and lies in the piece's corner. It can move by
-// `room`.
-data Stencil { pose: Pose, origin: Point, outline: List<Point>, room: Shift }
+// `room`, and the wood is thick enough for `layers` wherever it goes.
+data Stencil { pose: Pose, origin: Point, outline: List<Point>, room: Shift, layers: Int }
 
 spec fn Stencil.is_for(self, wood: Wood, part: Part) -> Bool {
+  @is_on(wood, part) and @layers >= 1 and gives_layers(wood, part, @outline, @room.y, @layers)
+}
+
+spec fn Stencil.is_on(self, wood: Wood, part: Part) -> Bool {
   @outline.size == part.outline.size and every i in 0..@outline.size {
     0 <= @outline[i].x <= wood.length - @room.x
       and 0 <= @outline[i].y <= wood.width - @room.y
@@ -113,10 +133,15 @@ spec fn Stencil.is_for(self, wood: Wood, part: Part) -> Bool {
   }
 }
 
-// Returns none if the piece is too short or too narrow.
+// True if the stencil gives this many layers before it has moved.
+spec fn Stencil.starts_on(self, wood: Wood, part: Part, layers: Int) -> Bool {
+  @room.x >= 0 and @room.y >= 0 and gives_layers(wood, part, @outline, 0, layers)
+}
+
+// Returns none if the piece is too short, too narrow or too thin for one layer.
 fn stencil_on(wood: Wood, part: Part, pose: Pose) -> Stencil? {
   claim if result is some(stencil) { stencil.is_for(wood, part) and stencil.pose == pose }
-  claim if has_room(wood, part, pose) {
+  claim if has_room(wood, part, pose) and is_thick_enough(wood, part, pose, 1) {
     result is some(stencil) and stencil.room.x >= 0 and stencil.room.y >= 0
   }
 
@@ -130,7 +155,19 @@ fn stencil_on(wood: Wood, part: Part, pose: Pose) -> Stencil? {
   if room.x < 0 or room.y < 0 { return none }
 
   origin = Point { x: -bounds.left, y: -bounds.bottom }
-  Stencil { pose, origin, outline: shifted(turned, Shift { x: origin.x, y: origin.y }), room }
+  outline = shifted(turned, Shift { x: origin.x, y: origin.y })
+  Stencil { pose, origin, outline, room, layers: 0 }.kept_to(wood, part, 1)
+}
+
+// Returns the stencil with just the room in which it gives at least this many layers, if it has
+// any.
+fn Stencil.kept_to(self, wood: Wood, part: Part, layers: Count) -> Stencil? {
+  rise = min(@room.y, try leeway(wood, part, @outline, layers))
+  Stencil {
+    ..self,
+    room: Shift { x: @room.x, y: rise },
+    layers: layers_at(wood, part, @outline, rise, part.count),
+  }
 }
 
 fn moved(point: Point, shift: Shift) -> Point {
@@ -154,6 +191,7 @@ fn Stencil.pinned(self, shift: Shift) -> Stencil {
     origin: moved(@origin, shift),
     outline: shifted(@outline, shift),
     room: Shift { x: 0, y: 0 },
+    layers: @layers,
   }
 }
 
@@ -185,7 +223,9 @@ fn Stencil.place(self, grid: Grid, obstacles: [Shadow], sweep: Sweep, layers: In
 
   claim every wood: Wood, part: Part {
     if @is_for(wood, part) and result is some(placement) {
-      is_on(placement.outline, wood) and follows_grain(placement, wood, part)
+      is_on(placement.outline, wood)
+        and follows_grain(placement, wood, part)
+        and gives_layers(wood, part, placement.outline, 0, @layers)
     }
   }
 
@@ -229,22 +269,20 @@ proof fn shadow_moves_too(
   }
 }
 
-fn most_layers(wood: Wood, part: Part) -> Int { (wood.thickness + kerf) / (part.thickness + kerf) }
-
-// Returns the first clear place for one outline, in any of these poses.
-fn place_one(wood: Wood, flaws: [Flaw], part: Part, layers: Int, poses: [Pose]) -> Placement? {
-  proved require 1 <= layers <= most_layers(wood, part)
+// Returns the first clear place that's thick enough for one outline, from any of these stencils.
+fn place_one(wood: Wood, flaws: [Flaw], part: Part, layers: Count, posed: [Stencil]) -> Placement? {
+  proved require layers <= part.count, every stencil in posed { stencil.is_for(wood, part) }
   claim if result is some(placement) {
     are_sound([placement], wood, flaws, part)
       and placement.layers == layers
-      and poses.has(placement.pose)
+      and any stencil in posed { stencil.pose == placement.pose }
   }
 
-  claim every pose in poses {
-    if flaws.is_empty() and has_room(wood, part, pose) { result is not none }
+  claim every stencil in posed {
+    if flaws.is_empty() and stencil.starts_on(wood, part, layers) { result is not none }
   }
 
-  stencils = poses.filter_map(pose => stencil_on(wood, part, pose))
+  stencils = posed.filter_map(stencil => stencil.kept_to(wood, part, layers))
   if stencils.is_empty() { return none }
 
   // The coarse grid is quicker, and the fine one finds the tight fits.
@@ -258,8 +296,8 @@ fn place_one(wood: Wood, flaws: [Flaw], part: Part, layers: Int, poses: [Pose]) 
   none
 }
 
-// Each outline takes the first clear place, and gives as many layers as are still wanted. One is
-// drawn from `first`, and any others from `rest`.
+// Each outline takes the first clear place, and gives as many of the layers that are still wanted
+// as it can there. One is drawn from `first`, and any others from `rest`.
 fn pack(
   wood: Wood,
   flaws: [Flaw],
@@ -268,7 +306,7 @@ fn pack(
   rest: Stencil,
   sweep: Sweep,
 ) -> List<Placement>? {
-  proved require first.is_for(wood, part), rest.is_for(wood, part), most_layers(wood, part) >= 1
+  proved require first.is_for(wood, part), rest.is_for(wood, part)
   claim if result is some(placements) { are_sound(placements, wood, flaws, part) }
   claim if result is some(placements) {
     placements.sum(placement => placement.layers) == part.count
@@ -306,7 +344,8 @@ fn pack(
     }
 
     stencil = if placements.is_empty() { first } else { rest }
-    placement = try stencil.place(:coarse, obstacles, sweep, min(wanted, most_layers(wood, part)))
+    var placement = try stencil.place(:coarse, obstacles, sweep, 1)
+    placement.layers = layers_at(wood, part, placement.outline, 0, wanted)
     prove every i in 0..flaws.size { avoids(placement, flaws[i]) }
     prove every i in 0..placements.size { are_apart(placements[i], placement) }
     wanted -= placement.layers
@@ -320,10 +359,11 @@ fn pack(
 // A stencil, with the outermost places at which it's clear of the flaws.
 data Range { stencil: Stencil, shadow: Shadow, shifts: List<Shift> }
 
-fn range_on(wood: Wood, obstacles: [Shadow], part: Part, pose: Pose) -> Range? {
-  claim if result is some(range) { range.is_for(wood, part) }
+fn range_of(stencil: Stencil, obstacles: [Shadow]) -> Range? {
+  claim every wood: Wood, part: Part {
+    if stencil.is_for(wood, part) and result is some(range) { range.is_for(wood, part) }
+  }
 
-  stencil = try stencil_on(wood, part, pose)
   shadow = polygon_shadow(stencil.outline, 0, :coarse)
   shifts = outermost_shifts(shadow, stencil.room, obstacles)
   if shifts.is_empty() { none } else { Range { stencil, shadow, shifts } }
@@ -337,15 +377,26 @@ spec fn Range.is_for(self, wood: Wood, part: Part) -> Bool {
 
 // Tries every two poses that the part allows. Returns a stencil that's pinned where it leaves room
 // for another, and that other.
-fn stencils_for_two(wood: Wood, flaws: [Flaw], part: Part) -> (Stencil, Stencil)? {
+fn stencils_for_two(
+  wood: Wood,
+  flaws: [Flaw],
+  part: Part,
+  posed: [Stencil],
+) -> (Stencil, Stencil)? {
+  proved require every stencil in posed { stencil.is_for(wood, part) }
   claim if result is some((first, second)) {
     first.is_for(wood, part)
       and second.is_for(wood, part)
       and (part.count != 2 or first.pose.way == second.pose.way)
   }
 
+  // A stencil that would give all the blanks has been tried by itself.
+  stencils =
+    posed.filter(stencil => part.count <= 2 * stencil.layers and stencil.layers < part.count)
+  if stencils.is_empty() { return none }
+
   obstacles = flaws.map(flaw => flaw_shadow(flaw, :coarse))
-  ranges = Pose.all.filter_map(pose => range_on(wood, obstacles, part, pose))
+  ranges = stencils.filter_map(stencil => range_of(stencil, obstacles))
   prove every range in ranges { range.is_for(wood, part) }
   for first in ranges {
     with_cut = polygon_shadow(first.stencil.outline, kerf, :coarse)
@@ -374,23 +425,23 @@ pub fn lay_out(wood: Wood, flaws: [Flaw], part: Part) -> List<Placement>? {
 
   // Clear wood that's large enough for one outline, and thick enough for all the blanks, is used.
   claim every pose: Pose {
-    if flaws.is_empty() and is_thick_enough(wood, part, part.count) and has_room(wood, part, pose) {
+    if flaws.is_empty()
+        and is_thick_enough(wood, part, pose, part.count)
+        and has_room(wood, part, pose) {
       result is not none
     }
   }
 
-  layers = most_layers(wood, part)
-  if layers == 0 { return none }
-  if part.count <= layers {
-    return [try place_one(wood, flaws, part, part.count, Pose.all)]
-  }
+  if most_layers(wood, part) == 0 { return none }
 
-  // The search for two outlines misses nothing, so if it fails, there's no need to sweep.
-  var for_two: (Stencil, Stencil)? = none
-  if part.count.ceil_div(layers) == 2 { for_two = some(try stencils_for_two(wood, flaws, part)) }
+  posed = Pose.all.filter_map(pose => stencil_on(wood, part, pose))
+  if place_one(wood, flaws, part, part.count, posed) is some(placement) { return [placement] }
 
-  for pose in Pose.all {
-    stencil = stencil_on(wood, part, pose) else continue
+  for_two = stencils_for_two(wood, flaws, part, posed)
+  for stencil in posed {
+    // The search for two outlines misses nothing, so if it fails, only a sweep for more may work.
+    if for_two is none and part.count <= 2 * stencil.layers { continue }
+
     for sweep in Sweep.all {
       if pack(wood, flaws, part, stencil, stencil, sweep) is some(placements) { return placements }
     }
@@ -413,12 +464,14 @@ pub fn lay_out_half(wood: Wood, flaws: [Flaw], part: Part, way: Way) -> Placemen
   claim every pose: Pose {
     if pose.way == way
         and flaws.is_empty()
-        and is_thick_enough(wood, part, 1)
+        and is_thick_enough(wood, part, pose, 1)
         and has_room(wood, part, pose) {
       result is not none
     }
   }
 
   if most_layers(wood, part) == 0 { return none }
-  place_one(wood, flaws, part, 1, Pose.all.filter(pose => pose.way == way))
+
+  poses = Pose.all.filter(pose => pose.way == way)
+  place_one(wood, flaws, part, 1, poses.filter_map(pose => stencil_on(wood, part, pose)))
 }

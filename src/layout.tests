@@ -1,7 +1,7 @@
 import random
 import ./pattern { Corner }
-import ./samples { at, block, crack, gap, knot, spruce }
-import ./wood { Angle, Grain, Length, Thickness, Width }
+import ./samples { at, block, crack, gap, knot, redrawn, spruce }
+import ./wood { Angle, Grain, Length, Thickness, ThinEdge, Width }
 
 fn plank(length: Length, width: Width, thickness: Thickness = 10, angle: Angle = 0) -> Wood {
   Wood { ..spruce(), length, width, thickness, grain: Grain { ..spruce().grain, angle } }
@@ -79,6 +79,48 @@ test "two halves lie as mirror images, with a knot in the waste of each" {
 
   knots = [at(5, 5), at(95, 5), at(5, 120), at(95, 120)].map(center => knot(center, 15))
   expect places(plank(100, 125), knots, wedge).size == 2
+}
+
+// ## Wedges
+
+fn wedge_of(length: Length, width: Width, thickness: Thickness, thin_edge: ThinEdge) -> Wood {
+  Wood { ..plank(length, width, thickness), thin_edge }
+}
+
+fn plate(count: Count) -> Part { Part { ..block(100, 40, 10, count), edge_thickness: 4 } }
+
+test "a blank that tapers fits a wedge of its own shape, and none that's thinner" {
+  expect places(wedge_of(100, 40, 10, 4), [], plate(1)) == [(0, 0, 1)]
+  expect places(wedge_of(100, 40, 22, 10), [], plate(2)) == [(0, 0, 2)]
+  for wood in [wedge_of(100, 40, 21, 10), wedge_of(100, 40, 22, 9), plank(100, 40, 21)] {
+    expect places(wood, [], plate(2)) == []
+  }
+}
+
+test "the taper starts at the outline's lowest y, wherever that's drawn" {
+  expect places(wedge_of(100, 40, 10, 4), [], redrawn(plate(1), 0, 500)) == [(0, -500, 1)]
+  expect places(wedge_of(100, 40, 10, 3), [], redrawn(plate(1), 0, 500)) == []
+}
+
+test "a blank with no edge thickness, or no height, needs its thickness everywhere" {
+  line = Part { ..plate(1), outline: [at(0, 7), at(50, 7), at(100, 7)] }
+  expect places(wedge_of(100, 40, 20, 10), [], block(100, 40, 10)) == [(0, 0, 1)]
+  expect places(wedge_of(100, 40, 20, 9), [], block(100, 40, 10)) == []
+  expect places(wedge_of(100, 40, 10, 0), [], line) == [(0, -7, 1)]
+  expect places(wedge_of(100, 40, 10, 0), [knot(at(50, 0), 1)], line) == []
+}
+
+test "the taper turns and mirrors with the outline" {
+  // The joint runs across this wedge, so its far end needs the full thickness.
+  across = Wood { ..plank(40, 100, 20, angle: each(-90, 90)), thin_edge: 10 }
+  expect places(across, [], plate(1)).size == 1
+  expect places(Wood { ..across, thin_edge: 9 }, [], plate(1)) == []
+
+  // These knots only leave the poses that put the joint at the thin edge.
+  gable = Part { ..plate(1), outline: [at(0, 0), at(100, 0), at(50, 40)] }
+  knots = [knot(at(2, 2), 1), knot(at(98, 2), 1)]
+  expect lay_out(wedge_of(100, 40, 20, 10), knots, gable)?.first()?.pose == :flipped
+  expect places(wedge_of(100, 40, 20, 9), knots, gable) == []
 }
 
 // ## Against plain geometry, in floats

@@ -18,7 +18,7 @@ import ./layout { Placement }
 import ./pattern { Part, PartName, Pattern }
 import ./proposing { propose }
 import ./samples { at, block, box_bass, box_fiddle, crack, date, gap, knot, maple, spruce }
-import ./wood { Flaw, Grain, Length, Piece, Width, Wood }
+import ./wood { Flaw, Grain, Length, Piece, Thickness, ThinEdge, Width, Wood }
 
 with scenarios
 
@@ -871,6 +871,121 @@ test "a billet with a crack in one end gives a top at its other end" {
     expect placements.map(placement => placement.layers) == [2]
     expect gap(placements[0].outline, at(0, 74), at(39, 74)) > 3.0
     expect reserve([billet], maples).status() == 201
+  })
+}
+
+// ## Wedges
+
+fn wedge(length: Length, width: Width, thickness: Thickness, thin_edge: ThinEdge) -> Wood {
+  Wood { ..spruce(), length, width, thickness, thin_edge }
+}
+
+fn correct(id: Int, wood: Wood) {
+  expect maker().put("/pieces/{id}", json.encode(wood)).status() == 204
+}
+
+// Returns the placements on one piece for a part, in the only set that's proposed.
+fn only_placements(part: PartName, piece: Int = 0) -> List<Placement> {
+  reply = proposals()
+  expect reply.int_at("sets.size") == 1
+  json.decode<List<Placement>>(reply.json_at("sets.0.{part}.{piece}.placements"))
+}
+
+test "an ordinary wedge gives a top, unless the pattern needs its full thickness at the edge" {
+  with_server(() => {
+    _ = (record_maples(), record(wedge(420, 130, 45, 15)))
+    placements = only_placements(:top)
+    expect placements.map(placement => placement.layers) == [2]
+    expect placements[0].pose is :as_drawn | :end_for_end
+    expect placements[0].outline.all(corner => corner.y <= 125)
+    expect proposals().int_at("sets.0.top.0.wood.thin_edge") == 15
+
+    var parts = parts_of(violin)
+    parts.top.edge_thickness = none
+    parts.back.edge_thickness = none
+    expect proposals(add_pattern("slab", parts).int_at("id")).body
+      == `{"sets":[],"lacking":["top"]}`
+  })
+}
+
+test "a wedge that's just thick enough gives a top, and one that's 1 mm thinner doesn't" {
+  with_server(() => {
+    (maples, top) = (record_maples(), record(wedge(420, 109, 36, 16)))
+    expect only_placements(:top).size == 1
+    for thinner in [wedge(420, 109, 36, 15), wedge(420, 109, 35, 16)] {
+      correct(top, thinner)
+      expect_no_top_from([top], maples)
+    }
+  })
+}
+
+test "a crack pushes a top toward the thin edge, for as long as that's thick enough" {
+  with_server(() => {
+    (_, wood) = (record_maples(), wedge(370, 160, 45, 15))
+    near = record(wood, [crack(at(0, 30), at(370, 30))])
+    expect 34 <= only_placements(:top)[0].origin.y <= 45
+
+    expect maker().delete("/pieces/{near}").status() == 204
+    far = record(wood, [crack(at(0, 43), at(370, 43))])
+    expect proposals().body == `{"sets":[],"lacking":["top"]}`
+    correct(far, Wood { ..wood, thin_edge: none })
+    expect only_placements(:top).size == 1
+  })
+}
+
+test "a split pair may be two wedges, or a wedge and a flat piece" {
+  with_server(() => {
+    (maples, half) = (record_maples(), Wood { ..wedge(420, 125, 22, 7), split: "a" })
+    pair = [record(half), record(half)]
+    for second in [half, Wood { ..half, thin_edge: none }] {
+      correct(pair[1], second)
+      placements = only_placements(:top, 0) + only_placements(:top, 1)
+      expect placements.map(placement => placement.layers) == [1, 1]
+      expect (placements[0].pose, placements[1].pose) is (:as_drawn, :as_drawn)
+        | (:end_for_end, :end_for_end)
+    }
+
+    correct(pair[1], Wood { ..half, thin_edge: 4 })
+    expect_no_top_from(pair, maples)
+  })
+}
+
+test "a wedge is ranked by its true volume" {
+  with_server(() => {
+    _ = record_maples()
+    flat = record(Wood { ..spruce(), width: 130, thickness: 36 })
+    tapered = record(wedge(420, 130, 45, 15))
+    expect proposals().int_at("sets.size") == 1
+    expect proposals().int_at("sets.0.top.0.piece_id") == tapered
+    correct(tapered, wedge(420, 130, 50, 23))
+    expect proposals().int_at("sets.0.top.0.piece_id") == flat
+  })
+}
+
+test "a wedge could only serve a viola if its thin edge is thick enough" {
+  with_server(() => {
+    (_, top) = (record_maples(), record(wedge(450, 130, 44, 18)))
+    expect proposals().json_at("sets.0.top.0.could_serve") == `{"pattern":"viola","part":"top"}`
+    correct(top, wedge(450, 130, 44, 16))
+    expect proposals().int_at("sets.0.top.0.piece_id") == top
+    expect not proposals().contains("could_serve")
+  })
+}
+
+test "a reserved top stops fitting if its wedge turns out to be thinner" {
+  with_server(() => {
+    (maples, top) = (record_maples(), record(wedge(420, 130, 45, 15)))
+    path = "/reservations/{reserve([top], maples).int_at("id")}"
+    expect maker().get(path).json_at("parts.0.fits") == "true"
+
+    correct(top, wedge(420, 130, 45, 5))
+    shown = maker().get(path)
+    expect shown.json_at("parts.0.fits") == "false"
+    expect shown.json_at("parts.0.pieces.0.placements") == "[]"
+    expect shown.int_at("parts.0.pieces.0.wood.thin_edge") == 5
+
+    correct(top, Wood { ..wedge(420, 130, 45, 5), thin_edge: none })
+    expect maker().get(path).json_at("parts.0.fits") == "true"
   })
 }
 
