@@ -161,7 +161,7 @@ fn stencil_on(wood: Wood, part: Part, pose: Pose) -> Stencil? {
 
 // Returns the stencil with just the room in which it gives at least this many layers, if it has
 // any.
-fn Stencil.kept_to(self, wood: Wood, part: Part, layers: Count) -> Stencil? {
+fn Stencil.kept_to(take self, wood: Wood, part: Part, layers: Count) -> Stencil? {
   rise = min(@room.y, try leeway(wood, part, @outline, layers))
   Stencil {
     ..self,
@@ -375,8 +375,23 @@ spec fn Range.is_for(self, wood: Wood, part: Part) -> Bool {
   }
 }
 
-// Tries every two poses that the part allows. Returns a stencil that's pinned where it leaves room
-// for another, and that other.
+// Returns the stencil, and then the ever narrower bands of its room in which it gives more layers.
+// It stops short of giving all the blanks, since that's been tried with one outline.
+fn Stencil.bands(self, wood: Wood, part: Part) -> List<Stencil> {
+  proved require @is_for(wood, part)
+  claim every band in result { band.is_for(wood, part) }
+
+  var bands = List<Stencil>(), band = copy self
+  while band.layers < part.count {
+    bands.push(band)
+    band = band.kept_to(wood, part, band.layers + 1) else break
+  }
+
+  bands
+}
+
+// Tries every two poses that the part allows, and every way to share its blanks between them.
+// Returns a stencil that's pinned where it leaves room for another, and that other.
 fn stencils_for_two(
   wood: Wood,
   flaws: [Flaw],
@@ -390,18 +405,24 @@ fn stencils_for_two(
       and (part.count != 2 or first.pose.way == second.pose.way)
   }
 
-  // A stencil that would give all the blanks has been tried by itself.
-  stencils =
-    posed.filter(stencil => part.count <= 2 * stencil.layers and stencil.layers < part.count)
-  if stencils.is_empty() { return none }
+  bands = posed
+    .flat_map(stencil => stencil.bands(wood, part))
+    .filter(band => band.layers + most_layers(wood, part) >= part.count)
+  if bands.is_empty() { return none }
 
   obstacles = flaws.map(flaw => flaw_shadow(flaw, :coarse))
-  ranges = stencils.filter_map(stencil => range_of(stencil, obstacles))
+  ranges = bands.filter_map(band => range_of(band, obstacles))
   prove every range in ranges { range.is_for(wood, part) }
   for first in ranges {
     with_cut = polygon_shadow(first.stencil.outline, kerf, :coarse)
-    for second in ranges {
-      if part.count == 2 and first.stencil.pose.way != second.stencil.pose.way { continue }
+    for pose in Pose.all {
+      if part.count == 2 and first.stencil.pose.way != pose.way { continue }
+
+      // The first band that gives the rest of the blanks has all the places of the later ones.
+      second = ranges.first_where(range => {
+        range.stencil.pose == pose and first.stencil.layers + range.stencil.layers >= part.count
+      }) else continue
+
       shift = leave_room(with_cut, first.shifts, second.shadow, second.shifts) else continue
       return (first.stencil.pinned(shift), second.stencil)
     }

@@ -1,6 +1,6 @@
 import random
 import ./pattern { Corner }
-import ./samples { at, block, crack, gap, knot, redrawn, spruce }
+import ./samples { at, block, crack, gap, knot, plain_layers, redrawn, spruce }
 import ./wood { Angle, Grain, Length, Thickness, ThinEdge, Width }
 
 fn plank(length: Length, width: Width, thickness: Thickness = 10, angle: Angle = 0) -> Wood {
@@ -123,6 +123,18 @@ test "the taper turns and mirrors with the outline" {
   expect places(wedge_of(100, 40, 20, 9), knots, gable) == []
 }
 
+test "outlines give fewer layers toward the thin edge" {
+  expect places(wedge_of(100, 130, 14, 2), [], block(100, 40, 2, 6))
+    == [(0, 0, 3), (0, 43, 2), (0, 86, 1)]
+  expect places(wedge_of(100, 130, 14, 1), [], block(100, 40, 2, 6)) == []
+}
+
+test "two halves lie side by side if a crack keeps them from where the wedge gives both" {
+  wood = wedge_of(100, 130, 23, 10)
+  expect places(wood, [], plate(2)) == [(0, 0, 2)]
+  expect places(wood, [crack(at(0, 20), at(100, 20))], plate(2)) == [(0, 24, 1), (0, 67, 1)]
+}
+
 // ## Against plain geometry, in floats
 
 // The claims speak of whole millimetres, and this measures between them too.
@@ -221,9 +233,19 @@ fn draw_unnotched(edit rng: random.Rng) -> (List<Corner>, Angle) {
   ([at(0, 0), at(0, left), at(40, waist), at(80, right), at(80, 0)], rng.below(61) - 30)
 }
 
+// Returns the wood with the least thin edge at which the outline gives these layers.
+fn thinnest_for(wood: Wood, part: Part, outline: [Point], layers: Int) -> Wood {
+  for thin_edge in 0..wood.thickness {
+    wedge = Wood { ..wood, thin_edge }
+    if plain_layers(wedge, part, outline) >= layers { return wedge }
+  }
+
+  wood
+}
+
 // The piece's edges hold the outline on some sides, so that it can't slip away from the flaws.
 test "one outline is found wherever it's over 6 mm from every flaw, and keeps over 3 mm" {
-  var rng = random.new(1744)
+  var rng = random.new(1744), tapers = random.new(1745)
   for _ in 0..2500 {
     (outline, angle) = draw_unnotched(edit rng)
     pose = Pose.all[rng.below(4)]
@@ -239,6 +261,23 @@ test "one outline is found wherever it's over 6 mm from every flaw, and keeps ov
     part = Part { outline, thickness: 10, count: 2 }
     for found in [lay_out(wood, flaws, part)?.first(), lay_out_half(wood, flaws, part, pose.way)] {
       expect found is some(placement) and flaws.all(flaw => gap_to(placement.outline, flaw) > 3.0)
+    }
+
+    // So it is on a wedge that's only just thick enough there.
+    tapered = Part { ..part, edge_thickness: 1 + tapers.below(10) }
+    thick = Wood { ..wood, thickness: 22 + tapers.below(40) }
+    for layers in [1, 2] {
+      wedge = thinnest_for(thick, tapered, hidden, layers)
+      found = if layers == 1 {
+        lay_out_half(wedge, flaws, tapered, pose.way)
+      } else {
+        lay_out(wedge, flaws, tapered)?.first()
+      }
+
+      expect found is some(placement)
+        and placement.layers == layers
+        and plain_layers(wedge, tapered, placement.outline) >= layers
+        and flaws.all(flaw => gap_to(placement.outline, flaw) > 3.0)
     }
   }
 }
@@ -303,4 +342,99 @@ test "two outlines are laid out just if the grid has two clear places that are a
   }
 
   expect 200 < fitted < 800
+}
+
+// ## Wedges, against trying every place on the grid
+
+// A clear outline, and how many layers the wood gives there.
+data Spot { outline: List<Point>, layers: Int, shadow: Shadow }
+
+// Returns the places that give a layer, starting from the piece's end.
+fn spots_on(wood: Wood, flaws: [Flaw], part: Part, pose: Pose) -> List<Spot> {
+  clear_outlines(Wood { ..wood, thickness: 500, thin_edge: none }, flaws, part, [pose])
+    .map(outline => Spot {
+      outline,
+      layers: plain_layers(wood, part, outline),
+      shadow: polygon_shadow(outline, 0, :coarse),
+    })
+    .filter(spot => spot.layers > 0)
+}
+
+fn two_give(spots: [Spot], count: Int) -> Bool {
+  spots.any(first => {
+    with_cut = polygon_shadow(first.outline, 2, :coarse)
+    spots.any(second => first.layers + second.layers >= count and not meet(with_cut, second.shadow))
+  })
+}
+
+// True if taking the first of the spots that's still clear, again and again, gives enough.
+fn sweep_gives(spots: [Spot], count: Int) -> Bool {
+  var taken = List<Shadow>(), layers = 0
+  for spot in spots {
+    if taken.any(with_cut => meet(with_cut, spot.shadow)) { continue }
+    taken.push(polygon_shadow(spot.outline, 2, :coarse))
+    layers += spot.layers
+  }
+
+  layers >= count
+}
+
+// Returns the first of the search's tries that should work, by the limits in NOTES.md.
+fn first_to_work(wood: Wood, flaws: [Flaw], part: Part) -> Str {
+  by_pose = Pose.all.map(pose => spots_on(wood, flaws, part, pose))
+  if by_pose.any(spots => spots.any(spot => spot.layers >= part.count)) { return "one" }
+
+  from_side = by_pose.map(spots => spots.sorted_by(spot => spot.outline[0].y))
+  if (by_pose + from_side).any(spots => sweep_gives(spots, part.count)) { return "sweep" }
+
+  (forward, backward) = (by_pose[0] + by_pose[1], by_pose[2] + by_pose[3])
+  allowed: List<List<Spot>> = if part.count == 2 {
+    [forward, backward]
+  } else {
+    [forward + backward]
+  }
+
+  if allowed.any(spots => two_give(spots, part.count)) { "two" } else { "none" }
+}
+
+test "a wedge gives a part just if its places that are thick enough do, within the limits" {
+  set_time_limit(120s)
+  var rng = random.new(1721), seen = Map<Text, Int>()
+  for _ in 0..5000 {
+    thickness = 4 + rng.below(20)
+    wood = Wood {
+      ..plank(25 + rng.below(25), 15 + rng.below(25), thickness, rng.below(181) - 90),
+      thin_edge: rng.below(thickness / 2 + 1),
+    }
+
+    ends = List.filled_by(4, _ => at(rng.below(wood.length + 1), rng.below(wood.width + 1)))
+    flaws = copy [knot(ends[0], 1), knot(ends[1], 3), crack(ends[2], ends[3])][..rng.below(4)]
+    joint = 1 + rng.below(5)
+    part = Part {
+      outline: List.filled_by(3 + rng.below(3), _ => at(rng.below(30), rng.below(20))),
+      thickness: joint,
+      edge_thickness: if rng.below(3) == 0 { none } else { 1 + rng.below(joint) },
+      count: 2 + rng.below(6),
+    }
+
+    found = lay_out(wood, flaws, part) else []
+    expect found.all(placement => placement.layers <= plain_layers(wood, part, placement.outline))
+
+    // The fine grid may have a place for one outline where the coarse grid has none.
+    expected = first_to_work(wood, flaws, part)
+    expect found.size == 1 or match expected {
+      "one" => false
+      "sweep" => found.size >= 2
+      "two" => found.size == 2
+      else => found.is_empty()
+    }
+
+    seen.increment(expected)
+    if found.size >= 3 { seen.increment("three") }
+    if expected == "two" and found.size == 2 and found[0].layers != found[1].layers {
+      seen.increment("unequal")
+    }
+  }
+
+  for kind in ["one", "sweep", "two", "none", "three", "unequal"] { expect seen[kind] >= 20 }
 }

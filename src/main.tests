@@ -950,6 +950,21 @@ test "a split pair may be two wedges, or a wedge and a flat piece" {
   })
 }
 
+test "the sides take two layers from a wedge's thick side, and one from its thin side" {
+  with_server(() => {
+    (maples, top) = (record_maples(), record(Wood { ..spruce(), width: 130 }))
+    correct(maples[1], Wood { ..maple(420, 80, 10), thin_edge: 2 })
+    placements = only_placements(:sides).sorted_by(placement => placement.outline[0].y)
+    expect proposals().int_at("sets.0.sides.0.piece_id") == maples[1]
+    expect placements.map(placement => placement.layers) == [2, 1]
+
+    correct(maples[1], Wood { ..maple(420, 80, 9), thin_edge: 2 })
+    expect proposals().int_at("sets.size") == 0
+    reply = reserve([top], maples)
+    expect reply.status() == 409 and reply.text_at("code") == "unfit"
+  })
+}
+
 test "a wedge is ranked by its true volume" {
   with_server(() => {
     _ = record_maples()

@@ -56,6 +56,30 @@ pub fn maple(length: Length, width: Width, thickness: Thickness) -> Wood {
   Wood { ..spruce(), species: :maple, tree: "Bosnia 2", length, width, thickness, grain }
 }
 
+// ## Plain tapers, in fractions
+
+// Returns how many layers an outline gives where it lies. Each takes its own thickness and one cut,
+// and the last has no cut.
+pub fn plain_layers(wood: Wood, part: Part, outline: [Point]) -> Int {
+  heights = part.outline.map(corner => Int(corner.y)).sorted()
+  (joint, edge) = (heights[0], heights[heights.size - 1])
+  (thick, thin) = (wood.thickness, wood.thin_edge else wood.thickness)
+  var layers = Int.max_value()
+  for i, corner in outline {
+    has = ((thin + 2) * wood.width + (thick - thin) * (wood.width - corner.y), wood.width)
+    takes = if part.edge_thickness is some(least) and edge > joint {
+      extra = (part.thickness - least) * (edge - part.outline[i].y)
+      ((least + 2) * (edge - joint) + extra, edge - joint)
+    } else {
+      (part.thickness + 2, 1)
+    }
+
+    layers = min(layers, has.0 * takes.1 / (has.1 * takes.0))
+  }
+
+  layers
+}
+
 // ## Plain geometry, in floats
 
 fn distance(point: Point, a: Point, b: Point) -> F64 {
