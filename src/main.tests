@@ -1062,6 +1062,7 @@ fn draw_wood(edit rng: random.Rng, kind: Int, today: Date) -> Wood {
   wood.grain.lines_per_cm = 1 + rng.below(5)
   wood.grain.flame = 3 + rng.below(2)
   wood.grain.angle = rng.below(8) / 7
+  if rng.below(4) == 0 { wood.thin_edge = wood.thickness / 2 }
   if rng.below(5) == 0 { wood.cut_on = date("2022-03-{(today.day + 1).zero_pad(2)}") }
   wood
 }
@@ -1102,6 +1103,7 @@ fn Workshop.act(edit self, edit rng: random.Rng) {
     0 => @add(draw_wood(edit rng, index % 6, @today))
     1 => {
       @attic[index].wood.thickness = [12, 19, 40][rng.below(3)]
+      @attic[index].wood.thin_edge = if rng.below(2) == 0 { rng.below(13) } else { none }
       expect maker().put(path, json.encode(@attic[index].wood)).status() == 204
     }
     2 => {

@@ -1,6 +1,8 @@
 import random
 import ./pattern { Part }
-import ./samples { at, block, box_bass, box_fiddle, crack, date, knot, maple, redrawn, spruce }
+import ./samples {
+  at, block, box_bass, box_fiddle, crack, date, knot, maple, plain_layers, redrawn, spruce,
+}
 import ./wood { Flame, Flaw, Grain, Label, Wood }
 
 fn back() -> Wood { maple(390, 120, 40) }
@@ -166,13 +168,15 @@ test "the last check refuses a piece that's used twice, and maple that doesn't m
 // It's written from NOTES.md, tries every set, and calls none of the search. Each outline is a
 // block with a thin tail, and the block is over half as long and as wide as any piece. So a piece
 // has room for one at most, and a knot at its centre spoils it. A crack that stops 95 mm short of
-// one end leaves room for the block at that end alone, with the tail beside the crack.
+// one end leaves room for the block at that end alone, with the tail beside the crack. On a wedge,
+// the best place always has the tail along the thick edge.
 
 fn draw_part(edit rng: random.Rng, length: Int, count: Int) -> Part {
   width = 40 + 10 * rng.below(2)
   shape = Part {
     outline: [at(0, 0), at(length, 0), at(length, 5), at(85, 5), at(85, width), at(0, width)],
     thickness: 8 + 2 * rng.below(2),
+    edge_thickness: if rng.below(3) == 0 { none } else { 2 + rng.below(6) },
     count,
   }
 
@@ -190,6 +194,7 @@ fn draw_pattern(edit rng: random.Rng, length: Int) -> Pattern {
 
 // Most pieces are thin, and from one split, so that pairs compete for them.
 fn draw_piece(edit rng: random.Rng, id: Int) -> Piece {
+  thickness = [10, 10, 10, 10, 20, 34][rng.below(6)]
   wood = Wood {
     shelf: "A1",
     species: if rng.below(3) == 0 { :spruce } else { :maple },
@@ -198,7 +203,8 @@ fn draw_piece(edit rng: random.Rng, id: Int) -> Piece {
     cut_on: date(if rng.below(12) == 0 { "2022-03-02" } else { "2022-03-01" }),
     length: [100, 115, 130, 130, 145, 160][rng.below(6)],
     width: 45 + 5 * rng.below(5),
-    thickness: [10, 10, 10, 10, 20, 34][rng.below(6)],
+    thickness,
+    thin_edge: if rng.below(3) == 0 { rng.below(thickness + 1) } else { none },
     grain: Grain { angle: 0, lines_per_cm: 1 + rng.below(5), flame: rng.below(8) / 3 },
   }
 
@@ -224,7 +230,7 @@ fn plain_gives(piece: Piece, pattern: Pattern, at: Int, count: Int) -> Bool {
     and not piece.flaws.any(flaw => flaw is :knot(_))
     and part.plain_length() <= wood.length
     and part.plain_width() <= wood.width
-    and count * part.thickness + (count - 1) * 2 <= wood.thickness
+    and count <= plain_layers(wood, part, redrawn(part, 0, -part.outline[0].y).outline)
 }
 
 // True if the pieces are cracked at opposite ends, so that their blanks would lie head to tail.
@@ -299,9 +305,13 @@ fn plain_sets(attic: [Piece], pattern: Pattern) -> List<PlainSet> {
   sets
 }
 
-fn PlainSet.rank(self, worths: Map<Int, Int>) -> (Int, Bool, Int) {
+fn PlainSet.rank(self, worths: Map<Int, Int>) -> (Int, Bool, F64) {
   maple_trees = Set.of(@parts[1..].flat_map(way => way.map(piece => piece.wood.tree)))
-  volume = @pieces.sum(piece => piece.wood.length * piece.wood.width * piece.wood.thickness)
+  volume = @pieces.sum(piece => {
+    Wood { length, width, thickness, thin_edge, .. } = piece.wood
+    F64(length * width) * F64(thickness + (thin_edge else thickness)) / 2.0
+  })
+
   (@pieces.sum(piece => worths[piece.id]), maple_trees.size > 1, volume)
 }
 
@@ -340,6 +350,7 @@ test "a thousand attics agree with the model, and reach each kind of answer" {
   sets = proposals.flat_map(proposal => proposal.sets)
   expect proposals.count(proposal => proposal.sets.size >= 2) >= 50
   expect proposals.any(proposal => proposal.sets.is_empty() and proposal.lacking.is_empty())
+  expect sets.count(set => set.top.any(cut => cut.piece.wood.thin_edge is not none)) >= 50
   for name in PartName.all {
     expect proposals.any(proposal => proposal.lacking == [name])
     expect sets.any(set => [set.top, set.back, set.sides, set.neck][Int(name)].size == 2)
