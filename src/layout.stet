@@ -3,7 +3,7 @@ import json { Json }
 import ./geometry { Point, bounds_of, disc_reaches, edge_from, polygon_reaches }
 import ./grid { Grid, Shadow, disc_shadow, polygon_shadow }
 import ./pattern { Count, Part }
-import ./sliding { Shift, Sweep, leave_room, misses, outermost_shifts, slide }
+import ./sliding { Shift, Sweep, blockage_of, leave_room, misses, slide }
 import ./taper { gives_layers, is_thick_enough_at, kerf, layers_at, leeway, most_layers }
 import ./turning { Pose, Way, is_turned, turn }
 import ./wood { Flaw, Wood }
@@ -162,6 +162,8 @@ fn stencil_on(wood: Wood, part: Part, pose: Pose) -> Stencil? {
 // Returns the stencil with just the room in which it gives at least this many layers, if it has
 // any.
 fn Stencil.kept_to(take self, wood: Wood, part: Part, layers: Count) -> Stencil? {
+  if layers <= @layers { return self }
+
   rise = min(@room.y, try leeway(wood, part, @outline, layers))
   Stencil {
     ..self,
@@ -359,31 +361,33 @@ fn pack(
 // A stencil, with the outermost places at which it's clear of the flaws.
 data Range { stencil: Stencil, shadow: Shadow, shifts: List<Shift> }
 
-fn range_of(stencil: Stencil, obstacles: [Shadow]) -> Range? {
-  claim every wood: Wood, part: Part {
-    if stencil.is_for(wood, part) and result is some(range) { range.is_for(wood, part) }
-  }
+// The bands are of one stencil, so what the flaws block is only worked out once.
+fn ranges_of(bands: [Stencil], obstacles: [Shadow]) -> List<Range> {
+  claim every range in result { bands.has(range.stencil) and range.is_in_its_room() }
 
-  shadow = polygon_shadow(stencil.outline, 0, :coarse)
-  shifts = outermost_shifts(shadow, stencil.room, obstacles)
-  if shifts.is_empty() { none } else { Range { stencil, shadow, shifts } }
+  shadow = polygon_shadow(bands[0].outline, 0, :coarse)
+  blockage = blockage_of(shadow, bands[0].room.x, obstacles)
+  bands.filter_map(stencil => {
+    shifts = blockage.outermost_shifts(stencil.room)
+    if shifts.is_empty() { none } else { Range { stencil, shadow, shifts } }
+  })
 }
 
-spec fn Range.is_for(self, wood: Wood, part: Part) -> Bool {
-  @stencil.is_for(wood, part) and every shift in @shifts {
+spec fn Range.is_in_its_room(self) -> Bool {
+  every shift in @shifts {
     0 <= shift.x <= @stencil.room.x and 0 <= shift.y <= @stencil.room.y
   }
 }
 
 // Returns the stencil, and then the ever narrower bands of its room in which it gives more layers.
-// It stops short of giving all the blanks, since that's been tried with one outline.
+// It leaves out those that give all the blanks, or too few for another outline to give the rest.
 fn Stencil.bands(self, wood: Wood, part: Part) -> List<Stencil> {
   proved require @is_for(wood, part)
   claim every band in result { band.is_for(wood, part) }
 
   var bands = List<Stencil>(), band = copy self
   while band.layers < part.count {
-    bands.push(band)
+    if band.layers + most_layers(wood, part) >= part.count { bands.push(band) }
     band = band.kept_to(wood, part, band.layers + 1) else break
   }
 
@@ -405,14 +409,12 @@ fn stencils_for_two(
       and (part.count != 2 or first.pose.way == second.pose.way)
   }
 
-  bands = posed
-    .flat_map(stencil => stencil.bands(wood, part))
-    .filter(band => band.layers + most_layers(wood, part) >= part.count)
-  if bands.is_empty() { return none }
+  by_pose = posed.map(stencil => stencil.bands(wood, part)).filter(bands => not bands.is_empty())
+  if by_pose.is_empty() { return none }
 
   obstacles = flaws.map(flaw => flaw_shadow(flaw, :coarse))
-  ranges = bands.filter_map(band => range_of(band, obstacles))
-  prove every range in ranges { range.is_for(wood, part) }
+  ranges = by_pose.flat_map(bands => ranges_of(bands, obstacles))
+  prove every range in ranges { range.stencil.is_for(wood, part) and range.is_in_its_room() }
   for first in ranges {
     with_cut = polygon_shadow(first.stencil.outline, kerf, :coarse)
     for pose in Pose.all {

@@ -1,5 +1,5 @@
 // Slides a shadow over the grid, until it's clear of some others.
-import ./grid { Shadow, Span, no_span }
+import ./grid { Grid, Shadow, Span, no_span }
 
 // How far a shadow has moved, in millimetres.
 pub data Shift { x: Int, y: Int }
@@ -92,18 +92,29 @@ pub fn slide(moving: Shadow, room: Shift, obstacles: [Shadow], sweep: Sweep) -> 
 // If two clear places are apart, they stay so as each moves away from the other, across the piece.
 // So only the outermost places in each column have to be tried.
 
+// The rows that the obstacles block, for each number of columns that a shadow has moved along.
+pub data Blockage { grid: Grid, columns: List<List<Span>> }
+
+pub fn blockage_of(moving: Shadow, last_x: Int, obstacles: [Shadow]) -> Blockage {
+  columns = List.filled_by(moving.grid.column_of(last_x) + 1, along => {
+    obstacles.map(obstacle => blocked_rows(moving, along, obstacle))
+  })
+
+  Blockage { grid: moving.grid, columns }
+}
+
 // Returns the lowest and the highest clear shift in each column, starting from the piece's end.
-pub fn outermost_shifts(moving: Shadow, room: Shift, obstacles: [Shadow]) -> List<Shift> {
+pub fn Blockage.outermost_shifts(self, room: Shift) -> List<Shift> {
   claim every shift in result { 0 <= shift.x <= room.x and 0 <= shift.y <= room.y }
 
   var shifts = List<Shift>()
-  for columns in 0..moving.grid.column_of(room.x) + 1 {
-    blocked = obstacles.map(obstacle => blocked_rows(moving, columns, obstacle))
+  for columns in 0..@grid.column_of(room.x) + 1 {
+    blocked = @columns[columns]
     lowest = lowest_free_row(blocked, room.y) else continue
     mirrored = blocked.map(span => Span { low: room.y - span.high, high: room.y - span.low })
     from_far_side = lowest_free_row(mirrored, room.y) else panic("one row is known to be free")
-    shifts.push(Shift { x: columns * moving.grid.column_width, y: lowest })
-    shifts.push(Shift { x: columns * moving.grid.column_width, y: room.y - from_far_side })
+    shifts.push(Shift { x: columns * @grid.column_width, y: lowest })
+    shifts.push(Shift { x: columns * @grid.column_width, y: room.y - from_far_side })
   }
 
   shifts

@@ -1,5 +1,5 @@
 #!/usr/bin/env python3
-"""Runs the built server on an attic of 20,000 pieces, and on the largest piece and pattern."""
+"""Runs the built server on 20,000 flat pieces and wedges, and on the largest piece and pattern."""
 import json
 import math
 import os
@@ -7,6 +7,7 @@ import subprocess
 import time
 import urllib.request
 from concurrent.futures import ThreadPoolExecutor
+from fractions import Fraction
 
 TOKEN = "the maker's token for this script"
 PARTS = ["top", "back", "sides", "neck"]
@@ -91,13 +92,27 @@ def xy(shown):
     return shown["x"], shown["y"]
 
 
-def check_offer(offer):
+def check_thickness(piece, part, placements):
+    sizes = f"select width, thickness, coalesce(thin_edge, thickness) from piece where id = {piece}"
+    width, thick, thin = map(int, query(sizes).split("|"))
+    drawn = [corner["y"] for corner in part["outline"]]
+    joint, edge = part["thickness"], part.get("edge_thickness", part["thickness"])
+    low, high = min(drawn), max(drawn)
+    for placement in placements:
+        for y, corner in zip(drawn, placement["outline"]):
+            blank = joint - (joint - edge) * Fraction(y - low, high - low)
+            wood = thick - (thick - thin) * Fraction(corner["y"], width)
+            assert placement["layers"] * (blank + 2) - 2 <= wood, (piece, corner)
+
+
+def check_offer(offer, part):
     """Reads the database itself, so that a row which the server didn't load is noticed."""
     piece = offer["piece_id"]
     is_seasoned = f"select cut_on + interval '5 years' <= now() from piece where id = {piece}"
     assert query(is_seasoned).strip() == "t", piece
     flaws = query(f"select shape from flaw where piece_id = {piece}").splitlines()
     assert flaws and offer["placements"], piece
+    check_thickness(piece, part, offer["placements"])
     for placement in offer["placements"]:
         outline = [xy(corner) for corner in placement["outline"]]
         for flaw in map(json.loads, flaws):
@@ -111,8 +126,10 @@ def reserve_best(pattern_id, count):
     assert len(sets) == count, len(sets)
     offers = [offer for found in sets for part in PARTS for offer in found[part]]
     assert len({offer["piece_id"] for offer in offers}) == len(offers)
-    for offer in offers:
-        check_offer(offer)
+    for name, part in call(f"/patterns/{pattern_id}")["parts"].items():
+        for found in sets:
+            for offer in found[name]:
+                check_offer(offer, part)
 
     chosen = piece_ids(sets[0])
     added = call("/reservations", {"name": "next", "pattern_id": pattern_id, **chosen})
@@ -121,18 +138,18 @@ def reserve_best(pattern_id, count):
     assert offered.isdisjoint(id for ids in chosen.values() for id in ids)
 
 
-def add_oval_pattern(name, half_length, half_width):
+def add_oval_pattern(name, half_length, half_width, thickness=500):
     turns = [i * math.tau / 200 for i in range(200)]
     oval = [
         {"x": round(half_length * (1 + math.cos(t))), "y": round(half_width * (1 + math.sin(t)))}
         for t in turns
     ]
-    parts = {part: {"outline": oval, "thickness": 500, "count": 12} for part in PARTS}
+    parts = {part: {"outline": oval, "thickness": thickness, "count": 12} for part in PARTS}
     parts["top"]["count"] = 2
     return call("/patterns", {"name": name, "parts": parts})["id"]
 
 
-def add_cracked_plank(part, count, spacing):
+def add_cracked_plank(part, count, spacing, thin_edge=None):
     """Long cracks fill it but for a band at its far side, so every place gets tried."""
     cracks = [
         {"kind": "crack", "from": {"x": 0, "y": y}, "to": {"x": 3000, "y": y + 5}}
@@ -141,6 +158,7 @@ def add_cracked_plank(part, count, spacing):
     wood = {
         "shelf": "floor", "species": "spruce" if part == "top" else "maple", "tree": "giant",
         "cut_on": "1990-01-01", "length": 3000, "width": 1000, "thickness": 500,
+        "thin_edge": thin_edge,
         "grain": {"angle": 0, "lines_per_cm": 40, "flame": 5},
     }
     return call("/pieces", {"wood": wood, "flaws": cracks})["id"]
@@ -158,6 +176,26 @@ def seconds_for(path):
     started = time.monotonic()
     call(path)
     return time.monotonic() - started
+
+
+def try_wedges():
+    """The same attic takes no more than twice as long once all of its pieces taper."""
+    path = "/patterns/1/proposals"
+    flat = min(seconds_for(path) for _ in range(3))
+    query("update piece set thin_edge = thickness * (20 + id % 60) / 100")
+    tapered = min(seconds_for(path) for _ in range(3))
+    assert tapered < 2 * flat, (tapered, flat)
+    reserve_best(1, 10)
+
+
+def try_largest_wedge():
+    """It gives from 12 layers down to none, so every way to share them out gets tried."""
+    query("delete from piece where id not in (select piece_id from reserved_piece)")
+    pattern_id = add_oval_pattern("layered", 700, 30, thickness=36)
+    for part in PARTS:
+        add_cracked_plank(part, 100, 5, thin_edge=0)
+        add_cracked_plank(part, 100, 10, thin_edge=0)
+    reserve_best(pattern_id, 1)
 
 
 def try_slow_reservation():
@@ -191,8 +229,10 @@ try:
         replies = list(pool.map(call, ["/patterns/1/proposals"] * 4))
     assert all(reply == replies[0] for reply in replies)
     assert len(call("/pieces?limit=100")["items"]) == 100
+    try_wedges()
     try_largest_piece_and_pattern()
     try_slow_reservation()
+    try_largest_wedge()
 finally:
     server.terminate()
     server.wait()
