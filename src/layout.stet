@@ -4,7 +4,9 @@ import ./geometry { Point, bounds_of, disc_reaches, edge_from, polygon_reaches }
 import ./grid { Grid, Shadow, disc_shadow, polygon_shadow }
 import ./pattern { Count, Part }
 import ./sliding { Shift, Sweep, blockage_of, leave_room, misses, slide }
-import ./taper { gives_layers, is_thick_enough_at, kerf, layers_at, leeway, most_layers }
+import ./taper {
+  gives_layers, gives_where_it_lies, is_thick_enough_at, kerf, layers_at, leeway, most_layers,
+}
 import ./turning { Pose, Way, is_turned, turn }
 import ./wood { Flaw, Wood }
 
@@ -120,29 +122,29 @@ spec fn Stencil.is_for(self, wood: Wood, part: Part) -> Bool {
 }
 
 spec fn Stencil.is_on(self, wood: Wood, part: Part) -> Bool {
-  @outline.size == part.outline.size and every i in 0..@outline.size {
-    0 <= @outline[i].x <= wood.length - @room.x
-      and 0 <= @outline[i].y <= wood.width - @room.y
-      and is_turned(
-        part.outline[i],
-        wood.grain.angle,
-        @pose,
-        @outline[i].x - @origin.x,
-        @outline[i].y - @origin.y,
-      )
-  }
-}
-
-// True if the stencil gives this many layers before it has moved.
-spec fn Stencil.starts_on(self, wood: Wood, part: Part, layers: Int) -> Bool {
-  @room.x >= 0 and @room.y >= 0 and gives_layers(wood, part, @outline, 0, layers)
+  @room.x >= 0
+    and @room.y >= 0
+    and @outline.size == part.outline.size
+    and every i in 0..@outline.size {
+      0 <= @outline[i].x <= wood.length - @room.x
+        and 0 <= @outline[i].y <= wood.width - @room.y
+        and is_turned(
+          part.outline[i],
+          wood.grain.angle,
+          @pose,
+          @outline[i].x - @origin.x,
+          @outline[i].y - @origin.y,
+        )
+    }
 }
 
 // Returns none if the piece is too short, too narrow or too thin for one layer.
 fn stencil_on(wood: Wood, part: Part, pose: Pose) -> Stencil? {
   claim if result is some(stencil) { stencil.is_for(wood, part) and stencil.pose == pose }
-  claim if has_room(wood, part, pose) and is_thick_enough(wood, part, pose, 1) {
-    result is some(stencil) and stencil.room.x >= 0 and stencil.room.y >= 0
+  claim every layers: Count {
+    if has_room(wood, part, pose) and is_thick_enough(wood, part, pose, layers) {
+      result is some(stencil) and gives_layers(wood, part, stencil.outline, 0, layers)
+    }
   }
 
   turned = part.outline.map(corner => turn(corner, wood.grain.angle, pose))
@@ -156,12 +158,35 @@ fn stencil_on(wood: Wood, part: Part, pose: Pose) -> Stencil? {
 
   origin = Point { x: -bounds.left, y: -bounds.bottom }
   outline = shifted(turned, Shift { x: origin.x, y: origin.y })
+  prove every layers: Count {
+    if is_thick_enough(wood, part, pose, layers) {
+      gives_layers(wood, part, outline, 0, layers) and gives_layers(wood, part, outline, 0, 1)
+    }
+  } by {
+    gives_where_it_lies(wood, part, outline, layers)
+  }
+
   Stencil { pose, origin, outline, room, layers: 0 }.kept_to(wood, part, 1)
 }
 
 // Returns the stencil with just the room in which it gives at least this many layers, if it has
 // any.
 fn Stencil.kept_to(take self, wood: Wood, part: Part, layers: Count) -> Stencil? {
+  proved require layers <= part.count, @is_on(wood, part), @layers == 0 or @is_for(wood, part)
+  claim if result is some(kept) {
+    kept.is_for(wood, part)
+      and kept.layers >= layers
+      and kept.pose == old @pose
+      and kept.outline == old @outline
+  }
+
+  // It keeps every place that's thick enough.
+  claim every rise in 0..=old @room.y {
+    if gives_layers(wood, part, old @outline, rise, layers) {
+      result is some(kept) and kept.room.x == old @room.x and rise <= kept.room.y
+    }
+  }
+
   if layers <= @layers { return self }
 
   rise = min(@room.y, try leeway(wood, part, @outline, layers))
@@ -281,10 +306,22 @@ fn place_one(wood: Wood, flaws: [Flaw], part: Part, layers: Count, posed: [Stenc
   }
 
   claim every stencil in posed {
-    if flaws.is_empty() and stencil.starts_on(wood, part, layers) { result is not none }
+    if flaws.is_empty() and gives_layers(wood, part, stencil.outline, 0, layers) {
+      result is not none
+    }
   }
 
   stencils = posed.filter_map(stencil => stencil.kept_to(wood, part, layers))
+  prove every stencil in stencils {
+    stencil.is_for(wood, part)
+      and stencil.layers >= layers
+      and any other in posed { other.pose == stencil.pose }
+  }
+
+  prove every stencil in posed {
+    if gives_layers(wood, part, stencil.outline, 0, layers) { not stencils.is_empty() }
+  }
+
   if stencils.is_empty() { return none }
 
   // The coarse grid is quicker, and the fine one finds the tight fits.
@@ -347,7 +384,9 @@ fn pack(
 
     stencil = if placements.is_empty() { first } else { rest }
     var placement = try stencil.place(:coarse, obstacles, sweep, 1)
+    prove gives_layers(wood, part, placement.outline, 0, 1)
     placement.layers = layers_at(wood, part, placement.outline, 0, wanted)
+    prove stays_within(placement, wood, part)
     prove every i in 0..flaws.size { avoids(placement, flaws[i]) }
     prove every i in 0..placements.size { are_apart(placements[i], placement) }
     wanted -= placement.layers
@@ -387,6 +426,8 @@ fn Stencil.bands(self, wood: Wood, part: Part) -> List<Stencil> {
 
   var bands = List<Stencil>(), band = copy self
   while band.layers < part.count {
+    invariant band.is_for(wood, part) and every wider in bands { wider.is_for(wood, part) }
+
     if band.layers + most_layers(wood, part) >= part.count { bands.push(band) }
     band = band.kept_to(wood, part, band.layers + 1) else break
   }

@@ -137,7 +137,14 @@ fn can_serve(piece: Piece, other: Pattern, part: PartName, splits: Splits) -> Bo
 
   ways = ways_for_half(piece, other, part)
 
-  // Spelling this out keeps the proof quick.
+  // Spelling these out keeps the proof quick.
+  prove every attic: [Piece], mate: Piece {
+    if splits.are_of(attic) {
+      mates.has(mate)
+        == (attic.has(mate) and not mate.is_reserved and piece.wood.was_split_with(mate.wood))
+    }
+  }
+
   prove every mate: Piece {
     if piece.wood.was_split_with(mate.wood) {
       give_halves(piece, mate, other, part)
