@@ -318,10 +318,6 @@ fn place_one(wood: Wood, flaws: [Flaw], part: Part, layers: Count, posed: [Stenc
       and any other in posed { other.pose == stencil.pose }
   }
 
-  prove every stencil in posed {
-    if gives_layers(wood, part, stencil.outline, 0, layers) { not stencils.is_empty() }
-  }
-
   if stencils.is_empty() { return none }
 
   // The coarse grid is quicker, and the fine one finds the tight fits.

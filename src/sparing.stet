@@ -130,6 +130,14 @@ fn can_serve(piece: Piece, other: Pattern, part: PartName, splits: Splits) -> Bo
     if splits.are_of(attic) { result == serves(piece, other, part, attic) }
   }
 
+  // Only the piece's own split has to be searched for its other half.
+  spec known = splits.pieces.get((piece.wood.tree, piece.wood.split))
+  prove every attic: [Piece], mate: Piece {
+    if splits.are_of(attic) and give_halves(piece, mate, other, part) {
+      (known is some(found) and found.has(mate)) == (attic.has(mate) and not mate.is_reserved)
+    }
+  }
+
   if place_on(piece, other, part) is not none { return true }
 
   mates = splits.pieces.get((piece.wood.tree, piece.wood.split)) else return false
@@ -137,14 +145,7 @@ fn can_serve(piece: Piece, other: Pattern, part: PartName, splits: Splits) -> Bo
 
   ways = ways_for_half(piece, other, part)
 
-  // Spelling these out keeps the proof quick.
-  prove every attic: [Piece], mate: Piece {
-    if splits.are_of(attic) {
-      mates.has(mate)
-        == (attic.has(mate) and not mate.is_reserved and piece.wood.was_split_with(mate.wood))
-    }
-  }
-
+  // Spelling this out keeps the proof quick.
   prove every mate: Piece {
     if piece.wood.was_split_with(mate.wood) {
       give_halves(piece, mate, other, part)

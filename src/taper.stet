@@ -104,8 +104,6 @@ fn corner_leeway(
   loss_per_mm = wood.taper() * height
   prove every at: Int {
     is_thick_enough_at(wood, part, layers, i, at) == (loss_per_mm * (at - y) <= spare)
-  } by {
-    multiply_out(wood, part, layers, i, y, at)
   }
 
   prove every fewer in 1..=layers {
@@ -140,6 +138,7 @@ pub fn leeway(wood: Wood, part: Part, outline: [Point], layers: Count) -> Int? {
   box = bounds_of(part.outline)
   var most: Int = wood.width
   for i, corner in outline {
+    // The corners so far can all move by `most`, and the whole outline can move no further.
     invariant 0 <= most <= wood.width and gives_layers(wood, part, outline[..i], most, layers)
     invariant every rise in 0..=wood.width {
       if gives_layers(wood, part, outline, rise, layers) { rise <= most }

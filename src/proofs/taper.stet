@@ -1,20 +1,6 @@
 // The algebra of two tapers.
 part of taper
 
-// The rule at `at`, in the terms that `corner_leeway` works out at `y`.
-proof fn multiply_out(wood: Wood, part: Part, layers: Int, i: Int, y: Int, at: Int) {
-  require 0 <= i < part.outline.size
-
-  spec box = bounds_of(part.outline)
-  spec height = max(box.top - box.bottom, 1)
-  spec blank =
-    (part.thickness * height - part.taper() * (part.outline[i].y - box.bottom)) * wood.width
-  spec piece = (wood.thickness * wood.width - wood.taper() * y) * height
-  claim is_thick_enough_at(wood, part, layers, i, at)
-    == (wood.taper() * height * (at - y)
-      <= piece - layers * blank - (layers - 1) * 2 * height * wood.width)
-}
-
 proof fn fewer_need_less(wood: Wood, part: Part, layers: Int, fewer: Int, i: Int, y: Int) {
   require fewer <= layers, is_thick_enough_at(wood, part, layers, i, y)
   claim is_thick_enough_at(wood, part, fewer, i, y)
@@ -24,12 +10,6 @@ proof fn fewer_need_less(wood: Wood, part: Part, layers: Int, fewer: Int, i: Int
   edge = part.edge_thickness else part.thickness
   blank = part.thickness * (height - from_joint) + edge * from_joint
   prove blank >= 0
-  mul_monotonic(fewer, layers, blank + 2 * height)
-  mul_monotonic(
-    fewer * blank + (fewer - 1) * 2 * height,
-    layers * blank + (layers - 1) * 2 * height,
-    wood.width,
-  )
 }
 
 // An outline that's thick enough at each corner gives that many layers, or any fewer.
@@ -54,6 +34,4 @@ proof fn weigh_corner(wood: Wood, part: Part, layers: Int, i: Int, y: Int, weigh
   spec need = (layers * blank + (layers - 1) * 2 * height) * wood.width
   spec has = (wood.thickness * wood.width - wood.taper() * y) * height
   claim need * weight <= has * weight
-
-  mul_monotonic(need, has, weight)
 }
