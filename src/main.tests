@@ -239,6 +239,21 @@ test "a thin edge that isn't from 0 to the thickness is refused with the name of
   })
 }
 
+// The route's own check would hide the loss of this constraint from every other test.
+test "the database itself refuses a thin edge that's over the thickness" {
+  with_server(() => {
+    _ = record(spruce())
+    with db.Pool = db.new_pool(), db.Db = test_db.of_scene() {
+      expect set_thin_edges(40) succeeds
+      expect set_thin_edges(41) fails error.Error { status: 400, .. }
+    }
+  })
+}
+
+fn set_thin_edges(edge: Int) {
+  db.transaction(tx => tx.execute("update {access.pieces()} set thin_edge = {edge}"))
+}
+
 test "a piece from before there were wedges is flat" {
   stored: Sql = """
     insert into piece
