@@ -47,15 +47,17 @@ Each needs a bearer token, apart from `GET /healthz`. Lists take `limit` and `af
 | `GET /reservations`, `GET /reservations/:id` | anyone | Shows reservations, and where to saw each piece |
 
 - **Sizes** are whole millimetres. From one corner of a piece, x runs along its length and y across its width.
+- **A wedge** has a `thin_edge` in its `wood`, from 0 to its `thickness`. It's `thickness` thick along y = 0, and thins evenly to `thin_edge` along y = `width`, so **measure y from the thick edge.** A piece without one is flat.
 - **Grain** has an `angle` in degrees from x toward y (-90 to 90), `lines_per_cm` (1 to 40) and `flame` (0 for plain, to 5).
 - **Pieces that were split from one billet** get the same `tree` and the same `split` label in their `wood`. **Measure them all from the same end of the billet,** so that the two halves of a plate point the same way.
-- **A pattern's part** has an `outline`, drawn with the grain along x, a `thickness`, and the `count` of blanks that it needs.
-- **A placement** has the `outline` to saw, as corners on the piece, and the number of `layers` to slice that into. Its `origin` and `pose` say how the template lies. A piece that a bigger instrument could use has `could_serve`.
+- **A pattern's part** has an `outline`, drawn with the grain along x, a `thickness`, and the `count` of blanks that it needs. With an `edge_thickness`, from 1 to its `thickness`, a blank only needs its full thickness at the outline's lowest y, which is the joint, and thins evenly to that at its highest. The stock tops and backs have one.
+- **A placement** has the `outline` to saw, as corners on the piece, and the number of `layers` to slice that into, which all lie the same way round. Its `origin` and `pose` say how the template lies. A piece that a bigger instrument could use has `could_serve`.
 
 ## What's proved, and what's tested
 ### Proved
 These hold of every proposal's reply, for the pieces, patterns and date that the search is given:
-- Each outline lies on its piece, which is of the right species and thick enough for its layers, and each part gets just the blanks that it needs.
+- Each outline lies on its piece, which is of the right species, and each part gets just the blanks that it needs.
+- The wood is thick enough for an outline's layers and the cuts between them, at each corner and at every point between corners, with neither taper rounded.
 - Each outline is the pattern's, mirrored or not, turned to the piece's grain and rounded to the millimetre.
 - No point of the millimetre grid in an outline is within 3 mm of a knot or a crack, or within 2 mm of an earlier outline on that piece.
 - The top comes from one piece, or from two of one tree with the same split label.
@@ -66,25 +68,25 @@ These hold of every proposal's reply, for the pieces, patterns and date that the
 - There are fewer sets than the limit only if no other can be made from what's left.
 - `lacking` names just the parts that no piece on offer can give, and no pair that looks alike.
 
-A reservation is only saved once the pieces that were loaded for each part are found to be free, seasoned and able to give it, and that check refuses no such pieces. No other route calls the code that saves one. When one is shown, each outline in it is on its piece, along the grain, and clear of the flaws and the other outlines. A part has outlines only if its wood is seasoned and they give all of its blanks, and two halves point the same way.
+A reservation is only saved once the pieces that were loaded for each part are found to be free, seasoned and able to give it, and that check refuses no such pieces. No other route calls the code that saves one. When one is shown, each outline in it is on its piece, where that's thick enough, along the grain, and clear of the flaws and the other outlines. A part has outlines only if its wood is seasoned and they give all of its blanks, and two halves point the same way.
 
 The code that records or corrects a piece is never given a cutting date before the year 1000.
 
 ### Where the proofs stop
-- **Whether a piece can give a part** means, in the last three points above, that the layout search finds room on it. For a pair, it has to find room on both for halves that point the same way. That's proved to happen if the piece has no flaws, has room for the turned outline, and is thick enough to give all its blanks from that one. Finding a place among flaws, or for several outlines, is only tested, and NOTES.md says which tight fits may be missed.
+- **Whether a piece can give a part** means, in the last three points above, that the layout search finds room on it. For a pair, it has to find room on both for halves that point the same way. That's proved to happen if the piece has no flaws, has room for the turned outline, and is thick enough to give all its blanks from that one, which on a wedge lies against the thick edge. Finding a place among flaws, or for several outlines, is only tested, and NOTES.md says which tight fits may be missed.
 - **The last four points take it that pieces have different ids,** which the table's key ensures.
-- **They're about calls that return.** That the search doesn't panic or run too long is tested. On 20,000 pieces, a proposal takes under a second with three patterns, and about three seconds with thirty.
+- **They're about calls that return.** That the search doesn't panic or run too long is tested. On 20,000 pieces, flat or wedges, a proposal takes under a second with three patterns, and about three seconds with thirty.
 - **They don't see into SQL,** or the writing of JSON.
 
 ### Checked as it runs
 - The search checks each set again for a repeated piece or a mismatch, and fails the request if it finds one.
-- The database refuses a piece in two reservations, the removal of a reserved piece or its pattern, a 101st flaw, a ninth piece in a split, and a stored token for the admin.
+- The database refuses a piece in two reservations, the removal of a reserved piece or its pattern, a 101st flaw, a ninth piece in a split, a thin edge that's over the thickness, and a stored token for the admin.
 
 ### Only tested
 - The table of sines and cosines, at every angle, and the distances between the grid's points.
-- That one outline is found wherever it's more than 6 mm from every flaw, on drawn pieces whose flaws come that close.
-- That two outlines are found wherever the grid has room for them, against trying every two places.
+- That one outline is found wherever it's more than 6 mm from every flaw, on drawn pieces whose flaws come that close, and on wedges that are only just thick enough there.
+- That two outlines are found wherever the grid has room for them, against trying every two places. On wedges, that's for every way to share the blanks between them, and the sweeps for more outlines are tested too.
 - Loading and saving the records. A scene makes random changes and compares the replies with a plain list, others race two requests, and test/large_attic.py measures the offers against the database's own rows.
-- The pattern and part that `could_serve` names, the checks on a new piece or flaw, and who may call what.
+- The pattern and part that `could_serve` names, the checks on a new piece, flaw or pattern, the stock patterns' tapers, and who may call what.
 
-The whole search is also tested against a plain model that tries every set, and shares none of its code.
+The whole search is also tested against a plain model that tries every set, and shares none of its code. Its attics have wedges too.
