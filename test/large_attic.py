@@ -92,9 +92,8 @@ def xy(shown):
     return shown["x"], shown["y"]
 
 
-def check_thickness(piece, part, placements):
-    sizes = f"select width, thickness, coalesce(thin_edge, thickness) from piece where id = {piece}"
-    width, thick, thin = map(int, query(sizes).split("|"))
+def check_thickness(sizes, part, placements):
+    width, thick, thin = map(int, sizes.split("|"))
     drawn = [corner["y"] for corner in part["outline"]]
     joint, edge = part["thickness"], part.get("edge_thickness", part["thickness"])
     low, high = min(drawn), max(drawn)
@@ -102,17 +101,20 @@ def check_thickness(piece, part, placements):
         for y, corner in zip(drawn, placement["outline"]):
             blank = joint - (joint - edge) * Fraction(y - low, high - low)
             wood = thick - (thick - thin) * Fraction(corner["y"], width)
-            assert placement["layers"] * (blank + 2) - 2 <= wood, (piece, corner)
+            assert placement["layers"] * (blank + 2) - 2 <= wood, (sizes, corner)
 
 
 def check_offer(offer, part):
     """Reads the database itself, so that a row which the server didn't load is noticed."""
     piece = offer["piece_id"]
-    is_seasoned = f"select cut_on + interval '5 years' <= now() from piece where id = {piece}"
-    assert query(is_seasoned).strip() == "t", piece
-    flaws = query(f"select shape from flaw where piece_id = {piece}").splitlines()
+    is_seasoned, sizes, *flaws = query(f"""
+        select cut_on + interval '5 years' <= now() from piece where id = {piece};
+        select width, thickness, coalesce(thin_edge, thickness) from piece where id = {piece};
+        select shape from flaw where piece_id = {piece};
+    """).splitlines()
+    assert is_seasoned == "t", piece
     assert flaws and offer["placements"], piece
-    check_thickness(piece, part, offer["placements"])
+    check_thickness(sizes, part, offer["placements"])
     for placement in offer["placements"]:
         outline = [xy(corner) for corner in placement["outline"]]
         for flaw in map(json.loads, flaws):
