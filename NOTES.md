@@ -1,7 +1,7 @@
 # Notes
 
 ## Open questions
-None.
+- May a sawn knot keep its true centre, off the piece? For now a centre has to be on its piece, so the other length gets a knot on its sawn end, which covers more wood than the knot really does. That's safe, but may lose a tight fit there.
 
 ## Rules that must always hold
 1. Every outline lies within its piece, and no blank is laid where the wood is too thin for it, at any point of its outline.
@@ -13,13 +13,15 @@ None.
 7. The wood in a set looks alike, and wood for a bigger instrument is only offered after the sets that spare it.
 8. The two halves of a plate, or of any part with a count of 2, point the same way along the grain. Either both are `as_drawn` or `flipped`, or both are `end_for_end` or `rotated`.
 9. A part is only called `lacking` if no wood on offer, wedge or flat, can give it, within the limits of the search that are given below.
+10. Sawing never makes or loses length: the two pieces and the 2 mm cut add up to the piece as it was.
+11. A cut is recorded whole or not at all. A refused one changes nothing.
 
 ## Other rules
 - The top is spruce, and the back, sides and neck are maple.
 - Wood is seasoned five years after its cutting date, for any species and thickness.
 - "The same split piece" is either one recorded piece that yields both halves, or two with the same `tree` and the same `split` label. The same tree alone isn't enough. Whether a piece was cleft or sawn isn't recorded.
 - The wood in a set looks alike if any two pieces of one species differ by at most 1 grade of flame and 3 grain lines per cm. Colour isn't recorded.
-- One piece never gives two parts, such as the back and the sides. Saw it up first, and record the pieces.
+- One piece never gives two parts, such as the back and the sides. Saw it up first.
 - A wedge is `thickness` thick along y = 0, and thins evenly to its `thin_edge` along y = `width`. A piece without one is flat. A correction replaces all of the `wood`, so one that leaves `thin_edge` out removes it.
 - A blank needs its `thickness` at the outline's lowest y as drawn, falling evenly to any `edge_thickness` at its highest. That taper turns and mirrors with the outline. An outline with no height needs `thickness` everywhere.
 - A place is thick enough if, at each corner, the layers and the cuts between them need no more than the wood has there. Neither taper is rounded. What a corner needs goes by where it's drawn, and what the wood has goes by where it is on the saw line.
@@ -27,6 +29,10 @@ None.
 - The stock tops and backs have an `edge_thickness` of 7 for the violin, 8 for the viola and 12 for the cello, in an older database too. A maker's own pattern never gains one, whatever its name.
 - An outline keeps more than 3 mm from a flaw, and may touch the piece's edge. The saw takes 2 mm between outlines and between layers.
 - A flaw goes through the whole thickness. A knot's centre and a crack's ends have to be on the piece, so a correction that would leave one off it is refused.
+- When a piece is sawn, each length gets every flaw that reaches it, if only at its sawn end. A flaw that stops short of a length, however narrowly, isn't recorded on it, so a crack that lies wholly in the cut is gone. Flaws on the piece that keeps its id keep theirs.
+- A crack that's sawn through stops at each sawn end, at the nearest whole millimetre across. A knot that reaches a length from beyond its end is centred on that end, with the least radius that keeps outlines more than 3 mm from the real knot.
+- A later cut goes by the flaw as it was first recorded, so those changes don't add up. Once a piece is corrected to be longer, its flaws count as first recorded as they're shown.
+- Two lengths of one piece are only a split pair if it had a `split` label.
 - One outline is used if it can give all that's needed from a piece. It's found whenever some pose and whole-millimetre place is thick enough, on the piece and more than 6 mm from every flaw, apart from the next rule. A closer fit may be missed.
 - A notch that opens along the piece counts as part of its outline, so a flaw can't lie in one. The waist of a plate that lies across its piece is such a notch.
 - Several outlines on one piece are placed on a grid of 5 mm along it and 1 mm across, which rounds toward safety. So a tight fit may be missed, such as a gap between flaws with under 10 mm to spare along the piece.
@@ -43,7 +49,7 @@ None.
 - A reservation is refused with 409 if a piece is reserved or unseasoned, or can't give its part. The maker may reserve wood that doesn't look alike.
 - A reserved piece can still be corrected or given a flaw. Its placements are worked out at each read, and a part that no longer fits, or whose wood turns out not to be seasoned, has `fits: false` and none.
 - Dates are in UTC, and a cutting date can't be in the future, or before the year 1000. Wood that's cut on 29 February is seasoned on 1 March.
-- A piece that's already stored with a date before the year 1000 still opens, and counts as seasoned until it's corrected.
+- A piece that's already stored with a date before the year 1000 still opens, and counts as seasoned until it's corrected. It can be sawn, and both lengths then have that date.
 - Labels are compared exactly as they're written, so `a` and `A ` keep two halves apart. A label or a name has 1 to 100 characters, isn't blank and has no NUL.
 - Pieces of one tree may have different dates, and an outline may have no area.
 - A piece is at most 3000 × 1000 × 500 mm, with 100 flaws. A split has at most 8 pieces, and a part 200 corners and 12 blanks.
