@@ -10,7 +10,7 @@ import ./taper {
 import ./turning { Pose, Way, is_turned, turn }
 import ./wood { Flaw, Wood }
 
-const clearance = 3  // between an outline and a flaw
+pub const clearance = 3  // between an outline and a flaw
 
 // `outline` is the saw line on the piece, and `origin` is where the pattern's (0, 0) lands. What's
 // sawn out is then sliced through its thickness into `layers` blanks.
