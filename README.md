@@ -39,6 +39,7 @@ Each needs a bearer token, apart from `GET /healthz`. Lists take `limit` and `af
 | `GET /pieces?species=&tree=`, `GET /pieces/:id` | anyone | Shows pieces, with their flaws, `is_seasoned` and any `reservation_id` |
 | `POST /pieces`, `PUT /pieces/:id` | anyone | Records `{wood, flaws}`, or corrects a piece's `wood` |
 | `POST /pieces/:id/flaws` | anyone | Records a knot or a crack |
+| `POST /pieces/:id/saw` | anyone | Saws a piece that isn't reserved in two at `{at}`, and returns the new piece's `id` |
 | `DELETE /pieces/:id`, `DELETE /pieces/:id/flaws/:flaw_id` | maker | Removes one |
 | `GET /patterns`, `GET /patterns/:id` | anyone | Shows patterns. A new database has a violin, a viola and a cello |
 | `POST /patterns`, `DELETE /patterns/:id` | maker | Adds `{name, parts}`, shaped as `GET` shows it, or removes one |
@@ -50,6 +51,7 @@ Each needs a bearer token, apart from `GET /healthz`. Lists take `limit` and `af
 - **A wedge** has a `thin_edge` in its `wood`, from 0 to its `thickness`. It's `thickness` thick along y = 0, and thins evenly to `thin_edge` along y = `width`, so **measure y from the thick edge.** A piece without one is flat.
 - **Grain** has an `angle` in degrees from x toward y (-90 to 90), `lines_per_cm` (1 to 40) and `flame` (0 for plain, to 5).
 - **Pieces that were split from one billet** get the same `tree` and the same `split` label in their `wood`. **Measure them all from the same end of the billet,** so that the two halves of a plate point the same way.
+- **A cut** goes straight across a piece, at x = `at`. The piece keeps its id and is then `at` long, the saw takes 2 mm, and the rest is a new piece whose x starts at the sawn end. Each has to be at least 1 mm long. Both have the rest of the piece's `wood`, and the flaws that are in them, so a flaw that's sawn through is on both.
 - **A pattern's part** has an `outline`, drawn with the grain along x, a `thickness`, and the `count` of blanks that it needs. With an `edge_thickness`, from 1 to its `thickness`, a blank only needs its full thickness at the outline's lowest y, which is the joint, and thins evenly to that at its highest. The stock tops and backs have one.
 - **A placement** has the `outline` to saw, as corners on the piece, and the number of `layers` to slice that into, which all lie the same way round. Its `origin` and `pose` say how the template lies. A piece that a bigger instrument could use has `could_serve`.
 

@@ -1019,6 +1019,158 @@ test "a reserved top stops fitting if its wedge turns out to be thinner" {
   })
 }
 
+// ## Sawing
+
+fn saw(id: Int, x: Int, client: TestClient = maker()) -> Reply {
+  client.post("/pieces/{id}/saw", json.object().put("at", x).finish())
+}
+
+fn saw_off(id: Int, x: Int, client: TestClient = maker()) -> Int {
+  reply = saw(id, x, client)
+  expect reply.status() == 201
+  reply.int_at("id")
+}
+
+fn wood_of(id: Int) -> Wood {
+  json.decode<Wood>(maker().get("/pieces/{id}").json_at("wood"))
+}
+
+fn flaws_on(id: Int) -> List<Flaw> {
+  reply = maker().get("/pieces/{id}")
+  List.filled_by(
+    reply.int_at("flaws.size"),
+    i => json.decode<Flaw>(reply.json_at("flaws.{i}.flaw")),
+  )
+}
+
+fn attic_lengths() -> List<Int> {
+  reply = maker().get("/pieces")
+  List.filled_by(reply.int_at("items.size"), i => reply.int_at("items.{i}.wood.length"))
+}
+
+test "a billet that's sawn in three gives a back, sides and a neck, which a reservation protects" {
+  with_server(() => {
+    (top, back) = (record(Wood { ..spruce(), width: 130 }), record(maple(1110, 130, 46)))
+    expect proposals().body == `{"sets":[],"lacking":[]}`
+
+    ann = add_apprentice("ann")
+    sides = saw_off(back, 390, ann)
+    expect attic_lengths() == [420, 390, 718]
+    neck = saw_off(sides, 410, ann)
+    expect attic_lengths() == [420, 390, 410, 306]
+    offered = proposals()
+    expect offered.int_at("sets.size") == 1
+    expect PartName.all.map(part => offered.int_at("sets.0.{part}.0.piece_id"))
+      == [top, back, sides, neck]
+
+    path = "/reservations/{reserve([top], [back, sides, neck]).int_at("id")}"
+    (before, refused) = (maker().get(path).body, saw(neck, 280))
+    expect refused.status() == 409 and refused.text_at("code") == "reserved"
+    expect maker().get(path).body == before and attic_lengths() == [420, 390, 410, 306]
+    expect maker().delete(path).status() == 204
+    expect wood_of(saw_off(neck, 280)).length == 24
+  })
+}
+
+test "flaws stay where they are in the wood" {
+  with_server(() => {
+    flaws = [knot(at(100, 60), 8), knot(at(700, 30), 5), crack(at(850, 100), at(900, 104))]
+    id = record(maple(900, 130, 40), flaws)
+    first = maker().get("/pieces/{id}").json_at("flaws.0")
+    rest = saw_off(id, 420)
+    expect attic_lengths() == [420, 478]
+    expect maker().get("/pieces/{id}").json_at("flaws") == "[{first}]"
+    expect flaws_on(rest) == [knot(at(278, 30), 5), crack(at(428, 100), at(478, 104))]
+  })
+}
+
+test "both lengths have the piece's wood, and are seasoned if it was" {
+  with_server(() => {
+    for (cut_on, is_seasoned) in [("2000-01-01", true), ("2026-03-01", false)] {
+      var wood = Wood { ..wedge(860, 130, 45, 15), split: "a", cut_on: date(cut_on) }
+      wood.grain.angle = 1
+      id = record(wood)
+      for length in [id, saw_off(id, 429)] {
+        expect wood_of(length) == Wood { ..wood, length: 429 }
+        expect maker().get("/pieces/{length}").json_at("is_seasoned") == "{is_seasoned}"
+      }
+    }
+  })
+}
+
+test "a cut has to be in whole millimetres, and leave 1 mm on each side" {
+  with_server(() => {
+    id = record(maple(420, 130, 40))
+    for x in ["0", "418", "420", "10.5", "-1", "null", `"10"`, "{Int.min_value()}", "1e30"] {
+      reply = maker().post("/pieces/{id}/saw", `{"at":` + x + `}`)
+      expect reply.status() == 400 and reply.text_at("field") == "at"
+    }
+
+    expect saw(99, 100).status() == 404 and saw(id, 100, anonymous()).status() == 401
+    expect attic_lengths() == [420]
+    expect wood_of(saw_off(id, 417)).length == 1
+  })
+}
+
+test "a cut that would give a split its ninth piece changes nothing" {
+  with_server(() => {
+    leaf = Wood { ..board(860, 130), split: "a" }
+    ids = List.filled_by(8, _ => record(leaf, [knot(at(700, 9), 3), crack(at(0, 9), at(860, 9))]))
+    (before, refused) = (maker().get("/pieces").body, saw(ids[0], 429))
+    expect refused.status() == 409
+    expect refused.body == maker().post("/pieces", new_piece(leaf)).body
+    expect maker().get("/pieces").body == before and attic_lengths() == List.filled(8, 860)
+    expect maker().delete("/pieces/{ids[1]}").status() == 204
+    expect saw(ids[0], 429).status() == 201
+  })
+}
+
+test "a cut that's repeated with its idempotency key is made once" {
+  with_server(() => {
+    (id, client) = (record(maple(900, 130, 40)), maker().with_header("idempotency-key", "k"))
+    expect saw_off(id, 420, client) == saw_off(id, 420, client)
+    expect attic_lengths() == [420, 478]
+  })
+}
+
+test "a flaw that's sawn through spoils both lengths, which can still be corrected" {
+  flaw = each(knot(at(355, 55), 30), knot(at(377, 55), 30), crack(at(300, 50), at(430, 60)))
+  with_server(() => {
+    (_, wood) = (record_maples(), Wood { ..spruce(), length: 734, width: 112 })
+    id = record(wood, [flaw])
+    rest = saw_off(id, 366)
+    expect proposals().body == `{"sets":[],"lacking":["top"]}`
+    for length in [id, rest] {
+      correct(length, Wood { ..wood, length: 366, shelf: "C3" })
+      flaw_id = maker().get("/pieces/{length}").int_at("flaws.0.id")
+      expect maker().delete("/pieces/{length}/flaws/{flaw_id}").status() == 204
+      expect proposals().int_at("sets.0.top.0.piece_id") == length
+      expect maker().delete("/pieces/{length}").status() == 204
+    }
+  })
+}
+
+test "a piece can be sawn through all of its hundred flaws" {
+  with_server(() => {
+    id = record(maple(900, 130, 40), List.filled_by(100, y => crack(at(0, y), at(900, y))))
+    expect flaws_on(saw_off(id, 420)) == List.filled_by(100, y => crack(at(0, y), at(478, y)))
+    expect flaws_on(id) == List.filled_by(100, y => crack(at(0, y), at(420, y)))
+  })
+}
+
+test "a piece that an earlier build stored with a date before the year 1000 can be sawn" {
+  stored: Sql = """
+    insert into piece
+      (shelf, species, tree, cut_on, length, width, thickness, angle, lines_per_cm, flame)
+    values ('A1', 'spruce', 'Paneveggio 7', '0026-03-01', 420, 125, 40, 0, 8, 0)
+    """
+  test_db.run(main, database.Migrations.steps, inserts: [stored], () => {
+    for id in [1, saw_off(1, 209)] {
+      expect wood_of(id) == Wood { ..spruce(), length: 209, cut_on: date("0026-03-01") }
+    }
+  })
+}
+
 // ## Text that can't be stored
 
 // Puts a NUL in each text of a good body in turn.
@@ -1220,10 +1372,14 @@ fn set_up_workshop(name: Str) -> Customer {
   _ = apprentice.post("/pieces", new_piece(tapered))
   _ = apprentice.put("/pieces/{spare}", json.encode(tapered))
   _ = apprentice.post("/pieces/{spare}/flaws", json.encode(knot(at(1, 120), 1)))
+  _ = saw(record(maple(900, 130, 40), [knot(at(421, 60), 8)]), 420, apprentice)
   Customer {
     people: [maker(), apprentice],
     refused: [
-      (apprentice, "POST PUT PATCH DELETE /* except /pieces /pieces/:id /pieces/:id/flaws"),
+      (
+        apprentice,
+        "POST PUT PATCH DELETE /* except /pieces /pieces/:id /pieces/:id/flaws /pieces/:id/saw",
+      ),
     ],
   }
 }

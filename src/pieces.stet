@@ -10,6 +10,7 @@ import server/row
 import server/verbs { Verbs }
 import ./access
 import ./accounts { Added }
+import ./sawing { Stretch, saw, trim }
 import ./wood { Flaw, Label, Piece, Species, Wood }
 
 pub fn add_routes(edit router: http.Router<Text>) {
@@ -18,6 +19,7 @@ pub fn add_routes(edit router: http.Router<Text>) {
   router.change("POST /pieces", add_piece)
   router.change("PUT /pieces/:id", correct_piece)
   router.change("DELETE /pieces/:id", remove_piece)
+  router.change("POST /pieces/:id/saw", saw_piece)
   router.change("POST /pieces/:id/flaws", add_flaw)
   router.change("DELETE /pieces/:id/flaws/:flaw_id", remove_flaw)
 }
@@ -143,8 +145,13 @@ fn add_piece(_: SignedIn<Text>, edit tx: Tx, piece: NewPiece) -> Created<Added> 
   Created(added)
 }
 
-fn insert_piece(edit tx: Tx, new: Wood) -> Added {
-  proved require has_full_year(new)
+// A length that's sawn from a stored piece has that piece's date, whatever it is.
+fn insert_piece(edit tx: Tx, new: Wood, sawn_from: PieceRow? = none) -> Added {
+  proved require if sawn_from is some(piece) {
+    new == Wood { ..piece.wood, length: new.length }
+  } else {
+    has_full_year(new)
+  }
 
   row.required(tx.execute_one<Added>("""
     insert into {access.pieces()}
@@ -177,6 +184,38 @@ fn update_piece(edit tx: Tx, piece: PieceRow, corrected: Wood) {
 
 fn remove_piece(_: Staff<Text>, edit tx: Tx, id: Int) {
   tx.must_change("delete from {access.pieces()} where id = {id}")
+}
+
+data NewCut is Json { at: Int }
+
+fn saw_piece(_: SignedIn<Text>, edit tx: Tx, id: Int, cut: NewCut) -> Created<Added> {
+  piece = find_row(edit tx, id)
+  if reservations_of(edit tx, [id]).has(id) {
+    fail error.conflict("piece {id} is reserved", code: "reserved")
+  }
+
+  (kept, rest) =
+    error.check_field("at", saw(piece.wood, cut.at), "must leave each piece at least 1 mm long")
+  Created(save_cut(edit tx, piece, kept, rest))
+}
+
+fn save_cut(edit tx: Tx, piece: PieceRow, kept: Stretch, rest: Stretch) -> Added {
+  flaws = flaws_of(edit tx, [piece.id]).get(piece.id) else []
+  tx.save(access.pieces(), piece, PieceRow { ..piece, wood: kept.wood })
+  added = insert_piece(edit tx, rest.wood, sawn_from: piece)
+  for flaw in flaws {
+    if trim(rest.measure(flaw.shape.value), rest.wood.length) is some(shape) {
+      _ = insert_flaw(edit tx, added.id, shape)
+    }
+
+    if trim(flaw.shape.value, kept.wood.length) is some(shape) {
+      tx.save(access.flaws(), flaw, FlawRow { ..flaw, shape: json.AsText(shape) })
+    } else {
+      tx.delete(access.flaws(), flaw)
+    }
+  }
+
+  added
 }
 
 fn add_flaw(_: SignedIn<Text>, edit tx: Tx, id: Int, flaw: Flaw) -> Created<Added> {
