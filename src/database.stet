@@ -122,5 +122,6 @@ pub Migrations is db.Schema {
           constraint thin_edge_is_thinner check (thin_edge between 0 and thickness)
         """,
     ),
+    db.step("add_whole_flaw", "alter table flaw add column whole jsonb"),
   ]
 }

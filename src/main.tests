@@ -1150,6 +1150,49 @@ test "a flaw that's sawn through spoils both lengths, which can still be correct
   })
 }
 
+// The crack rises by about half a millimetre in each block, which a rounding could lose.
+test "a crack doesn't drift, however many blocks are sawn off its piece" {
+  with_server(() => {
+    var id = record(maple(1000, 130, 40), [crack(at(0, 50), at(1000, 65))])
+    for _ in 0..10 { id = saw_off(id, 30) }
+    expect flaws_on(id) == [crack(at(0, 55), at(680, 65))]
+    for length in [650, 620, 590, 560, 530] { _ = saw_off(id, length) }
+    expect flaws_on(id) == [crack(at(0, 55), at(530, 63))]
+  })
+}
+
+test "the last of a knot can be sawn off" {
+  with_server(() => {
+    rest = saw_off(record(maple(900, 130, 40), [knot(at(407, 60), 20)]), 420)
+    expect flaws_on(rest) == [knot(at(0, 60), 15)]
+    expect flaws_on(saw_off(rest, 4)) == []
+  })
+}
+
+test "a sawn crack doesn't grow when its piece is corrected to be longer, and sawn again" {
+  with_server(() => {
+    id = record(maple(900, 130, 40), [crack(at(0, 0), at(900, 130))])
+    _ = saw_off(id, 450)
+    correct(id, maple(900, 65, 40))
+    rest = saw_off(id, 178)
+    expect flaws_on(rest) == [crack(at(0, 26), at(270, 65))]
+    correct(rest, maple(720, 65, 40))
+  })
+}
+
+test "a flaw from before pieces could be sawn is sawn like any other" {
+  stored: Sql = """
+    insert into piece
+      (shelf, species, tree, cut_on, length, width, thickness, angle, lines_per_cm, flame)
+    values ('A1', 'spruce', 'Paneveggio 7', '2010-01-15', 420, 125, 40, 0, 8, 0);
+    insert into flaw (piece_id, shape)
+    values (1, '\{"kind": "knot", "center": \{"x": 300, "y": 60}, "radius": 8}')
+    """
+  test_db.run(main, database.Migrations.steps[..14], inserts: [stored], () => {
+    expect flaws_on(saw_off(1, 200)) == [knot(at(98, 60), 8)]
+  })
+}
+
 test "a piece can be sawn through all of its hundred flaws" {
   with_server(() => {
     id = record(maple(900, 130, 40), List.filled_by(100, y => crack(at(0, y), at(900, y))))

@@ -25,7 +25,10 @@ pub fn add_routes(edit router: http.Router<Text>) {
 }
 
 data PieceRow is Row { id: Int, wood: Wood }
-data FlawRow is Row { id: Int, piece_id: Int, shape: json.AsText<Flaw> }
+
+// If a cut has trimmed a flaw, `whole` is all of it, measured from this piece's corner. The next
+// cut trims that afresh, or else a crack would drift with each rounding.
+data FlawRow is Row { id: Int, piece_id: Int, shape: json.AsText<Flaw>, whole: json.AsText<Flaw>? }
 
 data FlawView is Json { id: Int, flaw: Flaw }
 
@@ -173,6 +176,11 @@ fn correct_piece(_: SignedIn<Text>, edit tx: Tx, id: Int, corrected: Wood) {
     fail error.conflict("a recorded flaw would be off the piece", code: "flaw_off_piece")
   }
 
+  // What was sawn off a flaw mustn't come back in the added length, where it could be off the side.
+  if corrected.length > piece.wood.length {
+    tx.execute("update {access.flaws()} set whole = null where piece_id = {id}")
+  }
+
   update_piece(edit tx, piece, corrected)
 }
 
@@ -204,12 +212,12 @@ fn save_cut(edit tx: Tx, piece: PieceRow, kept: Stretch, rest: Stretch) -> Added
   tx.save(access.pieces(), piece, PieceRow { ..piece, wood: kept.wood })
   added = insert_piece(edit tx, rest.wood, sawn_from: piece)
   for flaw in flaws {
-    if trim(rest.measure(flaw.shape.value), rest.wood.length) is some(shape) {
-      _ = insert_flaw(edit tx, added.id, shape)
+    if flaw.left_on(rest) is some(left) {
+      _ = insert_flaw(edit tx, added.id, left.shape.value, left.whole)
     }
 
-    if trim(flaw.shape.value, kept.wood.length) is some(shape) {
-      tx.save(access.flaws(), flaw, FlawRow { ..flaw, shape: json.AsText(shape) })
+    if flaw.left_on(kept) is some(left) {
+      tx.save(access.flaws(), flaw, left)
     } else {
       tx.delete(access.flaws(), flaw)
     }
@@ -218,14 +226,25 @@ fn save_cut(edit tx: Tx, piece: PieceRow, kept: Stretch, rest: Stretch) -> Added
   added
 }
 
+fn FlawRow.left_on(self, stretch: Stretch) -> FlawRow? {
+  whole = stretch.measure((@whole else @shape).value)
+  shape = try trim(whole, stretch.wood.length)
+  FlawRow {
+    ..self,
+    shape: json.AsText(shape),
+    whole: if whole == shape { none } else { json.AsText(whole) },
+  }
+}
+
 fn add_flaw(_: SignedIn<Text>, edit tx: Tx, id: Int, flaw: Flaw) -> Created<Added> {
   check_flaw(flaw, find_row(edit tx, id).wood)
   Created(insert_flaw(edit tx, id, flaw))
 }
 
-fn insert_flaw(edit tx: Tx, piece_id: Int, flaw: Flaw) -> Added {
+fn insert_flaw(edit tx: Tx, piece_id: Int, flaw: Flaw, whole: json.AsText<Flaw>? = none) -> Added {
   row.required(tx.execute_one<Added>("""
-    insert into {access.flaws()} (piece_id, shape) values ({piece_id}, {json.AsText(flaw)})
+    insert into {access.flaws()} (piece_id, shape, whole)
+    values ({piece_id}, {json.AsText(flaw)}, {whole})
     returning id
     """))
 }
