@@ -17,7 +17,9 @@ import ./cutting { Cut, cut_part }
 import ./layout { Placement }
 import ./pattern { Part, PartName, Pattern }
 import ./proposing { propose }
-import ./samples { at, block, box_bass, box_fiddle, crack, date, gap, knot, maple, spruce }
+import ./samples {
+  at, block, box_bass, box_fiddle, crack, date, draw_flaw, gap, knot, maple, spruce,
+}
 import ./wood { Flaw, Grain, Length, Piece, Thickness, ThinEdge, Width, Wood }
 
 with scenarios
@@ -1211,6 +1213,128 @@ test "a piece that an earlier build stored with a date before the year 1000 can 
     for id in [1, saw_off(1, 209)] {
       expect wood_of(id) == Wood { ..spruce(), length: 209, cut_on: date("0026-03-01") }
     }
+  })
+}
+
+// Sends both requests at once, and returns their statuses.
+fn race(first: fn() -> Reply, second: fn() -> Reply) -> List<Int> {
+  simulate(
+    only: [],
+    () => tasks.map_index(2, i => (if i == 0 { first() } else { second() }).status()),
+  )
+}
+
+test "two cuts of one piece at once are made one after the other" {
+  with_server(() => {
+    id = record(maple(900, 130, 40), [knot(at(700, 30), 5)])
+    statuses = race(() => saw(id, 600), () => saw(id, 300))
+    expect (statuses, attic_lengths()) is ([201, 201], [300, 298, 298]) | ([400, 201], [300, 598])
+    expect test_db.rows("select id from flaw").size == 1
+  })
+}
+
+test "a piece is either reserved or sawn too short, when both are asked at once" {
+  with_server(() => {
+    ids = stock_up()
+    statuses = race(() => reserve(ids[..1], ids[1..]), () => saw(ids[3], 100))
+    held = test_db.rows("select piece_id from reserved_piece").size
+    expect (statuses, held, attic_lengths()[3..]) is ([201, 409], 4, [270])
+      | ([409, 201], 0, [100, 168])
+  })
+}
+
+test "a flaw that's recorded during a cut goes to the right length, or is refused" {
+  with_server(() => {
+    (id, found) = (record(maple(900, 130, 40)), json.encode(knot(at(700, 30), 5)))
+    statuses = race(() => maker().post("/pieces/{id}/flaws", found), () => saw(id, 420))
+    rest = maker().get("/pieces").int_at("items.1.id")
+    expect statuses is [201 | 400, 201] and flaws_on(id) == []
+    expect flaws_on(rest)
+      == List.filled(if statuses[0] == 201 { 1 } else { 0 }, knot(at(278, 30), 5))
+  })
+}
+
+test "when two cuts race for a split's last place, one is refused" {
+  with_server(() => {
+    ids = List.filled_by(7, _ => record(Wood { ..board(860, 130), split: "a" }))
+    expect race(() => saw(ids[0], 429), () => saw(ids[1], 429)).sorted() == [201, 409]
+    expect attic_lengths().sorted() == [429, 429] + List.filled(6, 860)
+  })
+}
+
+test "a cut is all or nothing whatever fails, and a retry doesn't repeat it" {
+  set_time_limit(5m)
+  with_server(() => {
+    id = record(maple(900, 130, 40), [knot(at(700, 30), 5), crack(at(0, 9), at(900, 9))])
+    client = maker().with_header("idempotency-key", "k")
+    _ = simulate(() => saw(id, 420, client))
+    whole = test_db.rows("select id from piece where length = 900").size
+    sawn = test_db.rows("select id from piece where length in (420, 478)").size
+    expect (whole, sawn, test_db.rows("select id from flaw").size) is (1, 0, 2) | (0, 2, 3)
+
+    expect becomes_true(5m, () => saw(id, 420, client).end is :status(201))
+    expect attic_lengths() == [420, 478] and flaws_on(id) == [crack(at(0, 9), at(420, 9))]
+  })
+}
+
+// The model never moves or trims a flaw. It only remembers where each length lay in the billet.
+data Offcut { id: Int, start: Int, end: Int }
+
+fn expect_flaws_of(offcut: Offcut, billet: [Flaw]) {
+  Offcut { id, start, end } = offcut
+  reaching = billet.filter(flaw => match flaw {
+    :knot(real) => start - real.radius <= real.center.x <= end + real.radius
+    :crack(real) => min(real.from.x, real.to.x) <= end and max(real.from.x, real.to.x) >= start
+  })
+
+  (wood, shown) = (wood_of(id), flaws_on(id))
+  expect wood == maple(end - start, 130, 40) and shown.size == reaching.size
+  for i, flaw in shown {
+    expect flaw.is_on(wood)
+    match (flaw, reaching[i]) {
+      (:knot(left), :knot(real)) => {
+        expect left.center == at(real.center.x.clamp(start, end) - start, real.center.y)
+        beyond = F64(left.center.x + start - real.center.x)
+        expect F64(left.radius + 3) == (F64(real.radius + 3).powi(2) - beyond.powi(2)).sqrt().ceil()
+      }
+      (:crack(left), :crack(real)) => for (point, was) in [
+        (left.from, real.from),
+        (left.to, real.to),
+      ] {
+        x = was.x.clamp(start, end)
+        rise = if x == was.x {
+          0.0
+        } else {
+          F64((real.to.y - real.from.y) * (x - was.x)) / F64(real.to.x - real.from.x)
+        }
+
+        expect point.x + start == x and (F64(point.y - was.y) - rise).abs() <= 0.5
+      }
+      else => panic("a flaw changed its kind")
+    }
+  }
+}
+
+test "however a billet is sawn up, each length has the flaws that are in its wood" {
+  var rng = random.new(each(1, 2, 3))
+  with_server(() => {
+    wood = maple(300, 130, 40)
+    billet = List.filled_by(20, _ => draw_flaw(edit rng, wood))
+    var offcuts: List<Offcut> = [Offcut { id: record(wood, billet), start: 0, end: 300 }]
+    for _ in 0..20 {
+      i = rng.below(offcuts.size)
+      Offcut { id, start, end } = copy offcuts[i]
+      x = rng.below(end - start + 1)
+      reply = saw(id, x)
+      expect reply.status() == if x >= 1 and start + x + 2 < end { 201 } else { 400 }
+      if reply.status() == 201 {
+        offcuts[i].end = start + x
+        offcuts.push(Offcut { id: reply.int_at("id"), start: start + x + 2, end })
+      }
+    }
+
+    expect attic_lengths().sum() + 2 * (offcuts.size - 1) == 300
+    for offcut in offcuts { expect_flaws_of(offcut, billet) }
   })
 }
 

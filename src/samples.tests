@@ -1,4 +1,5 @@
 // Wood and patterns for tests to start from, and a ruler to check the answers with.
+import random
 import time { Date }
 import ./geometry { Coordinate, Point }
 import ./pattern { Count, Part, Pattern }
@@ -23,6 +24,11 @@ pub fn spruce() -> Wood {
 pub fn at(x: Coordinate, y: Coordinate) -> Point { Point { x, y } }
 pub fn knot(center: Point, radius: Radius) -> Flaw { :knot(Knot { center, radius }) }
 pub fn crack(from: Point, to: Point) -> Flaw { :crack(Crack { from, to }) }
+
+pub fn draw_flaw(edit rng: random.Rng, wood: Wood) -> Flaw {
+  ends = [0, 1].map(_ => at(rng.below(wood.length + 1), rng.below(wood.width + 1)))
+  if rng.below(2) == 0 { knot(ends[0], 1 + rng.below(20)) } else { crack(ends[0], ends[1]) }
+}
 
 pub fn block(length: Length, width: Width, thickness: Thickness, count: Count = 1) -> Part {
   Part { outline: [at(0, 0), at(length, 0), at(length, width), at(0, width)], thickness, count }

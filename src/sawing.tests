@@ -1,6 +1,6 @@
 import random
 import ./layout { lay_out }
-import ./samples { at, block, crack, gap, knot, maple }
+import ./samples { at, block, crack, draw_flaw, gap, knot, maple }
 
 fn lengths(length: Length, x: Int) -> (Int, Int)? {
   saw(maple(length, 130, 40), x)
@@ -40,11 +40,6 @@ test shares {
   crack(at(400, 50), at(422, 50))   => [crack(at(400, 50), at(420, 50)), crack(at(0, 50), at(0, 50))]
   crack(at(500, 80), at(400, 50))   => [crack(at(420, 56), at(400, 50)), crack(at(78, 80), at(0, 57))]
   crack(at(419, 0), at(423, 120))   => [crack(at(419, 0), at(420, 30)), crack(at(0, 90), at(1, 120))]
-}
-
-fn draw_flaw(edit rng: random.Rng, wood: Wood) -> Flaw {
-  ends = [0, 1].map(_ => at(rng.below(wood.length + 1), rng.below(wood.width + 1)))
-  if rng.below(2) == 0 { knot(ends[0], 1 + rng.below(20)) } else { crack(ends[0], ends[1]) }
 }
 
 // Each outline is put back where it was in the billet, and measured against the flaw itself.
