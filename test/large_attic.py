@@ -174,6 +174,21 @@ def try_largest_piece_and_pattern():
     reserve_best(pattern_id, 1)
 
 
+def try_sawing_largest_piece():
+    """Every cut goes through all of its hundred cracks, which rise by 5 mm along it."""
+    lengths = [add_cracked_plank("back", 100, 10)]
+    for _ in range(6):
+        lengths.append(call(f"/pieces/{lengths[-1]}/saw", {"at": 420})["id"])
+    for i, piece in enumerate(lengths):
+        shown = call(f"/pieces/{piece}")
+        start, length = 422 * i, 420 if i < 6 else 468
+        assert shown["wood"]["length"] == length, shown["wood"]
+        assert [(xy(found["flaw"]["from"]), xy(found["flaw"]["to"])) for found in shown["flaws"]] == [
+            ((0, y + round(start / 600)), (length, y + round((start + length) / 600)))
+            for y in range(0, 1000, 10)
+        ], piece
+
+
 def seconds_for(path):
     started = time.monotonic()
     call(path)
@@ -233,6 +248,7 @@ try:
     assert len(call("/pieces?limit=100")["items"]) == 100
     try_wedges()
     try_largest_piece_and_pattern()
+    try_sawing_largest_piece()
     try_slow_reservation()
     try_largest_wedge()
 finally:
