@@ -72,7 +72,13 @@ These hold of every proposal's reply, for the pieces, patterns and date that the
 
 A reservation is only saved once the pieces that were loaded for each part are found to be free, seasoned and able to give it, and that check refuses no such pieces. No other route calls the code that saves one. When one is shown, each outline in it is on its piece, where that's thick enough, along the grain, and clear of the flaws and the other outlines. A part has outlines only if its wood is seasoned and they give all of its blanks, and two halves point the same way.
 
-The code that records or corrects a piece is never given a cutting date before the year 1000.
+These hold of each cut, for the piece and flaws that were loaded:
+- The two lengths and the saw's 2 mm add up to the piece, and the rest of their `wood` is the piece's. An `at` is accepted just when it leaves 1 mm on each side.
+- It's only saved if the piece wasn't found in a reservation.
+- A length gets just the flaws that reach it. One whose centre or ends are on that length is unchanged, and stays where it was in the wood.
+- A knot that's sawn through still keeps outlines from all the wood that it did, on each length that it reaches. A crack runs as far along each length as it did, and ends within half a millimetre of its line.
+
+The code that records or corrects a piece is never given a cutting date before the year 1000, except that a sawn length has its piece's.
 
 ### Where the proofs stop
 - **Whether a piece can give a part** means, in the last three points above, that the layout search finds room on it. For a pair, it has to find room on both for halves that point the same way. That's proved to happen if the piece has no flaws, has room for the turned outline, and is thick enough to give all its blanks from that one, which on a wedge lies against the thick edge. Finding a place among flaws, or for several outlines, is only tested, and NOTES.md says which tight fits may be missed.
@@ -89,6 +95,7 @@ The code that records or corrects a piece is never given a cutting date before t
 - That one outline is found wherever it's more than 6 mm from every flaw, on drawn pieces whose flaws come that close, and on wedges that are only just thick enough there.
 - That two outlines are found wherever the grid has room for them, against trying every two places. On wedges, that's for every way to share the blanks between them, and the sweeps for more outlines are tested too.
 - Loading and saving the records. A scene makes random changes and compares the replies with a plain list, others race two requests, and test/large_attic.py measures the offers against the database's own rows.
+- That a cut is saved whole or not at all, under faults and races, and that its flaws don't drift when it's sawn again. A scene saws a billet up at random, and compares each length with the flaws that were first recorded. It also checks that a knot on a sawn end is no larger than it has to be.
 - The pattern and part that `could_serve` names, the checks on a new piece, flaw or pattern, the stock patterns' tapers, and who may call what.
 
 The whole search is also tested against a plain model that tries every set, and shares none of its code. Its attics have wedges too.

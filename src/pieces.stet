@@ -197,6 +197,15 @@ fn remove_piece(_: Staff<Text>, edit tx: Tx, id: Int) {
 data NewCut is Json { at: Int }
 
 fn saw_piece(_: SignedIn<Text>, edit tx: Tx, id: Int, cut: NewCut) -> Created<Added> {
+  // A cut is only saved for a piece that wasn't found in a reservation.
+  claim before save_cut(_, sawn, _, _) {
+    any find_row(_, asked) returned found { asked == id and found == sawn }
+  }
+
+  claim before save_cut(_, _, _, _) {
+    any reservations_of(_, asked) returned held { asked == [id] and not held.has(id) }
+  }
+
   piece = find_row(edit tx, id)
   if reservations_of(edit tx, [id]).has(id) {
     fail error.conflict("piece {id} is reserved", code: "reserved")
@@ -208,6 +217,8 @@ fn saw_piece(_: SignedIn<Text>, edit tx: Tx, id: Int, cut: NewCut) -> Created<Ad
 }
 
 fn save_cut(edit tx: Tx, piece: PieceRow, kept: Stretch, rest: Stretch) -> Added {
+  proved require saw(piece.wood, kept.wood.length) == (kept, rest)
+
   flaws = flaws_of(edit tx, [piece.id]).get(piece.id) else []
   tx.save(access.pieces(), piece, PieceRow { ..piece, wood: kept.wood })
   added = insert_piece(edit tx, rest.wood, sawn_from: piece)
