@@ -72,9 +72,9 @@ These hold of every proposal's reply, for the pieces, patterns and date that the
 
 A reservation is only saved once the pieces that were loaded for each part are found to be free, seasoned and able to give it, and that check refuses no such pieces. No other route calls the code that saves one. When one is shown, each outline in it is on its piece, where that's thick enough, along the grain, and clear of the flaws and the other outlines. A part has outlines only if its wood is seasoned and they give all of its blanks, and two halves point the same way.
 
-These hold of each cut, for the piece and flaws that were loaded:
+These hold of how a cut is worked out, for the piece and the flaw that it's given. Passing it each stored flaw, and writing the rows, is only tested.
 - The two lengths and the saw's 2 mm add up to the piece, and the rest of their `wood` is the piece's. An `at` is accepted just when it leaves 1 mm on each side.
-- It's only saved if the piece wasn't found in a reservation.
+- A cut is only saved if the piece wasn't found in a reservation.
 - A length gets just the flaws that reach it. One whose centre or ends are on that length is unchanged, and stays where it was in the wood.
 - A knot that's sawn through still keeps outlines from all the wood that it did, on each length that it reaches. A crack runs as far along each length as it did, and ends within half a millimetre of its line.
 
