@@ -57,7 +57,7 @@ Each needs a bearer token, apart from `GET /healthz`. Lists take `limit` and `af
 
 ## What's proved, and what's tested
 ### Proved
-These hold of every proposal's reply, for the pieces, patterns and date that the search is given:
+**Every proposal** keeps these rules, for the pieces, patterns and date that the search is given:
 - Each outline lies on its piece, which is of the right species, and each part gets just the blanks that it needs.
 - The wood is thick enough for an outline's layers and the cuts between them, at each corner and at every point between corners, with neither taper rounded.
 - Each outline is the pattern's, mirrored or not, turned to the piece's grain and rounded to the millimetre.
@@ -66,24 +66,29 @@ These hold of every proposal's reply, for the pieces, patterns and date that the
 - The two halves of any part with a count of 2 point the same way, whether they're on one piece or on two.
 - No piece is reserved, and each has reached the fifth anniversary of its cutting.
 - No piece is used twice, in one set or in two, and the pieces of one species in a set look alike.
-- Each set is the best of all that the earlier ones leave, by the ranking in NOTES.md. So wood for a bigger instrument comes after the sets that spare it, and both halves of a pair count.
+- Each set is the best of all that the earlier ones leave, by the ranking in NOTES.md. So a set with wood that a bigger instrument could use, even in one half of a pair, comes after the sets that have none.
 - There are fewer sets than the limit only if no other can be made from what's left.
-- `lacking` names just the parts that no piece on offer can give, and no pair that looks alike.
+- `lacking` names just the parts that the wood on offer can't give, from one piece or from a split pair that looks alike.
 
-A reservation is only saved once the pieces that were loaded for each part are found to be free, seasoned and able to give it, and that check refuses no such pieces. No other route calls the code that saves one. When one is shown, each outline in it is on its piece, where that's thick enough, along the grain, and clear of the flaws and the other outlines. A part has outlines only if its wood is seasoned and they give all of its blanks, and two halves point the same way.
+**A reservation** keeps these, for the pieces that were loaded for it:
+- It's only saved once each part's pieces are found to be free, seasoned and able to give that part. That check refuses no such pieces, and no other route calls the code that saves one.
+- When it's shown, each outline is on its piece, in wood that's thick enough, along the grain, and clear of the flaws and the other outlines. Two halves point the same way.
+- A part is only shown with outlines if its wood is seasoned and they give all of its blanks.
 
-These hold of how a cut is worked out, for the piece and the flaw that it's given. Passing it each stored flaw, and writing the rows, is only tested.
+**A cut** is worked out by these rules. Handing that code the request's `at` and each stored flaw, and saving its answers, is only tested.
 - The two lengths and the saw's 2 mm add up to the piece, and the rest of their `wood` is the piece's. An `at` is accepted just when it leaves 1 mm on each side.
 - A cut is only saved if the piece wasn't found in a reservation.
 - A length gets just the flaws that reach it. One whose centre or ends are on that length is unchanged, and stays where it was in the wood.
 - A knot that's sawn through still keeps outlines from all the wood that it did, on each length that it reaches. A crack runs as far along each length as it did, and ends within half a millimetre of its line.
 
-The code that records or corrects a piece is never given a cutting date before the year 1000, except that a sawn length has its piece's.
+**A cutting date** before the year 1000 is never sent to be saved when a piece is recorded or corrected. A sawn length keeps its piece's date, whatever that is.
 
 ### Where the proofs stop
-- **Whether a piece can give a part** means, in the last three points above, that the layout search finds room on it. For a pair, it has to find room on both for halves that point the same way. That's proved to happen if the piece has no flaws, has room for the turned outline, and is thick enough to give all its blanks from that one, which on a wedge lies against the thick edge. Finding a place among flaws, or for several outlines, is only tested, and NOTES.md says which tight fits may be missed.
-- **The last four points take it that pieces have different ids,** which the table's key ensures.
-- **They're about calls that return.** That the search doesn't panic or run too long is tested. On 20,000 pieces, flat or wedges, a proposal takes under a second with three patterns, and about three seconds with thirty.
+- **A piece "can give" a part if the search finds room on it,** and a pair can if it finds room on both for halves that point the same way. The ranking, the number of sets, `lacking` and a reservation's check all go by that. It's proved to find room if the piece has no flaws, and one outline fits and is thick enough for all the blanks, lying against the thick edge of a wedge. Finding a place among flaws, or for several outlines, is only tested, and NOTES.md says which tight fits may be missed.
+- **The 3 mm is from the flaws as they're recorded on that piece.** After a cut, a crack may be recorded half a millimetre off its line, and a flaw that stops just short of a length no longer counts there.
+- **Which way a half points goes by its `pose` alone.** So on a pair with grain angles of 85 and -85, two halves can count as matched and lie head to tail.
+- **The rules on repeated pieces, the ranking, the number of sets and `lacking` take it that pieces have different ids,** which the table's key ensures.
+- **The proofs are about calls that return.** That the search doesn't panic or run too long is tested. On 20,000 pieces with two flaws each, flat or wedges, a proposal takes under a second with three patterns, and about three seconds with thirty. Under `stet run` it takes longer, and with more flaws it can fail, as REVIEWS.md shows.
 - **They don't see into SQL,** or the writing of JSON.
 
 ### Checked as it runs
@@ -91,7 +96,8 @@ The code that records or corrects a piece is never given a cutting date before t
 - The database refuses a piece in two reservations, the removal of a reserved piece or its pattern, a 101st flaw, a ninth piece in a split, a thin edge that's over the thickness, and a stored token for the admin.
 
 ### Only tested
-- The table of sines and cosines, at every angle, and the distances between the grid's points.
+- The table of sines and cosines, at every angle, and how each `pose` mirrors an outline. The proofs about grain and halves rely on both.
+- That the 3 mm and the 2 mm are also kept between the points of the millimetre grid.
 - That one outline is found wherever it's more than 6 mm from every flaw, on drawn pieces whose flaws come that close, and on wedges that are only just thick enough there.
 - That two outlines are found wherever the grid has room for them, against trying every two places. On wedges, that's for every way to share the blanks between them, and the sweeps for more outlines are tested too.
 - Loading and saving the records. A scene makes random changes and compares the replies with a plain list, others race two requests, and test/large_attic.py measures the offers against the database's own rows.
