@@ -2,15 +2,11 @@
 """Runs the built server on 20,000 flat pieces and wedges, and on the largest piece and pattern."""
 import json
 import math
-import os
-import subprocess
 import time
-import urllib.request
 from concurrent.futures import ThreadPoolExecutor
 from fractions import Fraction
 
-TOKEN = "the maker's token for this script"
-PARTS = ["top", "back", "sides", "neck"]
+from harness import PARTS, call, piece_ids, query, serving
 
 # Half of the pieces are in split pairs. One in ten is large, and some aren't seasoned.
 FILL_ATTIC = """
@@ -32,37 +28,6 @@ select id, jsonb_build_object('kind', 'crack',
   'to', jsonb_build_object('x', (random() * 60)::int, 'y', width / 2))
 from piece;
 """
-
-
-def call(path, body=None):
-    request = urllib.request.Request(
-        os.environ["URL"] + path,
-        data=None if body is None else json.dumps(body).encode(),
-        headers={"authorization": "Bearer " + TOKEN, "content-type": "application/json"},
-    )
-    started = time.monotonic()
-    with urllib.request.urlopen(request, timeout=60) as reply:
-        content = reply.read()
-    print(f"{time.monotonic() - started:.2f} s  {path}")
-    return json.loads(content) if content.startswith(b"{") else None
-
-
-def wait_for_server():
-    for _ in range(300):
-        try:
-            return call("/healthz")
-        except OSError:
-            time.sleep(0.1)
-    raise SystemExit("the server didn't start")
-
-
-def piece_ids(wood_set):
-    return {part: [offer["piece_id"] for offer in wood_set[part]] for part in PARTS}
-
-
-def query(sql):
-    psql = ["psql", "-qAt", "-v", "ON_ERROR_STOP=1", os.environ["DATABASE_URL"]]
-    return subprocess.run(psql, input=sql, text=True, check=True, stdout=subprocess.PIPE).stdout
 
 
 def side(a, b, point):
@@ -237,9 +202,7 @@ def try_slow_reservation():
     assert waited < alone / 3, (waited, alone)
 
 
-server = subprocess.Popen([os.environ["PROGRAM"]], env={**os.environ, "ADMIN_TOKEN": TOKEN})
-try:
-    wait_for_server()
+with serving():
     query(FILL_ATTIC)
     reserve_best(1, 10)
     with ThreadPoolExecutor() as pool:
@@ -251,6 +214,3 @@ try:
     try_sawing_largest_piece()
     try_slow_reservation()
     try_largest_wedge()
-finally:
-    server.terminate()
-    server.wait()

@@ -1,0 +1,52 @@
+"""Starts the built server for a script, and talks to it and to its database."""
+import json
+import os
+import subprocess
+import time
+import urllib.request
+from contextlib import contextmanager
+
+TOKEN = "the maker's token for this script"
+PARTS = ["top", "back", "sides", "neck"]
+
+
+def call(path, body=None):
+    request = urllib.request.Request(
+        os.environ["URL"] + path,
+        data=None if body is None else json.dumps(body).encode(),
+        headers={"authorization": "Bearer " + TOKEN, "content-type": "application/json"},
+    )
+    started = time.monotonic()
+    with urllib.request.urlopen(request, timeout=60) as reply:
+        content = reply.read()
+    print(f"{time.monotonic() - started:.2f} s  {path}")
+    return json.loads(content) if content.startswith(b"{") else None
+
+
+def wait_for_server():
+    for _ in range(300):
+        try:
+            return call("/healthz")
+        except OSError:
+            time.sleep(0.1)
+    raise SystemExit("the server didn't start")
+
+
+def piece_ids(wood_set):
+    return {part: [offer["piece_id"] for offer in wood_set[part]] for part in PARTS}
+
+
+def query(sql):
+    psql = ["psql", "-qAt", "-v", "ON_ERROR_STOP=1", os.environ["DATABASE_URL"]]
+    return subprocess.run(psql, input=sql, text=True, check=True, stdout=subprocess.PIPE).stdout
+
+
+@contextmanager
+def serving():
+    server = subprocess.Popen([os.environ["PROGRAM"]], env={**os.environ, "ADMIN_TOKEN": TOKEN})
+    try:
+        wait_for_server()
+        yield
+    finally:
+        server.terminate()
+        server.wait()
