@@ -50,3 +50,29 @@ def serving():
     finally:
         server.terminate()
         server.wait()
+
+
+def refill_attic(pieces, knots, tree="'Bosnia 2'", split="null"):
+    """Half is spruce and half maple, and it all looks alike. `tree` and `split` are SQL, of n.
+
+    The rules' triggers are off meanwhile, since they'd take a minute to pass these rows.
+    """
+    query(f"""
+        begin;
+        alter table piece disable trigger user;
+        alter table flaw disable trigger user;
+        truncate piece, reservation restart identity cascade;
+        select setseed(0.5);
+        insert into piece
+          (shelf, species, tree, split, cut_on, length, width, thickness, angle, lines_per_cm, flame)
+        select 'shelf ' || n / 50, (array['spruce', 'maple'])[1 + n / 8 % 2], {tree}, {split},
+          '2000-01-01', 260 + random() * 260, 50 + random() * 110, 12 + random() * 48, 0, 8, 2
+        from generate_series(0, {pieces - 1}) n;
+        insert into flaw (piece_id, shape)
+        select id, jsonb_build_object('kind', 'knot', 'radius', 2,
+          'center', jsonb_build_object('x', 10 + n % 5 * 10, 'y', 5))
+        from piece, generate_series(0, {knots - 1}) n;
+        alter table piece enable trigger user;
+        alter table flaw enable trigger user;
+        commit;
+    """)
