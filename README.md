@@ -55,6 +55,19 @@ Each needs a bearer token, apart from `GET /healthz`. Lists take `limit` and `af
 - **A pattern's part** has an `outline`, drawn with the grain along x, a `thickness`, and the `count` of blanks that it needs. With an `edge_thickness`, from 1 to its `thickness`, a blank only needs its full thickness at the outline's lowest y, which is the joint, and thins evenly to that at its highest. The stock tops and backs have one.
 - **A placement** has the `outline` to saw, as corners on the piece, and the number of `layers` to slice that into, which all lie the same way round. Its `origin` and `pose` say how the template lies. A piece that a bigger instrument could use has `could_serve`.
 
+## How large an attic can be
+The largest that was measured to work has **240,000 pieces and 1,200,000 flaws.** A proposal has 60 seconds and 512 MiB, and gets 504 or 507 beyond those. These times are for a violin, with the three stock patterns, under `stet run`. A release takes about half as long.
+
+| Pieces, with five small knots each | A proposal takes |
+|-|-|
+| 20,000 of mixed sizes | 1.5 s |
+| 80,000 of mixed sizes | 6 s |
+| 240,000 of mixed sizes | 16 s |
+| 320,000 of mixed sizes | too much memory |
+| 80,000 thin halves, in splits of eight | 36 s |
+
+test/many_pieces.py tries the first two. slow/attic_shapes.py tries the last, and other kinds of attic.
+
 ## What's proved, and what's tested
 ### Proved
 **Every proposal** keeps these rules, for the pieces, patterns and date that the search is given:
@@ -88,7 +101,7 @@ Each needs a bearer token, apart from `GET /healthz`. Lists take `limit` and `af
 - **The 3 mm is from the flaws as they're recorded on that piece.** After a cut, a crack may be recorded half a millimetre off its line, and a flaw that stops just short of a length no longer counts there.
 - **Which way a half points goes by its `pose` alone.** So on a pair with grain angles of 85 and -85, two halves can count as matched and lie head to tail.
 - **The rules on repeated pieces, the ranking, the number of sets and `lacking` take it that pieces have different ids,** which the table's key ensures.
-- **The proofs are about calls that return.** That the search doesn't panic or run too long is tested. On 20,000 pieces with two flaws each, flat or wedges, a proposal takes under a second with three patterns, and about three seconds with thirty. Under `stet run` it takes longer, and with more flaws it can fail, as REVIEWS.md shows.
+- **The proofs are about calls that return.** That the search doesn't panic or run too long is tested.
 - **They don't see into SQL,** or the writing of JSON.
 
 ### Checked as it runs

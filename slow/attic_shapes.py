@@ -64,3 +64,8 @@ with serving():
     refill_attic(80_000, 5)
     reserve_most()
     check_proposals()
+
+    # These give the most pairs, and each is a near miss for both halves, so they cost the most.
+    refill_attic(80_000, 5, tree="'tree ' || n / 80", split="'billet ' || n / 8")
+    query("update piece set length = 430 + id % 50, width = 130, thickness = 20 where id % 100 > 0")
+    assert len(call("/patterns/1/proposals")["sets"]) == 3

@@ -30,8 +30,15 @@ pub fn find(edit tx: Tx, id: Int) -> NamedPattern {
   error.found(tx.find<PatternRow>(access.patterns(), id)).named()
 }
 
-pub fn all(edit tx: Tx) -> List<NamedPattern> {
-  tx.all<PatternRow>("select * from {access.patterns()} order by id").map(row => row.named())
+// There's no limit on their number, so they're read in batches, as the attic is.
+pub fn all() -> List<NamedPattern> {
+  var known = List<NamedPattern>()
+  db.each_batch<PatternRow>(
+    "select * from {access.patterns()} order by id",
+    rows => known.append(rows.map(row => row.named())),
+  )
+
+  known
 }
 
 data Heading is Json, Row { id: Int, name: Text }

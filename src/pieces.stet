@@ -60,8 +60,35 @@ fn reservations_of(edit tx: Tx, ids: [Int]) -> Map<Int, Int> {
   Map.of(holds, hold => (hold.piece_id, hold.reservation_id))
 }
 
-fn load(edit tx: Tx, rows: [PieceRow]) -> List<Piece> {
-  ids = rows.map(piece => piece.id)
+data AtticRow is Row { id: Int, wood: Wood, flaws: json.AsText<List<Flaw>>, is_reserved: Bool }
+
+// It's one statement, so it sees the attic at one moment. Its rows come in batches, so that other
+// requests get their turns, and only the pieces have to fit in memory.
+pub fn attic() -> List<Piece> {
+  var pieces = List<Piece>()
+  db.each_batch<AtticRow>(
+    """
+      select piece.*, coalesce(shapes, '[]') as flaws, hold.piece_id is not null as is_reserved
+      from {access.pieces()}
+      left join (
+        select piece_id, jsonb_agg(shape order by id) as shapes
+        from {access.flaws()} group by piece_id
+      ) found on found.piece_id = piece.id
+      left join (select piece_id from {access.reserved_pieces()}) hold on hold.piece_id = piece.id
+      order by piece.id
+      """,
+    rows => for found in take rows {
+      AtticRow { id, wood, flaws, is_reserved } = take found
+      pieces.push(Piece { id, wood, flaws: flaws.value, is_reserved })
+    },
+  )
+
+  pieces
+}
+
+// Fails with 404 if any of them is missing.
+pub fn find_all(edit tx: Tx, ids: [Int]) -> List<Piece> {
+  rows = ids.sorted().map(id => find_row(edit tx, id))
   (flaws, reservations) = (flaws_of(edit tx, ids), reservations_of(edit tx, ids))
   rows.map(piece => Piece {
     id: piece.id,
@@ -69,16 +96,6 @@ fn load(edit tx: Tx, rows: [PieceRow]) -> List<Piece> {
     flaws: (flaws.get(piece.id) else []).map(flaw => flaw.shape.value),
     is_reserved: reservations.has(piece.id),
   })
-}
-
-pub fn attic(edit tx: Tx) -> List<Piece> {
-  load(edit tx, tx.all<PieceRow>("select * from {access.pieces()} order by id"))
-}
-
-// Fails with 404 if any of them is missing.
-pub fn find_all(edit tx: Tx, ids: [Int]) -> List<Piece> {
-  rows = ids.sorted().map(id => find_row(edit tx, id))
-  load(edit tx, rows)
 }
 
 fn views(edit tx: Tx, rows: [PieceRow]) -> List<PieceView> {

@@ -2,7 +2,6 @@
 import error
 import json { Json }
 import time { Date }
-import server/db
 import server/http { SignedIn }
 import server/verbs { Verbs }
 import ./cutting { Cut }
@@ -15,8 +14,9 @@ import ./sparing { Splits, Use, best_use, bigger_uses, splits_of }
 import ./wood { Piece, Wood }
 
 pub fn add_routes(edit router: http.Router<Text>) {
-  // A large attic takes longer to search than a request is usually given.
-  router.with(http.Options { slow: :cut }, group => {
+  // A large attic needs more time and memory than a request is usually given. With a `time_limit`,
+  // the CPU limit is only on each stretch for which it keeps other requests waiting.
+  router.with(http.Options { time_limit: 60s, memory: 512 << 20 }, group => {
     group.read("GET /patterns/:id/proposals", show_proposals)
   })
 }
@@ -36,16 +36,16 @@ data Offer is Json {
 data SetView is Json { top: List<Offer>, back: List<Offer>, sides: List<Offer>, neck: List<Offer> }
 data ProposalView is Json { sets: List<SetView>, lacking: List<PartName> }
 
-// The search runs after the snapshot has ended, so it holds no connection and delays nobody else.
+// The search runs after the reads have ended, so it holds no connection and delays nobody else.
 fn show_proposals(
   _: SignedIn<Text>,
   request: http.Request,
   id: Int,
   wanted: Wanted,
 ) -> ProposalView {
-  (known, attic) = db.snapshot(tx => (patterns.all(edit tx), pieces.attic(edit tx)))
+  known = patterns.all()
   chosen = error.found(known.first_where(named => named.id == id))
-  today = pieces.today()
+  (attic, today) = (pieces.attic(), pieces.today())
   request.compute(() => proposal_view(chosen, known, attic, today, wanted.limit))
 }
 

@@ -17,7 +17,7 @@ def call(path, body=None):
         headers={"authorization": "Bearer " + TOKEN, "content-type": "application/json"},
     )
     started = time.monotonic()
-    with urllib.request.urlopen(request, timeout=60) as reply:
+    with urllib.request.urlopen(request, timeout=90) as reply:
         content = reply.read()
     print(f"{time.monotonic() - started:.2f} s  {path}")
     return json.loads(content) if content.startswith(b"{") else None
