@@ -1338,6 +1338,42 @@ test "however a billet is sawn up, each length has the flaws that are in its woo
   })
 }
 
+// ## Correcting a sawn length
+
+fn put_wood(id: Int, wood: Wood, client: TestClient = maker()) -> Reply {
+  client.put("/pieces/{id}", json.encode(wood))
+}
+
+fn expect_sawn(reply: Reply) {
+  expect reply.status() == 409 and reply.text_at("code") == "sawn"
+}
+
+test "a correction from before a cut doesn't bring the sawn wood back" {
+  with_server(() => {
+    (maples, wood) = (record_maples(), Wood { ..spruce(), width: 130 })
+    id = record(wood, [knot(at(300, 60), 20)])
+    rest = saw_off(id, 200)
+    expect_sawn(put_wood(id, Wood { ..wood, shelf: "C3" }))
+    expect wood_of(id) == Wood { ..wood, length: 200 }
+    expect proposals().body == `{"sets":[],"lacking":["top"]}`
+
+    for length in [200, 190, 200] { correct(id, Wood { ..wood, shelf: "C3", length }) }
+    expect_sawn(put_wood(id, Wood { ..wood, length: 201 }))
+    expect_sawn(put_wood(rest, Wood { ..wood, length: 219 }))
+    correct(maples[2], maple(300, 60, 46))
+  })
+}
+
+test "an apprentice can't erase a crack by sawing along it and correcting the length" {
+  with_server(() => {
+    (_, ann, wood) = (record_maples(), add_apprentice("ann"), Wood { ..spruce(), width: 130 })
+    id = record(wood, [crack(at(200, 0), at(200, 130))])
+    _ = saw_off(id, 199, ann)
+    expect_sawn(put_wood(id, wood, ann))
+    expect proposals().body == `{"sets":[],"lacking":["top"]}`
+  })
+}
+
 // ## Text that can't be stored
 
 // Puts a NUL in each text of a good body in turn.
