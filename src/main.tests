@@ -1374,6 +1374,45 @@ test "an apprentice can't erase a crack by sawing along it and correcting the le
   })
 }
 
+test "however a billet is sawn and corrected, no length outgrows the wood that its last cut left" {
+  var rng = random.new(each(1, 2, 3))
+  with_server(() => {
+    (clients, billet) = ([maker(), add_apprentice("ann")], maple(900, 130, 40))
+    first = record(billet, [knot(at(0, 60), 3)])
+    var real = Map.of_pairs([(first, 450), (saw_off(first, 450), 448)])
+    for step in 0..60 {
+      (id, client) = (real.keys()[rng.below(real.size)], clients[rng.below(2)])
+      (before, length) = (maker().get("/pieces").body, wood_of(id).length)
+      if rng.below(4) == 0 and length > 3 {
+        x = 1 + rng.below(length - 3)
+        real[saw_off(id, x, client)] = length - x - 2
+        real[id] = x
+      } else {
+        asked = [real[id], real[id] + 1, 1 + rng.below(real[id]), 1 + rng.below(3000)][rng.below(4)]
+        var wood = Wood { ..billet, shelf: "shelf {step}", length: asked }
+        if rng.below(2) == 0 { wood = Wood { ..wood, tree: "tree {step}", width: 140 } }
+        reply = put_wood(id, wood, client)
+        if asked <= real[id] {
+          expect reply.status() == 204 and wood_of(id) == wood
+        } else {
+          expect_sawn(reply)
+          expect maker().get("/pieces").body == before
+        }
+      }
+
+      expect attic_lengths().sum() + 2 * (real.size - 1) <= billet.length
+    }
+  })
+}
+
+test "a correction that's sent during a cut comes before it, or is refused" {
+  with_server(() => {
+    (id, longer) = (record(maple(900, 130, 40)), maple(910, 130, 40))
+    statuses = race(() => put_wood(id, longer), () => saw(id, 420))
+    expect (statuses, attic_lengths()) is ([204, 201], [420, 488]) | ([409, 201], [420, 478])
+  })
+}
+
 // ## Text that can't be stored
 
 // Puts a NUL in each text of a good body in turn.
