@@ -1,7 +1,7 @@
 # Notes
 
 ## Open questions
-- May a sawn knot keep its true centre, off the piece? For now a centre has to be on its piece, so the other length gets a knot on its sawn end, which covers more wood than the knot really does. That's safe, but may lose a tight fit there.
+None.
 
 ## Rules that must always hold
 1. Every outline lies within its piece, and no blank is laid where the wood is too thin for it, at any point of its outline.
@@ -15,6 +15,7 @@
 9. A part is only called `lacking` if no wood on offer, wedge or flat, can give it, within the limits of the search that are given below.
 10. Sawing never makes or loses length: the two pieces and the 2 mm cut add up to the piece as it was.
 11. A cut is recorded whole or not at all. A refused one changes nothing.
+12. No correction makes a sawn length longer than its last cut left it.
 
 ## Other rules
 - The top is spruce, and the back, sides and neck are maple.
@@ -30,7 +31,7 @@
 - An outline keeps more than 3 mm from a flaw, and may touch the piece's edge. The saw takes 2 mm between outlines and between layers.
 - A flaw goes through the whole thickness. A knot's centre and a crack's ends have to be on the piece, so a correction that would leave one off it is refused.
 - When a piece is sawn, each length gets every flaw that reaches it, if only at its sawn end. A flaw that stops short of a length, however narrowly, isn't recorded on it, so a crack that lies wholly in the cut is gone. Flaws on the piece that keeps its id keep theirs.
-- A crack that's sawn through stops at each sawn end, at the nearest whole millimetre across. A knot that reaches a length from beyond its end is centred on that end, with the least radius that keeps outlines more than 3 mm from the real knot.
+- A crack that's sawn through stops at each sawn end, at the nearest whole millimetre across. A knot that reaches a length from beyond its end is centred on that end, with the least radius that keeps outlines more than 3 mm from the real knot. That covers more wood than the knot really does, which errs toward safety.
 - A later cut goes by the flaw as it was first recorded, so those changes don't add up. Once a piece is corrected to be longer, its flaws count as first recorded as they're shown.
 - Two lengths of one piece are only a split pair if it had a `split` label.
 - One outline is used if it can give all that's needed from a piece. It's found whenever some pose and whole-millimetre place is thick enough, on the piece and more than 6 mm from every flaw, apart from the next rule. A closer fit may be missed.

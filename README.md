@@ -52,6 +52,7 @@ Each needs a bearer token, apart from `GET /healthz`. Lists take `limit` and `af
 - **Grain** has an `angle` in degrees from x toward y (-90 to 90), `lines_per_cm` (1 to 40) and `flame` (0 for plain, to 5).
 - **Pieces that were split from one billet** get the same `tree` and the same `split` label in their `wood`. **Measure them all from the same end of the billet,** so that the two halves of a plate point the same way.
 - **A cut** goes straight across a piece, at x = `at`. The piece keeps its id and is then `at` long, the saw takes 2 mm, and the rest is a new piece whose x starts at the sawn end. Each has to be at least 1 mm long. Both have the rest of the piece's `wood`, and the flaws that are in them, so a flaw that's sawn through is on both.
+- **A sawn length can't be corrected to be longer than its last cut left it.** That gets 409, `sawn`, whoever sends it. To undo a mistaken cut, a maker removes the lengths and records the piece again. A cut that was recorded before this rule was added doesn't count.
 - **A pattern's part** has an `outline`, drawn with the grain along x, a `thickness`, and the `count` of blanks that it needs. With an `edge_thickness`, from 1 to its `thickness`, a blank only needs its full thickness at the outline's lowest y, which is the joint, and thins evenly to that at its highest. The stock tops and backs have one.
 - **A placement** has the `outline` to saw, as corners on the piece, and the number of `layers` to slice that into, which all lie the same way round. Its `origin` and `pose` say how the template lies. A piece that a bigger instrument could use has `could_serve`.
 
@@ -94,6 +95,8 @@ test/many_pieces.py tries the first two. slow/attic_shapes.py tries the last, an
 - A length gets just the flaws that reach it. One whose centre or ends are on that length is unchanged, and stays where it was in the wood.
 - A knot that's sawn through still keeps outlines from all the wood that it did, on each length that it reaches. A crack runs as far along each length as it did, and ends within half a millimetre of its line.
 
+**A correction** is never sent to be saved if it's longer than the sawn length that was loaded with its piece. That each cut records that length is only tested.
+
 **A cutting date** before the year 1000 is never sent to be saved when a piece is recorded or corrected. A sawn length keeps its piece's date, whatever that is.
 
 ### Where the proofs stop
@@ -106,7 +109,7 @@ test/many_pieces.py tries the first two. slow/attic_shapes.py tries the last, an
 
 ### Checked as it runs
 - The search checks each set again for a repeated piece or a mismatch, and fails the request if it finds one.
-- The database refuses a piece in two reservations, the removal of a reserved piece or its pattern, a 101st flaw, a ninth piece in a split, a thin edge that's over the thickness, and a stored token for the admin.
+- The database refuses a piece in two reservations, the removal of a reserved piece or its pattern, a 101st flaw, a ninth piece in a split, a thin edge that's over the thickness, a length that's over what its last cut left, and a stored token for the admin.
 
 ### Only tested
 - The table of sines and cosines, at every angle, and how each `pose` mirrors an outline. The proofs about grain and halves rely on both.

@@ -123,5 +123,12 @@ pub Migrations is db.Schema {
         """,
     ),
     db.step("add_whole_flaw", "alter table flaw add column whole jsonb"),
+    db.step(
+      "add_sawn_length",
+      """
+        alter table piece add column sawn_length integer
+          constraint no_longer_than_sawn check (length <= sawn_length)
+        """,
+    ),
   ]
 }

@@ -897,9 +897,11 @@ fn wedge(length: Length, width: Width, thickness: Thickness, thin_edge: ThinEdge
   Wood { ..spruce(), length, width, thickness, thin_edge }
 }
 
-fn correct(id: Int, wood: Wood) {
-  expect maker().put("/pieces/{id}", json.encode(wood)).status() == 204
+fn put_wood(id: Int, wood: Wood, client: TestClient = maker()) -> Reply {
+  client.put("/pieces/{id}", json.encode(wood))
 }
+
+fn correct(id: Int, wood: Wood) { expect put_wood(id, wood).status() == 204 }
 
 // Returns the placements on one piece for a part, in the only set that's proposed.
 fn only_placements(part: PartName, piece: Int = 0) -> List<Placement> {
@@ -1171,12 +1173,19 @@ test "the last of a knot can be sawn off" {
   })
 }
 
+// An earlier build sawed this from 900 mm, so nothing says how long its cut left it.
 test "a sawn crack doesn't grow when its piece is corrected to be longer, and sawn again" {
-  with_server(() => {
-    id = record(maple(900, 130, 40), [crack(at(0, 0), at(900, 130))])
-    _ = saw_off(id, 450)
-    correct(id, maple(900, 65, 40))
-    rest = saw_off(id, 178)
+  stored: Sql = """
+    insert into piece
+      (shelf, species, tree, cut_on, length, width, thickness, angle, lines_per_cm, flame)
+    values ('A1', 'maple', 'Bosnia 2', '2010-01-15', 450, 130, 40, 0, 5, 3);
+    insert into flaw (piece_id, shape, whole) values (1,
+      '\{"kind": "crack", "from": \{"x": 0, "y": 0}, "to": \{"x": 450, "y": 65}}',
+      '\{"kind": "crack", "from": \{"x": 0, "y": 0}, "to": \{"x": 900, "y": 130}}')
+    """
+  test_db.run(main, database.Migrations.steps[..15], inserts: [stored], () => {
+    correct(1, maple(900, 65, 40))
+    rest = saw_off(1, 178)
     expect flaws_on(rest) == [crack(at(0, 26), at(270, 65))]
     correct(rest, maple(720, 65, 40))
   })
@@ -1340,10 +1349,6 @@ test "however a billet is sawn up, each length has the flaws that are in its woo
 
 // ## Correcting a sawn length
 
-fn put_wood(id: Int, wood: Wood, client: TestClient = maker()) -> Reply {
-  client.put("/pieces/{id}", json.encode(wood))
-}
-
 fn expect_sawn(reply: Reply) {
   expect reply.status() == 409 and reply.text_at("code") == "sawn"
 }
@@ -1411,6 +1416,21 @@ test "a correction that's sent during a cut comes before it, or is refused" {
     statuses = race(() => put_wood(id, longer), () => saw(id, 420))
     expect (statuses, attic_lengths()) is ([204, 201], [420, 488]) | ([409, 201], [420, 478])
   })
+}
+
+// The route's own check would hide the loss of this constraint from every other test.
+test "the database itself refuses a length that's longer than its last cut left it" {
+  with_server(() => {
+    _ = saw_off(record(maple(402, 130, 40)), 200)
+    with db.Pool = db.new_pool(), db.Db = test_db.of_scene() {
+      expect set_lengths(200) succeeds
+      expect set_lengths(201) fails error.Error { status: 400, .. }
+    }
+  })
+}
+
+fn set_lengths(length: Int) {
+  db.transaction(tx => tx.execute("update {access.pieces()} set length = {length}"))
 }
 
 // ## Text that can't be stored

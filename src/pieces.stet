@@ -11,7 +11,7 @@ import server/verbs { Verbs }
 import ./access
 import ./accounts { Added }
 import ./sawing { Stretch, saw, trim }
-import ./wood { Flaw, Label, Piece, Species, Wood }
+import ./wood { Flaw, Label, Length, Piece, Species, Wood }
 
 pub fn add_routes(edit router: http.Router<Text>) {
   router.query("GET /pieces", list_pieces)
@@ -24,7 +24,8 @@ pub fn add_routes(edit router: http.Router<Text>) {
   router.change("DELETE /pieces/:id/flaws/:flaw_id", remove_flaw)
 }
 
-data PieceRow is Row { id: Int, wood: Wood }
+// If a piece has been sawn, `sawn_length` is how long its last cut left it.
+data PieceRow is Row { id: Int, wood: Wood, sawn_length: Length? }
 
 // If a cut has trimmed a flaw, `whole` is all of it, measured from this piece's corner. The next
 // cut trims that afresh, or else a crack would drift with each rounding.
@@ -173,14 +174,15 @@ fn insert_piece(edit tx: Tx, new: Wood, sawn_from: PieceRow? = none) -> Added {
     has_full_year(new)
   }
 
+  sawn_length = sawn_from.map(_ => new.length)
   row.required(tx.execute_one<Added>("""
     insert into {access.pieces()}
       (shelf, species, tree, split, cut_on, length, width, thickness, thin_edge,
-        angle, lines_per_cm, flame)
+        angle, lines_per_cm, flame, sawn_length)
     values (
       {new.shelf}, {new.species}, {new.tree}, {new.split}, {new.cut_on},
       {new.length}, {new.width}, {new.thickness}, {new.thin_edge},
-      {new.grain.angle}, {new.grain.lines_per_cm}, {new.grain.flame})
+      {new.grain.angle}, {new.grain.lines_per_cm}, {new.grain.flame}, {sawn_length})
     returning id
     """))
 }
@@ -189,6 +191,10 @@ fn correct_piece(_: SignedIn<Text>, edit tx: Tx, id: Int, corrected: Wood) {
   check_cutting_date(corrected, "cut_on")
   check_thin_edge(corrected, "thin_edge")
   piece = find_row(edit tx, id)
+  if piece.sawn_length is some(most) and corrected.length > most {
+    fail error.conflict("piece {id} was sawn to {most} mm", code: "sawn")
+  }
+
   if not (flaws_of(edit tx, [id]).get(id) else []).all(flaw => flaw.shape.value.is_on(corrected)) {
     fail error.conflict("a recorded flaw would be off the piece", code: "flaw_off_piece")
   }
@@ -203,6 +209,7 @@ fn correct_piece(_: SignedIn<Text>, edit tx: Tx, id: Int, corrected: Wood) {
 
 fn update_piece(edit tx: Tx, piece: PieceRow, corrected: Wood) {
   proved require has_full_year(corrected)
+  proved require if piece.sawn_length is some(most) { corrected.length <= most }
 
   tx.save(access.pieces(), piece, PieceRow { ..piece, wood: corrected })
 }
@@ -237,7 +244,12 @@ fn save_cut(edit tx: Tx, piece: PieceRow, kept: Stretch, rest: Stretch) -> Added
   proved require saw(piece.wood, kept.wood.length) == (kept, rest)
 
   flaws = flaws_of(edit tx, [piece.id]).get(piece.id) else []
-  tx.save(access.pieces(), piece, PieceRow { ..piece, wood: kept.wood })
+  tx.save(access.pieces(), piece, PieceRow {
+    ..piece,
+    wood: kept.wood,
+    sawn_length: kept.wood.length,
+  })
+
   added = insert_piece(edit tx, rest.wood, sawn_from: piece)
   for flaw in flaws {
     if flaw.left_on(rest) is some(left) {
