@@ -1433,6 +1433,75 @@ fn set_lengths(length: Int) {
   db.transaction(tx => tx.execute("update {access.pieces()} set length = {length}"))
 }
 
+// ## Lengths of one piece as a pair
+
+fn offered_ids(reply: Reply, part: PartName) -> List<Int> {
+  path = "sets.0.{part}"
+  List.filled_by(reply.int_at("{path}.size"), i => reply.int_at("{path}.{i}.piece_id"))
+}
+
+fn expect_halves_on(part: PartName, pair: [Int]) {
+  reply = proposals()
+  expect reply.int_at("sets.size") == 1 and offered_ids(reply, part) == pair
+  for i in 0..2 {
+    expect reply.int_at("sets.0.{part}.{i}.placements.0.layers") == 1
+  }
+}
+
+test "a board that's sawn between its halves still gives a top, unless a label or a tree differs" {
+  with_server(() => {
+    (maples, id, half) = (record_maples(), record(board(860, 130)), board(429, 130))
+    pair = [id, saw_off(id, 429)]
+    expect_halves_on(:top, pair)
+    for i, length in pair {
+      expect proposals().json_at("sets.0.top.{i}.could_serve") == `{"pattern":"viola","part":"top"}`
+      expect wood_of(length) == half
+    }
+
+    reserved = reserve(pair, maples)
+    expect reserved.status() == 201
+    path = "/reservations/{reserved.int_at("id")}"
+    for i in 0..4 { expect maker().get(path).json_at("parts.{i}.fits") == "true" }
+    expect maker().delete(path).status() == 204
+
+    correct(id, Wood { ..half, split: "a" })
+    expect_no_top_from(pair, maples)
+    correct(id, half)
+    expect_halves_on(:top, pair)
+    correct(id, Wood { ..half, tree: "Paneveggio 8" })
+    expect_no_top_from(pair, maples)
+  })
+}
+
+test "a board that's sawn between its halves still gives a back" {
+  with_server(() => {
+    for wood in [clear_maples[1], clear_maples[2], Wood { ..spruce(), width: 130 }] {
+      _ = record(wood)
+    }
+
+    id = record(maple(860, 130, 20))
+    expect_halves_on(:back, [id, saw_off(id, 429)])
+  })
+}
+
+test "the first and the last of ten lengths are a pair" {
+  with_server(() => {
+    (_, first) = (record_maples(), record(board(2476, 130)))
+    var last = saw_off(first, 429)
+    for _ in 0..8 { last = saw_off(last, 200) }
+    expect attic_lengths()[3..] == [429] + List.filled(8, 200) + [429]
+    expect_halves_on(:top, [first, last])
+  })
+}
+
+test "lengths of two pieces aren't a pair" {
+  with_server(() => {
+    (maples, ids) = (record_maples(), [record(board(631, 130)), record(board(631, 130))])
+    for id in ids { _ = saw_off(id, 429) }
+    expect_no_top_from(ids, maples)
+  })
+}
+
 // ## Text that can't be stored
 
 // Puts a NUL in each text of a good body in turn.
