@@ -20,7 +20,7 @@ import ./proposing { propose }
 import ./samples {
   at, block, box_bass, box_fiddle, crack, date, draw_flaw, gap, knot, maple, spruce,
 }
-import ./wood { Flaw, Grain, Length, Piece, Thickness, ThinEdge, Width, Wood }
+import ./wood { Flaw, Grain, Label, Length, Piece, Thickness, ThinEdge, Width, Wood }
 
 with scenarios
 
@@ -1499,6 +1499,77 @@ test "lengths of two pieces aren't a pair" {
     (maples, ids) = (record_maples(), [record(board(631, 130)), record(board(631, 130))])
     for id in ids { _ = saw_off(id, 429) }
     expect_no_top_from(ids, maples)
+  })
+}
+
+// A length that's large enough for one half of a top, and the recorded piece that it came from.
+data Sawn { id: Int, board: Int, wood: Wood }
+
+fn Sawn.pairs_with(self, other: Sawn) -> Bool {
+  @id != other.id
+    and (@wood.tree, @wood.split) == (other.wood.tree, other.wood.split)
+    and (@wood.split is not none or @board == other.board)
+}
+
+// Saws a board into three halves and two offcuts, with the cuts in any order, and returns the
+// halves.
+fn saw_into_halves(edit rng: random.Rng, split: Label?) -> List<Sawn> {
+  var lengths = [429, 429, 429, 100, 100]
+  rng.shuffle(edit lengths)
+  starts = List.filled_by(5, i => lengths[..i].sum() + 2 * i)
+  first = record(Wood { ..board(lengths.sum() + 8, 130), split })
+
+  var ids = Map.of_pairs([(0, first)]), cuts = copy starts[1..]
+  rng.shuffle(edit cuts)
+  for cut in cuts {
+    start = ids.keys().filter(start => start < cut).max() else panic("the first starts at 0")
+    ids[cut] = saw_off(ids[start], cut - 2 - start)
+  }
+
+  ids.values()
+    .map(id => Sawn { id, board: first, wood: wood_of(id) })
+    .filter(length => length.wood.length == 429)
+}
+
+fn expect_just_the_pairs(halves: [Sawn], maples: [Int]) {
+  var pairs = List<List<Int>>()
+  for i, b in halves {
+    for a in halves[..i] {
+      reply = reserve([a.id, b.id], maples)
+      expect reply.status() == if a.pairs_with(b) { 201 } else { 409 }
+      if not a.pairs_with(b) { continue }
+
+      pairs.push([a.id, b.id].sorted())
+      expect maker().delete("/reservations/{reply.int_at("id")}").status() == 204
+    }
+  }
+
+  offered = proposals()
+  if pairs.is_empty() {
+    expect offered.body == `{"sets":[],"lacking":["top"]}`
+  } else {
+    expect pairs.has(offered_ids(offered, :top))
+    expect offered.text_at("sets.0.top.0.could_serve.pattern") == "viola"
+  }
+}
+
+test "however boards are sawn, relabelled and removed, the pairs are those of one split or board" {
+  var rng = random.new(each(1, 2, 3))
+  with_server(() => {
+    maples = record_maples()
+    var halves = saw_into_halves(edit rng, none) + saw_into_halves(edit rng, "a")
+    while halves.size > 1 {
+      expect_just_the_pairs(halves, maples)
+      i = rng.below(halves.size)
+      if rng.below(3) == 0 {
+        expect maker().delete("/pieces/{halves.remove(i).id}").status() == 204
+      } else {
+        edit half = halves[i]
+        half.wood.split = if half.wood.split is none and rng.below(2) == 0 { "a" } else { none }
+        half.wood.tree = if rng.below(4) == 0 { "other" } else { spruce().tree }
+        correct(half.id, half.wood)
+      }
+    }
   })
 }
 
