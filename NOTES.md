@@ -7,7 +7,7 @@ None.
 1. Every outline lies within its piece, and no blank is laid where the wood is too thin for it, at any point of its outline.
 2. Every outline runs along the grain of its piece.
 3. No outline touches a recorded knot or crack, or another outline.
-4. The two halves of a top come from the same split piece.
+4. The two halves of a top come from the same split piece. Lengths of two different unlabelled pieces are never a pair.
 5. Wood that's reserved, or not yet seasoned, is never offered.
 6. No piece is promised twice, whether to two parts of a set, to two sets of a proposal or to two instruments.
 7. The wood in a set looks alike, and wood for a bigger instrument is only offered after the sets that spare it.
@@ -20,7 +20,7 @@ None.
 ## Other rules
 - The top is spruce, and the back, sides and neck are maple.
 - Wood is seasoned five years after its cutting date, for any species and thickness.
-- "The same split piece" is either one recorded piece that yields both halves, or two with the same `tree` and the same `split` label. The same tree alone isn't enough. Whether a piece was cleft or sawn isn't recorded.
+- "The same split piece" is either one recorded piece that yields both halves, or a split pair. That's two pieces with the same `tree`, which have the same `split` label, or else have none and are lengths of one recorded piece. The same tree alone isn't enough. Whether a piece was cleft or sawn isn't recorded.
 - The wood in a set looks alike if any two pieces of one species differ by at most 1 grade of flame and 3 grain lines per cm. Colour isn't recorded.
 - One piece never gives two parts, such as the back and the sides. Saw it up first.
 - A wedge is `thickness` thick along y = 0, and thins evenly to its `thin_edge` along y = `width`. A piece without one is flat. A correction replaces all of the `wood`, so one that leaves `thin_edge` out removes it.
@@ -33,7 +33,7 @@ None.
 - When a piece is sawn, each length gets every flaw that reaches it, if only at its sawn end. A flaw that stops short of a length, however narrowly, isn't recorded on it, so a crack that lies wholly in the cut is gone. Flaws on the piece that keeps its id keep theirs.
 - A crack that's sawn through stops at each sawn end, at the nearest whole millimetre across. A knot that reaches a length from beyond its end is centred on that end, with the least radius that keeps outlines more than 3 mm from the real knot. That covers more wood than the knot really does, which errs toward safety.
 - A later cut goes by the flaw as it was first recorded, so those changes don't add up. Once a piece is corrected to be longer, its flaws count as first recorded as they're shown.
-- Two lengths of one piece are only a split pair if it had a `split` label.
+- Lengths of one piece are still a pair once another of its lengths is removed, or once a label that they were sawn with is taken off both.
 - One outline is used if it can give all that's needed from a piece. It's found whenever some pose and whole-millimetre place is thick enough, on the piece and more than 6 mm from every flaw, apart from the next rule. A closer fit may be missed.
 - A notch that opens along the piece counts as part of its outline, so a flaw can't lie in one. The waist of a plate that lies across its piece is such a notch.
 - Several outlines on one piece are placed on a grid of 5 mm along it and 1 mm across, which rounds toward safety. So a tight fit may be missed, such as a gap between flaws with under 10 mm to spare along the piece.
@@ -53,6 +53,6 @@ None.
 - A piece that's already stored with a date before the year 1000 still opens, and counts as seasoned until it's corrected. It can be sawn, and both lengths then have that date.
 - Labels are compared exactly as they're written, so `a` and `A ` keep two halves apart. A label or a name has 1 to 100 characters, isn't blank and has no NUL.
 - Pieces of one tree may have different dates, and an outline may have no area.
-- A piece is at most 3000 × 1000 × 500 mm, with 100 flaws. A split has at most 8 pieces, and a part 200 corners and 12 blanks.
+- A piece is at most 3000 × 1000 × 500 mm, with 100 flaws. A `split` label has at most 8 pieces of a tree, and a part 200 corners and 12 blanks.
 - There's no quota on what an apprentice records. Under `stet run`, about 110 of the largest planks, each with 100 long cracks, make proposals time out until a maker removes them. They work on 240,000 ordinary pieces with 1,200,000 flaws, and run out of memory on 320,000 with 1,600,000.
 - Accounts can't be listed or removed. A maker shuts someone out by replacing their token, so has to keep their id.

@@ -52,7 +52,9 @@ Each needs a bearer token, apart from `GET /healthz`. Lists take `limit` and `af
 - **Grain** has an `angle` in degrees from x toward y (-90 to 90), `lines_per_cm` (1 to 40) and `flame` (0 for plain, to 5).
 - **Pieces that were split from one billet** get the same `tree` and the same `split` label in their `wood`. **Measure them all from the same end of the billet,** so that the two halves of a plate point the same way.
 - **A cut** goes straight across a piece, at x = `at`. The piece keeps its id and is then `at` long, the saw takes 2 mm, and the rest is a new piece whose x starts at the sawn end. Each has to be at least 1 mm long. Both have the rest of the piece's `wood`, and the flaws that are in them, so a flaw that's sawn through is on both.
-- **A sawn length can't be corrected to be longer than its last cut left it.** That gets 409, `sawn`, whoever sends it. To undo a mistaken cut, a maker removes the lengths and records the piece again. A cut that was recorded before this rule was added doesn't count.
+- **A sawn length can't be corrected to be longer than its last cut left it.** That gets 409, `sawn`, whoever sends it. To undo a mistaken cut, a maker removes the lengths and records the piece again.
+- **Any two lengths of one recorded piece are a split pair,** by however many cuts, while they have the same `tree` and neither has a `split` label. They gain no label, and the limit of eight is only for labels.
+- **A cut that was recorded before those two rules were added counts for neither.** Its lengths can still be corrected to be longer, and need a `split` label to be a pair.
 - **A pattern's part** has an `outline`, drawn with the grain along x, a `thickness`, and the `count` of blanks that it needs. With an `edge_thickness`, from 1 to its `thickness`, a blank only needs its full thickness at the outline's lowest y, which is the joint, and thins evenly to that at its highest. The stock tops and backs have one.
 - **A placement** has the `outline` to saw, as corners on the piece, and the number of `layers` to slice that into, which all lie the same way round. Its `origin` and `pose` say how the template lies. A piece that a bigger instrument could use has `could_serve`.
 
@@ -76,7 +78,7 @@ test/many_pieces.py tries the first two. slow/attic_shapes.py tries the last, an
 - The wood is thick enough for an outline's layers and the cuts between them, at each corner and at every point between corners, with neither taper rounded.
 - Each outline is the pattern's, mirrored or not, turned to the piece's grain and rounded to the millimetre.
 - No point of the millimetre grid in an outline is within 3 mm of a knot or a crack, or within 2 mm of an earlier outline on that piece.
-- The top comes from one piece, or from two of one tree with the same split label.
+- The top comes from one piece, or from two of one tree that have the same split label, or have none and are recorded as lengths of one piece. That cuts record this rightly is only tested.
 - The two halves of any part with a count of 2 point the same way, whether they're on one piece or on two.
 - No piece is reserved, and each has reached the fifth anniversary of its cutting.
 - No piece is used twice, in one set or in two, and the pieces of one species in a set look alike.

@@ -27,13 +27,18 @@ pub spec fn make_part(cuts: [Cut], pattern: Pattern, name: PartName) -> Bool {
     }
 }
 
+// They're of one tree, and have the same label, or else have none and were sawn from one piece.
+spec fn share_a_split(a: Piece, b: Piece) -> Bool {
+  a.wood.tree == b.wood.tree
+    and a.wood.split == b.wood.split
+    and (a.wood.split is not none or (a.sawn_from is not none and a.sawn_from == b.sawn_from))
+}
+
 pub spec fn are_from_one_split(cuts: [Cut]) -> Bool {
   cuts.size == 1
     or (cuts.size == 2
       and cuts[0].piece.id != cuts[1].piece.id
-      and cuts[0].piece.wood.tree == cuts[1].piece.wood.tree
-      and cuts[0].piece.wood.split is not none
-      and cuts[0].piece.wood.split == cuts[1].piece.wood.split)
+      and share_a_split(cuts[0].piece, cuts[1].piece))
 }
 
 // Returns where to saw the whole of a part from one piece.
@@ -78,17 +83,13 @@ pub fn ways_for_half(piece: Piece, pattern: Pattern, name: PartName) -> List<Way
 }
 
 pub spec fn give_halves(a: Piece, b: Piece, pattern: Pattern, name: PartName) -> Bool {
-  pattern.part(name).count == 2
-    and a.wood.tree == b.wood.tree
-    and a.wood.split is not none
-    and a.wood.split == b.wood.split
-    and any way: Way {
-      gives_half(a, pattern, name, way) and gives_half(b, pattern, name, way)
-    }
+  pattern.part(name).count == 2 and share_a_split(a, b) and any way: Way {
+    gives_half(a, pattern, name, way) and gives_half(b, pattern, name, way)
+  }
 }
 
 // A part comes from one piece. If it has two halves, it may instead take one from each of two
-// pieces that were split apart. Returns none if these pieces won't do.
+// pieces that were split or sawn apart. Returns none if these pieces won't do.
 pub fn cut_part(pieces: [Piece], pattern: Pattern, name: PartName) -> List<Cut>? {
   claim if result is some(cuts) { make_part(cuts, pattern, name) and are_from_one_split(cuts) }
   claim if result is some(cuts) {
@@ -104,7 +105,7 @@ pub fn cut_part(pieces: [Piece], pattern: Pattern, name: PartName) -> List<Cut>?
 
   match pieces {
     [piece] => [Cut { piece, placements: try place_on(piece, pattern, name) }]
-    [a, b] if pattern.part(name).count == 2 and a.id != b.id and a.wood.was_split_with(b.wood) =>
+    [a, b] if pattern.part(name).count == 2 and a.id != b.id and a.was_split_with(b) =>
       cut_halves(a, b, pattern, name, :forward) else cut_halves(a, b, pattern, name, :backward)
     else => none
   }

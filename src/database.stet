@@ -130,5 +130,7 @@ pub Migrations is db.Schema {
           constraint no_longer_than_sawn check (length <= sawn_length)
         """,
     ),
+    // It isn't a foreign key, since lengths are still a pair once the one with that id is removed.
+    db.step("add_sawn_from", "alter table piece add column sawn_from bigint"),
   ]
 }

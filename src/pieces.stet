@@ -24,8 +24,9 @@ pub fn add_routes(edit router: http.Router<Text>) {
   router.change("DELETE /pieces/:id/flaws/:flaw_id", remove_flaw)
 }
 
-// If a piece has been sawn, `sawn_length` is how long its last cut left it.
-data PieceRow is Row { id: Int, wood: Wood, sawn_length: Length? }
+// If a piece has been sawn, `sawn_length` is how long its last cut left it, and `sawn_from` is the
+// id of the piece that was first recorded.
+data PieceRow is Row { id: Int, wood: Wood, sawn_length: Length?, sawn_from: Int? }
 
 // If a cut has trimmed a flaw, `whole` is all of it, measured from this piece's corner. The next
 // cut trims that afresh, or else a crack would drift with each rounding.
@@ -61,7 +62,13 @@ fn reservations_of(edit tx: Tx, ids: [Int]) -> Map<Int, Int> {
   Map.of(holds, hold => (hold.piece_id, hold.reservation_id))
 }
 
-data AtticRow is Row { id: Int, wood: Wood, flaws: json.AsText<List<Flaw>>, is_reserved: Bool }
+data AtticRow is Row {
+  id: Int,
+  wood: Wood,
+  flaws: json.AsText<List<Flaw>>,
+  is_reserved: Bool,
+  sawn_from: Int?,
+}
 
 // It's one statement, so it sees the attic at one moment. Its rows come in batches, so that other
 // requests get their turns, and only the pieces have to fit in memory.
@@ -79,8 +86,8 @@ pub fn attic() -> List<Piece> {
       order by piece.id
       """,
     rows => for found in take rows {
-      AtticRow { id, wood, flaws, is_reserved } = take found
-      pieces.push(Piece { id, wood, flaws: flaws.value, is_reserved })
+      AtticRow { id, wood, flaws, is_reserved, sawn_from } = take found
+      pieces.push(Piece { id, wood, flaws: flaws.value, is_reserved, sawn_from })
     },
   )
 
@@ -96,6 +103,7 @@ pub fn find_all(edit tx: Tx, ids: [Int]) -> List<Piece> {
     wood: piece.wood,
     flaws: (flaws.get(piece.id) else []).map(flaw => flaw.shape.value),
     is_reserved: reservations.has(piece.id),
+    sawn_from: piece.sawn_from,
   })
 }
 
@@ -167,22 +175,22 @@ fn add_piece(_: SignedIn<Text>, edit tx: Tx, piece: NewPiece) -> Created<Added> 
 }
 
 // A length that's sawn from a stored piece has that piece's date, whatever it is.
-fn insert_piece(edit tx: Tx, new: Wood, sawn_from: PieceRow? = none) -> Added {
-  proved require if sawn_from is some(piece) {
+fn insert_piece(edit tx: Tx, new: Wood, rest_of: PieceRow? = none) -> Added {
+  proved require if rest_of is some(piece) {
     new == Wood { ..piece.wood, length: new.length }
   } else {
     has_full_year(new)
   }
 
-  sawn_length = sawn_from.map(_ => new.length)
+  (sawn_length, sawn_from) = (rest_of.map(_ => new.length), rest_of?.sawn_from)
   row.required(tx.execute_one<Added>("""
     insert into {access.pieces()}
       (shelf, species, tree, split, cut_on, length, width, thickness, thin_edge,
-        angle, lines_per_cm, flame, sawn_length)
+        angle, lines_per_cm, flame, sawn_length, sawn_from)
     values (
       {new.shelf}, {new.species}, {new.tree}, {new.split}, {new.cut_on},
       {new.length}, {new.width}, {new.thickness}, {new.thin_edge},
-      {new.grain.angle}, {new.grain.lines_per_cm}, {new.grain.flame}, {sawn_length})
+      {new.grain.angle}, {new.grain.lines_per_cm}, {new.grain.flame}, {sawn_length}, {sawn_from})
     returning id
     """))
 }
@@ -244,13 +252,15 @@ fn save_cut(edit tx: Tx, piece: PieceRow, kept: Stretch, rest: Stretch) -> Added
   proved require saw(piece.wood, kept.wood.length) == (kept, rest)
 
   flaws = flaws_of(edit tx, [piece.id]).get(piece.id) else []
-  tx.save(access.pieces(), piece, PieceRow {
+  sawn = PieceRow {
     ..piece,
     wood: kept.wood,
     sawn_length: kept.wood.length,
-  })
+    sawn_from: piece.sawn_from else piece.id,
+  }
 
-  added = insert_piece(edit tx, rest.wood, sawn_from: piece)
+  tx.save(access.pieces(), piece, sawn)
+  added = insert_piece(edit tx, rest.wood, rest_of: sawn)
   for flaw in flaws {
     if flaw.left_on(rest) is some(left) {
       _ = insert_flaw(edit tx, added.id, left.shape.value, left.whole)

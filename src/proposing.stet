@@ -12,7 +12,7 @@ import ./matching {
 import ./pattern { PartName, Pattern }
 import ./sparing { best_use, bigger_uses, splits_of, worth }
 import ./turning { Way }
-import ./wood { Piece }
+import ./wood { Billet, Piece }
 
 part proofs/proposing
 
@@ -137,7 +137,7 @@ fn sources_for(
   }
 
   count = pattern.part(name).count
-  var sources = List<Source>(), halves = Map<(Size, Text), List<Half>>()
+  var sources = List<Source>(), halves = Map<(Size, Billet), List<Half>>()
   for index, piece in stock {
     invariant are_all_sound(sources, name, pattern, stock, singles)
     invariant are_all_found(sources, name, pattern, stock, index)
@@ -151,10 +151,10 @@ fn sources_for(
 
     invariant every i in 0..index {
       every way: Way {
-        if stock[i].wood.split is some(label)
+        if stock[i].billet() is some(its_billet)
             and count == 2
             and gives_half(stock[i], pattern, name, way) {
-          halves.get((singles[i].first.tree, label)) is some(known)
+          halves.get((singles[i].first.tree, its_billet)) is some(known)
             and any half in known { half.source.first.index == i }
         }
       }
@@ -163,14 +163,14 @@ fn sources_for(
     single = singles[index]
     if place_on(piece, pattern, name) is not none { sources.push(single) }
 
-    split = piece.wood.split else continue
+    billet = piece.billet() else continue
     if count != 2 { continue }
 
     latest = Half { source: single, ways: ways_for_half(piece, pattern, name) }
     if latest.ways.is_empty() { continue }
 
-    edit siblings = halves.get_or_insert((single.first.tree, split), [])
-    spec split_key = (single.first.tree, split)
+    spec split_key = (single.first.tree, billet)
+    edit siblings = halves.get_or_insert((single.first.tree, billet), [])
     prove latest.is_of(split_key, name, pattern, stock, singles)
     prove every half in siblings {
       half.source.first.index < index and half.is_of(split_key, name, pattern, stock, singles)

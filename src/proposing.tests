@@ -192,14 +192,15 @@ fn draw_pattern(edit rng: random.Rng, length: Int) -> Pattern {
   }
 }
 
-// Most pieces are thin, and from one split, so that pairs compete for them.
-fn draw_piece(edit rng: random.Rng, id: Int) -> Piece {
+// Most pieces are thin, and from one split or one board, so that pairs compete for them.
+fn draw_piece(edit rng: random.Rng, id: Int, are_most_labelled: Bool) -> Piece {
+  is_labelled = (rng.below(6) > 0) == are_most_labelled
   thickness = [10, 10, 10, 10, 20, 34][rng.below(6)]
   wood = Wood {
     shelf: "A1",
     species: if rng.below(3) == 0 { :spruce } else { :maple },
     tree: "tree {rng.below(4) / 3}",
-    split: if rng.below(6) == 0 { none } else { "billet {rng.below(6) / 5}" },
+    split: if is_labelled { "billet {rng.below(6) / 5}" } else { none },
     cut_on: date(if rng.below(12) == 0 { "2022-03-02" } else { "2022-03-01" }),
     length: [100, 115, 130, 130, 145, 160][rng.below(6)],
     width: 45 + 5 * rng.below(5),
@@ -216,7 +217,8 @@ fn draw_piece(edit rng: random.Rng, id: Int) -> Piece {
     else => []
   }
 
-  Piece { id, wood, flaws, is_reserved: rng.below(12) == 0 }
+  sawn_from: Int? = if rng.below(6) == 0 { none } else { rng.below(6) / 5 }
+  Piece { id, wood, flaws, is_reserved: rng.below(12) == 0, sawn_from }
 }
 
 fn Pattern.plain_parts(self) -> List<Part> { [@top, @back, @sides, @neck] }
@@ -276,8 +278,12 @@ fn plain_ways(
   for i, b in stock {
     if plain_gives(b, pattern, at, count) { ways.push([b]) }
     for a in stock[..i] {
-      is_split =
-        a.wood.split is not none and (a.wood.tree, a.wood.split) == (b.wood.tree, b.wood.split)
+      is_split = a.wood.tree == b.wood.tree and match (a.wood.split, b.wood.split) {
+        (some(mine), some(theirs)) => mine == theirs
+        (none, none) => a.sawn_from is not none and a.sawn_from == b.sawn_from
+        else => false
+      }
+
       are_halves = count == 2 and [a, b].all(piece => plain_gives(piece, pattern, at, 1))
       if is_split and are_halves and not plain_clash(a, b) and plain_match([a, b]) {
         ways.push([a, b])
@@ -320,7 +326,7 @@ fn check_against_model(seed: u32) -> Proposal {
   var rng = random.new(seed)
   patterns = [100, 100, 115, 130].map(length => draw_pattern(edit rng, length))
   (pattern, limit) = (patterns[rng.below(3)], 1 + rng.below(4))
-  attic = List.filled_by(6 + rng.below(21), at => draw_piece(edit rng, 100 - 3 * at))
+  attic = List.filled_by(6 + rng.below(21), at => draw_piece(edit rng, 100 - 3 * at, seed % 3 > 0))
   worths = plain_worths(attic, pattern, patterns)
 
   proposal = propose(pattern, patterns, attic, date("2027-03-01"), limit)
@@ -351,6 +357,7 @@ test "a thousand attics agree with the model, and reach each kind of answer" {
   expect proposals.count(proposal => proposal.sets.size >= 2) >= 50
   expect proposals.any(proposal => proposal.sets.is_empty() and proposal.lacking.is_empty())
   expect sets.count(set => set.top.any(cut => cut.piece.wood.thin_edge is not none)) >= 50
+  expect sets.any(set => set.top.size == 2 and set.top[0].piece.wood.split is none)
   for name in PartName.all {
     expect proposals.any(proposal => proposal.lacking == [name])
     expect sets.any(set => [set.top, set.back, set.sides, set.neck][Int(name)].size == 2)

@@ -3,7 +3,7 @@ import ./cutting { give_halves, gives, gives_half, place_on, ways_for_half }
 import ./geometry { bounds_of }
 import ./matching { look_alike }
 import ./pattern { Part, PartName, Pattern }
-import ./wood { Piece }
+import ./wood { Billet, Piece }
 
 // A part of the pattern at this position. `bulk` is the volume of the box around one blank.
 pub data Use { pattern: Size, part: PartName, bulk: Int }
@@ -108,21 +108,21 @@ pub fn bigger_uses(pattern: Pattern, patterns: [Pattern]) -> List<Use> {
 }
 
 // The pieces that aren't reserved, by their tree and split.
-pub data Splits { pieces: Map<(Text, Text?), List<Piece>> }
+pub data Splits { pieces: Map<(Text, Billet?), List<Piece>> }
 
 pub spec fn Splits.are_of(self, attic: [Piece]) -> Bool {
   opaque
   every piece: Piece, mate: Piece {
-    (@pieces.get((piece.wood.tree, piece.wood.split)) is some(mates) and mates.has(mate))
-      == (attic.has(mate) and not mate.is_reserved and piece.wood.was_split_with(mate.wood))
+    (@pieces.get((piece.wood.tree, piece.billet())) is some(mates) and mates.has(mate))
+      == (attic.has(mate) and not mate.is_reserved and piece.was_split_with(mate))
   }
 }
 
 pub fn splits_of(attic: [Piece]) -> Splits {
   claim result.are_of(attic)
 
-  free = attic.filter(piece => not piece.is_reserved and piece.wood.split is not none)
-  Splits { pieces: free.group_by(piece => (piece.wood.tree, piece.wood.split)) }
+  free = attic.filter(piece => not piece.is_reserved and piece.billet() is not none)
+  Splits { pieces: free.group_by(piece => (piece.wood.tree, piece.billet())) }
 }
 
 fn can_serve(piece: Piece, other: Pattern, part: PartName, splits: Splits) -> Bool {
@@ -131,7 +131,7 @@ fn can_serve(piece: Piece, other: Pattern, part: PartName, splits: Splits) -> Bo
   }
 
   // Only the piece's own split has to be searched for its other half.
-  spec known = splits.pieces.get((piece.wood.tree, piece.wood.split))
+  spec known = splits.pieces.get((piece.wood.tree, piece.billet()))
   prove every attic: [Piece], mate: Piece {
     if splits.are_of(attic) and give_halves(piece, mate, other, part) {
       (known is some(found) and found.has(mate)) == (attic.has(mate) and not mate.is_reserved)
@@ -140,14 +140,14 @@ fn can_serve(piece: Piece, other: Pattern, part: PartName, splits: Splits) -> Bo
 
   if place_on(piece, other, part) is not none { return true }
 
-  mates = splits.pieces.get((piece.wood.tree, piece.wood.split)) else return false
+  mates = splits.pieces.get((piece.wood.tree, piece.billet())) else return false
   if other.part(part).count != 2 { return false }
 
   ways = ways_for_half(piece, other, part)
 
   // Spelling this out keeps the proof quick.
   prove every mate: Piece {
-    if piece.wood.was_split_with(mate.wood) {
+    if piece.was_split_with(mate) {
       give_halves(piece, mate, other, part)
         == any way in ways { gives_half(mate, other, part, way) }
     }

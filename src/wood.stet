@@ -70,11 +70,6 @@ pub fn Wood.taper(self) -> Int { @thickness - (@thin_edge else @thickness) }
 // It's doubled so that a wedge's is a whole number.
 pub fn Wood.doubled_volume(self) -> Int { @length * @width * (2 * @thickness - @taper()) }
 
-// Two billets of different trees may have been given the same label.
-pub fn Wood.was_split_with(self, other: Wood) -> Bool {
-  @split is not none and @split == other.split and @tree == other.tree
-}
-
 // ## Flaws
 
 pub type Radius = Int where 1 <= it <= 500
@@ -95,4 +90,22 @@ pub fn Flaw.is_on(self, wood: Wood) -> Bool {
 
 // ## Pieces
 
-pub data Piece { id: Int, wood: Wood, flaws: List<Flaw> = [], is_reserved: Bool = false }
+pub data Piece {
+  id: Int,
+  wood: Wood,
+  flaws: List<Flaw> = [],
+  is_reserved: Bool = false,
+  sawn_from: Int? = none,  // Every length of one recorded piece has that piece's id here.
+}
+
+// What the pieces of one split have in common, besides their tree.
+pub type Billet = labelled(Text) | sawn(Int)
+
+pub fn Piece.billet(self) -> Billet? {
+  if @wood.split is some(label) { Billet.labelled(label) } else { Billet.sawn(try @sawn_from) }
+}
+
+// Two billets of different trees may have been given the same label.
+pub fn Piece.was_split_with(self, other: Piece) -> Bool {
+  @billet() is not none and @billet() == other.billet() and @wood.tree == other.wood.tree
+}

@@ -89,7 +89,7 @@ spec fn are_all_found(
 // True if the half stands for a piece of this split, and has the ways in which that can give one.
 spec fn Half.is_of(
   self,
-  key: (Size, Text),
+  key: (Size, Billet),
   name: PartName,
   pattern: Pattern,
   stock: [Piece],
@@ -100,7 +100,7 @@ spec fn Half.is_of(
     and i < singles.size
     and @source == singles[i]
     and singles[i].first.tree == key.0
-    and stock[i].wood.split == some(key.1)
+    and stock[i].billet() == some(key.1)
     and pattern.part(name).count == 2
     and every way: Way { @ways.has(way) == gives_half(stock[i], pattern, name, way) }
 }
@@ -108,7 +108,7 @@ spec fn Half.is_of(
 proof fn suit_if_they_give(
   a: Half,
   b: Half,
-  key: (Size, Text),
+  key: (Size, Billet),
   name: PartName,
   pattern: Pattern,
   stock: [Piece],
