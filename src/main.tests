@@ -20,7 +20,7 @@ import ./proposing { propose }
 import ./samples {
   at, block, box_bass, box_fiddle, crack, date, draw_flaw, gap, knot, maple, spruce,
 }
-import ./wood { Flaw, Grain, Label, Length, Piece, Thickness, ThinEdge, Width, Wood }
+import ./wood { Angle, Flaw, Grain, Label, Length, Piece, Thickness, ThinEdge, Width, Wood }
 
 with scenarios
 
@@ -873,6 +873,22 @@ test "the first half of a pair turns to suit the second, until a knot stops it" 
     for i in 0..2 {
       expect shown.json_at("parts.0.pieces.{i}.placements") == "[]"
     }
+  })
+}
+
+fn slanted_half(length: Length, width: Width, angle: Angle) -> Wood {
+  Wood { ..board(length, width), split: "a", grain: Grain { ..spruce().grain, angle } }
+}
+
+test "two pieces whose grain angles differ by more than 90 give no top" {
+  (length, width, angle, too_far, near) = each((200, 420, 85, -85, 80), (330, 330, -45, 46, 45))
+  with_server(() => {
+    maples = record_maples()
+    pair = [angle, too_far].map(its_own => record(slanted_half(length, width, its_own)))
+    expect_no_top_from(pair, maples)
+    correct(pair[1], slanted_half(length, width, near))
+    expect_halves_on(:top, pair)
+    expect reserve(pair, maples).status() == 201
   })
 }
 
