@@ -2,15 +2,25 @@
 import ./layout { Placement, are_sound, lay_out, lay_out_half, point_same_way }
 import ./pattern { Part, PartName, Pattern }
 import ./turning { Way }
-import ./wood { Piece }
+import ./wood { Piece, Wood }
 
 pub data Cut { piece: Piece, placements: List<Placement> }
+
+// Where a blank points on its piece, in degrees from x toward y.
+spec fn heading(placement: Placement, wood: Wood) -> Int {
+  wood.grain.angle + if placement.pose is :as_drawn | :flipped { 0 } else { 180 }
+}
+
+// The pieces of a split are measured from the same end, so their headings can be compared.
+pub spec fn are_matched(a: Placement, on_a: Wood, b: Placement, on_b: Wood) -> Bool {
+  point_same_way(a, b) and (heading(a, on_a) - heading(b, on_b)).abs() <= 90
+}
 
 spec fn point_one_way(cuts: [Cut]) -> Bool {
   every cut in cuts {
     every other in cuts {
       every a in cut.placements {
-        every b in other.placements { point_same_way(a, b) }
+        every b in other.placements { are_matched(a, cut.piece.wood, b, other.piece.wood) }
       }
     }
   }

@@ -39,6 +39,26 @@ test "a pair gives two halves just if its knots let them point the same way" {
   expect poses == expected
 }
 
+// This measures the saw lines, where the claims go by angles and poses.
+test "at any two grain angles, a pair gives halves just if their joints don't run against each other" {
+  var a = half(1, "a"), b = half(2, "a")
+  (a.wood.width, b.wood.width) = (420, 420)
+  for first in -90..=90 {
+    for second in -90..=90 {
+      (a.wood.grain.angle, b.wood.grain.angle) = (first, second)
+      cuts = cut_part([a, b], box_fiddle(), :top)
+      expect (cuts is not none) == (F64(first - second).to_radians().cos() > -0.001)
+
+      joints = (cuts else continue).map(cut => {
+        outline = cut.placements[0].outline
+        at(outline[1].x - outline[0].x, outline[1].y - outline[0].y)
+      })
+
+      expect joints[0].x * joints[1].x + joints[0].y * joints[1].y >= 0
+    }
+  }
+}
+
 test "a part needs enough wood, of its own species" {
   expect not makes(:top, []) and not makes(:top, [half(1, "a")])
   maple = Piece { id: 1, wood: Wood { ..spruce(), species: :maple } }

@@ -10,8 +10,8 @@ import server/row
 import server/verbs { Verbs }
 import ./access
 import ./accounts { Added }
-import ./cutting { Cut, cut_part }
-import ./layout { Placement, are_sound, point_same_way }
+import ./cutting { Cut, are_matched, cut_part }
+import ./layout { Placement, are_sound }
 import ./pattern { PartName, Pattern }
 import ./patterns
 import ./pieces
@@ -169,7 +169,7 @@ fn part_view(held: [Piece], pattern: Pattern, part: PartName, today: Date) -> Pa
     every shown in result.pieces {
       every other in result.pieces {
         every a in shown.placements {
-          every b in other.placements { point_same_way(a, b) }
+          every b in other.placements { are_matched(a, shown.wood, b, other.wood) }
         }
       }
     }
