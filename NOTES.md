@@ -11,7 +11,7 @@ None.
 5. Wood that's reserved, or not yet seasoned, is never offered.
 6. No piece is promised twice, whether to two parts of a set, to two sets of a proposal or to two instruments.
 7. The wood in a set looks alike, and wood for a bigger instrument is only offered after the sets that spare it.
-8. The two halves of a plate, or of any part with a count of 2, point the same way along the grain. Either both are `as_drawn` or `flipped`, or both are `end_for_end` or `rotated`.
+8. The two halves of a plate, or of any part with a count of 2, point the same way along the grain. Either both are `as_drawn` or `flipped`, or both are `end_for_end` or `rotated`, and their pieces' grain angles differ by at most 90.
 9. A part is only called `lacking` if no wood on offer, wedge or flat, can give it, within the limits of the search that are given below.
 10. Sawing never makes or loses length: the two pieces and the 2 mm cut add up to the piece as it was.
 11. A cut is recorded whole or not at all. A refused one changes nothing.
@@ -39,7 +39,6 @@ None.
 - Several outlines on one piece are placed on a grid of 5 mm along it and 1 mm across, which rounds toward safety. So a tight fit may be missed, such as a gap between flaws with under 10 mm to spare along the piece.
 - They're first tried in one pose, each at the first clear place that's thick enough for a layer, starting from the end and then from the side. Each gives as many of the blanks as it can there. If that fails, two outlines are tried in every two poses that rule 8 allows, and every two places on the grid that give all the blanks between them. A packing of three or more may be missed.
 - Any part with a count of 2 may come from a split pair, as a top may. Other parts come from one piece, and their blanks may point either way.
-- Which way a half points goes by its pose alone. So on a split pair with grain angles of 85 and -85, two `as_drawn` halves count as matched.
 - The pieces of a split are taken to have been measured from the same end. Either half turns to suit the other, and wood that only gives them head to tail can't give that part, to this instrument or a bigger one.
 - An instrument is bigger if its top is longer. A piece's worth to bigger instruments is the volume of the box around the bulkiest blank that it could give one, at that blank's full `thickness`. That only counts if it gives the whole part, alone or with a matching half from its split that isn't reserved. That half may still be green.
 - A piece that a bigger instrument could use is still offered, after the sets that spare it, and the proposal says what it could have served.

@@ -50,7 +50,7 @@ Each needs a bearer token, apart from `GET /healthz`. Lists take `limit` and `af
 - **Sizes** are whole millimetres. From one corner of a piece, x runs along its length and y across its width.
 - **A wedge** has a `thin_edge` in its `wood`, from 0 to its `thickness`. It's `thickness` thick along y = 0, and thins evenly to `thin_edge` along y = `width`, so **measure y from the thick edge.** A piece without one is flat.
 - **Grain** has an `angle` in degrees from x toward y (-90 to 90), `lines_per_cm` (1 to 40) and `flame` (0 for plain, to 5).
-- **Pieces that were split from one billet** get the same `tree` and the same `split` label in their `wood`. **Measure them all from the same end of the billet,** so that the two halves of a plate point the same way.
+- **Pieces that were split from one billet** get the same `tree` and the same `split` label in their `wood`. **Measure them all from the same end of the billet,** so that the two halves of a plate point the same way. Two pieces whose grain angles differ by more than 90 aren't a pair, for any instrument.
 - **A cut** goes straight across a piece, at x = `at`. The piece keeps its id and is then `at` long, the saw takes 2 mm, and the rest is a new piece whose x starts at the sawn end. Each has to be at least 1 mm long. Both have the rest of the piece's `wood`, and the flaws that are in them, so a flaw that's sawn through is on both.
 - **A sawn length can't be corrected to be longer than its last cut left it.** That gets 409, `sawn`, whoever sends it. To undo a mistaken cut, a maker removes the lengths and records the piece again.
 - **Any two lengths of one recorded piece are a split pair,** by however many cuts, while they have the same `tree` and neither has a `split` label. They gain no label, and the limit of eight is only for labels.
@@ -79,7 +79,7 @@ test/many_pieces.py tries the first two. slow/attic_shapes.py tries the last, an
 - Each outline is the pattern's, mirrored or not, turned to the piece's grain and rounded to the millimetre.
 - No point of the millimetre grid in an outline is within 3 mm of a knot or a crack, or within 2 mm of an earlier outline on that piece.
 - The top comes from one piece, or from two of one tree that have the same split label, or have none and are recorded as lengths of one piece. That cuts record this rightly is only tested.
-- The two halves of any part with a count of 2 point the same way, whether they're on one piece or on two.
+- The two halves of any part with a count of 2 point the same way, whether they're on one piece or on two. That's by their poses, on pieces whose grain angles differ by at most 90.
 - No piece is reserved, and each has reached the fifth anniversary of its cutting.
 - No piece is used twice, in one set or in two, and the pieces of one species in a set look alike.
 - Each set is the best of all that the earlier ones leave, by the ranking in NOTES.md. So a set with wood that a bigger instrument could use, even in one half of a pair, comes after the sets that have none.
@@ -104,7 +104,6 @@ test/many_pieces.py tries the first two. slow/attic_shapes.py tries the last, an
 ### Where the proofs stop
 - **A piece "can give" a part if the search finds room on it,** and a pair can if it finds room on both for halves that point the same way. The ranking, the number of sets, `lacking` and a reservation's check all go by that. It's proved to find room if the piece has no flaws, and one outline fits and is thick enough for all the blanks, lying against the thick edge of a wedge. Finding a place among flaws, or for several outlines, is only tested, and NOTES.md says which tight fits may be missed.
 - **The 3 mm is from the flaws as they're recorded on that piece.** After a cut, a crack may be recorded half a millimetre off its line, and a flaw that stops just short of a length no longer counts there.
-- **Which way a half points goes by its `pose` alone.** So on a pair with grain angles of 85 and -85, two halves can count as matched and lie head to tail.
 - **The rules on repeated pieces, the ranking, the number of sets and `lacking` take it that pieces have different ids,** which the table's key ensures.
 - **The proofs are about calls that return.** That the search doesn't panic or run too long is tested.
 - **They don't see into SQL,** or the writing of JSON.

@@ -93,9 +93,16 @@ pub fn ways_for_half(piece: Piece, pattern: Pattern, name: PartName) -> List<Way
 }
 
 pub spec fn give_halves(a: Piece, b: Piece, pattern: Pattern, name: PartName) -> Bool {
-  pattern.part(name).count == 2 and share_a_split(a, b) and any way: Way {
-    gives_half(a, pattern, name, way) and gives_half(b, pattern, name, way)
-  }
+  pattern.part(name).count == 2
+    and share_a_split(a, b)
+    and -90 <= a.wood.grain.angle - b.wood.grain.angle <= 90
+    and any way: Way {
+      gives_half(a, pattern, name, way) and gives_half(b, pattern, name, way)
+    }
+}
+
+fn are_a_pair(a: Piece, b: Piece) -> Bool {
+  a.id != b.id and a.was_split_with(b) and a.wood.grain.runs_with(b.wood.grain)
 }
 
 // A part comes from one piece. If it has two halves, it may instead take one from each of two
@@ -115,7 +122,7 @@ pub fn cut_part(pieces: [Piece], pattern: Pattern, name: PartName) -> List<Cut>?
 
   match pieces {
     [piece] => [Cut { piece, placements: try place_on(piece, pattern, name) }]
-    [a, b] if pattern.part(name).count == 2 and a.id != b.id and a.was_split_with(b) =>
+    [a, b] if pattern.part(name).count == 2 and are_a_pair(a, b) =>
       cut_halves(a, b, pattern, name, :forward) else cut_halves(a, b, pattern, name, :backward)
     else => none
   }

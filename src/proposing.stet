@@ -119,6 +119,7 @@ data Half { source: Source, ways: List<Way> }
 
 fn Half.suits(self, other: Half) -> Bool {
   look_alike(@source.first.grain, other.source.first.grain)
+    and @source.first.grain.runs_with(other.source.first.grain)
     and @ways.any(way => other.ways.has(way))
 }
 

@@ -196,7 +196,7 @@ fn draw_pattern(edit rng: random.Rng, length: Int) -> Pattern {
 fn draw_piece(edit rng: random.Rng, id: Int, are_most_labelled: Bool) -> Piece {
   is_labelled = (rng.below(6) > 0) == are_most_labelled
   thickness = [10, 10, 10, 10, 20, 34][rng.below(6)]
-  wood = Wood {
+  var wood = Wood {
     shelf: "A1",
     species: if rng.below(3) == 0 { :spruce } else { :maple },
     tree: "tree {rng.below(4) / 3}",
@@ -217,6 +217,12 @@ fn draw_piece(edit rng: random.Rng, id: Int, are_most_labelled: Bool) -> Piece {
     else => []
   }
 
+  // Some of the clear, flat pieces were measured across their grain.
+  if flaws.is_empty() and wood.thin_edge is none and rng.below(3) == 0 {
+    wood = Wood { ..wood, length: wood.width, width: wood.length }
+    wood.grain.angle = [-90, 90][rng.below(2)]
+  }
+
   sawn_from: Int? = if rng.below(6) == 0 { none } else { rng.below(6) / 5 }
   Piece { id, wood, flaws, is_reserved: rng.below(12) == 0, sawn_from }
 }
@@ -228,15 +234,19 @@ fn Part.plain_width(self) -> Int { @outline[4].y - @outline[0].y }
 // `at` is the part's position, so the top's is 0.
 fn plain_gives(piece: Piece, pattern: Pattern, at: Int, count: Int) -> Bool {
   (wood, part) = (piece.wood, pattern.plain_parts()[at])
+  (along, across) = (max(wood.length, wood.width), min(wood.length, wood.width))
   (wood.species == :spruce) == (at == 0)
     and not piece.flaws.any(flaw => flaw is :knot(_))
-    and part.plain_length() <= wood.length
-    and part.plain_width() <= wood.width
+    and part.plain_length() <= along
+    and part.plain_width() <= across
     and count <= plain_layers(wood, part, redrawn(part, 0, -part.outline[0].y).outline)
 }
 
-// True if the pieces are cracked at opposite ends, so that their blanks would lie head to tail.
+// True if the pieces' grain runs opposite ways, or they're cracked at opposite ends, so that their
+// blanks would lie head to tail.
 fn plain_clash(a: Piece, b: Piece) -> Bool {
+  if a.wood.grain.angle * b.wood.grain.angle < 0 { return true }
+
   a.flaws.first() is some(:crack(mine))
     and b.flaws.first() is some(:crack(theirs))
     and mine.from.x != theirs.from.x

@@ -149,13 +149,15 @@ fn can_serve(piece: Piece, other: Pattern, part: PartName, splits: Splits) -> Bo
   prove every mate: Piece {
     if piece.was_split_with(mate) {
       give_halves(piece, mate, other, part)
-        == any way in ways { gives_half(mate, other, part, way) }
+        == (piece.wood.grain.runs_with(mate.wood.grain)
+          and any way in ways { gives_half(mate, other, part, way) })
     }
   }
 
   not ways.is_empty() and mates.any(mate => {
     mate.id != piece.id
       and look_alike(piece.wood.grain, mate.wood.grain)
+      and piece.wood.grain.runs_with(mate.wood.grain)
       and ways_for_half(mate, other, part).any(way => ways.has(way))
   })
 }

@@ -33,6 +33,9 @@ pub const max_flame = 5
 
 pub data Grain is Json, Row { angle: Angle, lines_per_cm: LinesPerCm, flame: Flame }
 
+// Beyond a right angle, the records can't say which ends of two pieces match.
+pub fn Grain.runs_with(self, other: Grain) -> Bool { (@angle - other.angle).abs() <= 90 }
+
 // What an apprentice measures and writes down.
 pub data Wood is Json, Row {
   shelf: Label,
