@@ -53,5 +53,6 @@ None.
 - Labels are compared exactly as they're written, so `a` and `A ` keep two halves apart. A label or a name has 1 to 100 characters, isn't blank and has no NUL.
 - Pieces of one tree may have different dates, and an outline may have no area.
 - A piece is at most 3000 × 1000 × 500 mm, with 100 flaws. A `split` label has at most 8 pieces of a tree, and a part 200 corners and 12 blanks.
-- There's no quota on what an apprentice records. Under `stet run`, about 110 of the largest planks, each with 100 long cracks, make proposals time out until a maker removes them. They work on 240,000 ordinary pieces with 1,200,000 flaws, and run out of memory on 320,000 with 1,600,000.
+- There's no quota on what an apprentice records. Under `stet run`, about 110 of the largest planks, each with 100 long cracks, make proposals time out until a maker removes them. There they work on 240,000 ordinary pieces with 1,200,000 flaws, and run out of memory on 320,000 with 1,600,000.
+- A proposal tries every two lengths of one piece that could each give a half. With a maker's pattern whose halves are only 1 mm long, two planks that are each sawn into 1,000 such lengths run it out of memory.
 - Accounts can't be listed or removed. A maker shuts someone out by replacing their token, so has to keep their id.

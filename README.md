@@ -59,7 +59,7 @@ Each needs a bearer token, apart from `GET /healthz`. Lists take `limit` and `af
 - **A placement** has the `outline` to saw, as corners on the piece, and the number of `layers` to slice that into, which all lie the same way round. Its `origin` and `pose` say how the template lies. A piece that a bigger instrument could use has `could_serve`.
 
 ## How large an attic can be
-The largest that was measured to work has **240,000 pieces and 1,200,000 flaws.** A proposal has 60 seconds and 512 MiB, and gets 504 or 507 beyond those. These times are for a violin, with the three stock patterns, under `stet run`. A release takes about half as long.
+The largest that was measured to work under `stet run` has **240,000 pieces and 1,200,000 flaws.** After `stet build`, 320,000 with 1,600,000 worked too. A proposal has 60 seconds and 512 MiB, and gets 504 or 507 beyond those. These times are for a violin, with the three stock patterns, under `stet run`. After `stet build` they're about a third shorter.
 
 | Pieces, with five small knots each | A proposal takes |
 |-|-|

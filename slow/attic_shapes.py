@@ -62,6 +62,10 @@ with serving():
     check_proposals()
 
     refill_attic(80_000, 5)
+    query("update piece set sawn_length = length, sawn_from = id / 7")
+    check_proposals()
+
+    refill_attic(80_000, 5)
     reserve_most()
     check_proposals()
 
