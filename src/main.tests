@@ -20,37 +20,21 @@ import ./proposing { propose }
 import ./samples {
   at, block, box_bass, box_fiddle, crack, date, draw_flaw, gap, knot, maple, spruce,
 }
+import ./scenes/helpers {
+  add_apprentice, add_pattern, admin_token, attic_lengths, board, cello, clear_maples, correct,
+  expect_halves_on, expect_no_top_from, flaws_on, maker, new_piece, offered_ids, only_placements,
+  parts_of, proposals, put_wood, race, record, record_maples, reserve, reserve_in_halves, saw,
+  saw_off, stock_up, stock_up_in_halves, violin, wedge, with_token, wood_of,
+}
 import ./wood { Angle, Flaw, Grain, Label, Length, Piece, Thickness, ThinEdge, Width, Wood }
 
 with scenarios
-
-const admin_token: Str = "the admin's token for tests"
 
 // The test database accepts any client, so its password is empty.
 with Keys, KeyChecks =
   FakeKeys.with_keys([("DATABASE_URL", "".bytes), ("ADMIN_TOKEN", admin_token.bytes)])
 
 fn with_server(scene: fn()) { test_db.run(main, database.Migrations.steps, scene) }
-
-fn with_token(name: Str, token: Str) -> TestClient {
-  as_user(name).with_header("authorization", "Bearer {token}")
-}
-
-fn maker() -> TestClient { with_token("maker", admin_token) }
-
-fn add_apprentice(name: Str) -> TestClient {
-  body = json.object().text("name", name).text("role", "apprentice").finish()
-  id = maker().post("/accounts", body).int_at("id")
-  with_token(name, maker().post("/accounts/{id}/token", "").text_at("token"))
-}
-
-fn new_piece(wood: Wood, flaws: [Flaw] = []) -> Text {
-  json.object().put("wood", wood).put("flaws", flaws).finish()
-}
-
-fn record(wood: Wood, flaws: [Flaw] = []) -> Int {
-  maker().post("/pieces", new_piece(wood, flaws)).int_at("id")
-}
 
 // ## Accounts
 
@@ -413,14 +397,6 @@ test "only a maker adds and removes patterns, and a top has two halves" {
   })
 }
 
-fn add_pattern(name: Str, parts: Pattern) -> Reply {
-  maker().post("/patterns", json.object().put("name", name).put("parts", parts).finish())
-}
-
-fn parts_of(pattern: Int) -> Pattern {
-  json.decode<Pattern>(maker().get("/patterns/{pattern}").json_at("parts"))
-}
-
 // Returns each part's `edge_thickness`, or 0 if it has none.
 fn edges_of(pattern: Int) -> List<Int> {
   parts = parts_of(pattern)
@@ -469,16 +445,6 @@ test "any part's edge may be from 1 to its thickness, and another is refused by 
 }
 
 // ## Proposals
-
-const violin = 1
-const cello = 3
-
-// Records just enough for a violin, and returns the ids for its top, back, sides and neck.
-fn stock_up() -> List<Int> {
-  [spruce(), maple(390, 120, 40), maple(420, 40, 12), maple(270, 60, 50)].map(wood => record(wood))
-}
-
-fn proposals(pattern: Int = violin) -> Reply { maker().get("/patterns/{pattern}/proposals") }
 
 test "a violin is proposed from the wood that's recorded, and a cello isn't" {
   with_server(() => {
@@ -588,21 +554,6 @@ test "a proposal has three sets, unless it's asked for another number" {
 }
 
 // ## Reservations
-
-// `maples` has the pieces for the back, the sides and the neck.
-fn reserve(top: [Int], maples: [Int], client: TestClient = maker()) -> Reply {
-  client.post(
-    "/reservations",
-    json.object()
-      .put("name", "Opus 12")
-      .put("pattern_id", violin)
-      .put("top", top)
-      .put("back", maples[0..1])
-      .put("sides", maples[1..2])
-      .put("neck", maples[2..3])
-      .finish(),
-  )
-}
 
 test "reserved wood isn't offered, reserved again or removed until a maker releases it" {
   with_server(() => {
@@ -734,33 +685,6 @@ test "a reservation is all or nothing whatever fails, and a retry doesn't repeat
   })
 }
 
-// Adds a pattern whose parts all have two halves, and records a split pair for each. Returns the
-// body that would reserve them, and their ids.
-fn stock_up_in_halves(name: Str) -> (Text, List<Int>) {
-  part = block(100, 40, 10, 2)
-  parts = Pattern { top: part, back: part, sides: part, neck: part }
-  added = maker().post("/patterns", json.object().put("name", name).put("parts", parts).finish())
-  var body = json.object().put("name", name).put("pattern_id", added.int_at("id"))
-  var ids = List<Int>()
-  for each_part in PartName.all {
-    half = Wood {
-      ..maple(100, 40, 10),
-      species: each_part.species,
-      split: "{name} {each_part.name}",
-    }
-
-    pair = [record(half), record(half)]
-    body = body.put(each_part.name, pair)
-    ids.extend(pair)
-  }
-
-  (body.finish(), ids)
-}
-
-fn reserve_in_halves(name: Str) -> Reply {
-  maker().post("/reservations", stock_up_in_halves(name).0)
-}
-
 test "any one piece that's green, too small or of another split keeps a set from being reserved" {
   with_server(() => {
     (body, ids) = stock_up_in_halves("halves")
@@ -807,22 +731,10 @@ test "any part that has two halves can be reserved as a split pair" {
 
 // ## Halves that point the same way
 
-const clear_maples: List<Wood> = [maple(420, 130, 40), maple(420, 40, 12), maple(280, 60, 46)]
-
-fn record_maples() -> List<Int> { clear_maples.map(wood => record(wood)) }
-
-fn board(length: Length, width: Width) -> Wood { Wood { ..spruce(), length, width, thickness: 20 } }
-
 // It's barely larger than half of a violin's top, so a knot near its side says which way that lies.
 fn split_half() -> Wood { Wood { ..board(370, 112), split: "a" } }
 fn knot_for_as_drawn() -> Flaw { knot(at(295, 108), 2) }
 fn knot_for_end_for_end() -> Flaw { knot(at(75, 108), 2) }
-
-fn expect_no_top_from(top: [Int], maples: [Int]) {
-  expect proposals().body == `{"sets":[],"lacking":["top"]}`
-  reply = reserve(top, maples)
-  expect reply.status() == 409 and reply.text_at("code") == "unfit"
-}
 
 test "a board that only has room for two halves head to tail gives no top" {
   with_server(() => expect_no_top_from([record(board(400, 205))], record_maples()))
@@ -908,23 +820,6 @@ test "a billet with a crack in one end gives a top at its other end" {
 }
 
 // ## Wedges
-
-fn wedge(length: Length, width: Width, thickness: Thickness, thin_edge: ThinEdge) -> Wood {
-  Wood { ..spruce(), length, width, thickness, thin_edge }
-}
-
-fn put_wood(id: Int, wood: Wood, client: TestClient = maker()) -> Reply {
-  client.put("/pieces/{id}", json.encode(wood))
-}
-
-fn correct(id: Int, wood: Wood) { expect put_wood(id, wood).status() == 204 }
-
-// Returns the placements on one piece for a part, in the only set that's proposed.
-fn only_placements(part: PartName, piece: Int = 0) -> List<Placement> {
-  reply = proposals()
-  expect reply.int_at("sets.size") == 1
-  json.decode<List<Placement>>(reply.json_at("sets.0.{part}.{piece}.placements"))
-}
 
 test "an ordinary wedge gives a top, unless the pattern needs its full thickness at the edge" {
   with_server(() => {
@@ -1040,33 +935,6 @@ test "a reserved top stops fitting if its wedge turns out to be thinner" {
 }
 
 // ## Sawing
-
-fn saw(id: Int, x: Int, client: TestClient = maker()) -> Reply {
-  client.post("/pieces/{id}/saw", json.object().put("at", x).finish())
-}
-
-fn saw_off(id: Int, x: Int, client: TestClient = maker()) -> Int {
-  reply = saw(id, x, client)
-  expect reply.status() == 201
-  reply.int_at("id")
-}
-
-fn wood_of(id: Int) -> Wood {
-  json.decode<Wood>(maker().get("/pieces/{id}").json_at("wood"))
-}
-
-fn flaws_on(id: Int) -> List<Flaw> {
-  reply = maker().get("/pieces/{id}")
-  List.filled_by(
-    reply.int_at("flaws.size"),
-    i => json.decode<Flaw>(reply.json_at("flaws.{i}.flaw")),
-  )
-}
-
-fn attic_lengths() -> List<Int> {
-  reply = maker().get("/pieces")
-  List.filled_by(reply.int_at("items.size"), i => reply.int_at("items.{i}.wood.length"))
-}
 
 test "a billet that's sawn in three gives a back, sides and a neck, which a reservation protects" {
   with_server(() => {
@@ -1239,14 +1107,6 @@ test "a piece that an earlier build stored with a date before the year 1000 can 
       expect wood_of(id) == Wood { ..spruce(), length: 209, cut_on: date("0026-03-01") }
     }
   })
-}
-
-// Sends both requests at once, and returns their statuses.
-fn race(first: fn() -> Reply, second: fn() -> Reply) -> List<Int> {
-  simulate(
-    only: [],
-    () => tasks.map_index(2, i => (if i == 0 { first() } else { second() }).status()),
-  )
 }
 
 test "two cuts of one piece at once are made one after the other" {
@@ -1450,19 +1310,6 @@ fn set_lengths(length: Int) {
 }
 
 // ## Lengths of one piece as a pair
-
-fn offered_ids(reply: Reply, part: PartName) -> List<Int> {
-  path = "sets.0.{part}"
-  List.filled_by(reply.int_at("{path}.size"), i => reply.int_at("{path}.{i}.piece_id"))
-}
-
-fn expect_halves_on(part: PartName, pair: [Int]) {
-  reply = proposals()
-  expect reply.int_at("sets.size") == 1 and offered_ids(reply, part) == pair
-  for i in 0..2 {
-    expect reply.int_at("sets.0.{part}.{i}.placements.0.layers") == 1
-  }
-}
 
 test "a board that's sawn between its halves still gives a top, unless a label or a tree differs" {
   with_server(() => {
