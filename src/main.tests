@@ -5,7 +5,6 @@ import json
 import keys { FakeKeys }
 import random
 import sql
-import tasks
 import time { Date }
 import server/access_test { Customer }
 import server/db { Schema }
@@ -14,13 +13,13 @@ import server/scenarios {
 }
 import server/test_db
 import ./cutting { Cut, cut_part }
-import ./layout { Placement }
 import ./pattern { Part, PartName, Pattern }
 import ./proposing { propose }
 import ./samples {
   at, block, box_bass, box_fiddle, crack, date, draw_flaw, gap, knot, maple, spruce,
 }
 import ./scenes/helpers {
+  expect_bad_field, expect_conflict, expect_lacking, new_pattern, post_flaw, post_piece,
   add_apprentice, add_pattern, admin_token, attic_lengths, board, cello, clear_maples, correct,
   expect_halves_on, expect_no_top_from, flaws_on, maker, new_piece, offered_ids, only_placements,
   parts_of, proposals, put_wood, race, record, record_maples, reserve, reserve_in_halves, saw,
@@ -40,12 +39,12 @@ fn with_server(scene: fn()) { test_db.run(main, database.Migrations.steps, scene
 
 test "only a maker hands out tokens, and a new token ends the last one" {
   with_server(() => {
-    (ann, body) = (add_apprentice("ann"), new_piece(spruce()))
-    expect ann.post("/pieces", body).status() == 201
-    expect anonymous().post("/pieces", body).status() == 401
+    ann = add_apprentice("ann")
+    expect post_piece(spruce(), client: ann).status() == 201
+    expect post_piece(spruce(), client: anonymous()).status() == 401
     expect ann.post("/accounts/2/token", "").status() == 403
     expect maker().post("/accounts/2/token", "").status() == 201
-    expect ann.post("/pieces", body).status() == 401
+    expect post_piece(spruce(), client: ann).status() == 401
   })
 }
 
@@ -117,18 +116,17 @@ test "a NUL in a label, or the year 0000, is refused with the name of its field"
 
 test "a cutting date before the year 1000 is refused with the name of its field" {
   with_server(() => {
-    (good, id) = (json.encode(spruce()), record(spruce()))
+    id = record(spruce())
     for typed in ["0026-03-01", "0999-12-31"] {
-      recorded = maker().post("/pieces", new_piece(spruce()).replace("2010-01-15", typed))
-      expect recorded.status() == 400 and recorded.text_at("field") == "wood.cut_on"
-      corrected = maker().put("/pieces/{id}", good.replace("2010-01-15", typed))
-      expect corrected.status() == 400 and corrected.text_at("field") == "cut_on"
-      expect maker().get("/pieces/{id}").json_at("wood") == good
+      mistyped = Wood { ..spruce(), cut_on: date(typed) }
+      expect_bad_field(post_piece(mistyped), "wood.cut_on")
+      expect_bad_field(put_wood(id, mistyped), "cut_on")
+      expect maker().get("/pieces/{id}").json_at("wood") == json.encode(spruce())
     }
 
     oldest = Wood { ..spruce(), cut_on: date("1000-01-01") }
-    expect maker().post("/pieces", new_piece(oldest)).status() == 201
-    expect maker().put("/pieces/{id}", json.encode(oldest)).status() == 204
+    expect post_piece(oldest).status() == 201
+    correct(id, oldest)
   })
 }
 
@@ -142,20 +140,19 @@ test "a piece that an earlier build stored with such a date still opens, and can
     _ = record_maples()
     expect maker().get("/pieces/1").text_at("wood.cut_on") == "0026-03-01"
     expect maker().get("/pieces").int_at("items.size") == 4
-    expect maker().post("/pieces/1/flaws", json.encode(knot(at(420, 125), 1))).status() == 201
+    expect post_flaw(1, knot(at(420, 125), 1)).status() == 201
     expect proposals().int_at("sets.0.top.0.piece_id") == 1
 
-    corrected = Wood { ..spruce(), cut_on: date("2026-03-01") }
-    expect maker().put("/pieces/1", json.encode(corrected)).status() == 204
-    expect proposals().body == `{"sets":[],"lacking":["top"]}`
+    correct(1, Wood { ..spruce(), cut_on: date("2026-03-01") })
+    expect_lacking(["top"])
   })
 }
 
 test "a retry doesn't record a piece twice, even if a reply is lost" {
   with_server(() => {
-    (client, body) = (maker().with_header("idempotency-key", "k"), new_piece(spruce()))
-    _ = simulate(only: [:lost_reply], () => client.post("/pieces", body))
-    expect client.post("/pieces", body).status() == 201
+    client = maker().with_header("idempotency-key", "k")
+    _ = simulate(only: [:lost_reply], () => post_piece(spruce(), client: client))
+    expect post_piece(spruce(), client: client).status() == 201
     expect test_db.rows("select id from piece").size == 1
   })
 }
@@ -168,12 +165,12 @@ test "a piece is shown as it was recorded, even after a restart, and can be corr
     expect ann.get("/pieces/{id}").json_at("wood") == json.encode(spruce())
     expect ann.get("/pieces/{id}").json_at("is_seasoned") == "true"
 
-    corrected = json.encode(Wood { ..spruce(), split: "7a", cut_on: date("2026-01-01") })
-    expect ann.put("/pieces/{id}", corrected).status() == 204
-    expect ann.get("/pieces/{id}").json_at("wood") == corrected
+    corrected = Wood { ..spruce(), split: "7a", cut_on: date("2026-01-01") }
+    expect put_wood(id, corrected, ann).status() == 204
+    expect ann.get("/pieces/{id}").json_at("wood") == json.encode(corrected)
     expect ann.get("/pieces/{id}").json_at("is_seasoned") == "false"
-    expect ann.put("/pieces/{id}", corrected.replace("2026", "2028")).status() == 400
-    expect ann.put("/pieces/99", corrected).status() == 404
+    expect put_wood(id, Wood { ..corrected, cut_on: date("2028-01-01") }, ann).status() == 400
+    expect put_wood(99, corrected, ann).status() == 404
   })
 }
 
@@ -200,10 +197,11 @@ test "every measurement is stored as it was given, at both ends of its range" {
 
 test "a correction adds, changes or removes a thin edge" {
   with_server(() => {
-    path = "/pieces/{record(spruce())}"
+    id = record(spruce())
+    path = "/pieces/{id}"
     expect not maker().get(path).contains("thin_edge")
     for wood in [Wood { ..spruce(), thin_edge: 15 }, Wood { ..spruce(), thin_edge: 0 }, spruce()] {
-      expect maker().put(path, json.encode(wood)).status() == 204
+      correct(id, wood)
       expect maker().get(path).json_at("wood") == json.encode(wood)
       expect maker().get("/pieces").json_at("items.0.wood") == json.encode(wood)
     }
@@ -217,9 +215,9 @@ test "a thin edge that isn't from 0 to the thickness is refused with the name of
     for edge in ["46", "-1", "501", "7.5"] {
       (from, to) = (`"thin_edge":15`, `"thin_edge":` + edge)
       recorded = maker().post("/pieces", new_piece(good).replace(from, to))
-      expect recorded.status() == 400 and recorded.text_at("field") == "wood.thin_edge"
+      expect_bad_field(recorded, "wood.thin_edge")
       corrected = maker().put(path, json.encode(good).replace(from, to))
-      expect corrected.status() == 400 and corrected.text_at("field") == "thin_edge"
+      expect_bad_field(corrected, "thin_edge")
       expect maker().get(path).json_at("wood") == json.encode(good)
     }
   })
@@ -268,9 +266,9 @@ test "a split has at most eight pieces" {
   with_server(() => {
     leaf = Wood { ..spruce(), split: "a" }
     for _ in 0..8 { _ = record(leaf) }
-    expect maker().post("/pieces", new_piece(leaf)).status() == 409
+    expect post_piece(leaf).status() == 409
     other = record(Wood { ..leaf, tree: "Paneveggio 8" })
-    expect maker().put("/pieces/{other}", json.encode(leaf)).status() == 409
+    expect put_wood(other, leaf).status() == 409
   })
 }
 
@@ -278,11 +276,7 @@ test "when two pieces race for a split's last place, one is refused" {
   with_server(() => {
     leaf = Wood { ..spruce(), split: "a" }
     for _ in 0..7 { _ = record(leaf) }
-    statuses = simulate(
-      only: [],
-      () => tasks.map_index(2, _ => maker().post("/pieces", new_piece(leaf)).status()),
-    )
-    expect statuses.sorted() == [201, 409]
+    expect race(() => post_piece(leaf), () => post_piece(leaf)).sorted() == [201, 409]
   })
 }
 
@@ -322,12 +316,12 @@ test "a flaw has to be on its piece" {
       crack(at(0, 0), at(10, 126)),
       crack(at(10, 126), at(0, 0)),
     ] {
-      expect maker().post("/pieces", new_piece(spruce(), [flaw])).status() == 400
-      expect maker().post("/pieces", new_piece(spruce(), [good, flaw])).status() == 400
-      expect maker().post("/pieces/{id}/flaws", json.encode(flaw)).status() == 400
+      expect post_piece(spruce(), [flaw]).status() == 400
+      expect post_piece(spruce(), [good, flaw]).status() == 400
+      expect post_flaw(id, flaw).status() == 400
     }
 
-    expect maker().put("/pieces/{id}", json.encode(Wood { ..spruce(), width: 124 })).status() == 409
+    expect put_wood(id, Wood { ..spruce(), width: 124 }).status() == 409
   })
 }
 
@@ -335,36 +329,22 @@ test "when two flaws race for a piece's last place, one is refused" {
   with_server(() => {
     flaw = knot(at(1, 1), 1)
     id = record(spruce(), List.filled(99, flaw))
-    statuses =
-      tasks.map_index(2, _ => maker().post("/pieces/{id}/flaws", json.encode(flaw)).status())
-    expect statuses.sorted() == [201, 409]
+    expect race(() => post_flaw(id, flaw), () => post_flaw(id, flaw)).sorted() == [201, 409]
   })
 }
 
 test "a flaw doesn't end up off a piece that's made shorter at the same time" {
   with_server(() => {
-    path = "/pieces/{record(spruce())}"
-    statuses = simulate(only: [], () => tasks.map_index(2, i => if i == 0 {
-      maker().post("{path}/flaws", json.encode(knot(at(410, 60), 2))).status()
-    } else {
-      maker().put(path, json.encode(Wood { ..spruce(), length: 400 })).status()
-    }))
-
-    shown = maker().get(path)
-    expect (statuses, shown.int_at("wood.length"), shown.int_at("flaws.size")) is (
-      [201, 409],
-      420,
-      1,
-    ) | ([400, 204], 400, 0)
+    (id, shorter) = (record(spruce()), Wood { ..spruce(), length: 400 })
+    statuses = race(() => post_flaw(id, knot(at(410, 60), 2)), () => put_wood(id, shorter))
+    (length, flaws) = (Int(wood_of(id).length), flaws_on(id).size)
+    expect (statuses, length, flaws) is ([201, 409], 420, 1) | ([400, 204], 400, 0)
   })
 }
 
 test "a piece isn't recorded without its flaws" {
   with_server(() => {
-    expect maker()
-        .post("/pieces", new_piece(spruce(), List.filled(101, knot(at(1, 1), 1))))
-        .status()
-      == 409
+    expect post_piece(spruce(), List.filled(101, knot(at(1, 1), 1))).status() == 409
     expect maker().get("/pieces").int_at("items.size") == 0
   })
 }
@@ -383,7 +363,7 @@ test "a new workshop has a violin, a viola and a cello" {
 test "only a maker adds and removes patterns, and a top has two halves" {
   with_server(() => {
     (ann, parts) = (add_apprentice("ann"), json.encode(box_fiddle()))
-    body = json.object().put("name", "box").put("parts", box_fiddle()).finish()
+    body = new_pattern("box", box_fiddle())
     expect ann.post("/patterns", body).status() == 403
     expect maker().post("/patterns", body.replace(`"count":2`, `"count":1`)).status() == 400
     expect maker().post("/patterns", body.replace(`"x":260`, `"x":-1`)).status() == 400
@@ -424,13 +404,12 @@ test "any part's edge may be from 1 to its thickness, and another is refused by 
   with_server(() => {
     part = Part { ..block(100, 40, 17, 2), edge_thickness: 9 }
     parts = Pattern { top: part, back: part, sides: part, neck: part }
-    good = json.object().put("name", "box").put("parts", parts).finish()
+    good = new_pattern("box", parts)
     for name in PartName.all {
       shown = `"` + name.name + `":` + json.encode(part)
       for edge in ["0", "18", "-1", "501", "7.5"] {
         bad = good.replace(shown, shown.replace(`ness":9`, `ness":` + edge))
-        reply = maker().post("/patterns", bad)
-        expect reply.status() == 400 and reply.text_at("field") == "parts.{name}.edge_thickness"
+        expect_bad_field(maker().post("/patterns", bad), "parts.{name}.edge_thickness")
       }
     }
 
@@ -459,7 +438,7 @@ test "a violin is proposed from the wood that's recorded, and a cello isn't" {
       == `[{"pose":"as_drawn","origin":{"x":0,"y":0},"outline":`
         + `[{"x":0,"y":0},{"x":0,"y":36},{"x":400,"y":36},{"x":400,"y":0}],"layers":3}]`
     expect not reply.contains("could_serve")
-    expect proposals(cello).body == `{"sets":[],"lacking":["top","back","sides","neck"]}`
+    expect_lacking(["top", "back", "sides", "neck"], cello)
     expect proposals(99).status() == 404
     expect maker().get("/patterns/{violin}/proposals?limit=0").status() == 400
   })
@@ -468,12 +447,12 @@ test "a violin is proposed from the wood that's recorded, and a cello isn't" {
 test "a new flaw moves a placement, or withdraws the piece" {
   with_server(() => {
     top = stock_up()[0]
-    _ = maker().post("/pieces/{top}/flaws", json.encode(crack(at(0, 30), at(30, 30))))
+    _ = post_flaw(top, crack(at(0, 30), at(30, 30)))
     expect proposals().json_at("sets.0.top.0.placements.0.origin") == `{"x":35,"y":0}`
-    _ = maker().post("/pieces/{top}/flaws", json.encode(knot(at(200, 40), 2)))
+    _ = post_flaw(top, knot(at(200, 40), 2))
     expect proposals().text_at("sets.0.top.0.placements.0.pose") == "flipped"  // It's in the waist.
-    _ = maker().post("/pieces/{top}/flaws", json.encode(knot(at(200, 62), 2)))
-    expect proposals().body == `{"sets":[],"lacking":["top"]}`
+    _ = post_flaw(top, knot(at(200, 62), 2))
+    expect_lacking(["top"])
   })
 }
 
@@ -483,15 +462,15 @@ test "the last of a piece's hundred flaws is heeded" {
     expect maker().delete("/pieces/{top}").status() == 204
     id = record(spruce(), List.filled(99, knot(at(420, 125), 1)))
     expect proposals().int_at("sets.size") == 1
-    _ = maker().post("/pieces/{id}/flaws", json.encode(knot(at(200, 62), 2)))
-    expect proposals().body == `{"sets":[],"lacking":["top"]}`
+    _ = post_flaw(id, knot(at(200, 62), 2))
+    expect_lacking(["top"])
   })
 }
 
 test "wood is offered from the day that it's seasoned" {
   with_server(() => {
     top = stock_up()[0]
-    _ = maker().put("/pieces/{top}", json.encode(Wood { ..spruce(), cut_on: date("2022-03-02") }))
+    correct(top, Wood { ..spruce(), cut_on: date("2022-03-02") })
     expect proposals().int_at("sets.size") == 0
     wait(day)
     expect proposals().int_at("sets.size") == 1
@@ -532,7 +511,7 @@ test "wood is spared for any bigger pattern, even one that the maker has added" 
 
     for (name, length) in [("slim", 900), ("too long", 1001)] {
       parts = Pattern { ..box_bass(), top: block(length, 100, 20, 2) }
-      _ = maker().post("/patterns", json.object().put("name", name).put("parts", parts).finish())
+      _ = add_pattern(name, parts)
     }
 
     expect proposals().json_at("sets.0.top.0.could_serve") == `{"pattern":"slim","part":"top"}`
@@ -560,7 +539,7 @@ test "reserved wood isn't offered, reserved again or removed until a maker relea
     (ann, ids) = (add_apprentice("ann"), stock_up())
     expect reserve(ids[..1], ids[1..], ann).status() == 403
     id = reserve(ids[..1], ids[1..]).int_at("id")
-    expect proposals().body == `{"sets":[],"lacking":["top","back","sides","neck"]}`
+    expect_lacking(["top", "back", "sides", "neck"])
     expect ann.get("/pieces/{ids[2]}").int_at("reservation_id") == id
     expect ann.get("/reservations").text_at("items.0.name") == "Opus 12"
     expect reserve([record(spruce())], ids[1..]).contains("piece {ids[1]} is reserved")
@@ -586,8 +565,7 @@ test "a set that breaks a rule is refused whole" {
       ([green][..], "unseasoned"),
       ([flawed][..], "unfit"),
     ] {
-      reply = reserve(top, ids[1..])
-      expect reply.status() == 409 and reply.contains(code)
+      expect_conflict(reserve(top, ids[1..]), code)
     }
 
     expect reserve([99], ids[1..]).status() == 404
@@ -601,10 +579,10 @@ test "a reservation's placements heed a flaw that's found later" {
   with_server(() => {
     ids = stock_up()
     path = "/reservations/{reserve(ids[..1], ids[1..]).int_at("id")}"
-    _ = maker().post("/pieces/{ids[0]}/flaws", json.encode(crack(at(0, 30), at(30, 30))))
+    _ = post_flaw(ids[0], crack(at(0, 30), at(30, 30)))
     expect maker().get(path).int_at("parts.0.pieces.0.placements.0.origin.x") == 35
 
-    _ = maker().post("/pieces/{ids[0]}/flaws", json.encode(knot(at(200, 62), 2)))
+    _ = post_flaw(ids[0], knot(at(200, 62), 2))
     reply = maker().get(path)
     expect reply.json_at("parts.0.fits") == "false" and reply.json_at("parts.1.fits") == "true"
     expect reply.json_at("parts.0.pieces.0.placements") == "[]"
@@ -616,7 +594,7 @@ test "a reservation doesn't say where to saw a piece that turns out to be green,
     ids = stock_up()
     path = "/reservations/{reserve(ids[..1], ids[1..]).int_at("id")}"
     green = Wood { ..spruce(), cut_on: date("2022-03-02") }
-    expect maker().put("/pieces/{ids[0]}", json.encode(green)).status() == 204
+    correct(ids[0], green)
     reply = maker().get(path)
     expect reply.json_at("parts.0.fits") == "false" and reply.json_at("parts.1.fits") == "true"
     expect reply.json_at("parts.0.pieces.0.placements") == "[]"
@@ -629,11 +607,8 @@ test "a reservation doesn't say where to saw a piece that turns out to be green,
 
 test "when two sets that share a piece are reserved at once, only one gets any wood" {
   with_server(() => {
-    sets = [stock_up(), stock_up()]
-    statuses = simulate(
-      only: [],
-      () => tasks.map_index(2, i => reserve(sets[0][..1], sets[i][1..]).status()),
-    )
+    (first, second) = (stock_up(), stock_up())
+    statuses = race(() => reserve(first[..1], first[1..]), () => reserve(first[..1], second[1..]))
     expect statuses.sorted() == [201, 409]
     expect test_db.rows("select piece_id from reserved_piece").size == 4
   })
@@ -642,12 +617,7 @@ test "when two sets that share a piece are reserved at once, only one gets any w
 test "a piece is either reserved or removed, when both are asked at once" {
   with_server(() => {
     ids = stock_up()
-    statuses = simulate(only: [], () => tasks.map_index(2, i => if i == 0 {
-      reserve(ids[..1], ids[1..]).status()
-    } else {
-      maker().delete("/pieces/{ids[3]}").status()
-    }))
-
+    statuses = race(() => reserve(ids[..1], ids[1..]), () => maker().delete("/pieces/{ids[3]}"))
     held = test_db.rows("select piece_id from reserved_piece").size
     expect (statuses, held) is ([201, 409], 4) | ([404, 204], 0)
   })
@@ -689,19 +659,18 @@ test "any one piece that's green, too small or of another split keeps a set from
   with_server(() => {
     (body, ids) = stock_up_in_halves("halves")
     for id in ids {
-      good = json.decode<Wood>(maker().get("/pieces/{id}").json_at("wood"))
+      good = wood_of(id)
       for (bad, code) in [
         (Wood { ..good, cut_on: date("2022-03-02") }, "unseasoned"),
         (Wood { ..good, length: 99 }, "unfit"),
         (Wood { ..good, split: "other" }, "unfit"),
       ] {
-        expect maker().put("/pieces/{id}", json.encode(bad)).status() == 204
-        reply = maker().post("/reservations", body)
-        expect reply.status() == 409 and reply.text_at("code") == code
+        correct(id, bad)
+        expect_conflict(maker().post("/reservations", body), code)
       }
 
       just_seasoned = Wood { ..good, cut_on: date("2022-03-01") }
-      expect maker().put("/pieces/{id}", json.encode(just_seasoned)).status() == 204
+      correct(id, just_seasoned)
     }
 
     expect maker().post("/reservations", body).status() == 201
@@ -713,7 +682,7 @@ test "a reserved top no longer fits if its halves turn out to be from different 
     (body, ids) = stock_up_in_halves("halves")
     path = "/reservations/{maker().post("/reservations", body).int_at("id")}"
     corrected = Wood { ..maple(100, 40, 10), species: :spruce, split: "other" }
-    expect maker().put("/pieces/{ids[1]}", json.encode(corrected)).status() == 204
+    correct(ids[1], corrected)
     reply = maker().get(path)
     expect reply.json_at("parts.0.fits") == "false" and reply.json_at("parts.1.fits") == "true"
   })
@@ -744,7 +713,7 @@ test "a board that only has room for two halves head to tail gives no back" {
   with_server(() => {
     _ = record(Wood { ..spruce(), width: 130 })
     for wood in [maple(400, 208, 20), clear_maples[1], clear_maples[2]] { _ = record(wood) }
-    expect proposals().body == `{"sets":[],"lacking":["back"]}`
+    expect_lacking(["back"])
   })
 }
 
@@ -779,7 +748,7 @@ test "the first half of a pair turns to suit the second, until a knot stops it" 
     expect offered.text_at("sets.0.top.1.placements.0.pose") == "end_for_end"
 
     path = "/reservations/{reserve(pair, maples).int_at("id")}"
-    _ = maker().post("/pieces/{pair[0]}/flaws", json.encode(knot_for_as_drawn()))
+    _ = post_flaw(pair[0], knot_for_as_drawn())
     shown = maker().get(path)
     for i in 0..4 { expect shown.json_at("parts.{i}.fits") == "{i > 0}" }
     for i in 0..2 {
@@ -810,9 +779,8 @@ test "a billet with a crack in one end gives a top at its other end" {
   with_server(() => {
     billet = record(Wood { ..spruce(), length: 385, width: 115 }, [crack(at(0, 74), at(39, 74))])
     maples = record_maples()
-    reply = proposals()
-    expect reply.int_at("sets.size") == 1 and reply.int_at("sets.0.top.0.piece_id") == billet
-    placements = json.decode<List<Placement>>(reply.json_at("sets.0.top.0.placements"))
+    expect proposals().int_at("sets.0.top.0.piece_id") == billet
+    placements = only_placements(:top)
     expect placements.map(placement => placement.layers) == [2]
     expect gap(placements[0].outline, at(0, 74), at(39, 74)) > 3.0
     expect reserve([billet], maples).status() == 201
@@ -833,8 +801,7 @@ test "an ordinary wedge gives a top, unless the pattern needs its full thickness
     var parts = parts_of(violin)
     parts.top.edge_thickness = none
     parts.back.edge_thickness = none
-    expect proposals(add_pattern("slab", parts).int_at("id")).body
-      == `{"sets":[],"lacking":["top"]}`
+    expect_lacking(["top"], add_pattern("slab", parts).int_at("id"))
   })
 }
 
@@ -857,7 +824,7 @@ test "a crack pushes a top toward the thin edge, for as long as that's thick eno
 
     expect maker().delete("/pieces/{near}").status() == 204
     far = record(wood, [crack(at(0, 43), at(370, 43))])
-    expect proposals().body == `{"sets":[],"lacking":["top"]}`
+    expect_lacking(["top"])
     correct(far, Wood { ..wood, thin_edge: none })
     expect only_placements(:top).size == 1
   })
@@ -890,8 +857,7 @@ test "the sides take two layers from a wedge's thick side, and one from its thin
 
     correct(maples[1], Wood { ..maple(420, 80, 9), thin_edge: 2 })
     expect proposals().int_at("sets.size") == 0
-    reply = reserve([top], maples)
-    expect reply.status() == 409 and reply.text_at("code") == "unfit"
+    expect_conflict(reserve([top], maples), "unfit")
   })
 }
 
@@ -939,7 +905,7 @@ test "a reserved top stops fitting if its wedge turns out to be thinner" {
 test "a billet that's sawn in three gives a back, sides and a neck, which a reservation protects" {
   with_server(() => {
     (top, back) = (record(Wood { ..spruce(), width: 130 }), record(maple(1110, 130, 46)))
-    expect proposals().body == `{"sets":[],"lacking":[]}`
+    expect_lacking([])
 
     ann = add_apprentice("ann")
     sides = saw_off(back, 390, ann)
@@ -952,8 +918,8 @@ test "a billet that's sawn in three gives a back, sides and a neck, which a rese
       == [top, back, sides, neck]
 
     path = "/reservations/{reserve([top], [back, sides, neck]).int_at("id")}"
-    (before, refused) = (maker().get(path).body, saw(neck, 280))
-    expect refused.status() == 409 and refused.text_at("code") == "reserved"
+    before = maker().get(path).body
+    expect_conflict(saw(neck, 280), "reserved")
     expect maker().get(path).body == before and attic_lengths() == [420, 390, 410, 306]
     expect maker().delete(path).status() == 204
     expect wood_of(saw_off(neck, 280)).length == 24
@@ -990,8 +956,7 @@ test "a cut has to be in whole millimetres, and leave 1 mm on each side" {
   with_server(() => {
     id = record(maple(420, 130, 40))
     for x in ["0", "418", "420", "10.5", "-1", "null", `"10"`, "{Int.min_value()}", "1e30"] {
-      reply = maker().post("/pieces/{id}/saw", `{"at":` + x + `}`)
-      expect reply.status() == 400 and reply.text_at("field") == "at"
+      expect_bad_field(maker().post("/pieces/{id}/saw", `{"at":` + x + `}`), "at")
     }
 
     expect saw(99, 100).status() == 404 and saw(id, 100, anonymous()).status() == 401
@@ -1006,7 +971,7 @@ test "a cut that would give a split its ninth piece changes nothing" {
     ids = List.filled_by(8, _ => record(leaf, [knot(at(700, 9), 3), crack(at(0, 9), at(860, 9))]))
     (before, refused) = (maker().get("/pieces").body, saw(ids[0], 429))
     expect refused.status() == 409
-    expect refused.body == maker().post("/pieces", new_piece(leaf)).body
+    expect refused.body == post_piece(leaf).body
     expect maker().get("/pieces").body == before and attic_lengths() == List.filled(8, 860)
     expect maker().delete("/pieces/{ids[1]}").status() == 204
     expect saw(ids[0], 429).status() == 201
@@ -1027,7 +992,7 @@ test "a flaw that's sawn through spoils both lengths, which can still be correct
     (_, wood) = (record_maples(), Wood { ..spruce(), length: 734, width: 112 })
     id = record(wood, [flaw])
     rest = saw_off(id, 366)
-    expect proposals().body == `{"sets":[],"lacking":["top"]}`
+    expect_lacking(["top"])
     for length in [id, rest] {
       correct(length, Wood { ..wood, length: 366, shelf: "C3" })
       flaw_id = maker().get("/pieces/{length}").int_at("flaws.0.id")
@@ -1123,15 +1088,15 @@ test "a piece is either reserved or sawn too short, when both are asked at once"
     ids = stock_up()
     statuses = race(() => reserve(ids[..1], ids[1..]), () => saw(ids[3], 100))
     held = test_db.rows("select piece_id from reserved_piece").size
-    expect (statuses, held, attic_lengths()[3..]) is ([201, 409], 4, [270])
-      | ([409, 201], 0, [100, 168])
+    expect (statuses, held, attic_lengths()[3..]) is ([201, 409], 4, [280])
+      | ([409, 201], 0, [100, 178])
   })
 }
 
 test "a flaw that's recorded during a cut goes to the right length, or is refused" {
   with_server(() => {
-    (id, found) = (record(maple(900, 130, 40)), json.encode(knot(at(700, 30), 5)))
-    statuses = race(() => maker().post("/pieces/{id}/flaws", found), () => saw(id, 420))
+    id = record(maple(900, 130, 40))
+    statuses = race(() => post_flaw(id, knot(at(700, 30), 5)), () => saw(id, 420))
     rest = maker().get("/pieces").int_at("items.1.id")
     expect statuses is [201 | 400, 201] and flaws_on(id) == []
     expect flaws_on(rest)
@@ -1225,22 +1190,18 @@ test "however a billet is sawn up, each length has the flaws that are in its woo
 
 // ## Correcting a sawn length
 
-fn expect_sawn(reply: Reply) {
-  expect reply.status() == 409 and reply.text_at("code") == "sawn"
-}
-
 test "a correction from before a cut doesn't bring the sawn wood back" {
   with_server(() => {
     (maples, wood) = (record_maples(), Wood { ..spruce(), width: 130 })
     id = record(wood, [knot(at(300, 60), 20)])
     rest = saw_off(id, 200)
-    expect_sawn(put_wood(id, Wood { ..wood, shelf: "C3" }))
+    expect_conflict(put_wood(id, Wood { ..wood, shelf: "C3" }), "sawn")
     expect wood_of(id) == Wood { ..wood, length: 200 }
-    expect proposals().body == `{"sets":[],"lacking":["top"]}`
+    expect_lacking(["top"])
 
     for length in [200, 190, 200] { correct(id, Wood { ..wood, shelf: "C3", length }) }
-    expect_sawn(put_wood(id, Wood { ..wood, length: 201 }))
-    expect_sawn(put_wood(rest, Wood { ..wood, length: 219 }))
+    expect_conflict(put_wood(id, Wood { ..wood, length: 201 }), "sawn")
+    expect_conflict(put_wood(rest, Wood { ..wood, length: 219 }), "sawn")
     correct(maples[2], maple(300, 60, 46))
   })
 }
@@ -1250,8 +1211,8 @@ test "an apprentice can't erase a crack by sawing along it and correcting the le
     (_, ann, wood) = (record_maples(), add_apprentice("ann"), Wood { ..spruce(), width: 130 })
     id = record(wood, [crack(at(200, 0), at(200, 130))])
     _ = saw_off(id, 199, ann)
-    expect_sawn(put_wood(id, wood, ann))
-    expect proposals().body == `{"sets":[],"lacking":["top"]}`
+    expect_conflict(put_wood(id, wood, ann), "sawn")
+    expect_lacking(["top"])
   })
 }
 
@@ -1276,7 +1237,7 @@ test "however a billet is sawn and corrected, no length outgrows the wood that i
         if asked <= real[id] {
           expect reply.status() == 204 and wood_of(id) == wood
         } else {
-          expect_sawn(reply)
+          expect_conflict(reply, "sawn")
           expect maker().get("/pieces").body == before
         }
       }
@@ -1407,10 +1368,10 @@ fn expect_just_the_pairs(halves: [Sawn], maples: [Int]) {
     }
   }
 
-  offered = proposals()
   if pairs.is_empty() {
-    expect offered.body == `{"sets":[],"lacking":["top"]}`
+    expect_lacking(["top"])
   } else {
+    offered = proposals()
     expect pairs.has(offered_ids(offered, :top))
     expect offered.text_at("sets.0.top.0.could_serve.pattern") == "viola"
   }
@@ -1455,7 +1416,7 @@ test "whichever text has a NUL, the reply names its field" {
     for (path, body) in [
       ("/accounts", json.object().put("name", "Ann").put("role", "maker").finish()),
       ("/pieces", new_piece(Wood { ..spruce(), split: "a" })),
-      ("/patterns", json.object().put("name", "box").put("parts", box_fiddle()).finish()),
+      ("/patterns", new_pattern("box", box_fiddle())),
       ("/reservations", stock_up_in_halves("halves").0),
     ] {
       expect_nuls_refused(body, sent => maker().post(path, sent))
@@ -1530,17 +1491,16 @@ fn Workshop.reserve(edit self, parts: List<List<Int>>) {
 fn Workshop.act(edit self, edit rng: random.Rng) {
   index = rng.below(@attic.size)
   piece = copy @attic[index]
-  path = "/pieces/{piece.id}"
   match rng.below(9) {
     0 => @add(draw_wood(edit rng, index % 6, @today))
     1 => {
       @attic[index].wood.thickness = [12, 19, 40][rng.below(3)]
       @attic[index].wood.thin_edge = if rng.below(2) == 0 { rng.below(13) } else { none }
-      expect maker().put(path, json.encode(@attic[index].wood)).status() == 204
+      correct(piece.id, @attic[index].wood)
     }
     2 => {
       flaw = knot(at([5, 5, 130][rng.below(3)], 20), 2)
-      expect maker().post("{path}/flaws", json.encode(flaw)).status() == 201
+      expect post_flaw(piece.id, flaw).status() == 201
       @attic[index].flaws.push(flaw)
     }
     3 => if @attic.first_where(other => not other.flaws.is_empty()) is some(flawed) {
@@ -1552,7 +1512,8 @@ fn Workshop.act(edit self, edit rng: random.Rng) {
       }
     }
     4 => {
-      expect maker().delete(path).status() == if piece.is_reserved { 409 } else { 204 }
+      expect maker().delete("/pieces/{piece.id}").status()
+        == if piece.is_reserved { 409 } else { 204 }
       if not piece.is_reserved { _ = @attic.remove(index) }
     }
     5 | 6 => if @offered().last() is some(offered) {
@@ -1608,10 +1569,7 @@ test "proposals and reservations follow the records, whatever is done to them" {
   set_time_limit(5m)
   var rng = random.new(each(1, 2, 3, 4))
   with_server(() => {
-    var workshop = Workshop {
-      pattern: json.decode<Pattern>(maker().get("/patterns/{violin}").json_at("parts")),
-    }
-
+    var workshop = Workshop { pattern: parts_of(violin) }
     for i in 0..24 { workshop.add(draw_wood(edit rng, i % 6, workshop.today)) }
     var booked = 0
     for _ in 0..60 {
@@ -1634,9 +1592,9 @@ fn set_up_workshop(name: Str) -> Customer {
   _ = add_pattern("{name}'s plates", Pattern { top: plate, back: plate, sides: plate, neck: plate })
   spare = stock_up()[0]
   tapered = Wood { ..spruce(), thin_edge: 20 }
-  _ = apprentice.post("/pieces", new_piece(tapered))
-  _ = apprentice.put("/pieces/{spare}", json.encode(tapered))
-  _ = apprentice.post("/pieces/{spare}/flaws", json.encode(knot(at(1, 120), 1)))
+  _ = post_piece(tapered, client: apprentice)
+  _ = put_wood(spare, tapered, apprentice)
+  _ = post_flaw(spare, knot(at(1, 120), 1), apprentice)
   _ = saw(record(maple(900, 130, 40), [knot(at(421, 60), 8)]), 420, apprentice)
   Customer {
     people: [maker(), apprentice],

@@ -7,7 +7,7 @@ import ../pattern { PartName, Pattern }
 import ../samples { block, maple, spruce }
 import ../wood { Flaw, Length, Thickness, ThinEdge, Width, Wood }
 
-// ## Callers
+// ## Callers and replies
 
 pub const admin_token: Str = "the admin's token for tests"
 
@@ -31,6 +31,14 @@ pub fn race(first: fn() -> Reply, second: fn() -> Reply) -> List<Int> {
   )
 }
 
+pub fn expect_conflict(reply: Reply, code: Str) {
+  expect reply.status() == 409 and reply.text_at("code") == code
+}
+
+pub fn expect_bad_field(reply: Reply, field: Str) {
+  expect reply.status() == 400 and reply.text_at("field") == field
+}
+
 // ## Wood
 
 pub fn board(length: Length, width: Width) -> Wood {
@@ -49,16 +57,17 @@ pub fn new_piece(wood: Wood, flaws: [Flaw] = []) -> Text {
   json.object().put("wood", wood).put("flaws", flaws).finish()
 }
 
-pub fn record(wood: Wood, flaws: [Flaw] = []) -> Int {
-  maker().post("/pieces", new_piece(wood, flaws)).int_at("id")
+pub fn post_piece(wood: Wood, flaws: [Flaw] = [], client: TestClient = maker()) -> Reply {
+  client.post("/pieces", new_piece(wood, flaws))
 }
 
+pub fn record(wood: Wood, flaws: [Flaw] = []) -> Int { post_piece(wood, flaws).int_at("id") }
+
+// Returns the ids for a violin's back, sides and neck.
 pub fn record_maples() -> List<Int> { clear_maples.map(wood => record(wood)) }
 
 // Records just enough for a violin, and returns the ids for its top, back, sides and neck.
-pub fn stock_up() -> List<Int> {
-  [spruce(), maple(390, 120, 40), maple(420, 40, 12), maple(270, 60, 50)].map(wood => record(wood))
-}
+pub fn stock_up() -> List<Int> { [record(spruce())] + record_maples() }
 
 pub fn put_wood(id: Int, wood: Wood, client: TestClient = maker()) -> Reply {
   client.put("/pieces/{id}", json.encode(wood))
@@ -68,6 +77,10 @@ pub fn correct(id: Int, wood: Wood) { expect put_wood(id, wood).status() == 204 
 
 pub fn wood_of(id: Int) -> Wood {
   json.decode<Wood>(maker().get("/pieces/{id}").json_at("wood"))
+}
+
+pub fn post_flaw(id: Int, flaw: Flaw, client: TestClient = maker()) -> Reply {
+  client.post("/pieces/{id}/flaws", json.encode(flaw))
 }
 
 pub fn flaws_on(id: Int) -> List<Flaw> {
@@ -98,8 +111,12 @@ pub fn saw_off(id: Int, x: Int, client: TestClient = maker()) -> Int {
 pub const violin = 1
 pub const cello = 3
 
+pub fn new_pattern(name: Str, parts: Pattern) -> Text {
+  json.object().put("name", name).put("parts", parts).finish()
+}
+
 pub fn add_pattern(name: Str, parts: Pattern) -> Reply {
-  maker().post("/patterns", json.object().put("name", name).put("parts", parts).finish())
+  maker().post("/patterns", new_pattern(name, parts))
 }
 
 pub fn parts_of(pattern: Int) -> Pattern {
@@ -109,6 +126,11 @@ pub fn parts_of(pattern: Int) -> Pattern {
 // ## Proposals
 
 pub fn proposals(pattern: Int = violin) -> Reply { maker().get("/patterns/{pattern}/proposals") }
+
+// The whole reply has to say that there's no set, and that just these parts are lacking.
+pub fn expect_lacking(parts: [Str], pattern: Int = violin) {
+  expect proposals(pattern).body == `{"sets":[],"lacking":` + json.encode(parts) + `}`
+}
 
 pub fn offered_ids(reply: Reply, part: PartName) -> List<Int> {
   path = "sets.0.{part}"
@@ -152,7 +174,7 @@ pub fn reserve(top: [Int], maples: [Int], client: TestClient = maker()) -> Reply
 pub fn stock_up_in_halves(name: Str) -> (Text, List<Int>) {
   part = block(100, 40, 10, 2)
   parts = Pattern { top: part, back: part, sides: part, neck: part }
-  added = maker().post("/patterns", json.object().put("name", name).put("parts", parts).finish())
+  added = add_pattern(name, parts)
   var body = json.object().put("name", name).put("pattern_id", added.int_at("id"))
   var ids = List<Int>()
   for each_part in PartName.all {
@@ -175,7 +197,6 @@ pub fn reserve_in_halves(name: Str) -> Reply {
 }
 
 pub fn expect_no_top_from(top: [Int], maples: [Int]) {
-  expect proposals().body == `{"sets":[],"lacking":["top"]}`
-  reply = reserve(top, maples)
-  expect reply.status() == 409 and reply.text_at("code") == "unfit"
+  expect_lacking(["top"])
+  expect_conflict(reserve(top, maples), "unfit")
 }
