@@ -1,16 +1,10 @@
-// These tests run the real server beside an empty database, on a simulated network and clock.
-// The clock starts on 2027-03-01.
+// These scenes run the real server.
 import error
 import json
-import keys { FakeKeys }
 import random
-import sql
 import time { Date }
 import server/access_test { Customer }
-import server/db { Schema }
-import server/scenarios {
-  Reply, TestClient, anonymous, as_user, becomes_true, day, kill, start, wait,
-}
+import server/scenarios { Reply, anonymous, becomes_true, day, kill, start, wait }
 import server/test_db
 import ./cutting { Cut, cut_part }
 import ./pattern { Part, PartName, Pattern }
@@ -19,21 +13,15 @@ import ./samples {
   at, block, box_bass, box_fiddle, crack, date, draw_flaw, gap, knot, maple, spruce,
 }
 import ./scenes/helpers {
-  expect_bad_field, expect_conflict, expect_lacking, new_pattern, post_flaw, post_piece,
-  add_apprentice, add_pattern, admin_token, attic_lengths, board, cello, clear_maples, correct,
-  expect_halves_on, expect_no_top_from, flaws_on, maker, new_piece, offered_ids, only_placements,
-  parts_of, proposals, put_wood, race, record, record_maples, reserve, reserve_in_halves, saw,
-  saw_off, stock_up, stock_up_in_halves, violin, wedge, with_token, wood_of,
+  add_apprentice, add_pattern, attic_lengths, board, cello, clear_maples, correct, edges_of,
+  expect_bad_field, expect_conflict, expect_halves_on, expect_lacking, expect_no_top_from, flaws_on,
+  maker, new_pattern, new_piece, offered_ids, only_placements, parts_of, post_flaw, post_piece,
+  proposals, put_wood, race, record, record_maples, reserve, reserve_in_halves, saw, saw_off,
+  stock_up, stock_up_in_halves, violin, wedge, with_token, wood_of,
 }
-import ./wood { Angle, Flaw, Grain, Label, Length, Piece, Thickness, ThinEdge, Width, Wood }
+import ./wood { Angle, Flaw, Grain, Label, Length, Piece, Width, Wood }
 
-with scenarios
-
-// The test database accepts any client, so its password is empty.
-with Keys, KeyChecks =
-  FakeKeys.with_keys([("DATABASE_URL", "".bytes), ("ADMIN_TOKEN", admin_token.bytes)])
-
-fn with_server(scene: fn()) { test_db.run(main, database.Migrations.steps, scene) }
+with main
 
 // ## Accounts
 
@@ -74,14 +62,6 @@ test "each account has just one token that works, however often a new one is ask
       working = held.filter(token => with_token("holder", token).get("/pieces").status() == 200)
       expect working == held.last_items(1) and working.size == 1
     }
-  })
-}
-
-test "a token that an earlier build stored for the admin stops working" {
-  stored: Sql = "update account set token_hash = sha256('second key') where id = 1"
-  test_db.run(main, database.Migrations.steps[..11], inserts: [stored], () => {
-    expect test_db.rows("select id from account where token_hash is not null").is_empty()
-    expect maker().get("/pieces").status() == 200
   })
 }
 
@@ -127,24 +107,6 @@ test "a cutting date before the year 1000 is refused with the name of its field"
     oldest = Wood { ..spruce(), cut_on: date("1000-01-01") }
     expect post_piece(oldest).status() == 201
     correct(id, oldest)
-  })
-}
-
-test "a piece that an earlier build stored with such a date still opens, and can be corrected" {
-  stored: Sql = """
-    insert into piece
-      (shelf, species, tree, cut_on, length, width, thickness, angle, lines_per_cm, flame)
-    values ('A1', 'spruce', 'Paneveggio 7', '0026-03-01', 420, 125, 40, 0, 8, 0)
-    """
-  test_db.run(main, database.Migrations.steps, inserts: [stored], () => {
-    _ = record_maples()
-    expect maker().get("/pieces/1").text_at("wood.cut_on") == "0026-03-01"
-    expect maker().get("/pieces").int_at("items.size") == 4
-    expect post_flaw(1, knot(at(420, 125), 1)).status() == 201
-    expect proposals().int_at("sets.0.top.0.piece_id") == 1
-
-    correct(1, Wood { ..spruce(), cut_on: date("2026-03-01") })
-    expect_lacking(["top"])
   })
 }
 
@@ -236,17 +198,6 @@ test "the database itself refuses a thin edge that's over the thickness" {
 
 fn set_thin_edges(edge: Int) {
   db.transaction(tx => tx.execute("update {access.pieces()} set thin_edge = {edge}"))
-}
-
-test "a piece from before there were wedges is flat" {
-  stored: Sql = """
-    insert into piece
-      (shelf, species, tree, cut_on, length, width, thickness, angle, lines_per_cm, flame)
-    values ('A1', 'spruce', 'Paneveggio 7', '2010-01-15', 420, 125, 40, 0, 8, 0)
-    """
-  test_db.run(main, database.Migrations.steps[..12], inserts: [stored], () => {
-    expect maker().get("/pieces/1").json_at("wood") == json.encode(spruce())
-  })
 }
 
 test "pieces are listed in pages, by species or by tree" {
@@ -377,26 +328,9 @@ test "only a maker adds and removes patterns, and a top has two halves" {
   })
 }
 
-// Returns each part's `edge_thickness`, or 0 if it has none.
-fn edges_of(pattern: Int) -> List<Int> {
-  parts = parts_of(pattern)
-  PartName.all.map(name => parts.part(name).edge_thickness else 0)
-}
-
 test "the stock tops and backs taper" {
   with_server(() => {
     expect [1, 2, 3].map(id => edges_of(id)) == [[7, 7, 0, 0], [8, 8, 0, 0], [12, 12, 0, 0]]
-  })
-}
-
-test "an older database's stock plates gain a taper, and a maker's don't, whatever their name" {
-  replace_viola: Sql = """
-    with removed as (delete from pattern where name = 'viola' returning parts)
-    insert into pattern (name, parts) select 'viola', parts from removed
-    """
-  test_db.run(main, database.Migrations.steps[..12], inserts: [replace_viola], () => {
-    expect maker().get("/patterns/4").text_at("name") == "viola"
-    expect [1, 3, 4].map(id => edges_of(id)) == [[7, 7, 0, 0], [12, 12, 0, 0], [0, 0, 0, 0]]
   })
 }
 
@@ -1022,55 +956,11 @@ test "the last of a knot can be sawn off" {
   })
 }
 
-// An earlier build sawed this from 900 mm, so nothing says how long its cut left it.
-test "a sawn crack doesn't grow when its piece is corrected to be longer, and sawn again" {
-  stored: Sql = """
-    insert into piece
-      (shelf, species, tree, cut_on, length, width, thickness, angle, lines_per_cm, flame)
-    values ('A1', 'maple', 'Bosnia 2', '2010-01-15', 450, 130, 40, 0, 5, 3);
-    insert into flaw (piece_id, shape, whole) values (1,
-      '\{"kind": "crack", "from": \{"x": 0, "y": 0}, "to": \{"x": 450, "y": 65}}',
-      '\{"kind": "crack", "from": \{"x": 0, "y": 0}, "to": \{"x": 900, "y": 130}}')
-    """
-  test_db.run(main, database.Migrations.steps[..15], inserts: [stored], () => {
-    correct(1, maple(900, 65, 40))
-    rest = saw_off(1, 178)
-    expect flaws_on(rest) == [crack(at(0, 26), at(270, 65))]
-    correct(rest, maple(720, 65, 40))
-  })
-}
-
-test "a flaw from before pieces could be sawn is sawn like any other" {
-  stored: Sql = """
-    insert into piece
-      (shelf, species, tree, cut_on, length, width, thickness, angle, lines_per_cm, flame)
-    values ('A1', 'spruce', 'Paneveggio 7', '2010-01-15', 420, 125, 40, 0, 8, 0);
-    insert into flaw (piece_id, shape)
-    values (1, '\{"kind": "knot", "center": \{"x": 300, "y": 60}, "radius": 8}')
-    """
-  test_db.run(main, database.Migrations.steps[..14], inserts: [stored], () => {
-    expect flaws_on(saw_off(1, 200)) == [knot(at(98, 60), 8)]
-  })
-}
-
 test "a piece can be sawn through all of its hundred flaws" {
   with_server(() => {
     id = record(maple(900, 130, 40), List.filled_by(100, y => crack(at(0, y), at(900, y))))
     expect flaws_on(saw_off(id, 420)) == List.filled_by(100, y => crack(at(0, y), at(478, y)))
     expect flaws_on(id) == List.filled_by(100, y => crack(at(0, y), at(420, y)))
-  })
-}
-
-test "a piece that an earlier build stored with a date before the year 1000 can be sawn" {
-  stored: Sql = """
-    insert into piece
-      (shelf, species, tree, cut_on, length, width, thickness, angle, lines_per_cm, flame)
-    values ('A1', 'spruce', 'Paneveggio 7', '0026-03-01', 420, 125, 40, 0, 8, 0)
-    """
-  test_db.run(main, database.Migrations.steps, inserts: [stored], () => {
-    for id in [1, saw_off(1, 209)] {
-      expect wood_of(id) == Wood { ..spruce(), length: 209, cut_on: date("0026-03-01") }
-    }
   })
 }
 

@@ -3,13 +3,12 @@ import json
 import tasks
 import server/scenarios { Reply, TestClient, as_user }
 import ../layout { Placement }
+import ../main { admin_token }
 import ../pattern { PartName, Pattern }
 import ../samples { block, maple, spruce }
 import ../wood { Flaw, Length, Thickness, ThinEdge, Width, Wood }
 
 // ## Callers and replies
-
-pub const admin_token: Str = "the admin's token for tests"
 
 pub fn with_token(name: Str, token: Str) -> TestClient {
   as_user(name).with_header("authorization", "Bearer {token}")
@@ -121,6 +120,12 @@ pub fn add_pattern(name: Str, parts: Pattern) -> Reply {
 
 pub fn parts_of(pattern: Int) -> Pattern {
   json.decode<Pattern>(maker().get("/patterns/{pattern}").json_at("parts"))
+}
+
+// Returns each part's `edge_thickness`, or 0 if it has none.
+pub fn edges_of(pattern: Int) -> List<Int> {
+  parts = parts_of(pattern)
+  PartName.all.map(name => parts.part(name).edge_thickness else 0)
 }
 
 // ## Proposals
