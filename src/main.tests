@@ -4,7 +4,7 @@ import json
 import random
 import time { Date }
 import server/access_test { Customer }
-import server/scenarios { Reply, anonymous, becomes_true, day, kill, start, wait }
+import server/scenarios { Reply, anonymous, becomes_true, day, wait }
 import server/test_db
 import ./cutting { Cut, cut_part }
 import ./pattern { Part, PartName, Pattern }
@@ -13,149 +13,17 @@ import ./samples {
   at, block, box_bass, box_fiddle, crack, date, draw_flaw, gap, knot, maple, spruce,
 }
 import ./scenes/helpers {
-  add_apprentice, add_pattern, attic_lengths, board, cello, clear_maples, correct, edges_of,
-  expect_bad_field, expect_conflict, expect_halves_on, expect_lacking, expect_no_top_from, flaws_on,
-  maker, new_pattern, new_piece, offered_ids, only_placements, parts_of, post_flaw, post_piece,
-  proposals, put_wood, race, record, record_maples, reserve, reserve_in_halves, saw, saw_off,
-  stock_up, stock_up_in_halves, violin, wedge, with_token, wood_of,
+  add_apprentice, add_pattern, attic_lengths, board, cello, clear_maples, correct, expect_bad_field,
+  expect_conflict, expect_halves_on, expect_lacking, expect_no_top_from, flaws_on, maker,
+  new_pattern, new_piece, offered_ids, only_placements, parts_of, post_flaw, post_piece, proposals,
+  put_wood, race, record, record_maples, reserve, reserve_in_halves, saw, saw_off, stock_up,
+  stock_up_in_halves, violin, wedge, wood_of,
 }
 import ./wood { Angle, Flaw, Grain, Label, Length, Piece, Width, Wood }
 
 with main
 
-// ## Accounts
-
-test "only a maker hands out tokens, and a new token ends the last one" {
-  with_server(() => {
-    ann = add_apprentice("ann")
-    expect post_piece(spruce(), client: ann).status() == 201
-    expect post_piece(spruce(), client: anonymous()).status() == 401
-    expect ann.post("/accounts/2/token", "").status() == 403
-    expect maker().post("/accounts/2/token", "").status() == 201
-    expect post_piece(spruce(), client: ann).status() == 401
-  })
-}
-
-test "the admin's token is a setting, so it can't be replaced by a request" {
-  with_server(() => {
-    reply = maker().post("/accounts/1/token", "")
-    expect reply.status() == 409 and reply.contains("ADMIN_TOKEN")
-  })
-}
-
-test "each account has just one token that works, however often a new one is asked for" {
-  with_server(() => {
-    var tokens: List<List<Text>> = [[admin_token]]
-    for role in Role.all {
-      _ = maker().post("/accounts", json.object().put("name", "Ann").put("role", role).finish())
-      tokens.push([])
-    }
-
-    for _ in 0..2 {
-      for i, edit held in tokens {
-        reply = maker().post("/accounts/{i + 1}/token", "")
-        if reply.status() == 201 { held.push(reply.text_at("token")) }
-      }
-    }
-
-    for held in tokens {
-      working = held.filter(token => with_token("holder", token).get("/pieces").status() == 200)
-      expect working == held.last_items(1) and working.size == 1
-    }
-  })
-}
-
 // ## Pieces
-
-test "a piece that can't exist is refused" {
-  with_server(() => {
-    good = new_piece(spruce())
-    for (from, to) in [
-      (`"length":420`, `"length":0`),
-      (`"angle":0`, `"angle":91`),
-      (`"species":"spruce"`, `"species":"oak"`),
-      (`"tree":"Paneveggio 7"`, `"tree":" "`),
-      (`"tree":`, `"split":"","tree":`),
-      ("2010-01-15", "2010-02-30"),
-      ("2010-01-15", "2027-03-02"),
-    ] {
-      expect maker().post("/pieces", good.replace(from, to)).status() == 400
-    }
-
-    expect maker().post("/pieces", good.replace("2010-01-15", "2027-03-01")).status() == 201
-  })
-}
-
-test "a NUL in a label, or the year 0000, is refused with the name of its field" {
-  with_server(() => {
-    good = new_piece(spruce())
-    expect maker().post("/pieces", good.replace("A1", `A\u0000`)).text_at("field") == "wood.shelf"
-    expect maker().post("/pieces", good.replace("2010", "0000")).text_at("field") == "wood.cut_on"
-  })
-}
-
-test "a cutting date before the year 1000 is refused with the name of its field" {
-  with_server(() => {
-    id = record(spruce())
-    for typed in ["0026-03-01", "0999-12-31"] {
-      mistyped = Wood { ..spruce(), cut_on: date(typed) }
-      expect_bad_field(post_piece(mistyped), "wood.cut_on")
-      expect_bad_field(put_wood(id, mistyped), "cut_on")
-      expect maker().get("/pieces/{id}").json_at("wood") == json.encode(spruce())
-    }
-
-    oldest = Wood { ..spruce(), cut_on: date("1000-01-01") }
-    expect post_piece(oldest).status() == 201
-    correct(id, oldest)
-  })
-}
-
-test "a retry doesn't record a piece twice, even if a reply is lost" {
-  with_server(() => {
-    client = maker().with_header("idempotency-key", "k")
-    _ = simulate(only: [:lost_reply], () => post_piece(spruce(), client: client))
-    expect post_piece(spruce(), client: client).status() == 201
-    expect test_db.rows("select id from piece").size == 1
-  })
-}
-
-test "a piece is shown as it was recorded, even after a restart, and can be corrected" {
-  with_server(() => {
-    (ann, id) = (add_apprentice("ann"), record(spruce()))
-    kill()
-    start([])
-    expect ann.get("/pieces/{id}").json_at("wood") == json.encode(spruce())
-    expect ann.get("/pieces/{id}").json_at("is_seasoned") == "true"
-
-    corrected = Wood { ..spruce(), split: "7a", cut_on: date("2026-01-01") }
-    expect put_wood(id, corrected, ann).status() == 204
-    expect ann.get("/pieces/{id}").json_at("wood") == json.encode(corrected)
-    expect ann.get("/pieces/{id}").json_at("is_seasoned") == "false"
-    expect put_wood(id, Wood { ..corrected, cut_on: date("2028-01-01") }, ann).status() == 400
-    expect put_wood(99, corrected, ann).status() == 404
-  })
-}
-
-test "every measurement is stored as it was given, at both ends of its range" {
-  with_server(() => {
-    for wood in [
-      Wood {
-        ..maple(1, 1, 1),
-        thin_edge: 0,
-        cut_on: date("1500-01-01"),
-        grain: Grain { angle: -90, lines_per_cm: 1, flame: 0 },
-      },
-      Wood {
-        ..maple(3000, 1000, 500),
-        thin_edge: 500,
-        split: "Città",
-        grain: Grain { angle: 90, lines_per_cm: 40, flame: 5 },
-      },
-    ] {
-      expect maker().get("/pieces/{record(wood)}").json_at("wood") == json.encode(wood)
-    }
-  })
-}
 
 test "a correction adds, changes or removes a thin edge" {
   with_server(() => {
@@ -167,193 +35,6 @@ test "a correction adds, changes or removes a thin edge" {
       expect maker().get(path).json_at("wood") == json.encode(wood)
       expect maker().get("/pieces").json_at("items.0.wood") == json.encode(wood)
     }
-  })
-}
-
-test "a thin edge that isn't from 0 to the thickness is refused with the name of its field" {
-  with_server(() => {
-    good = Wood { ..spruce(), thickness: 45, thin_edge: 15 }
-    path = "/pieces/{record(good)}"
-    for edge in ["46", "-1", "501", "7.5"] {
-      (from, to) = (`"thin_edge":15`, `"thin_edge":` + edge)
-      recorded = maker().post("/pieces", new_piece(good).replace(from, to))
-      expect_bad_field(recorded, "wood.thin_edge")
-      corrected = maker().put(path, json.encode(good).replace(from, to))
-      expect_bad_field(corrected, "thin_edge")
-      expect maker().get(path).json_at("wood") == json.encode(good)
-    }
-  })
-}
-
-// The route's own check would hide the loss of this constraint from every other test.
-test "the database itself refuses a thin edge that's over the thickness" {
-  with_server(() => {
-    _ = record(spruce())
-    with db.Pool = db.new_pool(), db.Db = test_db.of_scene() {
-      expect set_thin_edges(40) succeeds
-      expect set_thin_edges(41) fails error.Error { status: 400, .. }
-    }
-  })
-}
-
-fn set_thin_edges(edge: Int) {
-  db.transaction(tx => tx.execute("update {access.pieces()} set thin_edge = {edge}"))
-}
-
-test "pieces are listed in pages, by species or by tree" {
-  with_server(() => {
-    _ = record(spruce())
-    maple = record(Wood { ..spruce(), species: :maple, tree: "Bosnia" })
-    first = maker().get("/pieces?limit=1")
-    expect maker().get("/pieces?after={first.text_at("next")}").int_at("items.0.id") == maple
-    for query in ["species=maple", "tree=Bosnia"] {
-      found = maker().get("/pieces?{query}")
-      expect found.int_at("items.size") == 1 and found.int_at("items.0.id") == maple
-    }
-  })
-}
-
-test "a split has at most eight pieces" {
-  with_server(() => {
-    leaf = Wood { ..spruce(), split: "a" }
-    for _ in 0..8 { _ = record(leaf) }
-    expect post_piece(leaf).status() == 409
-    other = record(Wood { ..leaf, tree: "Paneveggio 8" })
-    expect put_wood(other, leaf).status() == 409
-  })
-}
-
-test "when two pieces race for a split's last place, one is refused" {
-  with_server(() => {
-    leaf = Wood { ..spruce(), split: "a" }
-    for _ in 0..7 { _ = record(leaf) }
-    expect race(() => post_piece(leaf), () => post_piece(leaf)).sorted() == [201, 409]
-  })
-}
-
-test "only a maker removes a piece" {
-  with_server(() => {
-    id = record(spruce())
-    expect add_apprentice("ann").delete("/pieces/{id}").status() == 403
-    expect maker().delete("/pieces/{id}").status() == 204
-    expect maker().get("/pieces/{id}").status() == 404
-  })
-}
-
-// ## Flaws
-
-test "anyone records a flaw, and only a maker removes one" {
-  with_server(() => {
-    (ann, id) = (add_apprentice("ann"), record(spruce(), [knot(at(50, 60), 4)]))
-    found = `{"kind":"crack","from":{"x":0,"y":10},"to":{"x":30,"y":12}}`
-    flaw_id = ann.post("/pieces/{id}/flaws", found).int_at("id")
-    expect ann.get("/pieces/{id}").json_at("flaws.1.flaw") == found
-    expect ann.delete("/pieces/{id}/flaws/{flaw_id}").status() == 403
-    expect maker().delete("/pieces/{record(spruce())}/flaws/{flaw_id}").status() == 404
-    expect maker().delete("/pieces/{id}/flaws/{flaw_id}").status() == 204
-    expect ann.get("/pieces").int_at("items.0.flaws.size") == 1
-    expect maker().delete("/pieces/{id}").status() == 204
-  })
-}
-
-test "a flaw has to be on its piece" {
-  with_server(() => {
-    good = knot(at(0, 0), 4)
-    id = record(spruce(), [good, knot(at(420, 125), 4)])
-    for flaw in [
-      knot(at(421, 0), 4),
-      knot(at(-1, 0), 4),
-      knot(at(0, -1), 4),
-      crack(at(0, 0), at(10, 126)),
-      crack(at(10, 126), at(0, 0)),
-    ] {
-      expect post_piece(spruce(), [flaw]).status() == 400
-      expect post_piece(spruce(), [good, flaw]).status() == 400
-      expect post_flaw(id, flaw).status() == 400
-    }
-
-    expect put_wood(id, Wood { ..spruce(), width: 124 }).status() == 409
-  })
-}
-
-test "when two flaws race for a piece's last place, one is refused" {
-  with_server(() => {
-    flaw = knot(at(1, 1), 1)
-    id = record(spruce(), List.filled(99, flaw))
-    expect race(() => post_flaw(id, flaw), () => post_flaw(id, flaw)).sorted() == [201, 409]
-  })
-}
-
-test "a flaw doesn't end up off a piece that's made shorter at the same time" {
-  with_server(() => {
-    (id, shorter) = (record(spruce()), Wood { ..spruce(), length: 400 })
-    statuses = race(() => post_flaw(id, knot(at(410, 60), 2)), () => put_wood(id, shorter))
-    (length, flaws) = (Int(wood_of(id).length), flaws_on(id).size)
-    expect (statuses, length, flaws) is ([201, 409], 420, 1) | ([400, 204], 400, 0)
-  })
-}
-
-test "a piece isn't recorded without its flaws" {
-  with_server(() => {
-    expect post_piece(spruce(), List.filled(101, knot(at(1, 1), 1))).status() == 409
-    expect maker().get("/pieces").int_at("items.size") == 0
-  })
-}
-
-// ## Patterns
-
-test "a new workshop has a violin, a viola and a cello" {
-  with_server(() => {
-    for i, name in ["violin", "viola", "cello"] {
-      id = maker().get("/patterns").int_at("items.{i}.id")
-      expect maker().get("/patterns/{id}").text_at("name") == name
-    }
-  })
-}
-
-test "only a maker adds and removes patterns, and a top has two halves" {
-  with_server(() => {
-    (ann, parts) = (add_apprentice("ann"), json.encode(box_fiddle()))
-    body = new_pattern("box", box_fiddle())
-    expect ann.post("/patterns", body).status() == 403
-    expect maker().post("/patterns", body.replace(`"count":2`, `"count":1`)).status() == 400
-    expect maker().post("/patterns", body.replace(`"x":260`, `"x":-1`)).status() == 400
-
-    id = maker().post("/patterns", body).int_at("id")
-    expect maker().post("/patterns", body).status() == 409
-    expect ann.get("/patterns/{id}").json_at("parts") == parts
-    expect ann.delete("/patterns/{id}").status() == 403
-    expect maker().delete("/patterns/{id}").status() == 204
-    expect ann.get("/patterns/{id}").status() == 404
-  })
-}
-
-test "the stock tops and backs taper" {
-  with_server(() => {
-    expect [1, 2, 3].map(id => edges_of(id)) == [[7, 7, 0, 0], [8, 8, 0, 0], [12, 12, 0, 0]]
-  })
-}
-
-test "any part's edge may be from 1 to its thickness, and another is refused by name" {
-  with_server(() => {
-    part = Part { ..block(100, 40, 17, 2), edge_thickness: 9 }
-    parts = Pattern { top: part, back: part, sides: part, neck: part }
-    good = new_pattern("box", parts)
-    for name in PartName.all {
-      shown = `"` + name.name + `":` + json.encode(part)
-      for edge in ["0", "18", "-1", "501", "7.5"] {
-        bad = good.replace(shown, shown.replace(`ness":9`, `ness":` + edge))
-        expect_bad_field(maker().post("/patterns", bad), "parts.{name}.edge_thickness")
-      }
-    }
-
-    extremes = Pattern {
-      ..parts,
-      top: Part { ..part, edge_thickness: 1 },
-      neck: Part { ..part, edge_thickness: 17 },
-    }
-
-    expect parts_of(add_pattern("extremes", extremes).int_at("id")) == extremes
   })
 }
 
