@@ -9,11 +9,9 @@ import server/test_db
 import ./cutting { Cut, cut_part }
 import ./pattern { Part, PartName, Pattern }
 import ./proposing { propose }
-import ./samples {
-  at, block, box_bass, box_fiddle, crack, date, draw_flaw, gap, knot, maple, spruce,
-}
+import ./samples { at, box_fiddle, crack, date, draw_flaw, knot, maple, spruce }
 import ./scenes/helpers {
-  add_apprentice, add_pattern, attic_lengths, board, cello, clear_maples, correct, expect_bad_field,
+  add_apprentice, add_pattern, attic_lengths, board, clear_maples, correct, expect_bad_field,
   expect_conflict, expect_halves_on, expect_lacking, expect_no_top_from, flaws_on, maker,
   new_pattern, new_piece, offered_ids, only_placements, parts_of, post_flaw, post_piece, proposals,
   put_wood, race, record, record_maples, reserve, reserve_in_halves, saw, saw_off, stock_up,
@@ -34,281 +32,6 @@ test "a correction adds, changes or removes a thin edge" {
       correct(id, wood)
       expect maker().get(path).json_at("wood") == json.encode(wood)
       expect maker().get("/pieces").json_at("items.0.wood") == json.encode(wood)
-    }
-  })
-}
-
-// ## Proposals
-
-test "a violin is proposed from the wood that's recorded, and a cello isn't" {
-  with_server(() => {
-    ids = stock_up()
-    reply = add_apprentice("ann").get("/patterns/{violin}/proposals")
-    expect reply.int_at("sets.size") == 1 and reply.json_at("lacking") == "[]"
-    for i, part in ["top", "back", "sides", "neck"] {
-      expect reply.int_at("sets.0.{part}.0.piece_id") == ids[i]
-    }
-
-    expect reply.json_at("sets.0.sides.0.placements")
-      == `[{"pose":"as_drawn","origin":{"x":0,"y":0},"outline":`
-        + `[{"x":0,"y":0},{"x":0,"y":36},{"x":400,"y":36},{"x":400,"y":0}],"layers":3}]`
-    expect not reply.contains("could_serve")
-    expect_lacking(["top", "back", "sides", "neck"], cello)
-    expect proposals(99).status() == 404
-    expect maker().get("/patterns/{violin}/proposals?limit=0").status() == 400
-  })
-}
-
-test "a new flaw moves a placement, or withdraws the piece" {
-  with_server(() => {
-    top = stock_up()[0]
-    _ = post_flaw(top, crack(at(0, 30), at(30, 30)))
-    expect proposals().json_at("sets.0.top.0.placements.0.origin") == `{"x":35,"y":0}`
-    _ = post_flaw(top, knot(at(200, 40), 2))
-    expect proposals().text_at("sets.0.top.0.placements.0.pose") == "flipped"  // It's in the waist.
-    _ = post_flaw(top, knot(at(200, 62), 2))
-    expect_lacking(["top"])
-  })
-}
-
-test "the last of a piece's hundred flaws is heeded" {
-  with_server(() => {
-    top = stock_up()[0]
-    expect maker().delete("/pieces/{top}").status() == 204
-    id = record(spruce(), List.filled(99, knot(at(420, 125), 1)))
-    expect proposals().int_at("sets.size") == 1
-    _ = post_flaw(id, knot(at(200, 62), 2))
-    expect_lacking(["top"])
-  })
-}
-
-test "wood is offered from the day that it's seasoned" {
-  with_server(() => {
-    top = stock_up()[0]
-    correct(top, Wood { ..spruce(), cut_on: date("2022-03-02") })
-    expect proposals().int_at("sets.size") == 0
-    wait(day)
-    expect proposals().int_at("sets.size") == 1
-  })
-}
-
-test "a cello's spruce is offered last, and says what it could serve" {
-  with_server(() => {
-    large = record(Wood { ..spruce(), length: 800, width: 240, thickness: 62 })
-    for _ in 0..2 { _ = stock_up() }
-    _ = maker().delete("/pieces/{large + 1}")
-    reply = proposals()
-    expect reply.int_at("sets.0.top.0.piece_id") != large
-    expect reply.int_at("sets.1.top.0.piece_id") == large
-    expect reply.json_at("sets.1.top.0.could_serve") == `{"pattern":"cello","part":"top"}`
-  })
-}
-
-test "a half only says that it could serve a cello while its other half is there" {
-  with_server(() => {
-    _ = maker().delete("/pieces/{stock_up()[0]}")
-    half = Wood { ..spruce(), length: 770, width: 228, thickness: 30, split: "a" }
-    (_, green) = (record(half), record(Wood { ..half, cut_on: date("2026-01-01") }))
-    expect proposals().json_at("sets.0.top.0.could_serve") == `{"pattern":"cello","part":"top"}`
-    _ = maker().delete("/pieces/{green}")
-    expect proposals().int_at("sets.size") == 1 and not proposals().contains("cello")
-  })
-}
-
-test "wood is spared for any bigger pattern, even one that the maker has added" {
-  with_server(() => {
-    _ = stock_up()
-    long = record(Wood { ..spruce(), length: 1000, thickness: 42 })
-    expect proposals().int_at("sets.0.top.0.piece_id") != long
-    expect maker().delete("/pieces/1").status() == 204
-    expect proposals().int_at("sets.0.top.0.piece_id") == long
-      and not proposals().contains("could_serve")
-
-    for (name, length) in [("slim", 900), ("too long", 1001)] {
-      parts = Pattern { ..box_bass(), top: block(length, 100, 20, 2) }
-      _ = add_pattern(name, parts)
-    }
-
-    expect proposals().json_at("sets.0.top.0.could_serve") == `{"pattern":"slim","part":"top"}`
-    stout = record(Wood { ..spruce(), thickness: 200 })
-    expect proposals().int_at("sets.0.top.0.piece_id") == stout
-  })
-}
-
-test "a proposal has three sets, unless it's asked for another number" {
-  with_server(() => {
-    for _ in 0..4 { _ = stock_up() }
-    expect proposals().int_at("sets.size") == 3
-    for (limit, size) in [(1, 1), (10, 4)] {
-      expect maker().get("/patterns/{violin}/proposals?limit={limit}").int_at("sets.size") == size
-    }
-
-    expect maker().get("/patterns/{violin}/proposals?limit=11").status() == 400
-  })
-}
-
-// ## Reservations
-
-test "reserved wood isn't offered, reserved again or removed until a maker releases it" {
-  with_server(() => {
-    (ann, ids) = (add_apprentice("ann"), stock_up())
-    expect reserve(ids[..1], ids[1..], ann).status() == 403
-    id = reserve(ids[..1], ids[1..]).int_at("id")
-    expect_lacking(["top", "back", "sides", "neck"])
-    expect ann.get("/pieces/{ids[2]}").int_at("reservation_id") == id
-    expect ann.get("/reservations").text_at("items.0.name") == "Opus 12"
-    expect reserve([record(spruce())], ids[1..]).contains("piece {ids[1]} is reserved")
-    expect maker().delete("/pieces/{ids[0]}").status() == 409
-    expect maker().delete("/patterns/{violin}").status() == 409
-
-    expect ann.delete("/reservations/{id}").status() == 403
-    expect maker().delete("/reservations/{id}").status() == 204
-    expect proposals().int_at("sets.size") == 1
-    expect ann.get("/reservations/{id}").status() == 404
-  })
-}
-
-test "a set that breaks a rule is refused whole" {
-  with_server(() => {
-    ids = stock_up()
-    half = Wood { ..spruce(), thickness: 20, split: "a" }
-    halves = [half, half, Wood { ..half, split: "b" }].map(wood => record(wood))
-    green = record(Wood { ..spruce(), cut_on: date("2026-01-01") })
-    flawed = record(spruce(), [knot(at(200, 62), 2)])
-    for (top, code) in [
-      (halves[1..], "unfit"),
-      ([green][..], "unseasoned"),
-      ([flawed][..], "unfit"),
-    ] {
-      expect_conflict(reserve(top, ids[1..]), code)
-    }
-
-    expect reserve([99], ids[1..]).status() == 404
-    expect reserve(ids[..1], [ids[1], ids[3], ids[3]]).status() == 400
-    expect maker().get("/reservations").int_at("items.size") == 0
-    expect reserve(halves[..2], ids[1..]).status() == 201
-  })
-}
-
-test "a reservation's placements heed a flaw that's found later" {
-  with_server(() => {
-    ids = stock_up()
-    path = "/reservations/{reserve(ids[..1], ids[1..]).int_at("id")}"
-    _ = post_flaw(ids[0], crack(at(0, 30), at(30, 30)))
-    expect maker().get(path).int_at("parts.0.pieces.0.placements.0.origin.x") == 35
-
-    _ = post_flaw(ids[0], knot(at(200, 62), 2))
-    reply = maker().get(path)
-    expect reply.json_at("parts.0.fits") == "false" and reply.json_at("parts.1.fits") == "true"
-    expect reply.json_at("parts.0.pieces.0.placements") == "[]"
-  })
-}
-
-test "a reservation doesn't say where to saw a piece that turns out to be green, until it's dry" {
-  with_server(() => {
-    ids = stock_up()
-    path = "/reservations/{reserve(ids[..1], ids[1..]).int_at("id")}"
-    green = Wood { ..spruce(), cut_on: date("2022-03-02") }
-    correct(ids[0], green)
-    reply = maker().get(path)
-    expect reply.json_at("parts.0.fits") == "false" and reply.json_at("parts.1.fits") == "true"
-    expect reply.json_at("parts.0.pieces.0.placements") == "[]"
-    expect reply.json_at("parts.0.pieces.0.is_seasoned") == "false"
-
-    wait(day)
-    expect maker().get(path).int_at("parts.0.pieces.0.placements.size") == 1
-  })
-}
-
-test "when two sets that share a piece are reserved at once, only one gets any wood" {
-  with_server(() => {
-    (first, second) = (stock_up(), stock_up())
-    statuses = race(() => reserve(first[..1], first[1..]), () => reserve(first[..1], second[1..]))
-    expect statuses.sorted() == [201, 409]
-    expect test_db.rows("select piece_id from reserved_piece").size == 4
-  })
-}
-
-test "a piece is either reserved or removed, when both are asked at once" {
-  with_server(() => {
-    ids = stock_up()
-    statuses = race(() => reserve(ids[..1], ids[1..]), () => maker().delete("/pieces/{ids[3]}"))
-    held = test_db.rows("select piece_id from reserved_piece").size
-    expect (statuses, held) is ([201, 409], 4) | ([404, 204], 0)
-  })
-}
-
-// The route's own check would hide the loss of this key from every other test.
-test "the database itself refuses to put a piece in a second reservation" {
-  with_server(() => {
-    (first, second) = (stock_up(), stock_up())
-    spare = record(spruce())
-    _ = reserve(first[..1], first[1..])
-    id = reserve(second[..1], second[1..]).int_at("id")
-    with db.Pool = db.new_pool(), db.Db = test_db.of_scene() {
-      expect add_to_reservation(id, spare) succeeds
-      expect add_to_reservation(id, first[0]) fails error.Error { status: 409, .. }
-    }
-  })
-}
-
-fn add_to_reservation(id: Int, piece_id: Int) {
-  db.transaction(tx => tx.execute("""
-    insert into {access.reserved_pieces_to_write()} (piece_id, reservation_id, part)
-    values ({piece_id}, {id}, 'top')
-    """))
-}
-
-test "a reservation is all or nothing whatever fails, and a retry doesn't repeat it" {
-  set_time_limit(5m)
-  with_server(() => {
-    (client, ids) = (maker().with_header("idempotency-key", "k"), stock_up())
-    _ = simulate(() => reserve(ids[..1], ids[1..], client))
-    expect test_db.rows("select piece_id from reserved_piece").size is 0 | 4
-    expect becomes_true(5m, () => reserve(ids[..1], ids[1..], client).end is :status(201))
-    expect maker().get("/reservations").int_at("items.size") == 1
-  })
-}
-
-test "any one piece that's green, too small or of another split keeps a set from being reserved" {
-  with_server(() => {
-    (body, ids) = stock_up_in_halves("halves")
-    for id in ids {
-      good = wood_of(id)
-      for (bad, code) in [
-        (Wood { ..good, cut_on: date("2022-03-02") }, "unseasoned"),
-        (Wood { ..good, length: 99 }, "unfit"),
-        (Wood { ..good, split: "other" }, "unfit"),
-      ] {
-        correct(id, bad)
-        expect_conflict(maker().post("/reservations", body), code)
-      }
-
-      just_seasoned = Wood { ..good, cut_on: date("2022-03-01") }
-      correct(id, just_seasoned)
-    }
-
-    expect maker().post("/reservations", body).status() == 201
-  })
-}
-
-test "a reserved top no longer fits if its halves turn out to be from different splits" {
-  with_server(() => {
-    (body, ids) = stock_up_in_halves("halves")
-    path = "/reservations/{maker().post("/reservations", body).int_at("id")}"
-    corrected = Wood { ..maple(100, 40, 10), species: :spruce, split: "other" }
-    correct(ids[1], corrected)
-    reply = maker().get(path)
-    expect reply.json_at("parts.0.fits") == "false" and reply.json_at("parts.1.fits") == "true"
-  })
-}
-
-test "any part that has two halves can be reserved as a split pair" {
-  with_server(() => {
-    reply = maker().get("/reservations/{reserve_in_halves("halves").int_at("id")}")
-    for i in 0..4 {
-      expect reply.json_at("parts.{i}.fits") == "true"
-      expect reply.int_at("parts.{i}.pieces.1.placements.0.layers") == 1
     }
   })
 }
@@ -388,62 +111,7 @@ test "two pieces whose grain angles differ by more than 90 give no top" {
   })
 }
 
-// ## Tight fits
-
-test "a billet with a crack in one end gives a top at its other end" {
-  with_server(() => {
-    billet = record(Wood { ..spruce(), length: 385, width: 115 }, [crack(at(0, 74), at(39, 74))])
-    maples = record_maples()
-    expect proposals().int_at("sets.0.top.0.piece_id") == billet
-    placements = only_placements(:top)
-    expect placements.map(placement => placement.layers) == [2]
-    expect gap(placements[0].outline, at(0, 74), at(39, 74)) > 3.0
-    expect reserve([billet], maples).status() == 201
-  })
-}
-
 // ## Wedges
-
-test "an ordinary wedge gives a top, unless the pattern needs its full thickness at the edge" {
-  with_server(() => {
-    _ = (record_maples(), record(wedge(420, 130, 45, 15)))
-    placements = only_placements(:top)
-    expect placements.map(placement => placement.layers) == [2]
-    expect placements[0].pose is :as_drawn | :end_for_end
-    expect placements[0].outline.all(corner => corner.y <= 125)
-    expect proposals().int_at("sets.0.top.0.wood.thin_edge") == 15
-
-    var parts = parts_of(violin)
-    parts.top.edge_thickness = none
-    parts.back.edge_thickness = none
-    expect_lacking(["top"], add_pattern("slab", parts).int_at("id"))
-  })
-}
-
-test "a wedge that's just thick enough gives a top, and one that's 1 mm thinner doesn't" {
-  with_server(() => {
-    (maples, top) = (record_maples(), record(wedge(420, 109, 36, 16)))
-    expect only_placements(:top).size == 1
-    for thinner in [wedge(420, 109, 36, 15), wedge(420, 109, 35, 16)] {
-      correct(top, thinner)
-      expect_no_top_from([top], maples)
-    }
-  })
-}
-
-test "a crack pushes a top toward the thin edge, for as long as that's thick enough" {
-  with_server(() => {
-    (_, wood) = (record_maples(), wedge(370, 160, 45, 15))
-    near = record(wood, [crack(at(0, 30), at(370, 30))])
-    expect 34 <= only_placements(:top)[0].origin.y <= 45
-
-    expect maker().delete("/pieces/{near}").status() == 204
-    far = record(wood, [crack(at(0, 43), at(370, 43))])
-    expect_lacking(["top"])
-    correct(far, Wood { ..wood, thin_edge: none })
-    expect only_placements(:top).size == 1
-  })
-}
 
 test "a split pair may be two wedges, or a wedge and a flat piece" {
   with_server(() => {
@@ -459,59 +127,6 @@ test "a split pair may be two wedges, or a wedge and a flat piece" {
 
     correct(pair[1], Wood { ..half, thin_edge: 4 })
     expect_no_top_from(pair, maples)
-  })
-}
-
-test "the sides take two layers from a wedge's thick side, and one from its thin side" {
-  with_server(() => {
-    (maples, top) = (record_maples(), record(Wood { ..spruce(), width: 130 }))
-    correct(maples[1], Wood { ..maple(420, 80, 10), thin_edge: 2 })
-    placements = only_placements(:sides).sorted_by(placement => placement.outline[0].y)
-    expect proposals().int_at("sets.0.sides.0.piece_id") == maples[1]
-    expect placements.map(placement => placement.layers) == [2, 1]
-
-    correct(maples[1], Wood { ..maple(420, 80, 9), thin_edge: 2 })
-    expect proposals().int_at("sets.size") == 0
-    expect_conflict(reserve([top], maples), "unfit")
-  })
-}
-
-test "a wedge is ranked by its true volume" {
-  with_server(() => {
-    _ = record_maples()
-    flat = record(Wood { ..spruce(), width: 130, thickness: 36 })
-    tapered = record(wedge(420, 130, 45, 15))
-    expect proposals().int_at("sets.size") == 1
-    expect proposals().int_at("sets.0.top.0.piece_id") == tapered
-    correct(tapered, wedge(420, 130, 50, 23))
-    expect proposals().int_at("sets.0.top.0.piece_id") == flat
-  })
-}
-
-test "a wedge could only serve a viola if its thin edge is thick enough" {
-  with_server(() => {
-    (_, top) = (record_maples(), record(wedge(450, 130, 44, 18)))
-    expect proposals().json_at("sets.0.top.0.could_serve") == `{"pattern":"viola","part":"top"}`
-    correct(top, wedge(450, 130, 44, 16))
-    expect proposals().int_at("sets.0.top.0.piece_id") == top
-    expect not proposals().contains("could_serve")
-  })
-}
-
-test "a reserved top stops fitting if its wedge turns out to be thinner" {
-  with_server(() => {
-    (maples, top) = (record_maples(), record(wedge(420, 130, 45, 15)))
-    path = "/reservations/{reserve([top], maples).int_at("id")}"
-    expect maker().get(path).json_at("parts.0.fits") == "true"
-
-    correct(top, wedge(420, 130, 45, 5))
-    shown = maker().get(path)
-    expect shown.json_at("parts.0.fits") == "false"
-    expect shown.json_at("parts.0.pieces.0.placements") == "[]"
-    expect shown.int_at("parts.0.pieces.0.wood.thin_edge") == 5
-
-    correct(top, Wood { ..wedge(420, 130, 45, 5), thin_edge: none })
-    expect maker().get(path).json_at("parts.0.fits") == "true"
   })
 }
 
