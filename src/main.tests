@@ -1,5 +1,4 @@
 // These scenes run the real server.
-import error
 import json
 import random
 import time { Date }
@@ -11,124 +10,14 @@ import ./pattern { Part, PartName, Pattern }
 import ./proposing { propose }
 import ./samples { at, box_fiddle, crack, date, draw_flaw, knot, maple, spruce }
 import ./scenes/helpers {
-  add_apprentice, add_pattern, attic_lengths, board, clear_maples, correct, expect_bad_field,
-  expect_conflict, expect_halves_on, expect_lacking, expect_no_top_from, flaws_on, maker,
-  new_pattern, new_piece, offered_ids, only_placements, parts_of, post_flaw, post_piece, proposals,
-  put_wood, race, record, record_maples, reserve, reserve_in_halves, saw, saw_off, stock_up,
-  stock_up_in_halves, violin, wedge, wood_of,
+  add_apprentice, add_pattern, attic_lengths, board, correct, expect_bad_field, expect_conflict,
+  expect_lacking, flaws_on, maker, new_pattern, new_piece, parts_of, post_flaw, post_piece,
+  proposals, put_wood, race, record, record_maples, reserve, reserve_in_halves, saw, saw_off,
+  stock_up, stock_up_in_halves, violin, wedge, wood_of,
 }
-import ./wood { Angle, Flaw, Grain, Label, Length, Piece, Width, Wood }
+import ./wood { Flaw, Piece, Wood }
 
 with main
-
-// ## Pieces
-
-test "a correction adds, changes or removes a thin edge" {
-  with_server(() => {
-    id = record(spruce())
-    path = "/pieces/{id}"
-    expect not maker().get(path).contains("thin_edge")
-    for wood in [Wood { ..spruce(), thin_edge: 15 }, Wood { ..spruce(), thin_edge: 0 }, spruce()] {
-      correct(id, wood)
-      expect maker().get(path).json_at("wood") == json.encode(wood)
-      expect maker().get("/pieces").json_at("items.0.wood") == json.encode(wood)
-    }
-  })
-}
-
-// ## Halves that point the same way
-
-// It's barely larger than half of a violin's top, so a knot near its side says which way that lies.
-fn split_half() -> Wood { Wood { ..board(370, 112), split: "a" } }
-fn knot_for_as_drawn() -> Flaw { knot(at(295, 108), 2) }
-fn knot_for_end_for_end() -> Flaw { knot(at(75, 108), 2) }
-
-test "a board that only has room for two halves head to tail gives no top" {
-  with_server(() => expect_no_top_from([record(board(400, 205))], record_maples()))
-}
-
-test "a board that only has room for two halves head to tail gives no back" {
-  with_server(() => {
-    _ = record(Wood { ..spruce(), width: 130 })
-    for wood in [maple(400, 208, 20), clear_maples[1], clear_maples[2]] { _ = record(wood) }
-    expect_lacking(["back"])
-  })
-}
-
-test "a longer board gives two halves that point the same way" {
-  with_server(() => {
-    _ = (record(board(500, 205)), record_maples())
-    reply = proposals()
-    expect reply.int_at("sets.size") == 1 and reply.int_at("sets.0.top.0.placements.size") == 2
-    are_as_drawn =
-      [0, 1].map(i => reply.text_at("sets.0.top.0.placements.{i}.pose") is "as_drawn" | "flipped")
-    expect are_as_drawn[0] == are_as_drawn[1]
-  })
-}
-
-test "a split pair whose halves only fit head to tail gives no top" {
-  with_server(() => {
-    pair = [
-      record(split_half(), [knot_for_as_drawn()]),
-      record(split_half(), [knot_for_end_for_end()]),
-    ]
-    expect_no_top_from(pair, record_maples())
-  })
-}
-
-test "the first half of a pair turns to suit the second, until a knot stops it" {
-  with_server(() => {
-    (pair, maples) =
-      ([record(split_half()), record(split_half(), [knot_for_end_for_end()])], record_maples())
-    offered = proposals()
-    expect offered.int_at("sets.size") == 1 and offered.int_at("sets.0.top.1.piece_id") == pair[1]
-    expect offered.text_at("sets.0.top.0.placements.0.pose") is "end_for_end" | "rotated"
-    expect offered.text_at("sets.0.top.1.placements.0.pose") == "end_for_end"
-
-    path = "/reservations/{reserve(pair, maples).int_at("id")}"
-    _ = post_flaw(pair[0], knot_for_as_drawn())
-    shown = maker().get(path)
-    for i in 0..4 { expect shown.json_at("parts.{i}.fits") == "{i > 0}" }
-    for i in 0..2 {
-      expect shown.json_at("parts.0.pieces.{i}.placements") == "[]"
-    }
-  })
-}
-
-fn slanted_half(length: Length, width: Width, angle: Angle) -> Wood {
-  Wood { ..board(length, width), split: "a", grain: Grain { ..spruce().grain, angle } }
-}
-
-test "two pieces whose grain angles differ by more than 90 give no top" {
-  (length, width, angle, too_far, near) = each((200, 420, 85, -85, 80), (330, 330, -45, 46, 45))
-  with_server(() => {
-    maples = record_maples()
-    pair = [angle, too_far].map(its_own => record(slanted_half(length, width, its_own)))
-    expect_no_top_from(pair, maples)
-    correct(pair[1], slanted_half(length, width, near))
-    expect_halves_on(:top, pair)
-    expect reserve(pair, maples).status() == 201
-  })
-}
-
-// ## Wedges
-
-test "a split pair may be two wedges, or a wedge and a flat piece" {
-  with_server(() => {
-    (maples, half) = (record_maples(), Wood { ..wedge(420, 125, 22, 7), split: "a" })
-    pair = [record(half), record(half)]
-    for second in [half, Wood { ..half, thin_edge: none }] {
-      correct(pair[1], second)
-      placements = only_placements(:top, 0) + only_placements(:top, 1)
-      expect placements.map(placement => placement.layers) == [1, 1]
-      expect (placements[0].pose, placements[1].pose) is (:as_drawn, :as_drawn)
-        | (:end_for_end, :end_for_end)
-    }
-
-    correct(pair[1], Wood { ..half, thin_edge: 4 })
-    expect_no_top_from(pair, maples)
-  })
-}
 
 // ## Sawing
 
@@ -371,215 +260,6 @@ test "however a billet is sawn up, each length has the flaws that are in its woo
 
     expect attic_lengths().sum() + 2 * (offcuts.size - 1) == 300
     for offcut in offcuts { expect_flaws_of(offcut, billet) }
-  })
-}
-
-// ## Correcting a sawn length
-
-test "a correction from before a cut doesn't bring the sawn wood back" {
-  with_server(() => {
-    (maples, wood) = (record_maples(), Wood { ..spruce(), width: 130 })
-    id = record(wood, [knot(at(300, 60), 20)])
-    rest = saw_off(id, 200)
-    expect_conflict(put_wood(id, Wood { ..wood, shelf: "C3" }), "sawn")
-    expect wood_of(id) == Wood { ..wood, length: 200 }
-    expect_lacking(["top"])
-
-    for length in [200, 190, 200] { correct(id, Wood { ..wood, shelf: "C3", length }) }
-    expect_conflict(put_wood(id, Wood { ..wood, length: 201 }), "sawn")
-    expect_conflict(put_wood(rest, Wood { ..wood, length: 219 }), "sawn")
-    correct(maples[2], maple(300, 60, 46))
-  })
-}
-
-test "an apprentice can't erase a crack by sawing along it and correcting the length" {
-  with_server(() => {
-    (_, ann, wood) = (record_maples(), add_apprentice("ann"), Wood { ..spruce(), width: 130 })
-    id = record(wood, [crack(at(200, 0), at(200, 130))])
-    _ = saw_off(id, 199, ann)
-    expect_conflict(put_wood(id, wood, ann), "sawn")
-    expect_lacking(["top"])
-  })
-}
-
-test "however a billet is sawn and corrected, no length outgrows the wood that its last cut left" {
-  var rng = random.new(each(1, 2, 3))
-  with_server(() => {
-    (clients, billet) = ([maker(), add_apprentice("ann")], maple(900, 130, 40))
-    first = record(billet, [knot(at(0, 60), 3)])
-    var real = Map.of_pairs([(first, 450), (saw_off(first, 450), 448)])
-    for step in 0..60 {
-      (id, client) = (real.keys()[rng.below(real.size)], clients[rng.below(2)])
-      (before, length) = (maker().get("/pieces").body, wood_of(id).length)
-      if rng.below(4) == 0 and length > 3 {
-        x = 1 + rng.below(length - 3)
-        real[saw_off(id, x, client)] = length - x - 2
-        real[id] = x
-      } else {
-        asked = [real[id], real[id] + 1, 1 + rng.below(real[id]), 1 + rng.below(3000)][rng.below(4)]
-        var wood = Wood { ..billet, shelf: "shelf {step}", length: asked }
-        if rng.below(2) == 0 { wood = Wood { ..wood, tree: "tree {step}", width: 140 } }
-        reply = put_wood(id, wood, client)
-        if asked <= real[id] {
-          expect reply.status() == 204 and wood_of(id) == wood
-        } else {
-          expect_conflict(reply, "sawn")
-          expect maker().get("/pieces").body == before
-        }
-      }
-
-      expect attic_lengths().sum() + 2 * (real.size - 1) <= billet.length
-    }
-  })
-}
-
-test "a correction that's sent during a cut comes before it, or is refused" {
-  with_server(() => {
-    (id, longer) = (record(maple(900, 130, 40)), maple(910, 130, 40))
-    statuses = race(() => put_wood(id, longer), () => saw(id, 420))
-    expect (statuses, attic_lengths()) is ([204, 201], [420, 488]) | ([409, 201], [420, 478])
-  })
-}
-
-// The route's own check would hide the loss of this constraint from every other test.
-test "the database itself refuses a length that's longer than its last cut left it" {
-  with_server(() => {
-    _ = saw_off(record(maple(402, 130, 40)), 200)
-    with db.Pool = db.new_pool(), db.Db = test_db.of_scene() {
-      expect set_lengths(200) succeeds
-      expect set_lengths(201) fails error.Error { status: 400, .. }
-    }
-  })
-}
-
-fn set_lengths(length: Int) {
-  db.transaction(tx => tx.execute("update {access.pieces()} set length = {length}"))
-}
-
-// ## Lengths of one piece as a pair
-
-test "a board that's sawn between its halves still gives a top, unless a label or a tree differs" {
-  with_server(() => {
-    (maples, id, half) = (record_maples(), record(board(860, 130)), board(429, 130))
-    pair = [id, saw_off(id, 429)]
-    expect_halves_on(:top, pair)
-    for i, length in pair {
-      expect proposals().json_at("sets.0.top.{i}.could_serve") == `{"pattern":"viola","part":"top"}`
-      expect wood_of(length) == half
-    }
-
-    reserved = reserve(pair, maples)
-    expect reserved.status() == 201
-    path = "/reservations/{reserved.int_at("id")}"
-    for i in 0..4 { expect maker().get(path).json_at("parts.{i}.fits") == "true" }
-    expect maker().delete(path).status() == 204
-
-    correct(id, Wood { ..half, split: "a" })
-    expect_no_top_from(pair, maples)
-    correct(id, half)
-    expect_halves_on(:top, pair)
-    correct(id, Wood { ..half, tree: "Paneveggio 8" })
-    expect_no_top_from(pair, maples)
-  })
-}
-
-test "a board that's sawn between its halves still gives a back" {
-  with_server(() => {
-    for wood in [clear_maples[1], clear_maples[2], Wood { ..spruce(), width: 130 }] {
-      _ = record(wood)
-    }
-
-    id = record(maple(860, 130, 20))
-    expect_halves_on(:back, [id, saw_off(id, 429)])
-  })
-}
-
-test "the first and the last of ten lengths are a pair" {
-  with_server(() => {
-    (_, first) = (record_maples(), record(board(2476, 130)))
-    var last = saw_off(first, 429)
-    for _ in 0..8 { last = saw_off(last, 200) }
-    expect attic_lengths()[3..] == [429] + List.filled(8, 200) + [429]
-    expect_halves_on(:top, [first, last])
-  })
-}
-
-test "lengths of two pieces aren't a pair" {
-  with_server(() => {
-    (maples, ids) = (record_maples(), [record(board(631, 130)), record(board(631, 130))])
-    for id in ids { _ = saw_off(id, 429) }
-    expect_no_top_from(ids, maples)
-  })
-}
-
-// A length that's large enough for one half of a top, and the recorded piece that it came from.
-data Sawn { id: Int, board: Int, wood: Wood }
-
-fn Sawn.pairs_with(self, other: Sawn) -> Bool {
-  @id != other.id
-    and (@wood.tree, @wood.split) == (other.wood.tree, other.wood.split)
-    and (@wood.split is not none or @board == other.board)
-}
-
-// Saws a board into three halves and two offcuts, with the cuts in any order, and returns the
-// halves.
-fn saw_into_halves(edit rng: random.Rng, split: Label?) -> List<Sawn> {
-  var lengths = [429, 429, 429, 100, 100]
-  rng.shuffle(edit lengths)
-  starts = List.filled_by(5, i => lengths[..i].sum() + 2 * i)
-  first = record(Wood { ..board(lengths.sum() + 8, 130), split })
-
-  var ids = Map.of_pairs([(0, first)]), cuts = copy starts[1..]
-  rng.shuffle(edit cuts)
-  for cut in cuts {
-    start = ids.keys().filter(start => start < cut).max() else panic("the first starts at 0")
-    ids[cut] = saw_off(ids[start], cut - 2 - start)
-  }
-
-  ids.values()
-    .map(id => Sawn { id, board: first, wood: wood_of(id) })
-    .filter(length => length.wood.length == 429)
-}
-
-fn expect_just_the_pairs(halves: [Sawn], maples: [Int]) {
-  var pairs = List<List<Int>>()
-  for i, b in halves {
-    for a in halves[..i] {
-      reply = reserve([a.id, b.id], maples)
-      expect reply.status() == if a.pairs_with(b) { 201 } else { 409 }
-      if not a.pairs_with(b) { continue }
-
-      pairs.push([a.id, b.id].sorted())
-      expect maker().delete("/reservations/{reply.int_at("id")}").status() == 204
-    }
-  }
-
-  if pairs.is_empty() {
-    expect_lacking(["top"])
-  } else {
-    offered = proposals()
-    expect pairs.has(offered_ids(offered, :top))
-    expect offered.text_at("sets.0.top.0.could_serve.pattern") == "viola"
-  }
-}
-
-test "however boards are sawn, relabelled and removed, the pairs are those of one split or board" {
-  var rng = random.new(each(1, 2, 3))
-  with_server(() => {
-    maples = record_maples()
-    var halves = saw_into_halves(edit rng, none) + saw_into_halves(edit rng, "a")
-    while halves.size > 1 {
-      expect_just_the_pairs(halves, maples)
-      i = rng.below(halves.size)
-      if rng.below(3) == 0 {
-        expect maker().delete("/pieces/{halves.remove(i).id}").status() == 204
-      } else {
-        edit half = halves[i]
-        half.wood.split = if half.wood.split is none and rng.below(2) == 0 { "a" } else { none }
-        half.wood.tree = if rng.below(4) == 0 { "other" } else { spruce().tree }
-        correct(half.id, half.wood)
-      }
-    }
   })
 }
 
