@@ -9,8 +9,8 @@ import ../main { with_server }
 import ../samples { at, crack, knot, maple, spruce }
 import ../wood { Wood }
 import ./helpers {
-  add_apprentice, attic_lengths, correct, expect_conflict, expect_lacking, maker, put_wood, race,
-  record, record_maples, saw, saw_off, wood_of,
+  add_apprentice, attic_lengths, correct, expect_bad_field, expect_conflict, expect_lacking, maker,
+  put_wood, race, record, record_maples, saw, saw_off, wood_of,
 }
 
 with main
@@ -43,6 +43,19 @@ test "a correction from before a cut doesn't bring the sawn wood back" {
     expect_conflict(put_wood(id, Wood { ..wood, length: 201 }), "sawn")
     expect_conflict(put_wood(rest, Wood { ..wood, length: 219 }), "sawn")
     correct(maples[2], maple(300, 60, 46))
+  })
+}
+
+test "a correction is refused for a bad field, then for sawn wood, and then for a flaw" {
+  with_server(() => {
+    (_, wood) = (record_maples(), Wood { ..spruce(), length: 860, width: 130 })
+    id = record(wood, [knot(at(400, 120), 2)])
+    _ = saw_off(id, 429)
+    before = maker().get("/pieces/{id}").body
+    expect_bad_field(put_wood(id, Wood { ..wood, width: 100, thin_edge: 41 }), "thin_edge")
+    expect_conflict(put_wood(id, Wood { ..wood, width: 100 }), "sawn")
+    expect_conflict(put_wood(id, Wood { ..wood, length: 399 }), "flaw_off_piece")
+    expect maker().get("/pieces/{id}").body == before
   })
 }
 

@@ -5,7 +5,7 @@ import server/test_db
 import ../main { with_server }
 import ../pattern { PartName }
 import ../samples { at, crack, date, draw_flaw, knot, maple, spruce }
-import ../wood { Flaw, Wood }
+import ../wood { Flaw, Length, Wood }
 import ./helpers {
   add_apprentice, attic_lengths, board, correct, expect_bad_field, expect_conflict, expect_lacking,
   flaws_on, maker, post_flaw, post_piece, proposals, race, record, record_maples, reserve, saw,
@@ -75,6 +75,16 @@ test "a cut has to be in whole millimetres, and leave 1 mm on each side" {
   })
 }
 
+test "a cut is refused for a reservation before it's refused for where it is" {
+  with_server(() => {
+    (maples, top) = (record_maples(), record(Wood { ..spruce(), width: 130 }))
+    id = reserve([top], maples).int_at("id")
+    expect_conflict(saw(top, 0), "reserved")
+    expect maker().delete("/reservations/{id}").status() == 204
+    expect_bad_field(saw(top, 0), "at")
+  })
+}
+
 test "a cut that would give a split its ninth piece changes nothing" {
   with_server(() => {
     leaf = Wood { ..board(860, 130), split: "a" }
@@ -135,6 +145,18 @@ test "the last of a knot can be sawn off" {
     rest = saw_off(record(maple(900, 130, 40), [knot(at(407, 60), 20)]), 420)
     expect flaws_on(rest) == [knot(at(0, 60), 15)]
     expect flaws_on(saw_off(rest, 4)) == []
+  })
+}
+
+test "a cut goes by a flaw as it's shown, once its piece has been corrected to be longer" {
+  with_server(() => {
+    _ = record_maples()
+    cases: List<(List<Length>, List<Flaw>)> = [([470], []), ([470, 478], [knot(at(0, 60), 14)])]
+    for (lengths, left) in cases {
+      rest = saw_off(record(maple(900, 130, 40), [knot(at(407, 60), 20)]), 420)
+      for length in lengths { correct(rest, maple(length, 130, 40)) }
+      expect flaws_on(saw_off(rest, 4)) == left
+    }
   })
 }
 

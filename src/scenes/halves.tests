@@ -1,10 +1,10 @@
 // The two halves of a plate point the same way, whether they're on one piece or on two.
 import ../main { with_server }
 import ../samples { at, knot, maple, spruce }
-import ../wood { Angle, Flaw, Grain, Length, Width, Wood }
+import ../wood { Flaw, Wood }
 import ./helpers {
   board, clear_maples, correct, expect_halves_on, expect_lacking, expect_no_top_from, maker,
-  post_flaw, proposals, record, record_maples, reserve,
+  post_flaw, proposals, record, record_maples, reserve, slanted_half,
 }
 
 with main
@@ -68,10 +68,6 @@ test "the first half of a pair turns to suit the second, until a knot stops it" 
       expect shown.json_at("parts.0.pieces.{i}.placements") == "[]"
     }
   })
-}
-
-fn slanted_half(length: Length, width: Width, angle: Angle) -> Wood {
-  Wood { ..board(length, width), split: "a", grain: Grain { ..spruce().grain, angle } }
 }
 
 test "two pieces whose grain angles differ by more than 90 give no top" {

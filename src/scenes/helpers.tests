@@ -6,7 +6,7 @@ import ../layout { Placement }
 import ../main { admin_token }
 import ../pattern { PartName, Pattern }
 import ../samples { block, maple, spruce }
-import ../wood { Flaw, Length, Thickness, ThinEdge, Width, Wood }
+import ../wood { Angle, Flaw, Grain, Length, Thickness, ThinEdge, Width, Wood }
 
 // ## Callers and replies
 
@@ -42,6 +42,10 @@ pub fn expect_bad_field(reply: Reply, field: Str) {
 
 pub fn board(length: Length, width: Width) -> Wood {
   Wood { ..spruce(), length, width, thickness: 20 }
+}
+
+pub fn slanted_half(length: Length, width: Width, angle: Angle) -> Wood {
+  Wood { ..board(length, width), split: "a", grain: Grain { ..spruce().grain, angle } }
 }
 
 pub fn wedge(length: Length, width: Width, thickness: Thickness, thin_edge: ThinEdge) -> Wood {

@@ -2,7 +2,7 @@
 import random
 import ../main { with_server }
 import ../samples { maple, spruce }
-import ../wood { Label, Wood }
+import ../wood { Grain, Label, Wood }
 import ./helpers {
   attic_lengths, board, clear_maples, correct, expect_halves_on, expect_lacking, expect_no_top_from,
   maker, offered_ids, only_placements, proposals, record, record_maples, reserve, saw_off, wedge,
@@ -25,6 +25,20 @@ test "a split pair may be two wedges, or a wedge and a flat piece" {
 
     correct(pair[1], Wood { ..half, thin_edge: 4 })
     expect_no_top_from(pair, maples)
+  })
+}
+
+test "a maker may reserve a pair that doesn't look alike, though it isn't offered" {
+  with_server(() => {
+    (maples, first) = (record_maples(), record(board(860, 130)))
+    second = saw_off(first, 429)
+    correct(second, Wood { ..board(429, 130), grain: Grain { ..spruce().grain, flame: 2 } })
+    expect_lacking(["top"])
+
+    reserved = reserve([first, second], maples)
+    expect reserved.status() == 201
+    shown = maker().get("/reservations/{reserved.int_at("id")}")
+    for i in 0..4 { expect shown.json_at("parts.{i}.fits") == "true" }
   })
 }
 

@@ -18,6 +18,15 @@ test "a new workshop has a violin, a viola and a cello" {
   })
 }
 
+test "patterns are listed in pages" {
+  with_server(() => {
+    first = maker().get("/patterns?limit=2")
+    expect first.json_at("items") == `[{"id":1,"name":"violin"},{"id":2,"name":"viola"}]`
+    expect maker().get("/patterns?limit=2&after={first.text_at("next")}").body
+      == `{"items":[{"id":3,"name":"cello"}]}`
+  })
+}
+
 test "only a maker adds and removes patterns, and a top has two halves" {
   with_server(() => {
     (ann, parts) = (add_apprentice("ann"), json.encode(box_fiddle()))

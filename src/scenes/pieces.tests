@@ -10,6 +10,7 @@ import ../samples { date, maple, spruce }
 import ../wood { Grain, Wood }
 import ./helpers {
   add_apprentice, correct, expect_bad_field, maker, new_piece, post_piece, put_wood, race, record,
+  record_maples,
 }
 
 with main
@@ -168,6 +169,15 @@ test "pieces are listed in pages, by species or by tree" {
       found = maker().get("/pieces?{query}")
       expect found.int_at("items.size") == 1 and found.int_at("items.0.id") == maple
     }
+  })
+}
+
+test "a list by species and tree has just the pieces that are of both" {
+  with_server(() => {
+    _ = (record_maples(), record(Wood { ..spruce(), width: 130, tree: "U" }))
+    id = record(Wood { ..maple(420, 130, 40), tree: "U" })
+    found = maker().get("/pieces?species=maple&tree=U")
+    expect found.int_at("items.size") == 1 and found.int_at("items.0.id") == id
   })
 }
 

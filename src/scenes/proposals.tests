@@ -6,8 +6,8 @@ import ../samples { at, block, box_bass, crack, date, gap, knot, maple, spruce }
 import ../wood { Wood }
 import ./helpers {
   add_apprentice, add_pattern, cello, correct, expect_conflict, expect_lacking, expect_no_top_from,
-  maker, only_placements, parts_of, post_flaw, proposals, record, record_maples, reserve, stock_up,
-  violin, wedge,
+  maker, offered_ids, only_placements, parts_of, post_flaw, proposals, record, record_maples,
+  reserve, saw_off, slanted_half, stock_up, violin, wedge,
 }
 
 with main
@@ -211,5 +211,33 @@ test "a wedge could only serve a viola if its thin edge is thick enough" {
     correct(top, wedge(450, 130, 44, 16))
     expect proposals().int_at("sets.0.top.0.piece_id") == top
     expect not proposals().contains("could_serve")
+  })
+}
+
+test "a half only could serve a viola while the pair's grain angles differ by at most 90" {
+  with_server(() => {
+    _ = record_maples()
+    pair = [45, -45].map(angle => record(Wood { ..slanted_half(360, 360, angle), thickness: 38 }))
+    expect offered_ids(proposals(), :top) == [pair[0]]
+    expect proposals().json_at("sets.0.top.0.could_serve") == `{"pattern":"viola","part":"top"}`
+
+    correct(pair[0], Wood { ..slanted_half(360, 360, 46), thickness: 38 })
+    expect offered_ids(proposals(), :top) == [pair[0]] and not proposals().contains("could_serve")
+  })
+}
+
+test "a length only could serve a viola while the other length isn't reserved" {
+  with_server(() => {
+    maples = record_maples()
+    first = record(Wood { ..spruce(), length: 860, width: 130, thickness: 38 })
+    second = saw_off(first, 429)
+    expect offered_ids(proposals(), :top) == [first]
+    expect proposals().json_at("sets.0.top.0.could_serve") == `{"pattern":"viola","part":"top"}`
+
+    (id, _) = (reserve([first], maples).int_at("id"), record_maples())
+    expect offered_ids(proposals(), :top) == [second] and not proposals().contains("could_serve")
+
+    expect maker().delete("/reservations/{id}").status() == 204
+    expect proposals().json_at("sets.0.top.0.could_serve") == `{"pattern":"viola","part":"top"}`
   })
 }
