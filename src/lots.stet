@@ -1,7 +1,7 @@
 // Says which sets of wood there are, and which is better, without searching for any. The claims of
 // `propose` compare its answer with these.
 import time { Date }
-import ./cutting { give_halves, gives }
+import ./marking { give_halves, gives }
 import ./matching { look_alike }
 import ./pattern { PartName, Pattern }
 import ./sparing { worth }

@@ -4,7 +4,7 @@ import json { Json }
 import time { Date }
 import server/http { SignedIn }
 import server/verbs { Verbs }
-import ./cutting { Cut }
+import ./marking { Marking }
 import ./layout { Placement }
 import ./pattern { PartName, Pattern }
 import ./patterns { NamedPattern }
@@ -49,11 +49,11 @@ fn show_proposals(
   request.compute(() => proposal_view(chosen, known, attic, today, wanted.limit))
 }
 
-spec fn show(offers: [Offer], cuts: [Cut]) -> Bool {
-  offers.size == cuts.size and every i, cut in cuts {
-    offers[i].piece_id == cut.piece.id
-      and offers[i].wood == cut.piece.wood
-      and offers[i].placements == cut.placements
+spec fn show(offers: [Offer], markings: [Marking]) -> Bool {
+  offers.size == markings.size and every i, marking in markings {
+    offers[i].piece_id == marking.piece.id
+      and offers[i].wood == marking.piece.wood
+      and offers[i].placements == marking.placements
   }
 }
 
@@ -103,12 +103,12 @@ fn proposal_view(
 
 data Sparing { uses: List<Use>, shapes: List<Pattern>, names: List<Text>, splits: Splits }
 
-fn offers(cuts: [Cut], sparing: Sparing) -> List<Offer> {
-  cuts.map(cut => Offer {
-    piece_id: cut.piece.id,
-    wood: cut.piece.wood,
-    placements: cut.placements,
-    could_serve: best_use(cut.piece, sparing.uses, sparing.shapes, sparing.splits)
+fn offers(markings: [Marking], sparing: Sparing) -> List<Offer> {
+  markings.map(marking => Offer {
+    piece_id: marking.piece.id,
+    wood: marking.piece.wood,
+    placements: marking.placements,
+    could_serve: best_use(marking.piece, sparing.uses, sparing.shapes, sparing.splits)
       .map(use => BiggerUse { pattern: sparing.names[use.pattern], part: use.part }),
   })
 }

@@ -1,7 +1,7 @@
 // Proposes sets of wood for an instrument, from all that's in the attic.
 import time { Date }
-import ./cutting {
-  Cut, are_from_one_split, cut_part, give_halves, gives, gives_half, make_part, place_on,
+import ./marking {
+  Marking, are_from_one_split, mark_part, give_halves, gives, gives_half, make_part, place_on,
   ways_for_half,
 }
 import ./lots { Lot, Lots, have_own_ids }
@@ -16,18 +16,20 @@ import ./wood { Billet, Piece }
 
 part proofs/proposing
 
-type Cuts = List<Cut> where 1 <= it.size <= 2
+type Markings = List<Marking> where 1 <= it.size <= 2
 
-pub data WoodSet { top: Cuts, back: Cuts, sides: Cuts, neck: Cuts }
+pub data WoodSet { top: Markings, back: Markings, sides: Markings, neck: Markings }
 
 // `lacking` has the parts for which no wood on offer will do.
 pub data Proposal { sets: List<WoodSet>, lacking: List<PartName> }
 
 // ## The rules
 
-spec fn may_be_offered(cuts: [Cut], attic: [Piece], today: Date) -> Bool {
-  every cut in cuts {
-    attic.has(cut.piece) and not cut.piece.is_reserved and cut.piece.wood.is_seasoned(today)
+spec fn may_be_offered(markings: [Marking], attic: [Piece], today: Date) -> Bool {
+  every marking in markings {
+    attic.has(marking.piece)
+      and not marking.piece.is_reserved
+      and marking.piece.wood.is_seasoned(today)
   }
 }
 
@@ -47,11 +49,11 @@ spec fn WoodSet.makes(self, pattern: Pattern) -> Bool {
 
 // True if no piece is used twice, and any two of one species look alike.
 fn WoodSet.is_matched(self) -> Bool {
-  cuts = @top + @back + @sides + @neck
-  for i, cut in cuts {
-    for earlier in cuts[..i] {
-      (a, b) = (cut.piece.wood, earlier.piece.wood)
-      if cut.piece.id == earlier.piece.id { return false }
+  markings = @top + @back + @sides + @neck
+  for i, marking in markings {
+    for earlier in markings[..i] {
+      (a, b) = (marking.piece.wood, earlier.piece.wood)
+      if marking.piece.id == earlier.piece.id { return false }
       if a.species == b.species and not look_alike(a.grain, b.grain) { return false }
     }
   }
@@ -59,8 +61,8 @@ fn WoodSet.is_matched(self) -> Bool {
   true
 }
 
-spec fn lot_of(cuts: Cuts) -> Lot {
-  Lot { first: cuts[0].piece, second: cuts[cuts.size - 1].piece }
+spec fn lot_of(markings: Markings) -> Lot {
+  Lot { first: markings[0].piece, second: markings[markings.size - 1].piece }
 }
 
 spec fn WoodSet.lots(self) -> Lots {
@@ -215,14 +217,14 @@ fn sources_for(
   sources
 }
 
-fn cuts_from(source: Source, name: PartName, pattern: Pattern, stock: [Piece]) -> Cuts {
+fn markings_from(source: Source, name: PartName, pattern: Pattern, stock: [Piece]) -> Markings {
   claim is_lot_of(lot_of(result), source, stock)
   claim make_part(result, pattern, name) and are_from_one_split(result)
-  claim every cut in result { stock.has(cut.piece) }
+  claim every marking in result { stock.has(marking.piece) }
 
   var pieces: List<Piece> = [stock[source.first.index]]
   if source.second.index != source.first.index { pieces.push(stock[source.second.index]) }
-  cut_part(pieces, pattern, name) else panic("a source can give the part that it was found for")
+  mark_part(pieces, pattern, name) else panic("a source can give the part that it was found for")
 }
 
 fn set_from(pick: Pick, pattern: Pattern, stock: [Piece]) -> WoodSet {
@@ -230,10 +232,10 @@ fn set_from(pick: Pick, pattern: Pattern, stock: [Piece]) -> WoodSet {
   claim result.lots().is_in(stock) and is_set_of(result, pick, stock)
 
   set = WoodSet {
-    top: cuts_from(pick.top, :top, pattern, stock),
-    back: cuts_from(pick.maple.back, :back, pattern, stock),
-    sides: cuts_from(pick.maple.sides, :sides, pattern, stock),
-    neck: cuts_from(pick.maple.neck, :neck, pattern, stock),
+    top: markings_from(pick.top, :top, pattern, stock),
+    back: markings_from(pick.maple.back, :back, pattern, stock),
+    sides: markings_from(pick.maple.sides, :sides, pattern, stock),
+    neck: markings_from(pick.maple.neck, :neck, pattern, stock),
   }
 
   if not set.is_matched() {

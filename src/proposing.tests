@@ -21,7 +21,7 @@ fn for_fiddle(attic: [Piece], limit: Size = 5) -> Proposal {
 // Returns the ids in each set, for the top, the back, the sides and the neck.
 fn chosen(attic: [Piece], limit: Size = 5) -> List<List<Int>> {
   for_fiddle(attic, limit).sets
-    .map(set => (set.top + set.back + set.sides + set.neck).map(cut => cut.piece.id))
+    .map(set => (set.top + set.back + set.sides + set.neck).map(marking => marking.piece.id))
 }
 
 fn flamed(wood: Wood, flame: Flame) -> Wood {
@@ -144,7 +144,7 @@ test "a viola's only top isn't used up to spare a half that can't make a bass's"
   ]
   for (mates, top) in cases {
     proposal = propose(box_fiddle(), [viola, box_bass()], attic + mates, date("2027-03-01"), 1)
-    expect proposal.sets[0].top.map(cut => cut.piece.id) == [top]
+    expect proposal.sets[0].top.map(marking => marking.piece.id) == [top]
   }
 }
 
@@ -160,7 +160,7 @@ test "the last check refuses a piece that's used twice, and maple that doesn't m
   set = for_fiddle(attic_of([spruce(), back(), sides(), neck()])).sets[0]
   expect set.is_matched() and not WoodSet { ..set, neck: set.back }.is_matched()
 
-  plain = Cut { ..set.neck[0], piece: Piece { id: 9, wood: flamed(neck(), 0) } }
+  plain = Marking { ..set.neck[0], piece: Piece { id: 9, wood: flamed(neck(), 0) } }
   expect not WoodSet { ..set, neck: [plain] }.is_matched()
 }
 
@@ -345,7 +345,9 @@ fn check_against_model(seed: u32) -> Proposal {
 
   var left = plain_sets(attic, pattern)
   for set in proposal.sets {
-    parts = [set.top, set.back, set.sides, set.neck].map(cuts => cuts.map(cut => cut.piece))
+    parts = [set.top, set.back, set.sides, set.neck].map(
+      markings => markings.map(marking => marking.piece)
+    )
     offered = PlainSet { parts, pieces: parts.flat_map(way => way) }
     expect left.has(offered)
     expect left.map(other => other.rank(worths)).min() == offered.rank(worths)
@@ -366,7 +368,7 @@ test "a thousand attics agree with the model, and reach each kind of answer" {
   sets = proposals.flat_map(proposal => proposal.sets)
   expect proposals.count(proposal => proposal.sets.size >= 2) >= 50
   expect proposals.any(proposal => proposal.sets.is_empty() and proposal.lacking.is_empty())
-  expect sets.count(set => set.top.any(cut => cut.piece.wood.thin_edge is not none)) >= 50
+  expect sets.count(set => set.top.any(marking => marking.piece.wood.thin_edge is not none)) >= 50
   expect sets.any(set => set.top.size == 2 and set.top[0].piece.wood.split is none)
   for name in PartName.all {
     expect proposals.any(proposal => proposal.lacking == [name])

@@ -10,7 +10,7 @@ import server/row
 import server/verbs { Verbs }
 import ./access
 import ./accounts { Added }
-import ./cutting { Cut, are_matched, cut_part }
+import ./marking { Marking, are_matched, mark_part }
 import ./layout { Placement, are_sound }
 import ./pattern { PartName, Pattern }
 import ./patterns
@@ -58,7 +58,7 @@ data ReservedPiece is Row { piece_id: Int, reservation_id: Int, part: PartName }
 
 spec fn may_be_reserved(chosen: [Piece], pattern: Pattern, part: PartName, today: Date) -> Bool {
   (every piece in chosen { not piece.is_reserved and piece.wood.is_seasoned(today) })
-    and cut_part(chosen, pattern, part) is not none
+    and mark_part(chosen, pattern, part) is not none
 }
 
 // A proposal may be out of date, so the wood is judged again as it's now recorded.
@@ -115,7 +115,7 @@ fn check_wood(chosen: [Piece], pattern: Pattern, part: PartName, today: Date) {
     }
   }
 
-  if cut_part(chosen, pattern, part) is none {
+  if mark_part(chosen, pattern, part) is none {
     fail error.conflict("that wood can't give the {part}", code: "unfit")
   }
 }
@@ -162,7 +162,7 @@ fn part_view(held: [Piece], pattern: Pattern, part: PartName, today: Date) -> Pa
   claim result.part == part
     and result.fits
       == (held.all(piece => piece.wood.is_seasoned(today))
-        and cut_part(held, pattern, part) is not none)
+        and mark_part(held, pattern, part) is not none)
 
   // Nor to saw two halves head to tail.
   claim if pattern.part(part).count == 2 {
@@ -184,16 +184,16 @@ fn part_view(held: [Piece], pattern: Pattern, part: PartName, today: Date) -> Pa
   }
 
   is_seasoned = held.all(piece => piece.wood.is_seasoned(today))
-  found = if is_seasoned { cut_part(held, pattern, part) } else { none }
-  cuts = found else held.map(piece => Cut { piece, placements: [] })
+  found = if is_seasoned { mark_part(held, pattern, part) } else { none }
+  markings = found else held.map(piece => Marking { piece, placements: [] })
   PartView {
     part,
     fits: found is not none,
-    pieces: cuts.map(cut => Held {
-      piece_id: cut.piece.id,
-      wood: cut.piece.wood,
-      is_seasoned: cut.piece.wood.is_seasoned(today),
-      placements: cut.placements,
+    pieces: markings.map(marking => Held {
+      piece_id: marking.piece.id,
+      wood: marking.piece.wood,
+      is_seasoned: marking.piece.wood.is_seasoned(today),
+      placements: marking.placements,
     }),
   }
 }

@@ -4,7 +4,7 @@ import json
 import random
 import time { Date }
 import server/scenarios { Reply, day, wait }
-import ../cutting { Cut, cut_part }
+import ../marking { Marking, mark_part }
 import ../main { with_server }
 import ../pattern { PartName, Pattern }
 import ../proposing { propose }
@@ -54,8 +54,11 @@ fn Workshop.add(edit self, wood: Wood) {
 fn Workshop.pieces(self, ids: [Int]) -> List<Piece> { @attic.filter(piece => ids.has(piece.id)) }
 
 fn Workshop.offered(self) -> List<List<List<Int>>> {
-  propose(@pattern, [], @attic, @today, 10).sets
-    .map(set => [set.top, set.back, set.sides, set.neck].map(cuts => cuts.map(cut => cut.piece.id)))
+  propose(@pattern, [], @attic, @today, 10).sets.map(
+    set => [set.top, set.back, set.sides, set.neck].map(
+      markings => markings.map(marking => marking.piece.id)
+    )
+  )
 }
 
 fn Workshop.reserve(edit self, parts: List<List<Int>>) {
@@ -65,7 +68,7 @@ fn Workshop.reserve(edit self, parts: List<List<Int>>) {
   reply = maker().post("/reservations", body.finish())
 
   is_free = @pieces(ids).all(piece => not piece.is_reserved and piece.wood.is_seasoned(@today))
-  fits = PartName.all.all(name => cut_part(@pieces(parts[Int(name)]), @pattern, name) is not none)
+  fits = PartName.all.all(name => mark_part(@pieces(parts[Int(name)]), @pattern, name) is not none)
   expected = if Set.of(ids).size < ids.size { 400 } else if is_free and fits { 201 } else { 409 }
   expect reply.status() == expected
   if expected == 201 { @bookings.push(Booking { id: reply.int_at("id"), parts }) }
@@ -118,12 +121,12 @@ fn Workshop.act(edit self, edit rng: random.Rng) {
   for edit other in @attic { other.is_reserved = held.has(other.id) }
 }
 
-fn expect_cuts(reply: Reply, path: Str, cuts: [Cut]) {
-  expect reply.int_at("{path}.size") == cuts.size
-  for i, cut in cuts {
-    expect reply.int_at("{path}.{i}.piece_id") == cut.piece.id
-    expect reply.json_at("{path}.{i}.wood") == json.encode(cut.piece.wood)
-    expect reply.json_at("{path}.{i}.placements") == json.encode(cut.placements)
+fn expect_markings(reply: Reply, path: Str, markings: [Marking]) {
+  expect reply.int_at("{path}.size") == markings.size
+  for i, marking in markings {
+    expect reply.int_at("{path}.{i}.piece_id") == marking.piece.id
+    expect reply.json_at("{path}.{i}.wood") == json.encode(marking.piece.wood)
+    expect reply.json_at("{path}.{i}.placements") == json.encode(marking.placements)
   }
 }
 
@@ -133,8 +136,8 @@ fn Workshop.check(self) {
   expect reply.json_at("lacking") == json.encode(proposal.lacking)
   expect reply.int_at("sets.size") == proposal.sets.size
   for i, set in proposal.sets {
-    for j, cuts in [set.top, set.back, set.sides, set.neck] {
-      expect_cuts(reply, "sets.{i}.{PartName.all[j].name}", cuts)
+    for j, markings in [set.top, set.back, set.sides, set.neck] {
+      expect_markings(reply, "sets.{i}.{PartName.all[j].name}", markings)
     }
   }
 
@@ -142,8 +145,9 @@ fn Workshop.check(self) {
     shown = maker().get("/reservations/{booking.id}")
     for j, name in PartName.all {
       held = @pieces(booking.parts[j])
-      cuts = cut_part(held, @pattern, name) else held.map(piece => Cut { piece, placements: [] })
-      expect_cuts(shown, "parts.{j}.pieces", cuts)
+      markings =
+        mark_part(held, @pattern, name) else held.map(piece => Marking { piece, placements: [] })
+      expect_markings(shown, "parts.{j}.pieces", markings)
     }
   }
 }

@@ -214,7 +214,7 @@ test "a wedge could only serve a viola if its thin edge is thick enough" {
   })
 }
 
-test "a half only could serve a viola while the pair's grain angles differ by at most 90" {
+test "a half could only serve a viola while the pair's grain angles differ by at most 90" {
   with_server(() => {
     _ = record_maples()
     pair = [45, -45].map(angle => record(Wood { ..slanted_half(360, 360, angle), thickness: 38 }))
@@ -226,7 +226,7 @@ test "a half only could serve a viola while the pair's grain angles differ by at
   })
 }
 
-test "a length only could serve a viola while the other length isn't reserved" {
+test "a length could only serve a viola while the other length isn't reserved" {
   with_server(() => {
     maples = record_maples()
     first = record(Wood { ..spruce(), length: 860, width: 130, thickness: 38 })

@@ -8,7 +8,7 @@ fn half(id: Int, split: Label?, tree: Label = "Paneveggio 7") -> Piece {
 }
 
 fn makes(name: PartName, pieces: [Piece]) -> Bool {
-  cut_part(pieces, box_fiddle(), name) is not none
+  mark_part(pieces, box_fiddle(), name) is not none
 }
 
 test "a top comes from one piece, or from two that were split apart" {
@@ -34,7 +34,7 @@ test "a pair gives two halves just if its knots let them point the same way" {
   (i, j) = (each(0..4), each(0..4))
   pair =
     [(1, i), (2, j)].map(((id, corner)) => Piece { id, wood, flaws: [knot(corners[corner], 4)] })
-  poses = (cut_part(pair, pattern, :top) else []).map(cut => cut.placements[0].pose)
+  poses = (mark_part(pair, pattern, :top) else []).map(marking => marking.placements[0].pose)
   expected: List<Pose> = if (i < 2) == (j < 2) { [Pose.all[i], Pose.all[j]] } else { [] }
   expect poses == expected
 }
@@ -46,11 +46,11 @@ test "at any two grain angles, a pair gives halves just if their joints don't ru
   for first in -90..=90 {
     for second in -90..=90 {
       (a.wood.grain.angle, b.wood.grain.angle) = (first, second)
-      cuts = cut_part([a, b], box_fiddle(), :top)
-      expect (cuts is not none) == (F64(first - second).to_radians().cos() > -0.001)
+      markings = mark_part([a, b], box_fiddle(), :top)
+      expect (markings is not none) == (F64(first - second).to_radians().cos() > -0.001)
 
-      joints = (cuts else continue).map(cut => {
-        outline = cut.placements[0].outline
+      joints = (markings else continue).map(marking => {
+        outline = marking.placements[0].outline
         at(outline[1].x - outline[0].x, outline[1].y - outline[0].y)
       })
 

@@ -1,10 +1,11 @@
-// Says which pieces may be used together for one part, and how they're to be sawn.
+// Marks a part's outlines out on the one or two pieces that are to give it.
 import ./layout { Placement, are_sound, lay_out, lay_out_half, point_same_way }
 import ./pattern { Part, PartName, Pattern }
 import ./turning { Way }
 import ./wood { Piece, Wood }
 
-pub data Cut { piece: Piece, placements: List<Placement> }
+// A piece, with the outlines that are to be sawn from it.
+pub data Marking { piece: Piece, placements: List<Placement> }
 
 // Where a blank points on its piece, in degrees from x toward y.
 spec fn heading(placement: Placement, wood: Wood) -> Int {
@@ -16,24 +17,30 @@ pub spec fn are_matched(a: Placement, on_a: Wood, b: Placement, on_b: Wood) -> B
   point_same_way(a, b) and (heading(a, on_a) - heading(b, on_b)).abs() <= 90
 }
 
-spec fn point_one_way(cuts: [Cut]) -> Bool {
-  every cut in cuts {
-    every other in cuts {
-      every a in cut.placements {
-        every b in other.placements { are_matched(a, cut.piece.wood, b, other.piece.wood) }
+spec fn point_one_way(markings: [Marking]) -> Bool {
+  every marking in markings {
+    every other in markings {
+      every a in marking.placements {
+        every b in other.placements { are_matched(a, marking.piece.wood, b, other.piece.wood) }
       }
     }
   }
 }
 
-// The cuts give just the blanks that the part needs, and keep every rule of a layout. If the blanks
-// are two halves, they point the same way along the grain.
-pub spec fn make_part(cuts: [Cut], pattern: Pattern, name: PartName) -> Bool {
-  cuts.sum(cut => cut.placements.sum(placement => placement.layers)) == pattern.part(name).count
-    and (pattern.part(name).count != 2 or point_one_way(cuts))
-    and every cut in cuts {
-      cut.piece.wood.species == name.species
-        and are_sound(cut.placements, cut.piece.wood, cut.piece.flaws, pattern.part(name))
+// The markings give just the blanks that the part needs, and keep every rule of a layout. If the
+// blanks are two halves, they point the same way along the grain.
+pub spec fn make_part(markings: [Marking], pattern: Pattern, name: PartName) -> Bool {
+  markings.sum(marking => marking.placements.sum(placement => placement.layers))
+      == pattern.part(name).count
+    and (pattern.part(name).count != 2 or point_one_way(markings))
+    and every marking in markings {
+      marking.piece.wood.species == name.species
+        and are_sound(
+          marking.placements,
+          marking.piece.wood,
+          marking.piece.flaws,
+          pattern.part(name),
+        )
     }
 }
 
@@ -44,11 +51,11 @@ spec fn share_a_split(a: Piece, b: Piece) -> Bool {
     and (a.wood.split is not none or (a.sawn_from is not none and a.sawn_from == b.sawn_from))
 }
 
-pub spec fn are_from_one_split(cuts: [Cut]) -> Bool {
-  cuts.size == 1
-    or (cuts.size == 2
-      and cuts[0].piece.id != cuts[1].piece.id
-      and share_a_split(cuts[0].piece, cuts[1].piece))
+pub spec fn are_from_one_split(markings: [Marking]) -> Bool {
+  markings.size == 1
+    or (markings.size == 2
+      and markings[0].piece.id != markings[1].piece.id
+      and share_a_split(markings[0].piece, markings[1].piece))
 }
 
 // Returns where to saw the whole of a part from one piece.
@@ -107,10 +114,13 @@ fn are_a_pair(a: Piece, b: Piece) -> Bool {
 
 // A part comes from one piece. If it has two halves, it may instead take one from each of two
 // pieces that were split or sawn apart. Returns none if these pieces won't do.
-pub fn cut_part(pieces: [Piece], pattern: Pattern, name: PartName) -> List<Cut>? {
-  claim if result is some(cuts) { make_part(cuts, pattern, name) and are_from_one_split(cuts) }
-  claim if result is some(cuts) {
-    cuts.size == pieces.size and every i in 0..cuts.size { cuts[i].piece == pieces[i] }
+pub fn mark_part(pieces: [Piece], pattern: Pattern, name: PartName) -> List<Marking>? {
+  claim if result is some(markings) {
+    make_part(markings, pattern, name) and are_from_one_split(markings)
+  }
+
+  claim if result is some(markings) {
+    markings.size == pieces.size and every i in 0..markings.size { markings[i].piece == pieces[i] }
   }
 
   // No wood that will do is refused.
@@ -121,16 +131,16 @@ pub fn cut_part(pieces: [Piece], pattern: Pattern, name: PartName) -> List<Cut>?
   }
 
   match pieces {
-    [piece] => [Cut { piece, placements: try place_on(piece, pattern, name) }]
+    [piece] => [Marking { piece, placements: try place_on(piece, pattern, name) }]
     [a, b] if pattern.part(name).count == 2 and are_a_pair(a, b) =>
-      cut_halves(a, b, pattern, name, :forward) else cut_halves(a, b, pattern, name, :backward)
+      mark_halves(a, b, pattern, name, :forward) else mark_halves(a, b, pattern, name, :backward)
     else => none
   }
 }
 
-fn cut_halves(a: Piece, b: Piece, pattern: Pattern, name: PartName, way: Way) -> List<Cut>? {
+fn mark_halves(a: Piece, b: Piece, pattern: Pattern, name: PartName, way: Way) -> List<Marking>? {
   [
-    Cut { piece: a, placements: [try place_half_on(a, pattern, name, way)] },
-    Cut { piece: b, placements: [try place_half_on(b, pattern, name, way)] },
+    Marking { piece: a, placements: [try place_half_on(a, pattern, name, way)] },
+    Marking { piece: b, placements: [try place_half_on(b, pattern, name, way)] },
   ]
 }
