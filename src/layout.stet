@@ -363,7 +363,7 @@ fn pack(
     invariant obstacles.size == flaws.size + placements.size
     invariant every obstacle in obstacles { obstacle.grid == :coarse }
 
-    // Each flaw lies in its shadow, and so does each outline with the saw's cut.
+    // Each flaw lies in its shadow, and so does each outline with its kerf.
     invariant every i in 0..flaws.size {
       every point: Point {
         if spoils(flaws[i], point) { obstacles[i].covers(point.x, point.y) }
@@ -453,7 +453,7 @@ fn stencils_for_two(
   ranges = by_pose.flat_map(bands => ranges_of(bands, obstacles))
   prove every range in ranges { range.stencil.is_for(wood, part) and range.is_in_its_room() }
   for first in ranges {
-    with_cut = polygon_shadow(first.stencil.outline, kerf, :coarse)
+    with_kerf = polygon_shadow(first.stencil.outline, kerf, :coarse)
     for pose in Pose.all {
       if part.count == 2 and first.stencil.pose.way != pose.way { continue }
 
@@ -462,7 +462,7 @@ fn stencils_for_two(
         range.stencil.pose == pose and first.stencil.layers + range.stencil.layers >= part.count
       }) else continue
 
-      shift = leave_room(with_cut, first.shifts, second.shadow, second.shifts) else continue
+      shift = leave_room(with_kerf, first.shifts, second.shadow, second.shifts) else continue
       return (first.stencil.pinned(shift), second.stencil)
     }
   }

@@ -41,14 +41,14 @@ test "an outline keeps more than 3 mm from a flaw" {
 }
 
 test "a knot can lie in the waste, whichever corner it's in" {
-  wedge = Part { outline: [at(0, 0), at(100, 0), at(0, 60)], thickness: 10, count: 1 }
+  triangle = Part { outline: [at(0, 0), at(100, 0), at(0, 60)], thickness: 10, count: 1 }
   for (center, pose) in [
     (at(95, 55), Pose.as_drawn),
     (at(95, 5), Pose.flipped),
     (at(5, 55), Pose.end_for_end),
     (at(5, 5), Pose.rotated),
   ] {
-    expect lay_out(plank(100, 60), [knot(center, 4)], wedge)?.first()?.pose == pose
+    expect lay_out(plank(100, 60), [knot(center, 4)], triangle)?.first()?.pose == pose
   }
 }
 
@@ -71,14 +71,14 @@ test "two outlines fit a clear piece whichever way its grain slants" {
 }
 
 test "two halves lie as mirror images, with a knot in the waste of each" {
-  wedge = Part {
+  pentagon = Part {
     outline: [at(0, 0), at(100, 0), at(100, 20), at(50, 60), at(0, 20)],
     thickness: 10,
     count: 2,
   }
 
   knots = [at(5, 5), at(95, 5), at(5, 120), at(95, 120)].map(center => knot(center, 15))
-  expect places(plank(100, 125), knots, wedge).size == 2
+  expect places(plank(100, 125), knots, pentagon).size == 2
 }
 
 // ## Wedges
@@ -314,8 +314,8 @@ fn clear_outlines(wood: Wood, flaws: [Flaw], part: Part, poses: [Pose]) -> List<
 fn has_two_apart(clear: [List<Point>]) -> Bool {
   shadows = clear.map(second => polygon_shadow(second, 0, :coarse))
   clear.any(first => {
-    with_cut = polygon_shadow(first, 2, :coarse)
-    shadows.any(second => not meet(with_cut, second))
+    with_kerf = polygon_shadow(first, 2, :coarse)
+    shadows.any(second => not meet(with_kerf, second))
   })
 }
 
@@ -362,8 +362,10 @@ fn spots_on(wood: Wood, flaws: [Flaw], part: Part, pose: Pose) -> List<Spot> {
 
 fn two_give(spots: [Spot], count: Int) -> Bool {
   spots.any(first => {
-    with_cut = polygon_shadow(first.outline, 2, :coarse)
-    spots.any(second => first.layers + second.layers >= count and not meet(with_cut, second.shadow))
+    with_kerf = polygon_shadow(first.outline, 2, :coarse)
+    spots.any(
+      second => first.layers + second.layers >= count and not meet(with_kerf, second.shadow)
+    )
   })
 }
 
@@ -371,7 +373,7 @@ fn two_give(spots: [Spot], count: Int) -> Bool {
 fn sweep_gives(spots: [Spot], count: Int) -> Bool {
   var taken = List<Shadow>(), layers = 0
   for spot in spots {
-    if taken.any(with_cut => meet(with_cut, spot.shadow)) { continue }
+    if taken.any(with_kerf => meet(with_kerf, spot.shadow)) { continue }
     taken.push(polygon_shadow(spot.outline, 2, :coarse))
     layers += spot.layers
   }

@@ -25,8 +25,8 @@ test "a top doesn't come from any other pair" {
 }
 
 test "a pair gives two halves just if its knots let them point the same way" {
-  wedge = Part { outline: [at(0, 0), at(100, 0), at(0, 60)], thickness: 20, count: 2 }
-  pattern = Pattern { ..box_fiddle(), top: wedge }
+  triangle = Part { outline: [at(0, 0), at(100, 0), at(0, 60)], thickness: 20, count: 2 }
+  pattern = Pattern { ..box_fiddle(), top: triangle }
 
   // A knot in each of these corners leaves one pose, in the order of `Pose.all`.
   corners = [at(95, 55), at(95, 5), at(5, 55), at(5, 5)]

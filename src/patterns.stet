@@ -41,10 +41,10 @@ pub fn all() -> List<NamedPattern> {
   known
 }
 
-data Heading is Json, Row { id: Int, name: Text }
+data ListedPattern is Json, Row { id: Int, name: Text }
 
-fn list_patterns(_: SignedIn<Text>, paging: owned.Wanted<100>) -> Page<Heading> {
-  db.page<Heading>(access.patterns(), "id", paging.page())
+fn list_patterns(_: SignedIn<Text>, paging: owned.Wanted<100>) -> Page<ListedPattern> {
+  db.page<ListedPattern>(access.patterns(), "id", paging.page())
 }
 
 fn show_pattern(_: SignedIn<Text>, edit tx: Tx, id: Int) -> NamedPattern { find(edit tx, id) }

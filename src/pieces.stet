@@ -10,7 +10,7 @@ import server/row
 import server/verbs { Verbs }
 import ./access
 import ./accounts { Added }
-import ./sawing { Stretch, saw, trim }
+import ./sawing { LengthOfWood, saw, trim }
 import ./wood { Flaw, Label, Length, Piece, Species, Wood }
 
 pub fn add_routes(edit router: http.Router<Text>) {
@@ -248,7 +248,7 @@ fn saw_piece(_: SignedIn<Text>, edit tx: Tx, id: Int, cut: NewCut) -> Created<Ad
   Created(save_cut(edit tx, piece, kept, rest))
 }
 
-fn save_cut(edit tx: Tx, piece: PieceRow, kept: Stretch, rest: Stretch) -> Added {
+fn save_cut(edit tx: Tx, piece: PieceRow, kept: LengthOfWood, rest: LengthOfWood) -> Added {
   proved require saw(piece.wood, kept.wood.length) == (kept, rest)
 
   flaws = flaws_of(edit tx, [piece.id]).get(piece.id) else []
@@ -276,9 +276,9 @@ fn save_cut(edit tx: Tx, piece: PieceRow, kept: Stretch, rest: Stretch) -> Added
   added
 }
 
-fn FlawRow.left_on(self, stretch: Stretch) -> FlawRow? {
-  whole = stretch.measure((@whole else @shape).value)
-  shape = try trim(whole, stretch.wood.length)
+fn FlawRow.left_on(self, length: LengthOfWood) -> FlawRow? {
+  whole = length.measure((@whole else @shape).value)
+  shape = try trim(whole, length.wood.length)
   FlawRow {
     ..self,
     shape: json.AsText(shape),

@@ -28,10 +28,10 @@ pub fn add_routes(edit router: http.Router<Text>) {
   })
 }
 
-data Heading is Json, Row { id: Int, name: Text, pattern_id: Int }
+data ReservationRow is Json, Row { id: Int, name: Text, pattern_id: Int }
 
-fn list_reservations(_: SignedIn<Text>, paging: owned.Wanted<100>) -> Page<Heading> {
-  db.page<Heading>(access.reservations(), "id", paging.page())
+fn list_reservations(_: SignedIn<Text>, paging: owned.Wanted<100>) -> Page<ReservationRow> {
+  db.page<ReservationRow>(access.reservations(), "id", paging.page())
 }
 
 type PieceIds = List<Int> where 1 <= it.size <= 2, "must have one or two pieces"
@@ -125,30 +125,30 @@ data PartView is Json { part: PartName, fits: Bool, pieces: List<Held> }
 data ReservationView is Json { id: Int, name: Text, pattern_id: Int, parts: List<PartView> }
 
 // `held` has the pieces for each part, in the order of `PartName`.
-data Reservation { heading: Heading, pattern: Pattern, held: List<List<Piece>> }
+data Reservation { stored: ReservationRow, pattern: Pattern, held: List<List<Piece>> }
 
 fn find(edit tx: Tx, id: Int) -> Reservation {
-  heading = error.found(tx.find<Heading>(access.reservations(), id))
-  pattern = patterns.find(edit tx, heading.pattern_id).parts
+  stored = error.found(tx.find<ReservationRow>(access.reservations(), id))
+  pattern = patterns.find(edit tx, stored.pattern_id).parts
   rows =
     tx.all<ReservedPiece>("select * from {access.reserved_pieces()} where reservation_id = {id}")
   held = PartName.all.map(part => {
     pieces.find_all(edit tx, rows.filter(piece => piece.part == part).map(piece => piece.piece_id))
   })
 
-  Reservation { heading, pattern, held }
+  Reservation { stored, pattern, held }
 }
 
 // Placements aren't stored, so a flaw that's found later can't end up under one. They're worked out
 // after the snapshot has ended, so that it delays nobody else.
 fn show_reservation(_: SignedIn<Text>, request: http.Request, id: Int) -> ReservationView {
-  Reservation { heading, pattern, held } = db.snapshot(tx => find(edit tx, id))
+  Reservation { stored, pattern, held } = db.snapshot(tx => find(edit tx, id))
   today = pieces.today()
   parts = request.compute(() => {
     PartName.all.map(part => part_view(held[Int(part)], pattern, part, today))
   })
 
-  ReservationView { id, name: heading.name, pattern_id: heading.pattern_id, parts }
+  ReservationView { id, name: stored.name, pattern_id: stored.pattern_id, parts }
 }
 
 fn part_view(held: [Piece], pattern: Pattern, part: PartName, today: Date) -> PartView {

@@ -64,8 +64,8 @@ pub fn maple(length: Length, width: Width, thickness: Thickness) -> Wood {
 
 // ## Plain tapers, in fractions
 
-// Returns how many layers an outline gives where it lies. Each takes its own thickness and one cut,
-// and the last has no cut.
+// Returns how many layers an outline gives where it lies. Each takes its own thickness and one
+// kerf, and the last has no kerf.
 pub fn plain_layers(wood: Wood, part: Part, outline: [Point]) -> Int {
   heights = part.outline.map(corner => Int(corner.y)).sorted()
   (joint, edge) = (heights[0], heights[heights.size - 1])

@@ -4,11 +4,11 @@ import ./layout { clearance, spoils }
 import ./taper { kerf }
 import ./wood { Crack, Flaw, Knot, Length, Wood }
 
-// One of the two lengths. `start` is where its x = 0 was on the piece.
-pub data Stretch { start: Int, wood: Wood }
+// One of the two lengths that a cut leaves. `start` is where its x = 0 was on the piece.
+pub data LengthOfWood { start: Int, wood: Wood }
 
 // Returns the length before the cut and the one after it, or none if either would be under 1 mm.
-pub fn saw(wood: Wood, at: Int) -> (Stretch, Stretch)? {
+pub fn saw(wood: Wood, at: Int) -> (LengthOfWood, LengthOfWood)? {
   claim (result is not none) == (1 <= at <= wood.length - 3)
   claim if result is some((first, second)) {
     first.wood.length + 2 + second.wood.length == wood.length
@@ -21,17 +21,17 @@ pub fn saw(wood: Wood, at: Int) -> (Stretch, Stretch)? {
   kept = try Length.of(at)
   rest = try Length.of(wood.length - kept - kerf)
   (
-    Stretch { start: 0, wood: Wood { ..wood, length: kept } },
-    Stretch { start: kept + kerf, wood: Wood { ..wood, length: rest } },
+    LengthOfWood { start: 0, wood: Wood { ..wood, length: kept } },
+    LengthOfWood { start: kept + kerf, wood: Wood { ..wood, length: rest } },
   )
 }
 
-spec fn Stretch.is_same_place(self, on_piece: Point, here: Point) -> Bool {
+spec fn LengthOfWood.is_same_place(self, on_piece: Point, here: Point) -> Bool {
   here.x + @start == on_piece.x and here.y == on_piece.y
 }
 
 // Returns the whole flaw as it's measured from this length's corner, so it may be off the wood.
-pub fn Stretch.measure(self, flaw: Flaw) -> Flaw {
+pub fn LengthOfWood.measure(self, flaw: Flaw) -> Flaw {
   claim match (flaw, result) {
     (:knot(was), :knot(now)) => now.radius == was.radius and @is_same_place(was.center, now.center)
     (:crack(was), :crack(now)) =>
@@ -46,7 +46,9 @@ pub fn Stretch.measure(self, flaw: Flaw) -> Flaw {
   }
 }
 
-fn Stretch.measure_point(self, point: Point) -> Point { Point { ..point, x: point.x - @start } }
+fn LengthOfWood.measure_point(self, point: Point) -> Point {
+  Point { ..point, x: point.x - @start }
+}
 
 spec fn reaches(flaw: Flaw, length: Int) -> Bool {
   match flaw {

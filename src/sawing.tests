@@ -17,7 +17,7 @@ test "a cut takes 2 mm, and has to leave 1 mm on each side" {
 // Returns what each length has of the flaw, once 900 mm of wood is sawn at 420.
 fn shares(flaw: Flaw) -> List<Flaw?> {
   (kept, rest) = saw(maple(900, 130, 40), 420) else panic("it's long enough")
-  [kept, rest].map(stretch => trim(stretch.measure(flaw), stretch.wood.length))
+  [kept, rest].map(length => trim(length.measure(flaw), length.wood.length))
 }
 
 test shares {
@@ -49,12 +49,12 @@ test "no outline on either length touches a flaw that the billet had" (seed: u64
     wood = maple(60, 40, 10)
     flaw = draw_flaw(edit rng, wood)
     (kept, rest) = saw(wood, 1 + rng.below(57)) else panic("it's long enough")
-    for (start, stretch) in [(0, kept), (60 - rest.wood.length, rest)] {
-      flaws = [flaw].filter_map(whole => trim(stretch.measure(whole), stretch.wood.length))
-      expect flaws.all(left => left.is_on(stretch.wood))
+    for (start, length) in [(0, kept), (60 - rest.wood.length, rest)] {
+      flaws = [flaw].filter_map(whole => trim(length.measure(whole), length.wood.length))
+      expect flaws.all(left => left.is_on(length.wood))
 
-      part = block(1 + rng.below(stretch.wood.length), 1 + rng.below(20), 10)
-      for placement in lay_out(stretch.wood, flaws, part) else [] {
+      part = block(1 + rng.below(length.wood.length), 1 + rng.below(20), 10)
+      for placement in lay_out(length.wood, flaws, part) else [] {
         outline = placement.outline.map(corner => at(corner.x + start, corner.y))
         match flaw {
           :knot(Knot { center, radius }) => {
