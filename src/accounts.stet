@@ -1,13 +1,13 @@
 // A maker adds accounts, and hands out their tokens.
 import error
 import json { Json }
-import sql { Row }
 import server/auth
 import server/db { Tx }
 import server/http { Created, Staff }
 import server/row
 import server/verbs { Verbs }
 import ./access { Role }
+import ./replies { Added }
 import ./wood { Label }
 
 pub fn add_routes(edit router: http.Router<Text>) {
@@ -18,7 +18,6 @@ pub fn add_routes(edit router: http.Router<Text>) {
 }
 
 data NewAccount is Json { name: Label, role: Role }
-pub data Added is Json, Row { id: Int }
 
 fn add_account(maker: Staff<Text>, edit tx: Tx, new: NewAccount) -> Created<Added> {
   Created(row.required(tx.execute_one<Added>("""

@@ -1,16 +1,15 @@
 // Lays a part's outline out on one piece, as many times as it takes to get the blanks.
 import json { Json }
+import ./allowances { clearance, kerf }
 import ./geometry { Point, bounds_of, disc_reaches, edge_from, polygon_reaches }
 import ./grid { Grid, Shadow, disc_shadow, polygon_shadow }
 import ./pattern { Count, Part }
-import ./sliding { Shift, Sweep, blockage_of, leave_room, misses, slide }
+import ./sliding { Shift, Sweep, blockage_of, leave_room, slide }
 import ./taper {
-  gives_layers, gives_where_it_lies, is_thick_enough_at, kerf, layers_at, leeway, most_layers,
+  gives_layers, gives_where_it_lies, is_thick_enough_at, layers_at, leeway, most_layers,
 }
 import ./turning { Pose, Way, is_turned, turn }
 import ./wood { Flaw, Wood }
-
-pub const clearance = 3  // between an outline and a flaw
 
 // `outline` is the saw line on the piece, and `origin` is where the pattern's (0, 0) lands. What's
 // sawn out is then sliced through its thickness into `layers` blanks.

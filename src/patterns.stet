@@ -7,8 +7,8 @@ import server/http { Created, SignedIn, Staff }
 import server/owned
 import server/verbs { Verbs }
 import ./access
-import ./accounts { Added }
 import ./pattern { PartName, Pattern }
+import ./replies { Added }
 import ./wood { Label }
 
 // A pattern can't be edited, so a reservation always means what it did when it was made.

@@ -2,14 +2,14 @@
 import error
 import json { Json }
 import sql { Row }
-import time { Date }
 import server/db { Tx }
 import server/http { Created, SignedIn, Staff }
 import server/owned
 import server/row
 import server/verbs { Verbs }
 import ./access
-import ./accounts { Added }
+import ./calendar
+import ./replies { Added }
 import ./sawing { LengthOfWood, saw, trim }
 import ./wood { Flaw, Label, Length, Piece, Species, Wood }
 
@@ -41,8 +41,6 @@ data PieceView is Json {
   is_seasoned: Bool,
   reservation_id: Int?,
 }
-
-pub fn today() -> Date { time.date(Clock.now()) }
 
 fn find_row(edit tx: Tx, id: Int) -> PieceRow {
   error.found(tx.find<PieceRow>(access.pieces(), id))
@@ -117,7 +115,7 @@ fn views(edit tx: Tx, rows: [PieceRow]) -> List<PieceView> {
       id: flaw.id,
       flaw: flaw.shape.value,
     }),
-    is_seasoned: piece.wood.is_seasoned(today()),
+    is_seasoned: piece.wood.is_seasoned(calendar.today()),
     reservation_id: reservations.get(piece.id),
   })
 }
@@ -151,7 +149,7 @@ type FullYear = Int where it >= 1000
 // `field` is where the date is in the request's body.
 fn check_cutting_date(wood: Wood, field: Str) {
   _ = error.check_field(field, FullYear.of(wood.cut_on.year), "can't be before the year 1000")
-  error.check(wood.cut_on <= today(), "cut_on is in the future")
+  error.check(wood.cut_on <= calendar.today(), "cut_on is in the future")
 }
 
 // This isn't a rule of `Wood`, since the reply then wouldn't name the field.

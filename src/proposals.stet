@@ -4,8 +4,9 @@ import json { Json }
 import time { Date }
 import server/http { SignedIn }
 import server/verbs { Verbs }
-import ./marking { Marking }
+import ./calendar
 import ./layout { Placement }
+import ./marking { Marking }
 import ./pattern { PartName, Pattern }
 import ./patterns { NamedPattern }
 import ./pieces
@@ -45,7 +46,7 @@ fn show_proposals(
 ) -> ProposalView {
   known = patterns.all()
   chosen = error.found(known.first_where(named => named.id == id))
-  (attic, today) = (pieces.attic(), pieces.today())
+  (attic, today) = (pieces.attic(), calendar.today())
   request.compute(() => proposal_view(chosen, known, attic, today, wanted.limit))
 }
 

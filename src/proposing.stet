@@ -1,10 +1,10 @@
 // Proposes sets of wood for an instrument, from all that's in the attic.
 import time { Date }
+import ./lots { Lot, Lots, have_own_ids }
 import ./marking {
-  Marking, are_from_one_split, mark_part, give_halves, gives, gives_half, make_part, place_on,
+  Marking, are_from_one_split, give_halves, gives, gives_half, make_part, mark_part, place_on,
   ways_for_half,
 }
-import ./lots { Lot, Lots, have_own_ids }
 import ./matching {
   Choices, Cost, Maple, Pick, Sample, Source, are_best_first, choose, is_cheapest_first,
   leave_nothing, look_alike,

@@ -9,12 +9,13 @@ import server/owned
 import server/row
 import server/verbs { Verbs }
 import ./access
-import ./accounts { Added }
-import ./marking { Marking, are_matched, mark_part }
+import ./calendar
 import ./layout { Placement, are_sound }
+import ./marking { Marking, are_matched, mark_part }
 import ./pattern { PartName, Pattern }
 import ./patterns
 import ./pieces
+import ./replies { Added }
 import ./wood { Label, Piece, Wood }
 
 pub fn add_routes(edit router: http.Router<Text>) {
@@ -66,7 +67,7 @@ fn reserve(_: Staff<Text>, edit tx: Tx, new: NewReservation) -> Created<Added> {
   // Nothing is saved unless the wood that was loaded for each part may be reserved for it.
   claim before save(_, saved) {
     saved == new and any patterns.find(_, pattern_id) returned named {
-      pattern_id == new.pattern_id and any pieces.today() returned date {
+      pattern_id == new.pattern_id and any calendar.today() returned date {
         every part: PartName {
           any pieces.find_all(_, asked) returned found {
             asked == new.ids(part) and may_be_reserved(found, named.parts, part, date)
@@ -79,7 +80,7 @@ fn reserve(_: Staff<Text>, edit tx: Tx, new: NewReservation) -> Created<Added> {
   ids = PartName.all.flat_map(part => new.ids(part))
   error.check(Set.of(ids).size == ids.size, "a piece is listed twice")
 
-  (pattern, today) = (patterns.find(edit tx, new.pattern_id).parts, pieces.today())
+  (pattern, today) = (patterns.find(edit tx, new.pattern_id).parts, calendar.today())
   for part in PartName.all {
     check_wood(pieces.find_all(edit tx, new.ids(part)), pattern, part, today)
   }
@@ -143,7 +144,7 @@ fn find(edit tx: Tx, id: Int) -> Reservation {
 // after the snapshot has ended, so that it delays nobody else.
 fn show_reservation(_: SignedIn<Text>, request: http.Request, id: Int) -> ReservationView {
   Reservation { stored, pattern, held } = db.snapshot(tx => find(edit tx, id))
-  today = pieces.today()
+  today = calendar.today()
   parts = request.compute(() => {
     PartName.all.map(part => part_view(held[Int(part)], pattern, part, today))
   })

@@ -1,6 +1,6 @@
 // Works out what a bigger instrument would lose if a piece were used for this one.
-import ./marking { give_halves, gives, gives_half, place_on, ways_for_half }
 import ./geometry { bounds_of }
+import ./marking { give_halves, gives, gives_half, place_on, ways_for_half }
 import ./matching { look_alike }
 import ./pattern { Part, PartName, Pattern }
 import ./wood { Billet, Piece }

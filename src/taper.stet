@@ -1,11 +1,10 @@
 // Says where wood that tapers is thick enough for blanks that taper.
+import ./allowances { kerf }
 import ./geometry { Bounds, Coordinate, Point, bounds_of }
 import ./pattern { Count, Part }
 import ./wood { Wood }
 
 part proofs/taper
-
-pub const kerf = 2  // what the saw takes, between two outlines or two layers
 
 // ## The rule
 

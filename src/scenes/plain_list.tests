@@ -4,8 +4,8 @@ import json
 import random
 import time { Date }
 import server/scenarios { Reply, day, wait }
-import ../marking { Marking, mark_part }
 import ../main { with_server }
+import ../marking { Marking, mark_part }
 import ../pattern { PartName, Pattern }
 import ../proposing { propose }
 import ../samples { at, date, knot, maple, spruce }
