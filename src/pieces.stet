@@ -28,6 +28,11 @@ pub fn add_routes(edit router: http.Router<Text>) {
 // id of the piece that was first recorded.
 data PieceRow is Row { id: Int, wood: Wood, sawn_length: Length?, sawn_from: Int? }
 
+fn PieceRow.into_piece(take self, take flaws: List<Flaw>, is_reserved: Bool) -> Piece {
+  PieceRow { id, wood, sawn_from, .. } = take self
+  Piece { id, wood, flaws, is_reserved, sawn_from }
+}
+
 // If a cut has trimmed a flaw, `whole` is all of it, measured from this piece's corner. The next
 // cut trims that afresh, or else a crack would drift with each rounding.
 data FlawRow is Row { id: Int, piece_id: Int, shape: json.AsText<Flaw>, whole: json.AsText<Flaw>? }
@@ -46,10 +51,8 @@ fn find_row(edit tx: Tx, id: Int) -> PieceRow {
   error.found(tx.find<PieceRow>(access.pieces(), id))
 }
 
-// Returns the flaws of these pieces, by the piece's id. A piece that has none is left out.
-fn flaws_of(edit tx: Tx, ids: [Int]) -> Map<Int, List<FlawRow>> {
-  tx.all<FlawRow>("select * from {access.flaws()} where piece_id = any({ids}) order by id")
-    .group_by(flaw => flaw.piece_id)
+fn flaws_on(edit tx: Tx, id: Int) -> List<FlawRow> {
+  tx.all<FlawRow>("select * from {access.flaws()} where piece_id = {id} order by id")
 }
 
 data Hold is Row { piece_id: Int, reservation_id: Int }
@@ -60,13 +63,7 @@ fn reservations_of(edit tx: Tx, ids: [Int]) -> Map<Int, Int> {
   Map.of(holds, hold => (hold.piece_id, hold.reservation_id))
 }
 
-data AtticRow is Row {
-  id: Int,
-  wood: Wood,
-  flaws: json.AsText<List<Flaw>>,
-  is_reserved: Bool,
-  sawn_from: Int?,
-}
+data AtticRow is Row { piece: PieceRow, flaws: json.AsText<List<Flaw>>, is_reserved: Bool }
 
 // It's one statement, so it sees the attic at one moment. Its rows come in batches, so that other
 // requests get their turns, and only the pieces have to fit in memory.
@@ -84,39 +81,45 @@ pub fn attic() -> List<Piece> {
       order by piece.id
       """,
     rows => for found in take rows {
-      AtticRow { id, wood, flaws, is_reserved, sawn_from } = take found
-      pieces.push(Piece { id, wood, flaws: flaws.value, is_reserved, sawn_from })
+      AtticRow { piece, flaws, is_reserved } = take found
+      pieces.push(piece.into_piece(flaws.value, is_reserved))
     },
   )
 
   pieces
 }
 
-// Fails with 404 if any of them is missing.
+// A piece's row, with what the other tables have on it.
+data StoredPiece { piece: PieceRow, flaws: List<FlawRow>, reservation_id: Int? }
+
+fn load_details(edit tx: Tx, rows: [PieceRow]) -> List<StoredPiece> {
+  ids = rows.map(piece => piece.id)
+  flaws = tx.all<FlawRow>("select * from {access.flaws()} where piece_id = any({ids}) order by id")
+    .group_by(flaw => flaw.piece_id)
+  reservations = reservations_of(edit tx, ids)
+  rows.map(piece => StoredPiece {
+    piece,
+    flaws: flaws.get(piece.id) else [],
+    reservation_id: reservations.get(piece.id),
+  })
+}
+
+// Returns them in the order of their ids. Fails with 404 if any of them is missing.
 pub fn find_all(edit tx: Tx, ids: [Int]) -> List<Piece> {
   rows = ids.sorted().map(id => find_row(edit tx, id))
-  (flaws, reservations) = (flaws_of(edit tx, ids), reservations_of(edit tx, ids))
-  rows.map(piece => Piece {
-    id: piece.id,
-    wood: piece.wood,
-    flaws: (flaws.get(piece.id) else []).map(flaw => flaw.shape.value),
-    is_reserved: reservations.has(piece.id),
-    sawn_from: piece.sawn_from,
+  load_details(edit tx, rows).map(stored => {
+    flaws = stored.flaws.map(flaw => flaw.shape.value)
+    stored.piece.into_piece(flaws, is_reserved: stored.reservation_id is not none)
   })
 }
 
 fn views(edit tx: Tx, rows: [PieceRow]) -> List<PieceView> {
-  ids = rows.map(piece => piece.id)
-  (flaws, reservations) = (flaws_of(edit tx, ids), reservations_of(edit tx, ids))
-  rows.map(piece => PieceView {
-    id: piece.id,
-    wood: piece.wood,
-    flaws: (flaws.get(piece.id) else []).map(flaw => FlawView {
-      id: flaw.id,
-      flaw: flaw.shape.value,
-    }),
-    is_seasoned: piece.wood.is_seasoned(calendar.today()),
-    reservation_id: reservations.get(piece.id),
+  load_details(edit tx, rows).map(stored => PieceView {
+    id: stored.piece.id,
+    wood: stored.piece.wood,
+    flaws: stored.flaws.map(flaw => FlawView { id: flaw.id, flaw: flaw.shape.value }),
+    is_seasoned: stored.piece.wood.is_seasoned(calendar.today()),
+    reservation_id: stored.reservation_id,
   })
 }
 
@@ -167,20 +170,15 @@ fn add_piece(_: SignedIn<Text>, edit tx: Tx, piece: NewPiece) -> Created<Added> 
   check_thin_edge(piece.wood, "wood.thin_edge")
   for flaw in piece.flaws { check_flaw(flaw, piece.wood) }
 
-  added = insert_piece(edit tx, piece.wood)
+  added = insert_piece(edit tx, piece.wood, sawn_length: none, sawn_from: none)
   for flaw in piece.flaws { _ = insert_flaw(edit tx, added.id, flaw) }
   Created(added)
 }
 
-// A length that's sawn from a stored piece has that piece's date, whatever it is.
-fn insert_piece(edit tx: Tx, new: Wood, rest_of: PieceRow? = none) -> Added {
-  proved require if rest_of is some(piece) {
-    new == Wood { ..piece.wood, length: new.length }
-  } else {
-    has_full_year(new)
-  }
+fn insert_piece(edit tx: Tx, new: Wood, sawn_length: Length?, sawn_from: Int?) -> Added {
+  // A length that's sawn from a stored piece has that piece's date, whatever it is.
+  proved require has_full_year(new) or sawn_from is not none
 
-  (sawn_length, sawn_from) = (rest_of.map(_ => new.length), rest_of?.sawn_from)
   row.required(tx.execute_one<Added>("""
     insert into {access.pieces()}
       (shelf, species, tree, split, cut_on, length, width, thickness, thin_edge,
@@ -201,7 +199,7 @@ fn correct_piece(_: SignedIn<Text>, edit tx: Tx, id: Int, corrected: Wood) {
     fail error.conflict("piece {id} was sawn to {most} mm", code: "sawn")
   }
 
-  if not (flaws_of(edit tx, [id]).get(id) else []).all(flaw => flaw.shape.value.is_on(corrected)) {
+  if not flaws_on(edit tx, id).all(flaw => flaw.shape.value.is_on(corrected)) {
     fail error.conflict("a recorded flaw would be off the piece", code: "flaw_off_piece")
   }
 
@@ -246,25 +244,22 @@ fn saw_piece(_: SignedIn<Text>, edit tx: Tx, id: Int, cut: NewCut) -> Created<Ad
   Created(save_cut(edit tx, piece, kept, rest))
 }
 
+// The piece's own row becomes `kept`. Returns the id of the row that's added for `rest`.
 fn save_cut(edit tx: Tx, piece: PieceRow, kept: LengthOfWood, rest: LengthOfWood) -> Added {
   proved require saw(piece.wood, kept.wood.length) == (kept, rest)
+  claim before insert_piece(_, new, _, _) { new == Wood { ..piece.wood, length: new.length } }
 
-  flaws = flaws_of(edit tx, [piece.id]).get(piece.id) else []
-  sawn = PieceRow {
-    ..piece,
-    wood: kept.wood,
-    sawn_length: kept.wood.length,
-    sawn_from: piece.sawn_from else piece.id,
-  }
-
-  tx.save(access.pieces(), piece, sawn)
-  added = insert_piece(edit tx, rest.wood, rest_of: sawn)
+  flaws = flaws_on(edit tx, piece.id)
+  sawn_from = piece.sawn_from else piece.id
+  shortened = PieceRow { ..piece, wood: kept.wood, sawn_length: kept.wood.length, sawn_from }
+  tx.save(access.pieces(), piece, shortened)
+  added = insert_piece(edit tx, rest.wood, sawn_length: rest.wood.length, sawn_from: sawn_from)
   for flaw in flaws {
-    if flaw.left_on(rest) is some(left) {
+    if left_on(rest, flaw) is some(left) {
       _ = insert_flaw(edit tx, added.id, left.shape.value, left.whole)
     }
 
-    if flaw.left_on(kept) is some(left) {
+    if left_on(kept, flaw) is some(left) {
       tx.save(access.flaws(), flaw, left)
     } else {
       tx.delete(access.flaws(), flaw)
@@ -274,11 +269,12 @@ fn save_cut(edit tx: Tx, piece: PieceRow, kept: LengthOfWood, rest: LengthOfWood
   added
 }
 
-fn FlawRow.left_on(self, length: LengthOfWood) -> FlawRow? {
-  whole = length.measure((@whole else @shape).value)
+// Returns what this length has of the flaw, if anything.
+fn left_on(length: LengthOfWood, flaw: FlawRow) -> FlawRow? {
+  whole = length.measure((flaw.whole else flaw.shape).value)
   shape = try trim(whole, length.wood.length)
   FlawRow {
-    ..self,
+    ..flaw,
     shape: json.AsText(shape),
     whole: if whole == shape { none } else { json.AsText(whole) },
   }
