@@ -10,7 +10,9 @@ import server/db { Db, Tx }
 import server/http
 import ./access { Role }
 import ./accounts
+import ./cuts
 import ./database
+import ./flaws
 import ./patterns
 import ./pieces
 import ./proposals
@@ -22,6 +24,8 @@ claim never uses reservations.save except [reservations.reserve]
 
 fn add_routes(edit router: http.Router<Text>) {
   accounts.add_routes(edit router)
+  cuts.add_routes(edit router)
+  flaws.add_routes(edit router)
   patterns.add_routes(edit router)
   pieces.add_routes(edit router)
   proposals.add_routes(edit router)

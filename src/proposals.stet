@@ -9,7 +9,7 @@ import ./layout { Placement }
 import ./marking { Marking }
 import ./pattern { PartName, Pattern }
 import ./patterns { NamedPattern }
-import ./pieces
+import ./piece_rows
 import ./proposing { propose }
 import ./sparing { Splits, Use, best_use, bigger_uses, splits_of }
 import ./wood { Piece, Wood }
@@ -46,7 +46,7 @@ fn show_proposals(
 ) -> ProposalView {
   known = patterns.all()
   chosen = error.found(known.first_where(named => named.id == id))
-  (attic, today) = (pieces.attic(), calendar.today())
+  (attic, today) = (piece_rows.attic(), calendar.today())
   request.compute(() => proposal_view(chosen, known, attic, today, wanted.limit))
 }
 

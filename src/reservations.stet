@@ -14,7 +14,7 @@ import ./layout { Placement, are_sound }
 import ./marking { Marking, are_matched, mark_part }
 import ./pattern { PartName, Pattern }
 import ./patterns
-import ./pieces
+import ./piece_rows
 import ./replies { Added }
 import ./wood { Label, Piece, Wood }
 
@@ -69,7 +69,7 @@ fn reserve(_: Staff<Text>, edit tx: Tx, new: NewReservation) -> Created<Added> {
     saved == new and any patterns.find(_, pattern_id) returned named {
       pattern_id == new.pattern_id and any calendar.today() returned date {
         every part: PartName {
-          any pieces.find_all(_, asked) returned found {
+          any piece_rows.find_all(_, asked) returned found {
             asked == new.ids(part) and may_be_reserved(found, named.parts, part, date)
           }
         }
@@ -82,7 +82,7 @@ fn reserve(_: Staff<Text>, edit tx: Tx, new: NewReservation) -> Created<Added> {
 
   (pattern, today) = (patterns.find(edit tx, new.pattern_id).parts, calendar.today())
   for part in PartName.all {
-    check_wood(pieces.find_all(edit tx, new.ids(part)), pattern, part, today)
+    check_wood(piece_rows.find_all(edit tx, new.ids(part)), pattern, part, today)
   }
 
   Created(save(edit tx, new))
@@ -134,7 +134,10 @@ fn find(edit tx: Tx, id: Int) -> Reservation {
   rows =
     tx.all<ReservedPiece>("select * from {access.reserved_pieces()} where reservation_id = {id}")
   held = PartName.all.map(part => {
-    pieces.find_all(edit tx, rows.filter(piece => piece.part == part).map(piece => piece.piece_id))
+    piece_rows.find_all(
+      edit tx,
+      rows.filter(piece => piece.part == part).map(piece => piece.piece_id),
+    )
   })
 
   Reservation { stored, pattern, held }
