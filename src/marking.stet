@@ -1,6 +1,7 @@
 // Marks a part's outlines out on the one or two pieces that are to give it.
-import ./layout { Placement, are_sound, lay_out, lay_out_half, point_same_way }
-import ./pattern { Part, PartName, Pattern }
+import ./layout { lay_out, lay_out_half }
+import ./pattern { PartName, Pattern }
+import ./placement { Placement, are_sound, point_same_way }
 import ./turning { Way }
 import ./wood { Piece, Wood }
 

@@ -25,7 +25,7 @@ test "a top doesn't come from any other pair" {
 }
 
 test "a pair gives two halves just if its knots let them point the same way" {
-  triangle = Part { outline: [at(0, 0), at(100, 0), at(0, 60)], thickness: 20, count: 2 }
+  triangle = pattern.Part { outline: [at(0, 0), at(100, 0), at(0, 60)], thickness: 20, count: 2 }
   pattern = Pattern { ..box_fiddle(), top: triangle }
 
   // A knot in each of these corners leaves one pose, in the order of `Pose.all`.

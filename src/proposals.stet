@@ -5,11 +5,11 @@ import time { Date }
 import server/http { SignedIn }
 import server/verbs { Verbs }
 import ./calendar
-import ./layout { Placement }
 import ./marking { Marking }
 import ./pattern { PartName, Pattern }
 import ./patterns { NamedPattern }
 import ./piece_rows
+import ./placement { Placement }
 import ./proposing { propose }
 import ./sparing { Splits, Use, best_use, bigger_uses, splits_of }
 import ./wood { Piece, Wood }

@@ -10,11 +10,11 @@ import server/row
 import server/verbs { Verbs }
 import ./access
 import ./calendar
-import ./layout { Placement, are_sound }
 import ./marking { Marking, are_matched, mark_part }
 import ./pattern { PartName, Pattern }
 import ./patterns
 import ./piece_rows
+import ./placement { Placement, are_sound }
 import ./replies { Added }
 import ./wood { Label, Piece, Wood }
 

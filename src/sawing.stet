@@ -1,7 +1,7 @@
 // Saws a piece in two, straight across, and works out which flaws each length has.
 import ./allowances { clearance, kerf }
 import ./geometry { Point }
-import ./layout { spoils }
+import ./placement { spoils }
 import ./wood { Crack, Flaw, Knot, Length, Wood }
 
 // One of the two lengths that a cut leaves. `start` is where its x = 0 was on the piece.

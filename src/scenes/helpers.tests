@@ -2,9 +2,9 @@
 import json
 import tasks
 import server/scenarios { Reply, TestClient, as_user }
-import ../layout { Placement }
 import ../main { admin_token }
 import ../pattern { PartName, Pattern }
+import ../placement { Placement }
 import ../samples { block, maple, spruce }
 import ../wood { Angle, Flaw, Grain, Length, Thickness, ThinEdge, Width, Wood }
 
