@@ -1,5 +1,6 @@
-import ./turning { Pose }
+import ./pattern { Part }
 import ./samples { at, box_fiddle, knot, spruce }
+import ./turning { Pose }
 import ./wood { Label, Wood }
 
 // It's too thin to give both halves of a top.
@@ -25,7 +26,7 @@ test "a top doesn't come from any other pair" {
 }
 
 test "a pair gives two halves just if its knots let them point the same way" {
-  triangle = pattern.Part { outline: [at(0, 0), at(100, 0), at(0, 60)], thickness: 20, count: 2 }
+  triangle = Part { outline: [at(0, 0), at(100, 0), at(0, 60)], thickness: 20, count: 2 }
   pattern = Pattern { ..box_fiddle(), top: triangle }
 
   // A knot in each of these corners leaves one pose, in the order of `Pose.all`.

@@ -29,7 +29,11 @@ fn place_one(wood: Wood, flaws: [Flaw], part: Part, layers: Count, posed: [Stenc
   for grid in Grid.all {
     obstacles = flaws.map(flaw => flaw_shadow(flaw, grid))
     for stencil in stencils {
-      if stencil.place(grid, obstacles, :from_end, layers) is some(placement) { return placement }
+      clear = stencil.slid_clear(grid, obstacles, :from_end) else continue
+      placement = clear.into_placement(layers)
+      prove stays_within(placement, wood, part)
+      prove every i in 0..flaws.size { avoids(placement, flaws[i]) }
+      return placement
     }
   }
 

@@ -49,13 +49,14 @@ fn pack(
     }
 
     stencil = if placements.is_empty() { first } else { rest }
-    var placement = try stencil.place(:coarse, obstacles, sweep, 1)
-    prove gives_layers(wood, part, placement.outline, 0, 1)
-    placement.layers = layers_at(wood, part, placement.outline, 0, wanted)
+    clear = try stencil.slid_clear(:coarse, obstacles, sweep)
+    prove gives_layers(wood, part, clear.outline, 0, 1)
+    layers = layers_at(wood, part, clear.outline, 0, wanted)
+    placement = clear.into_placement(layers)
     prove stays_within(placement, wood, part)
     prove every i in 0..flaws.size { avoids(placement, flaws[i]) }
     prove every i in 0..placements.size { are_apart(placements[i], placement) }
-    wanted -= placement.layers
+    wanted -= layers
     obstacles.push(polygon_shadow(placement.outline, kerf, :coarse))
     placements.push(placement)
   }

@@ -4,10 +4,10 @@ part of layout
 
 // An outline that's been turned to the grain, and lies in the piece's corner. It can move by
 // `room`, and the wood is thick enough for `layers` wherever it goes.
-data Stencil { pose: Pose, origin: Point, outline: List<Point>, room: Shift, layers: Int }
+data Stencil { pose: Pose, origin: Point, outline: List<Point>, room: Shift, layers: Count }
 
 spec fn Stencil.is_for(self, wood: Wood, part: Part) -> Bool {
-  @is_on(wood, part) and @layers >= 1 and gives_layers(wood, part, @outline, @room.y, @layers)
+  @is_on(wood, part) and gives_layers(wood, part, @outline, @room.y, @layers)
 }
 
 spec fn Stencil.is_on(self, wood: Wood, part: Part) -> Bool {
@@ -38,12 +38,12 @@ fn stencil_on(wood: Wood, part: Part, pose: Pose) -> Stencil? {
 
   turned = part.outline.map(corner => turn(corner, wood.grain.angle, pose))
   bounds = bounds_of(turned)
-  room = Shift {
+  spare = Shift {
     x: wood.length - (bounds.right - bounds.left),
     y: wood.width - (bounds.top - bounds.bottom),
   }
 
-  if room.x < 0 or room.y < 0 { return none }
+  if spare.x < 0 or spare.y < 0 { return none }
 
   origin = Point { x: -bounds.left, y: -bounds.bottom }
   outline = shifted(turned, Shift { x: origin.x, y: origin.y })
@@ -55,13 +55,27 @@ fn stencil_on(wood: Wood, part: Part, pose: Pose) -> Stencil? {
     gives_where_it_lies(wood, part, outline, layers)
   }
 
-  Stencil { pose, origin, outline, room, layers: 0 }.kept_to(wood, part, 1)
+  (room, layers) = try thick_part_of(spare, wood, part, outline, 1)
+  Stencil { pose, origin, outline, room, layers }
+}
+
+// Returns the part of `room` in which the outline gives at least `least` layers, if there is one,
+// and the number that it gives throughout that part.
+fn thick_part_of(
+  room: Shift,
+  wood: Wood,
+  part: Part,
+  outline: [Point],
+  least: Count,
+) -> (Shift, Count)? {
+  rise = min(room.y, try leeway(wood, part, outline, least))
+  (Shift { x: room.x, y: rise }, layers_at(wood, part, outline, rise, part.count))
 }
 
 // Returns the stencil with just the room in which it gives at least this many layers, if it has
 // any.
 fn Stencil.kept_to(take self, wood: Wood, part: Part, layers: Count) -> Stencil? {
-  proved require layers <= part.count, @is_on(wood, part), @layers == 0 or @is_for(wood, part)
+  proved require layers <= part.count, @is_for(wood, part)
   claim if result is some(kept) {
     kept.is_for(wood, part)
       and kept.layers >= layers
@@ -78,12 +92,8 @@ fn Stencil.kept_to(take self, wood: Wood, part: Part, layers: Count) -> Stencil?
 
   if layers <= @layers { return self }
 
-  rise = min(@room.y, try leeway(wood, part, @outline, layers))
-  Stencil {
-    ..self,
-    room: Shift { x: @room.x, y: rise },
-    layers: layers_at(wood, part, @outline, rise, part.count),
-  }
+  (room, given) = try thick_part_of(@room, wood, part, @outline, layers)
+  Stencil { ..self, room, layers: given }
 }
 
 fn moved(point: Point, shift: Shift) -> Point {
@@ -129,32 +139,44 @@ spec fn is_clear_of(outline: [Point], obstacle: Shadow) -> Bool {
   }
 }
 
-fn Stencil.place(self, grid: Grid, obstacles: [Shadow], sweep: Sweep, layers: Int) -> Placement? {
+// Returns the stencil pinned at the sweep's first place that's clear of the obstacles.
+fn Stencil.slid_clear(self, grid: Grid, obstacles: [Shadow], sweep: Sweep) -> Stencil? {
   proved require every obstacle in obstacles { obstacle.grid == grid }
-  claim if result is some(placement) {
-    placement.layers == layers
-      and placement.pose == @pose
-      and every obstacle in obstacles { is_clear_of(placement.outline, obstacle) }
+  claim if result is some(clear) {
+    clear.layers == @layers
+      and clear.pose == @pose
+      and every obstacle in obstacles { is_clear_of(clear.outline, obstacle) }
   }
 
   claim every wood: Wood, part: Part {
-    if @is_for(wood, part) and result is some(placement) {
-      is_on(placement.outline, wood)
-        and follows_grain(placement, wood, part)
-        and gives_layers(wood, part, placement.outline, 0, @layers)
-    }
+    if @is_for(wood, part) and result is some(clear) { clear.is_for(wood, part) }
   }
 
   claim if obstacles.is_empty() and @room.x >= 0 and @room.y >= 0 { result is not none }
 
   shadow = polygon_shadow(@outline, 0, grid)
   shift = try slide(shadow, @room, obstacles, sweep)
-  outline = shifted(@outline, shift)
+  clear = @pinned(shift)
   prove every point: Point {
-    if polygon_reaches(outline, 0, point) { shadow.covers(point.x - shift.x, point.y - shift.y) }
+    if polygon_reaches(clear.outline, 0, point) {
+      shadow.covers(point.x - shift.x, point.y - shift.y)
+    }
   } by {
-    shadow_moves_too(@outline, outline, shift, shadow, point)
+    shadow_moves_too(@outline, clear.outline, shift, shadow, point)
   }
 
-  Placement { pose: @pose, origin: moved(@origin, shift), outline, layers }
+  clear
+}
+
+fn Stencil.into_placement(take self, layers: Int) -> Placement {
+  claim every wood: Wood, part: Part {
+    if (old self).is_for(wood, part) {
+      is_on(result.outline, wood)
+        and follows_grain(result, wood, part)
+        and gives_layers(wood, part, result.outline, 0, old @layers)
+    }
+  }
+
+  Stencil { pose, origin, outline, .. } = take self
+  Placement { pose, origin, outline, layers }
 }
