@@ -1,5 +1,6 @@
 // Marks a part's outlines out on the one or two pieces that are to give it.
 import ./layout { lay_out, lay_out_half }
+import ./pairing { are_a_pair }
 import ./pattern { PartName, Pattern }
 import ./placement { Placement, are_sound, point_same_way }
 import ./turning { Way }
@@ -107,10 +108,6 @@ pub spec fn give_halves(a: Piece, b: Piece, pattern: Pattern, name: PartName) ->
     and any way: Way {
       gives_half(a, pattern, name, way) and gives_half(b, pattern, name, way)
     }
-}
-
-fn are_a_pair(a: Piece, b: Piece) -> Bool {
-  a.id != b.id and a.was_split_with(b) and a.wood.grain.runs_with(b.wood.grain)
 }
 
 // A part comes from one piece. If it has two halves, it may instead take one from each of two

@@ -9,10 +9,11 @@ import ./matching {
   Choices, Cost, Maple, Pick, Sample, Source, are_best_first, choose, is_cheapest_first,
   leave_nothing, look_alike,
 }
+import ./pairing { Split, are_a_pair_to_offer, share_a_way, split_of }
 import ./pattern { PartName, Pattern }
 import ./sparing { best_use, bigger_uses, splits_of, worth }
 import ./turning { Way }
-import ./wood { Billet, Piece }
+import ./wood { Piece }
 
 part proofs/proposing
 
@@ -119,10 +120,9 @@ fn appraise(stock: [Piece], pattern: Pattern, patterns: [Pattern], attic: [Piece
 // A piece that can give one half of a part, and the ways in which that can point.
 data Half { source: Source, ways: List<Way> }
 
-fn Half.suits(self, other: Half) -> Bool {
-  look_alike(@source.first.grain, other.source.first.grain)
-    and @source.first.grain.runs_with(other.source.first.grain)
-    and @ways.any(way => other.ways.has(way))
+fn Half.suits(self, other: Half, stock: [Piece]) -> Bool {
+  are_a_pair_to_offer(stock[@source.first.index], stock[other.source.first.index])
+    and share_a_way(@ways, other.ways)
 }
 
 // Returns each piece or split pair that can give the part, the cheapest first.
@@ -140,24 +140,24 @@ fn sources_for(
   }
 
   count = pattern.part(name).count
-  var sources = List<Source>(), halves = Map<(Size, Billet), List<Half>>()
+  var sources = List<Source>(), halves = Map<Split, List<Half>>()
   for index, piece in stock {
     invariant are_all_sound(sources, name, pattern, stock, singles)
     invariant are_all_found(sources, name, pattern, stock, index)
 
-    // `halves` has just the pieces so far that can give one half, each under its tree and split.
-    invariant every key, known in halves {
+    // `halves` has just the pieces so far that can give one half, each under its split.
+    invariant every its_split, known in halves {
       every half in known {
-        half.source.first.index < index and half.is_of(key, name, pattern, stock, singles)
+        half.source.first.index < index and half.is_of(its_split, name, pattern, stock, singles)
       }
     }
 
     invariant every i in 0..index {
       every way: Way {
-        if stock[i].billet() is some(its_billet)
+        if split_of(stock[i]) is some(its_split)
             and count == 2
             and gives_half(stock[i], pattern, name, way) {
-          halves.get((singles[i].first.tree, its_billet)) is some(known)
+          halves.get(its_split) is some(known)
             and any half in known { half.source.first.index == i }
         }
       }
@@ -166,23 +166,22 @@ fn sources_for(
     single = singles[index]
     if place_on(piece, pattern, name) is not none { sources.push(single) }
 
-    billet = piece.billet() else continue
+    split = split_of(piece) else continue
     if count != 2 { continue }
 
     latest = Half { source: single, ways: ways_for_half(piece, pattern, name) }
     if latest.ways.is_empty() { continue }
 
-    spec split_key = (single.first.tree, billet)
-    edit siblings = halves.get_or_insert((single.first.tree, billet), [])
-    prove latest.is_of(split_key, name, pattern, stock, singles)
+    edit siblings = halves.get_or_insert(split, [])
+    prove latest.is_of(split, name, pattern, stock, singles)
     prove every half in siblings {
-      half.source.first.index < index and half.is_of(split_key, name, pattern, stock, singles)
+      half.source.first.index < index and half.is_of(split, name, pattern, stock, singles)
     }
 
     prove every half in siblings {
-      half.suits(latest) == give_at(stock, half.source.first.index, index, pattern, name)
+      half.suits(latest, stock) == give_at(stock, half.source.first.index, index, pattern, name)
     } by {
-      suit_if_they_give(half, latest, split_key, name, pattern, stock, singles)
+      suit_if_they_give(half, latest, split, name, pattern, stock, singles)
     }
 
     prove every i in 0..index {
@@ -196,12 +195,12 @@ fn sources_for(
       invariant are_all_found(sources, name, pattern, stock, index)
       invariant if give_at(stock, index, index, pattern, name) { has_source(sources, index, index) }
       invariant every done in 0..at {
-        if siblings[done].suits(latest) {
+        if siblings[done].suits(latest, stock) {
           has_source(sources, siblings[done].source.first.index, index)
         }
       }
 
-      if sibling.suits(latest) {
+      if sibling.suits(latest, stock) {
         sources.push(Source {
           ..sibling.source,
           second: single.first,

@@ -2,8 +2,10 @@
 import ./geometry { bounds_of }
 import ./marking { give_halves, gives, gives_half, place_on, ways_for_half }
 import ./matching { look_alike }
+import ./pairing { Split, are_a_pair_to_offer, are_of_one_split, share_a_way, split_of }
 import ./pattern { Part, PartName, Pattern }
-import ./wood { Billet, Piece }
+import ./turning { Way }
+import ./wood { Piece }
 
 // A part of the pattern at this position. `bulk` is the volume of the box around one blank.
 pub data Use { pattern: Size, part: PartName, bulk: Int }
@@ -107,22 +109,52 @@ pub fn bigger_uses(pattern: Pattern, patterns: [Pattern]) -> List<Use> {
   uses.sorted_by(candidate => -candidate.bulk)
 }
 
-// The pieces that aren't reserved, by their tree and split.
-pub data Splits { pieces: Map<(Text, Billet?), List<Piece>> }
+// The pieces that aren't reserved, by their split.
+pub data Splits { pieces: Map<Split, List<Piece>> }
+
+fn Splits.mates_of(self, piece: Piece) -> [Piece] {
+  from self
+
+  split = split_of(piece) else return []
+  @pieces.get(split) else []
+}
 
 pub spec fn Splits.are_of(self, attic: [Piece]) -> Bool {
   opaque
   every piece: Piece, mate: Piece {
-    (@pieces.get((piece.wood.tree, piece.billet())) is some(mates) and mates.has(mate))
-      == (attic.has(mate) and not mate.is_reserved and piece.was_split_with(mate))
+    @mates_of(piece).has(mate)
+      == (attic.has(mate) and not mate.is_reserved and are_of_one_split(piece, mate))
   }
 }
 
 pub fn splits_of(attic: [Piece]) -> Splits {
   claim result.are_of(attic)
 
-  free = attic.filter(piece => not piece.is_reserved and piece.billet() is not none)
-  Splits { pieces: free.group_by(piece => (piece.wood.tree, piece.billet())) }
+  var pieces = Map<Split, List<Piece>>()
+  for at, piece in attic {
+    invariant every key: Split, mate: Piece {
+      (pieces.get(key) is some(mates) and mates.has(mate))
+        == (attic[..at].has(mate) and not mate.is_reserved and split_of(mate) == key)
+    }
+
+    if not piece.is_reserved and split_of(piece) is some(split) {
+      pieces.get_or_insert(split, []).push(piece)
+    }
+  }
+
+  Splits { pieces }
+}
+
+// `ways` has those in which the piece can give one half.
+fn is_other_half(mate: Piece, piece: Piece, ways: [Way], other: Pattern, part: PartName) -> Bool {
+  proved require other.part(part).count == 2
+  proved require every way: Way { ways.has(way) == gives_half(piece, other, part, way) }
+  claim result
+    == (mate.id != piece.id
+      and give_halves(piece, mate, other, part)
+      and look_alike(piece.wood.grain, mate.wood.grain))
+
+  are_a_pair_to_offer(piece, mate) and share_a_way(ways, ways_for_half(mate, other, part))
 }
 
 fn can_serve(piece: Piece, other: Pattern, part: PartName, splits: Splits) -> Bool {
@@ -130,36 +162,20 @@ fn can_serve(piece: Piece, other: Pattern, part: PartName, splits: Splits) -> Bo
     if splits.are_of(attic) { result == serves(piece, other, part, attic) }
   }
 
-  // Only the piece's own split has to be searched for its other half.
-  spec known = splits.pieces.get((piece.wood.tree, piece.billet()))
-  prove every attic: [Piece], mate: Piece {
-    if splits.are_of(attic) and give_halves(piece, mate, other, part) {
-      (known is some(found) and found.has(mate)) == (attic.has(mate) and not mate.is_reserved)
-    }
-  }
-
   if place_on(piece, other, part) is not none { return true }
 
-  mates = splits.pieces.get((piece.wood.tree, piece.billet())) else return false
-  if other.part(part).count != 2 { return false }
-
-  ways = ways_for_half(piece, other, part)
-
-  // Spelling this out keeps the proof quick.
-  prove every mate: Piece {
-    if piece.was_split_with(mate) {
-      give_halves(piece, mate, other, part)
-        == (piece.wood.grain.runs_with(mate.wood.grain)
-          and any way in ways { gives_half(mate, other, part, way) })
+  // Only the piece's own split has to be searched for its other half.
+  mates = splits.mates_of(piece)
+  prove every attic: [Piece], mate: Piece {
+    if splits.are_of(attic) and give_halves(piece, mate, other, part) {
+      mates.has(mate) == (attic.has(mate) and not mate.is_reserved)
     }
   }
 
-  not ways.is_empty() and mates.any(mate => {
-    mate.id != piece.id
-      and look_alike(piece.wood.grain, mate.wood.grain)
-      and piece.wood.grain.runs_with(mate.wood.grain)
-      and ways_for_half(mate, other, part).any(way => ways.has(way))
-  })
+  if mates.is_empty() or other.part(part).count != 2 { return false }
+
+  ways = ways_for_half(piece, other, part)
+  not ways.is_empty() and mates.any(mate => is_other_half(mate, piece, ways, other, part))
 }
 
 // Returns the first of `uses` that the piece can serve.

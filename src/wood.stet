@@ -33,9 +33,6 @@ pub const max_flame = 5
 
 pub data Grain is Json, Row { angle: Angle, lines_per_cm: LinesPerCm, flame: Flame }
 
-// Beyond a right angle, the records can't say which ends of two pieces match.
-pub fn Grain.runs_with(self, other: Grain) -> Bool { (@angle - other.angle).abs() <= 90 }
-
 // What an apprentice measures and writes down.
 pub data Wood is Json, Row {
   shelf: Label,
@@ -99,16 +96,4 @@ pub data Piece {
   flaws: List<Flaw> = [],
   is_reserved: Bool = false,
   sawn_from: Int? = none,  // Every length of one recorded piece has that piece's id here.
-}
-
-// What the pieces of one split have in common, besides their tree.
-pub type Billet = labelled(Text) | sawn(Int)
-
-pub fn Piece.billet(self) -> Billet? {
-  if @wood.split is some(label) { Billet.labelled(label) } else { Billet.sawn(try @sawn_from) }
-}
-
-// Two billets of different trees may have been given the same label.
-pub fn Piece.was_split_with(self, other: Piece) -> Bool {
-  @billet() is not none and @billet() == other.billet() and @wood.tree == other.wood.tree
 }

@@ -49,7 +49,8 @@ spec fn give_at(stock: [Piece], i: Int, j: Int, pattern: Pattern, name: PartName
     and if i == j {
       gives(stock[i], pattern, name)
     } else {
-      give_halves(stock[i], stock[j], pattern, name)
+      stock[i].id != stock[j].id
+        and give_halves(stock[i], stock[j], pattern, name)
         and look_alike(stock[i].wood.grain, stock[j].wood.grain)
     }
 }
@@ -89,7 +90,7 @@ spec fn are_all_found(
 // True if the half stands for a piece of this split, and has the ways in which that can give one.
 spec fn Half.is_of(
   self,
-  key: (Size, Billet),
+  split: Split,
   name: PartName,
   pattern: Pattern,
   stock: [Piece],
@@ -99,8 +100,7 @@ spec fn Half.is_of(
   i < stock.size
     and i < singles.size
     and @source == singles[i]
-    and singles[i].first.tree == key.0
-    and stock[i].billet() == some(key.1)
+    and split_of(stock[i]) == some(split)
     and pattern.part(name).count == 2
     and every way: Way { @ways.has(way) == gives_half(stock[i], pattern, name, way) }
 }
@@ -108,15 +108,17 @@ spec fn Half.is_of(
 proof fn suit_if_they_give(
   a: Half,
   b: Half,
-  key: (Size, Billet),
+  split: Split,
   name: PartName,
   pattern: Pattern,
   stock: [Piece],
   singles: [Source],
 ) {
   require are_samples_of(singles, stock), a.source.first.index < b.source.first.index
-  require a.is_of(key, name, pattern, stock, singles), b.is_of(key, name, pattern, stock, singles)
-  claim a.suits(b) == give_at(stock, a.source.first.index, b.source.first.index, pattern, name)
+  require a.is_of(split, name, pattern, stock, singles),
+    b.is_of(split, name, pattern, stock, singles)
+  claim a.suits(b, stock)
+    == give_at(stock, a.source.first.index, b.source.first.index, pattern, name)
 }
 
 // ## Lots
@@ -151,7 +153,7 @@ proof fn lot_has_source(
   stock: [Piece],
   singles: [Source],
 ) {
-  require are_sources_for(sources, name, pattern, stock, singles)
+  require are_sources_for(sources, name, pattern, stock, singles), have_own_ids(stock)
   require lot.is_in(stock), lot.gives(pattern, name)
   claim any source in sources { stands_for(source, lot, stock) }
 
