@@ -147,12 +147,13 @@ pub fn splits_of(attic: [Piece]) -> Splits {
 
 // `ways` has those in which the piece can give one half.
 fn is_other_half(mate: Piece, piece: Piece, ways: [Way], other: Pattern, part: PartName) -> Bool {
-  proved require other.part(part).count == 2
-  proved require every way: Way { ways.has(way) == gives_half(piece, other, part, way) }
-  claim result
-    == (mate.id != piece.id
-      and give_halves(piece, mate, other, part)
-      and look_alike(piece.wood.grain, mate.wood.grain))
+  claim if other.part(part).count == 2
+      and every way: Way { ways.has(way) == gives_half(piece, other, part, way) } {
+    result
+      == (mate.id != piece.id
+        and give_halves(piece, mate, other, part)
+        and look_alike(piece.wood.grain, mate.wood.grain))
+  }
 
   are_a_pair_to_offer(piece, mate) and share_a_way(ways, ways_for_half(mate, other, part))
 }
