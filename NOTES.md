@@ -1,7 +1,5 @@
 # Notes
-
-## Open questions
-None.
+README.md explains the words that are used here.
 
 ## Rules that must always hold
 1. Every outline lies within its piece, and no blank is laid where the wood is too thin for it, at any point of its outline.
@@ -18,41 +16,38 @@ None.
 12. No correction makes a sawn length longer than its last cut left it.
 
 ## Other rules
-- The top is spruce, and the back, sides and neck are maple.
-- Wood is seasoned five years after its cutting date, for any species and thickness.
-- "The same split piece" is either one recorded piece that yields both halves, or a split pair. That's two pieces with the same `tree`, which have the same `split` label, or else have none and are lengths of one recorded piece. The same tree alone isn't enough. Whether a piece was cleft or sawn isn't recorded.
-- The wood in a set looks alike if any two pieces of one species differ by at most 1 grade of flame and 3 grain lines per cm. Colour isn't recorded.
-- One piece never gives two parts, such as the back and the sides. Saw it up first.
-- A wedge is `thickness` thick along y = 0, and thins evenly to its `thin_edge` along y = `width`. A piece without one is flat. A correction replaces all of the `wood`, so one that leaves `thin_edge` out removes it.
-- A blank needs its `thickness` at the outline's lowest y as drawn, falling evenly to any `edge_thickness` at its highest. That taper turns and mirrors with the outline. An outline with no height needs `thickness` everywhere.
-- A place is thick enough if, at each corner, the layers and the cuts between them need no more than the wood has there. Neither taper is rounded. What a corner needs goes by where it's drawn, and what the wood has goes by where it is on the saw line.
-- All the layers of an outline lie the same way round. Outlines on one wedge may have different numbers of layers.
-- The stock tops and backs have an `edge_thickness` of 7 for the violin, 8 for the viola and 12 for the cello, in an older database too. A maker's own pattern never gains one, whatever its name.
-- An outline keeps more than 3 mm from a flaw, and may touch the piece's edge. The saw takes 2 mm between outlines and between layers.
+### Records
+- A piece is at most 3000 × 1000 × 500 mm, with 100 flaws. A part has at most 200 corners and 12 blanks, and its outline may have no area.
+- A label or a name has 1 to 100 characters, isn't blank and has no NUL. Labels are compared exactly, so `a` and `A ` keep two halves apart.
+- Dates are in UTC, and wood that's cut on 29 February is seasoned on 1 March. Pieces of one tree may have different dates.
+- A cutting date can't be in the future, or before the year 1000. A piece that's already stored with such an early date counts as seasoned until it's corrected, and can be sawn.
 - A flaw goes through the whole thickness. A knot's centre and a crack's ends have to be on the piece, so a correction that would leave one off it is refused.
-- When a piece is sawn, each length gets every flaw that reaches it, if only at its sawn end. A flaw that stops short of a length, however narrowly, isn't recorded on it, so a crack that lies wholly in the cut is gone. Flaws on the piece that keeps its id keep theirs.
-- A crack that's sawn through stops at each sawn end, at the nearest whole millimetre across. A knot that reaches a length from beyond its end is centred on that end, with the least radius that keeps outlines more than 3 mm from the real knot. That covers more wood than the knot really does, which errs toward safety.
+- A correction replaces all of the `wood`, so one that leaves `thin_edge` out removes it.
+- Accounts can't be listed or removed. A maker shuts someone out by replacing their token, so has to keep their id.
+
+### Flaws in a piece that's sawn
+- Each length gets every flaw that reaches it, if only at its sawn end. A flaw that stops short of a length, however narrowly, isn't recorded on it, so a crack that lies wholly in the kerf is gone. Flaws on the piece that keeps its id keep theirs.
+- A crack that's sawn through stops at each sawn end, at the nearest whole millimetre across. A knot that reaches a length from beyond its end is centred on that end, with the least radius that keeps outlines more than 3 mm from the real knot. That covers more wood than the knot really does.
 - A later cut goes by the flaw as it was first recorded, so those changes don't add up. Once a piece is corrected to be longer, its flaws count as first recorded as they're shown.
-- Lengths of one piece are still a pair once another of its lengths is removed, or once a label that they were sawn with is taken off both.
-- One outline is used if it can give all that's needed from a piece. It's found whenever some pose and whole-millimetre place is thick enough, on the piece and more than 6 mm from every flaw, apart from the next rule. A closer fit may be missed.
-- A notch that opens along the piece counts as part of its outline, so a flaw can't lie in one. The waist of a plate that lies across its piece is such a notch.
+
+### Where an outline may lie
+- An outline may touch the piece's edge. A notch that opens along the piece counts as part of the outline, so a flaw can't lie in one. The waist of a plate that lies across its piece is such a notch.
+- A blank's taper turns and mirrors with its outline. What a corner needs goes by where it's drawn, and what the wood has goes by where it is on the saw line. An outline with no height needs `thickness` everywhere.
+- All the layers of an outline lie the same way round. Outlines on one wedge may have different numbers of layers.
+- The stock tops and backs have an `edge_thickness` of 7 for the violin, 8 for the viola and 12 for the cello.
+- Any part with a count of 2 may come from a split pair, as a top may. Either half turns to suit the other, and wood that only gives them head to tail can't give that part, to this instrument or a bigger one. Other parts come from one piece, and their blanks may point either way.
+
+### The limits of the search
+- One outline is used if it can give all that's needed from a piece. It's found whenever some pose and whole-millimetre place is thick enough, on the piece and more than 6 mm from every flaw, with none in a notch. A closer fit may be missed.
 - Several outlines on one piece are placed on a grid of 5 mm along it and 1 mm across, which rounds toward safety. So a tight fit may be missed, such as a gap between flaws with under 10 mm to spare along the piece.
 - They're first tried in one pose, each at the first clear place that's thick enough for a layer, starting from the end and then from the side. Each gives as many of the blanks as it can there. If that fails, two outlines are tried in every two poses that rule 8 allows, and every two places on the grid that give all the blanks between them. A packing of three or more may be missed.
-- Any part with a count of 2 may come from a split pair, as a top may. Other parts come from one piece, and their blanks may point either way.
-- The pieces of a split are taken to have been measured from the same end. Either half turns to suit the other, and wood that only gives them head to tail can't give that part, to this instrument or a bigger one.
-- An instrument is bigger if its top is longer. A piece's worth to bigger instruments is the volume of the box around the bulkiest blank that it could give one, at that blank's full `thickness`. That only counts if it gives the whole part, alone or with a matching half from its split that isn't reserved. That half may still be green.
-- A piece that a bigger instrument could use is still offered, after the sets that spare it, and the proposal says what it could have served.
-- Sets are ranked by the least such worth, then by whether the maple is from one tree, and then by the least wood, in which a wedge counts as its true volume, unrounded. Each is the best of what the earlier ones leave, so they share no piece.
-- Two halves that don't look alike aren't offered as a pair, so their part may be `lacking`.
-- If there's no set and nothing is `lacking`, the maple doesn't match, or one piece is needed for two parts.
-- A reservation takes whole pieces, and lasts until it's released, so leave it in place once the wood is used. Its pieces and its pattern can't be removed.
-- A reservation is refused with 409 if a piece is reserved or unseasoned, or can't give its part. The maker may reserve wood that doesn't look alike.
+- There's no quota on what an apprentice records, and a few odd pieces can stop proposals until a maker removes them. Under `stet run`, about 110 of the largest planks, each with 100 long cracks, make them time out. Two planks that are each sawn into 1,000 lengths run a proposal out of memory, if a maker's pattern has halves that are only 1 mm long.
+
+### Ranking
+- An instrument is bigger if its top is longer. A piece's worth to bigger instruments is the volume of the box around the bulkiest blank that it could give one, at that blank's full `thickness`. That only counts if it gives the whole part, alone or with a half from its split that looks alike and isn't reserved. That half may still be green.
+- Sets are ranked by the least such worth, then by whether the maple is from one tree, and then by the least wood, in which a wedge counts as its true volume, unrounded.
+
+### Reservations
+- A reservation takes whole pieces, and lasts until it's released, so leave it in place once the wood is used.
+- It's refused with 409 if a piece is reserved or unseasoned, or can't give its part. The maker may reserve wood that doesn't look alike, even as a pair, though that's never proposed.
 - A reserved piece can still be corrected or given a flaw. Its placements are worked out at each read, and a part that no longer fits, or whose wood turns out not to be seasoned, has `fits: false` and none.
-- Dates are in UTC, and a cutting date can't be in the future, or before the year 1000. Wood that's cut on 29 February is seasoned on 1 March.
-- A piece that's already stored with a date before the year 1000 still opens, and counts as seasoned until it's corrected. It can be sawn, and both lengths then have that date.
-- Labels are compared exactly as they're written, so `a` and `A ` keep two halves apart. A label or a name has 1 to 100 characters, isn't blank and has no NUL.
-- Pieces of one tree may have different dates, and an outline may have no area.
-- A piece is at most 3000 × 1000 × 500 mm, with 100 flaws. A `split` label has at most 8 pieces of a tree, and a part 200 corners and 12 blanks.
-- There's no quota on what an apprentice records. Under `stet run`, about 110 of the largest planks, each with 100 long cracks, make proposals time out until a maker removes them. There they work on 240,000 ordinary pieces with 1,200,000 flaws, and run out of memory on 320,000 with 1,600,000.
-- A proposal tries every two lengths of one piece that could each give a half. With a maker's pattern whose halves are only 1 mm long, two planks that are each sawn into 1,000 such lengths run it out of memory.
-- Accounts can't be listed or removed. A maker shuts someone out by replacing their token, so has to keep their id.
