@@ -137,8 +137,10 @@ pub fn leeway(wood: Wood, part: Part, outline: [Point], layers: Count) -> Int? {
   box = bounds_of(part.outline)
   var most: Int = wood.width
   for i, corner in outline {
-    // The corners so far can all move by `most`, and the whole outline can move no further.
+    // The corners so far can all move by `most`.
     invariant 0 <= most <= wood.width and gives_layers(wood, part, outline[..i], most, layers)
+
+    // The whole outline can move no further.
     invariant every rise in 0..=wood.width {
       if gives_layers(wood, part, outline, rise, layers) { rise <= most }
     }

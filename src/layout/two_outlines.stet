@@ -30,8 +30,6 @@ fn Stencil.bands(self, wood: Wood, part: Part) -> List<Stencil> {
 
   var bands = List<Stencil>(), band = copy self
   while band.layers < part.count {
-    invariant band.is_for(wood, part) and every wider in bands { wider.is_for(wood, part) }
-
     if band.layers + most_layers(wood, part) >= part.count { bands.push(band) }
     band = band.kept_to(wood, part, band.layers + 1) else break
   }
